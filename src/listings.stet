@@ -1,0 +1,73 @@
+// Reads sellers' listings from CSV.
+import csv
+import time { Date }
+import ./screening { Won }
+
+pub type Name = Text where not it.is_empty(), "can't be blank"
+
+pub type Offer =
+  | out_of_stock
+  | impossible      // a price of zero, or one with more digits than an Int holds
+  | delivered(Won)  // the price with shipping
+
+pub data Listing { date: Date, category: Name, product: Name, seller: Name, offer: Offer }
+
+// The amounts stay text, since a listing that's out of stock often has none, or a word there.
+data Row {
+  date: Date,
+  category: Name,
+  product: Name,
+  seller: Name,
+  price: Text,
+  shipping: Text,
+  in_stock: Bool,
+}
+
+Row is csv.Csv
+
+pub fn each_listing(text: Str, handle: fn(Listing)) {
+  var reader = csv.named_reader(text, ',')
+  reader.rename_columns(name => name.trim().lower_ascii())
+  for column in csv.column_names<Row>() {
+    if not reader.names.has(column) {
+      fail csv.RecordError { column, line: 1, message: "this column is missing" }
+    }
+  }
+
+  while reader.next() {
+    // Spreadsheets save a blank row as a line of commas.
+    if reader.row.all(cell => cell.is_blank()) { continue }
+    row = reader.decode<Row>(csv.RecordOptions { trim_cells: true })
+    offer = row.offer(reader.line)
+    Row { date, category, product, seller, .. } = take row
+    handle(Listing { date, category, product, seller, offer })
+  }
+}
+
+fn Row.offer(self, line: Int) -> Offer {
+  claim if not @in_stock { succeeds and result is :out_of_stock }
+
+  if not @in_stock { return :out_of_stock }
+  price_digits = amount_digits(@price, "price", line)
+  shipping_digits = amount_digits(@shipping, "shipping", line)
+  if delivered_price(price_digits, shipping_digits) is some(price) {
+    :delivered(price)
+  } else {
+    :impossible
+  }
+}
+
+// Accepts 1290000 or 1,290,000, and returns the digits.
+fn amount_digits(cell: Str, column: Str, line: Int) -> Text {
+  digits = cell.replace(",", "")
+  if digits.is_empty() or not digits.bytes.all(byte => byte.is_digit()) {
+    fail csv.RecordError { column, line, message: "must be a whole number of won" }
+  }
+
+  digits
+}
+
+fn delivered_price(price_digits: Str, shipping_digits: Str) -> Won? {
+  price = try Won.of(try price_digits.to_int())
+  Won.of(try price.checked_add(try shipping_digits.to_int()))
+}
