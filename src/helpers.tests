@@ -1,4 +1,5 @@
 // Builds weekly prices for tests.
+import random
 import time { Date }
 import ./catalog { Price }
 import ./panel { WeekPrices }
@@ -21,4 +22,23 @@ pub fn weeks_of(grid: Grid) -> List<WeekPrices> {
 
     WeekPrices { week: week(number), prices }
   })
+}
+
+pub fn is_near(a: F64, b: F64) -> Bool { (a - b).abs() < 1e-9 }
+
+// Products are missing in about a third of the weeks. They differ widely in price, and no price
+// moves enough to look like a typo.
+pub fn random_grid(seed: Int, products: Size, weeks: Size) -> Grid {
+  var rng = random.new(seed), grid = Grid()
+  for _ in 0..products {
+    lowest = rng.between(10_000, 3_000_000)
+    var row = List<Int>()
+    for _ in 0..weeks {
+      row.push(if rng.chance(0.35) { 0 } else { lowest + rng.below(lowest) })
+    }
+
+    grid.push(row)
+  }
+
+  grid
 }

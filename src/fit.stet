@@ -1,0 +1,89 @@
+// Fits  log price = product effect + week effect  by least squares.
+//
+// Subtracting each product's own mean removes the product effects. That leaves one equation for
+// each week, however many products there are.
+import ./linear { solve }
+import ./panel { Panel, Track }
+
+// A track's part in a fitted change. The contributions add up to the change. An influence is the
+// contribution less what it would be if the product had followed the week effects exactly, so
+// those add up to zero, and their spread shows how far the change depends on the products on offer.
+pub data Share { product: Text, contribution: F64, influence: F64 }
+
+pub data Comparison { log_change: F64, shares: List<Share> }
+
+// Estimates the change in prices from the week in slot `anchor` to the newest week. The two have to
+// be connected.
+pub fn compare(panel: Panel, anchor: Size) -> Comparison {
+  require anchor < panel.slots - 1
+
+  is_connected = panel.connected()
+  if not is_connected[anchor] { panic("the anchor is connected to the newest week") }
+  tracks = panel.tracks.filter(track => is_connected[track.points[0].slot])
+  newest = panel.slots - 1
+
+  var equations = Equations.new(tracks, panel.slots)
+  for slot, connected in is_connected {
+    if slot == anchor or not connected { equations.pin_to_zero(slot) }
+  }
+
+  week_effects = solve(equations.matrix, equations.targets)
+
+  // The newest week's effect is a weighted sum of the targets, by this row of the inverse matrix.
+  unit = List.filled_by(panel.slots, slot => if slot == newest { 1.0 } else { 0.0 })
+  week_weights = solve(equations.matrix, unit)
+
+  Comparison {
+    log_change: week_effects[newest],
+    shares: tracks.map(track => share_of(track, week_effects, week_weights)),
+  }
+}
+
+// The normal equations for the week effects.
+type Equations { matrix: List<List<F64>>, targets: List<F64> }
+
+fn Equations.new(tracks: [Track], slots: Size) -> Equations {
+  var matrix = List.filled(slots, List.filled(slots, 0.0)), targets = List.filled(slots, 0.0)
+  for track in tracks {
+    logs = log_prices(track)
+    fraction = 1.0 / F64(logs.size)
+    mean = logs.sum() * fraction
+    for at, point in track.points {
+      targets[point.slot] += logs[at] - mean
+      edit row = matrix[point.slot]
+      row[point.slot] += 1.0
+      for other in track.points { row[other.slot] -= fraction }
+    }
+  }
+
+  Equations { matrix, targets }
+}
+
+fn Equations.pin_to_zero(edit self, slot: Size) {
+  for other in 0..@targets.size {
+    @matrix[slot][other] = 0.0
+    @matrix[other][slot] = 0.0
+  }
+
+  @matrix[slot][slot] = 1.0
+  @targets[slot] = 0.0
+}
+
+// These are relative to the first price, so a price that never moves gives exact zeros.
+fn log_prices(track: Track) -> List<F64> {
+  first = F64(track.points[0].price.won)
+  track.points.map(point => (F64(point.price.won) / first).ln())
+}
+
+fn share_of(track: Track, week_effects: [F64], week_weights: [F64]) -> Share {
+  logs = log_prices(track)
+  mean_weight = track.points.sum(point => week_weights[point.slot]) / F64(logs.size)
+  var contribution = 0.0, influence = 0.0
+  for at, point in track.points {
+    weight = week_weights[point.slot] - mean_weight
+    contribution += weight * logs[at]
+    influence += weight * (logs[at] - week_effects[point.slot])
+  }
+
+  Share { product: track.product, contribution, influence }
+}
