@@ -12,6 +12,13 @@ pub data Share { product: Text, contribution: F64, influence: F64 }
 
 pub data Comparison { log_change: F64, shares: List<Share> }
 
+// Adds up one part of the shares by product, since a product can have several tracks.
+pub fn Comparison.by_product(self, amount: fn(Share) -> F64) -> Map<Text, F64> {
+  var totals = Map<Text, F64>()
+  for share in @shares { totals.get_or_insert(share.product, 0.0) += amount(share) }
+  totals
+}
+
 // Estimates the change in prices from the week in slot `anchor` to the newest week. The two have to
 // be connected.
 pub fn compare(panel: Panel, anchor: Size) -> Comparison {

@@ -1,7 +1,9 @@
 // One category's index. Each new week is fitted with the weeks before it, and spliced on.
 import time { Date }
-import ./fit
+import ./fit { Comparison }
 import ./panel { Panel, WeekPrices, are_comparable }
+
+const movers_kept = 5
 
 // A change takes two weeks, and a spread takes two products.
 pub type AtLeastTwo = Int where it >= 2
@@ -11,8 +13,19 @@ pub data Rules {
   min_links: AtLeastTwo,  // linking products below which a week is blank
 }
 
-// `log_index` is 0 in the base week, and `log_change` is measured from the week `since`.
-pub data Estimate { log_index: F64, since: Date, log_change: F64 }
+// `log_index` is 0 in the base week, and `log_change` is measured from the week `since`. Each
+// error is the standard error of the log that comes before it.
+pub data Estimate {
+  log_index: F64,
+  index_error: F64,
+  since: Date,
+  log_change: F64,
+  change_error: F64,
+  movers: List<Mover>,
+}
+
+// A product's part in the week's change, in percentage points.
+pub data Mover { product: Text, points: F64 }
 
 pub type Outcome = base | blank | linked(Estimate)
 
@@ -22,7 +35,8 @@ pub data Entry { week: Date, products: Size, links: Size, jumped: List<Text>, ou
 
 pub type Series {
   pub readonly entries: List<Entry> = [],
-  window: List<WeekPrices> = [],  // the latest weeks that were added
+  window: List<WeekPrices> = [],       // the latest weeks that were added
+  influences: Map<Text, F64> = Map(),  // each product's influence on all changes since the base
 }
 
 pub fn Series.new() -> Series { Series {} }
@@ -82,7 +96,7 @@ fn Series.publish_newest(edit self, rules: Rules) {
 
   panel = Panel.new(@window)
   links = panel.links(@window.map(each => @log_index_of(each.week) is not none))
-  outcome: Outcome = if links < rules.min_links { :blank } else { :linked(@splice(panel)) }
+  outcome: Outcome = if links < rules.min_links { :blank } else { :linked(@splice(panel, links)) }
   WeekPrices { week, prices } = @window[@window.size - 1]
   @entries.push(Entry { week, products: prices.size, links, jumped: panel.jumped, outcome })
 }
@@ -93,14 +107,53 @@ fn Series.log_index_of(self, week: Date) -> F64? {
 
 // This is a movement splice. The new fit has its own view of the earlier weeks, but only its change
 // since the latest published one is used.
-fn Series.splice(self, panel: Panel) -> Estimate {
-  for anchor, is_connected in reverse panel.connected() {
-    if not is_connected { continue }
-    since = @window[anchor].week
-    published = @log_index_of(since) else continue
-    log_change = fit.compare(panel, anchor).log_change
-    return Estimate { log_index: published + log_change, since, log_change }
+fn Series.splice(edit self, panel: Panel, links: AtLeastTwo) -> Estimate {
+  (anchor, published) = @anchor(panel)
+  comparison = fit.compare(panel, anchor)
+
+  // This is the n / (n - 1) of a sample variance.
+  correction = (F64(links) / F64(links - 1)).sqrt()
+  influences = comparison.by_product(share => share.influence * correction)
+
+  // Adding up the weeks' variances would overstate the index's, since a sale that ends undoes the
+  // error that it caused. So each product's influences are added up before they're squared.
+  for product, influence in influences { @influences.get_or_insert(product, 0.0) += influence }
+
+  Estimate {
+    log_index: published + comparison.log_change,
+    index_error: standard_error(@influences),
+    since: @window[anchor].week,
+    log_change: comparison.log_change,
+    change_error: standard_error(influences),
+    movers: top_movers(comparison),
+  }
+}
+
+// Returns the slot and log index of the latest published week that the newest can be compared with.
+fn Series.anchor(self, panel: Panel) -> (Size, F64) {
+  for slot, is_connected in reverse panel.connected() {
+    if is_connected and @log_index_of(@window[slot].week) is some(log) { return (slot, log) }
   }
 
   panic("a week with links is connected to a published one")
+}
+
+fn standard_error(influences: Map<Text, F64>) -> F64 {
+  influences.values().sum(influence => influence * influence).sqrt()
+}
+
+fn top_movers(comparison: Comparison) -> List<Mover> {
+  // With this scale, all the products' points add up to the percentage change and not to its log.
+  change = comparison.log_change
+  scale = if change == 0.0 { 100.0 } else { 100.0 * change.expm1() / change }
+
+  var movers = comparison
+    .by_product(share => share.contribution * scale)
+    .map((product, points) => Mover { product, points })
+
+  // A product that has no bearing on the change can still get a rounding error's worth.
+  movers.retain(mover => mover.points.abs() > 1e-9)
+  movers.sort_by(mover => (-mover.points.abs(), mover.product[..]))
+  movers.truncate(movers_kept)
+  movers
 }

@@ -1,4 +1,5 @@
-import ./helpers { Grid, random_grid, week, weeks_of }
+import random
+import ./helpers { Grid, is_near, random_grid, week, weeks_of }
 
 const small = Rules { window: 4, min_links: 2 }
 
@@ -90,3 +91,64 @@ test "links match a count made straight from the prices" (seed: Int) {
     expect (entries[now - first].outcome is :blank) == (linking.size < 2)
   }
 }
+
+fn last_estimate(grid: Grid) -> Estimate {
+  some(:linked(estimate)) = series_of(grid).entries.last()?.outcome else panic("expected an index")
+  estimate
+}
+
+test "with no turnover, each error is the standard error of a mean of log changes" {
+  estimate = last_estimate([[100, 50, 90], [100, 110, 110]])
+  expect is_near(estimate.index_error, (1.1 / 0.9).ln() / 2.0)
+  expect is_near(estimate.change_error, (1.8).ln() / 2.0)
+}
+
+// Prices fall 1% a week, with noise, and each product also wanders from that trend for good. A
+// product lasts eight weeks, so none spans all twelve.
+fn simulated_market(edit rng: random.Rng) -> Grid {
+  var grid = Grid()
+  for _ in 0..100 {
+    launch = rng.between(-7, 11)
+    var row = List.filled(12, 0), level = 14.0 + 0.1 * F64(launch)
+    for now in max(launch, 0)..min(launch + 8, 12) {
+      level += 0.02 * rng.normal()
+      price = (level - 0.01 * F64(now) + 0.04 * rng.normal()).exp()
+      if rng.chance(0.9) {
+        row[now] = price.round().to_int() else panic("the price fits")
+      }
+    }
+
+    grid.push(row)
+  }
+
+  grid
+}
+
+test "over many markets, the stated errors are about as large as the real ones" {
+  var rng = random.new(1), estimates = List<Estimate>()
+  for _ in 0..300 { estimates.push(last_estimate(simulated_market(edit rng))) }
+  index_ratio = estimates.sum(each => each.index_error.powi(2))
+    / estimates.sum(each => (each.log_index + 0.11).powi(2))
+  change_ratio = estimates.sum(each => each.change_error.powi(2))
+    / estimates.sum(each => (each.log_change + 0.01).powi(2))
+  expect 0.9 < index_ratio.sqrt() < 1.1
+  expect 0.9 < change_ratio.sqrt() < 1.1
+  expect (estimates.sum(each => each.log_index) / 300.0 + 0.11).abs() < 0.005
+}
+
+test "movers come largest first, add up to the change and leave out steady prices" {
+  estimate = last_estimate([[100, 105], [100, 100], [100, 70], [0, 900]])
+  expect estimate.movers.map(mover => (mover.product, mover.points > 0.0))
+    == [("p2", false), ("p0", true)]
+  expect is_near(
+    estimate.movers.sum(mover => mover.points),
+    100.0 * estimate.log_change.exp() - 100.0,
+  )
+}
+
+test "only the top five movers are kept, and ties go by name" {
+  movers = last_estimate(List.filled(7, [100, 90])).movers
+  expect movers.map(mover => mover.product) == ["p0", "p1", "p2", "p3", "p4"]
+}
+
+expect last_estimate([[100, 93, 71, 71], [100, 117, 131, 131]]).movers.is_empty()
