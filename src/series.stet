@@ -55,6 +55,12 @@ pub fn Entry.log_index(self) -> F64? {
 
 pub fn Series.last_week(self) -> Date? { @window.last()?.week }
 
+// Returns true if no later week's window can hold a week with an index.
+pub fn Series.is_broken(self, rules: Rules) -> Bool {
+  within_reach = @entries.last_items(rules.window - 1)
+  not within_reach.is_empty() and within_reach.all(entry => entry.outcome is :blank)
+}
+
 // Adds the week after the last one, and publishes it unless the series still has no base.
 pub fn Series.add_week(edit self, take prices: WeekPrices, rules: Rules) {
   claim extends(@entries, old @entries)

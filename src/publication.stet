@@ -1,0 +1,102 @@
+// Every category's series, which is all that's kept between runs.
+import time { Date }
+import ./catalog { Catalog, Price, ProductWeek }
+import ./panel { WeekPrices }
+import ./series { Entry, Rules, Series, extends }
+
+pub type Publication { pub readonly rules: Rules, categories: Map<Text, Series> }
+  claim every method { keeps_published(old self, self) }
+
+// What the operator should know about a category after a run.
+pub type Notice =
+  | already_added(weeks: Size)  // their listings were ignored
+  | unfinished(weeks: Size)     // their listings were left for a later run
+  | screened_out(listings: Size)
+  | no_listings_after(week: Date)
+  | no_base
+  | broken
+
+pub spec fn keeps_published(earlier: Publication, later: Publication) -> Bool {
+  every category, was in earlier.categories {
+    later.categories.get(category) is some(now) and extends(now.entries, was.entries)
+  }
+}
+
+pub fn Publication.new(rules: Rules) -> Publication { Publication { rules, categories: Map() } }
+
+// Leaves out those with nothing published, so that a misspelled one isn't reported forever.
+pub fn Publication.category_names(self) -> List<Text> {
+  @categories.keys().filter(category => not @entries(category).is_empty()).sorted()
+}
+
+pub fn Publication.entries(self, category: Str) -> [Entry] {
+  if @categories.get(category) is some(series) { series.entries } else { [] }
+}
+
+fn is_finished(week: Date, through: Date) -> Bool { time.days_between(week, through) >= 6 }
+
+// The calendar's very first week is short, which is why this looks for the Monday again.
+fn week_after(week: Date) -> Date? { (try week.plus_days(7)).monday() }
+
+// Publishes the new weeks that had ended by `through`, and returns notices by category.
+pub fn Publication.publish(edit self, catalog: Catalog, through: Date) -> List<(Text, Notice)> {
+  var names = Set.of(@category_names() + catalog.categories()).keys()
+  names.sort()
+
+  var notices = List<(Text, Notice)>()
+  for category in names {
+    edit series = @categories.get_or_insert(category, Series.new())
+    for notice in catch_up(edit series, @rules, catalog, category, through) {
+      notices.push((category, notice))
+    }
+  }
+
+  notices
+}
+
+// This stops at the category's last listing, so that a file that's forgotten or late doesn't blank
+// a week for good.
+fn catch_up(
+  edit series: Series,
+  rules: Rules,
+  catalog: Catalog,
+  category: Str,
+  through: Date,
+) -> List<Notice> {
+  claim extends(series.entries, old series.entries)
+
+  listed = catalog.weeks(category)
+  last_added = series.last_week()
+  fresh = listed.filter(week => if last_added is some(last) { week > last } else { true })
+  due = fresh.filter(week => is_finished(week, through))
+
+  var screened = 0
+  var next = if last_added is some(last) { week_after(last) } else { due.first() }
+  while next is some(week) and due.last() is some(final) and week <= final {
+    products = catalog.products(category, week)
+    screened += products.sum(product => product.screened_out.size)
+    series.add_week(week_prices(week, products), rules)
+    next = week_after(week)
+  }
+
+  var notices = List<Notice>()
+  if fresh.size < listed.size { notices.push(:already_added(listed.size - fresh.size)) }
+  if due.size < fresh.size { notices.push(:unfinished(fresh.size - due.size)) }
+  if screened > 0 { notices.push(:screened_out(screened)) }
+  if series.last_week() is some(last) and next is some(week) and is_finished(week, through) {
+    notices.push(:no_listings_after(last))
+  }
+
+  if series.entries.is_empty() { notices.push(:no_base) }
+  if series.is_broken(rules) { notices.push(:broken) }
+  notices
+}
+
+fn week_prices(week: Date, products: [ProductWeek]) -> WeekPrices {
+  var prices = Map<Text, Price>()
+  for reduced in products {
+    if reduced.price is some(price) { prices[reduced.product] = price }
+  }
+
+  WeekPrices { week, prices }
+}
