@@ -1,21 +1,40 @@
 // The command line, and all access to files. The other modules only compute.
 import cli
 import io
+import json
 import system
+import time { Date }
 import ./catalog { Catalog }
 import ./listings
+import ./publication { Publication }
 import ./report
+import ./series { AtLeastTwo, Rules }
+
+const korea_offset = 9h  // from UTC, all year round
 
 // Measures each category's price changes by comparing every product with itself.
 //
 // Listings are CSV files in UTF-8, with the columns date, category, product, seller, price,
 // shipping and in_stock.
 type Command =
+  | init(series: cli.File, Init)  // create an empty series file
+  | publish(series: cli.File, listings: Files, Publish)  // add the new weeks, and print them
+  | show(series: cli.File)  // print every published week
   | prices(listings: Files)  // print each product's weekly price, and what was screened out
 
 type Files = List<cli.File> where it.size > 0
 
+data Init {
+  window: AtLeastTwo = 26,    // weeks in each fit
+  min_links: AtLeastTwo = 5,  // leave a week blank if fewer products link it to earlier weeks
+}
+
+data Publish {
+  through: Date,  // the last day for which the listings are complete
+}
+
 Command is cli.Cli
+Publish is cli.Cli { through as "--through DATE" }
 
 // Holds the message for the user.
 type Refusal { message: Text }
@@ -32,8 +51,53 @@ fn read_catalog(files: [cli.File]) -> Catalog {
   catalog
 }
 
+fn encode(publication: Publication) -> List<u8> { "{json.encode(publication)}\n".into_bytes() }
+
+fn decode(file: cli.File, saved: [u8]) -> Publication {
+  json.decode_saved<Publication>(saved) catch e {
+    fail Refusal { message: "{file.text()} isn't a series file: {e}" }
+  }
+}
+
+fn init(file: cli.File, options: Init) {
+  rules = Rules { window: options.window, min_links: options.min_links }
+  io.save_new(file.path(), encode(Publication.new(rules)))
+}
+
+fn publish(file: cli.File, listing_files: [cli.File], options: Publish) {
+  if options.through > time.date(Clock.now() + korea_offset) {
+    fail Refusal { message: "--through {options.through} is in the future" }
+  }
+
+  catalog = read_catalog(listing_files)
+
+  // Nothing is printed until it's saved, or a week that someone has seen could still change.
+  var output = "", messages = List<Text>()
+  io.update(file.path(), contents => {
+    saved = contents else fail Refusal { message: "{file.text()} is missing: create it with init" }
+    earlier = decode(file, saved)
+    var now = copy earlier
+    notices = now.publish(catalog, options.through)
+    messages = notices.map(((category, notice)) => "{category}: {report.describe_notice(notice)}")
+    output = report.index_table(earlier, now)
+    encode(now)
+  })
+
+  for message in messages { io.print_error("price-index: {message}") }
+  if output.is_empty() { io.print_error("price-index: no new weeks") }
+  io.write_stdout(output)
+}
+
+fn show(file: cli.File) {
+  publication = decode(file, io.read(file.path()))
+  io.write_stdout(report.index_table(Publication.new(publication.rules), publication))
+}
+
 fn run(command: Command) {
   match command {
+    :init(file, options) => init(file, options)
+    :publish(file, listing_files, options) => publish(file, listing_files, options)
+    :show(file) => show(file)
     :prices(files) => io.write_stdout(report.prices_csv(read_catalog(files)))
   }
 }

@@ -1,5 +1,7 @@
 // These tests run the real main on a simulated machine.
-import server/scenarios { CommandResult, run_command, write_file }
+import server/scenarios {
+  CommandResult, check_all_or_nothing, check_concurrent, read_file, run_command, write_file,
+}
 
 fn with_tool(scene: fn()) { scenarios.run(main, autostart: false, scene) }
 
@@ -37,5 +39,94 @@ test "listings that can't be read are refused, with the place" with scenarios {
       == refused("bad.csv: price: must be a whole number of won, on line 2")
     expect run_command("prices none.csv") == refused(`"none.csv": no such file or folder`)
     expect run_command("prices").exit_code == 2
+  })
+}
+
+const publish_first = "publish index.json first.csv --through 2021-01-17"
+const publish_next = "publish index.json next.csv --through 2021-01-31"
+
+// Starts with an empty series, two weeks of listings in first.csv and two more in next.csv.
+fn with_series(scene: fn()) {
+  with_tool(() => {
+    write_listings("first.csv", [
+      "2021-01-04,laptops,gram,a,1000,0,yes",
+      "2021-01-04,laptops,book,a,1900,100,yes",
+      "2021-01-11,laptops,gram,a,810,0,yes",
+      "2021-01-11,laptops,book,a,2000,0,yes",
+    ])
+    write_listings("next.csv", [
+      "2021-01-11,laptops,gram,b,500,0,yes",
+      "2021-01-18,laptops,gram,a,810,0,yes",
+      "2021-01-18,laptops,book,a,2000,0,no",
+      "2021-01-25,laptops,gram,a,810,0,yes",
+      "2021-01-25,laptops,book,a,1620,0,yes",
+    ])
+    expect run_command("init index.json --min-links 2") == CommandResult {}
+    scene()
+  })
+}
+
+test "publish prints the new weeks, and show prints them again unrevised" with scenarios {
+  with_series(() => {
+    first = run_command(publish_first)
+    expect first.stdout.lines() == [
+      "laptops      index     ±  change %     ±  links  moved most by",
+      "2021-01-04  100.00                            0  (base week)",
+      "2021-01-11   90.00  9.48    -10.00  9.48      2  gram (-10.000)",
+    ]
+
+    next = run_command(publish_next)
+    expect next.stderr == "price-index: laptops: ignored the listings for 1 closed week\n"
+    expect next.stdout.lines()[1..].map(line => line.first_bytes(10))
+      == ["2021-01-18", "2021-01-25"]
+    shown = run_command("show index.json").stdout
+    expect shown.starts_with(first.stdout)
+    expect shown.lines()[3] == "2021-01-18                                    1  (too few links)"
+  })
+}
+
+test "a run that's refused or repeated leaves the series as it was" with scenarios {
+  with_series(() => {
+    expect run_command(publish_first).exit_code == 0
+    before = read_file("index.json")
+    write_listings("bad.csv", ["2021-01-25,laptops,gram,a,,0,yes"])
+
+    expect run_command("init index.json").exit_code == 1
+    expect run_command("{publish_next} bad.csv")
+      == refused("bad.csv: price: must be a whole number of won, on line 2")
+    expect run_command("publish index.json next.csv --through 9021-01-31")
+      == refused("--through 9021-01-31 is in the future")
+    expect run_command("publish index.json next.csv").exit_code == 2
+    expect run_command(publish_first).stderr.ends_with("price-index: no new weeks\n")
+    expect read_file("index.json") == before
+  })
+}
+
+test "a missing or damaged series is never replaced by a new one" with scenarios {
+  with_series(() => {
+    expect run_command("publish other.json first.csv --through 2021-01-17")
+      == refused("other.json is missing: create it with init")
+    write_file("index.json", "[]")
+    expect run_command(publish_first).stderr.contains("index.json isn't a series file")
+    expect read_file("index.json") == "[]"
+  })
+}
+
+test "a window or a link count below two is refused" with scenarios {
+  with_tool(() => {
+    expect run_command("init index.json --window 1").exit_code == 2
+    expect run_command("init index.json --min-links 1").exit_code == 2
+  })
+}
+
+test "two commands at once act as if one ran after the other" with scenarios {
+  other = each(publish_first, publish_next, "show index.json", "init index.json")
+  with_series(() => check_concurrent(publish_first, other))
+}
+
+test "whatever fails, a run publishes all its weeks or none" with scenarios {
+  with_series(() => {
+    expect run_command(publish_first).exit_code == 0
+    check_all_or_nothing(publish_next, reads: ["show index.json"])
   })
 }

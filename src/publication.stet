@@ -1,4 +1,5 @@
 // Every category's series, which is all that's kept between runs.
+import json { Json }
 import time { Date }
 import ./catalog { Catalog, Price, ProductWeek }
 import ./panel { WeekPrices }
@@ -6,6 +7,8 @@ import ./series { Entry, Rules, Series, extends }
 
 pub type Publication { pub readonly rules: Rules, categories: Map<Text, Series> }
   claim every method { keeps_published(old self, self) }
+
+pub Publication is Json { is_saved = true }
 
 // What the operator should know about a category after a run.
 pub type Notice =

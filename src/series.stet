@@ -1,4 +1,5 @@
 // One category's index. Each new week is fitted with the weeks before it, and spliced on.
+import json { Json }
 import time { Date }
 import ./fit { Comparison }
 import ./panel { Panel, WeekPrices, are_comparable }
@@ -38,6 +39,8 @@ pub type Series {
   window: List<WeekPrices> = [],       // the latest weeks that were added
   influences: Map<Text, F64> = Map(),  // each product's influence on all changes since the base
 }
+
+pub Series is Json
 
 pub fn Series.new() -> Series { Series {} }
 
