@@ -19,7 +19,7 @@ const korea_offset = 9h  // from UTC, all year round
 type Command =
   | init(series: cli.File, Init)  // create an empty series file
   | publish(series: cli.File, listings: Files, Publish)  // add the new weeks, and print them
-  | show(series: cli.File)  // print every published week
+  | show(series: cli.File, Show)  // print every published week
   | prices(listings: Files)  // print each product's weekly price, and what was screened out
 
 type Files = List<cli.File> where it.size > 0
@@ -31,6 +31,12 @@ data Init {
 
 data Publish {
   through: Date,  // the last day for which the listings are complete
+  dry_run: Bool,  // print the new weeks without saving them
+  csv: Bool,      // print CSV, which has more detail
+}
+
+data Show {
+  csv: Bool,  // print CSV, which has more detail
 }
 
 Command is cli.Cli
@@ -65,6 +71,9 @@ fn init(file: cli.File, options: Init) {
 }
 
 fn publish(file: cli.File, listing_files: [cli.File], options: Publish) {
+  claim if options.dry_run { io.update never called }
+  claim never uses files except [files.read, io.update]
+
   if options.through > time.date(Clock.now() + korea_offset) {
     fail Refusal { message: "--through {options.through} is in the future" }
   }
@@ -72,32 +81,49 @@ fn publish(file: cli.File, listing_files: [cli.File], options: Publish) {
   catalog = read_catalog(listing_files)
 
   // Nothing is printed until it's saved, or a week that someone has seen could still change.
-  var output = "", messages = List<Text>()
-  io.update(file.path(), contents => {
-    saved = contents else fail Refusal { message: "{file.text()} is missing: create it with init" }
-    earlier = decode(file, saved)
-    var now = copy earlier
-    notices = now.publish(catalog, options.through)
-    messages = notices.map(((category, notice)) => "{category}: {report.describe_notice(notice)}")
-    output = report.index_table(earlier, now)
-    encode(now)
-  })
+  var printout = Printout {}
+  if options.dry_run {
+    var publication = decode(file, io.read(file.path()))
+    printout = add_weeks(edit publication, catalog, options)
+  } else {
+    io.update(file.path(), contents => {
+      saved = contents
+        else fail Refusal { message: "{file.text()} is missing: create it with init" }
+      var publication = decode(file, saved)
+      printout = add_weeks(edit publication, catalog, options)
+      encode(publication)
+    })
+  }
 
-  for message in messages { io.print_error("price-index: {message}") }
-  if output.is_empty() { io.print_error("price-index: no new weeks") }
-  io.write_stdout(output)
+  for notice in printout.notices { io.print_error("price-index: {notice}") }
+  io.write_stdout(printout.weeks)
 }
 
-fn show(file: cli.File) {
+data Printout { weeks: Text = "", notices: List<Text> = [] }
+
+fn add_weeks(edit publication: Publication, catalog: Catalog, options: Publish) -> Printout {
+  earlier = copy publication
+  var notices = publication.publish(catalog, options.through)
+    .map(((category, notice)) => "{category}: {report.describe_notice(notice)}")
+  added = report.weeks_since(earlier, publication)
+  if added.is_empty() { notices.push("no new weeks") }
+  Printout { weeks: format_weeks(added, options.csv), notices }
+}
+
+fn show(file: cli.File, options: Show) {
   publication = decode(file, io.read(file.path()))
-  io.write_stdout(report.index_table(Publication.new(publication.rules), publication))
+  io.write_stdout(format_weeks(report.all_weeks(publication), options.csv))
+}
+
+fn format_weeks(sections: [report.Section], as_csv: Bool) -> Text {
+  if as_csv { report.index_csv(sections) } else { report.index_table(sections) }
 }
 
 fn run(command: Command) {
   match command {
     :init(file, options) => init(file, options)
     :publish(file, listing_files, options) => publish(file, listing_files, options)
-    :show(file) => show(file)
+    :show(file, options) => show(file, options)
     :prices(files) => io.write_stdout(report.prices_csv(read_catalog(files)))
   }
 }

@@ -1,4 +1,5 @@
 // These tests run the real main on a simulated machine.
+import csv
 import server/scenarios {
   CommandResult, check_all_or_nothing, check_concurrent, read_file, run_command, write_file,
 }
@@ -128,5 +129,43 @@ test "whatever fails, a run publishes all its weeks or none" with scenarios {
   with_series(() => {
     expect run_command(publish_first).exit_code == 0
     check_all_or_nothing(publish_next, reads: ["show index.json"])
+  })
+}
+
+test "a dry run prints what a real one would, and saves nothing" with scenarios {
+  with_series(() => {
+    before = read_file("index.json")
+    preview = run_command("{publish_first} --dry-run")
+    expect read_file("index.json") == before
+    expect preview == run_command(publish_first)
+  })
+}
+
+test "the CSV is the same whether the weeks were published in one run or two" with scenarios {
+  with_series(() => {
+    expect run_command(publish_first).exit_code == 0
+    write_listings("next.csv", [
+      "2021-01-18,laptops,gram,a,810,0,yes",
+      "2021-01-18,laptops,gram,b,0,0,yes",
+      "2021-01-18,laptops,book,a,20000,0,yes",
+      "2021-01-25,laptops,gram,a,810,0,yes",
+      "2021-01-25,laptops,book,a,1620,0,yes",
+    ])
+    expect run_command(publish_next).stderr.lines() == [
+      "price-index: laptops: screened out 1 listing",
+      "price-index: laptops: set aside 1 price that jumped",
+    ]
+
+    shown = run_command("show index.json --csv").stdout
+    expect csv.rows(shown, ',').map(cells => cells.join(",")) == [
+      "category,week,index,index_error,since,change_percent,change_error,products,links,movers,set_aside",
+      "laptops,2021-01-04,100.00,,,,,2,0,,",
+      "laptops,2021-01-11,90.00,9.48,2021-01-04,-10.00,9.48,2,2,gram (-10.000),",
+      "laptops,2021-01-18,,,,,,2,1,,book",
+      "laptops,2021-01-25,81.00,0.00,2021-01-11,-10.00,9.48,2,2,book (-10.000),",
+    ]
+    expect run_command("init once.json --min-links 2").exit_code == 0
+    expect run_command("publish once.json first.csv next.csv --through 2021-01-31 --csv").stdout
+      == shown
   })
 }

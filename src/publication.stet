@@ -15,6 +15,7 @@ pub type Notice =
   | already_added(weeks: Size)  // their listings were ignored
   | unfinished(weeks: Size)     // their listings were left for a later run
   | screened_out(listings: Size)
+  | jumped(prices: Size)
   | no_listings_after(week: Date)
   | no_base
   | broken
@@ -73,6 +74,7 @@ fn catch_up(
   fresh = listed.filter(week => if last_added is some(last) { week > last } else { true })
   due = fresh.filter(week => is_finished(week, through))
 
+  published_before = series.entries.size
   var screened = 0
   var next = if last_added is some(last) { week_after(last) } else { due.first() }
   while next is some(week) and due.last() is some(final) and week <= final {
@@ -86,6 +88,8 @@ fn catch_up(
   if fresh.size < listed.size { notices.push(:already_added(listed.size - fresh.size)) }
   if due.size < fresh.size { notices.push(:unfinished(fresh.size - due.size)) }
   if screened > 0 { notices.push(:screened_out(screened)) }
+  jumped = series.entries[published_before..].sum(entry => entry.jumped.size)
+  if jumped > 0 { notices.push(:jumped(jumped)) }
   if series.last_week() is some(last) and next is some(week) and is_finished(week, through) {
     notices.push(:no_listings_after(last))
   }

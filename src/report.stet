@@ -40,6 +40,7 @@ fn describe_quote(quote: Quote) -> Text {
 data Figures {
   index: Text = "",
   index_error: Text = "",
+  since: Text = "",
   change: Text = "",
   change_error: Text = "",
   movers: List<Mover> = [],
@@ -55,6 +56,7 @@ fn figures_of(entry: Entry) -> Figures {
       Figures {
         index: rounded(index),
         index_error: rounded(index * estimate.index_error),
+        since: "{estimate.since}",
         change: rounded(ratio - 100.0),
         change_error: rounded(ratio * estimate.change_error),
         movers: estimate.movers,
@@ -78,17 +80,54 @@ fn describe_movers(movers: [Mover]) -> Text {
     .join("; ")
 }
 
-// Returns the weeks that `earlier` doesn't have, by category.
-fn weeks_since(earlier: Publication, now: Publication) -> List<(Text, List<Entry>)> {
-  now.category_names()
-    .map(name => (name, copy now.entries(name)[earlier.entries(name).size..]))
-    .filter(((_, entries)) => not entries.is_empty())
+// The weeks to print for one category.
+pub data Section { category: Text, entries: List<Entry> }
+
+pub fn all_weeks(publication: Publication) -> List<Section> {
+  publication.category_names()
+    .map(category => Section { category, entries: publication.entries(category) })
 }
 
-pub fn index_table(earlier: Publication, now: Publication) -> Text {
-  weeks_since(earlier, now)
-    .map(((category, entries)) => category_table(category, entries))
-    .join("\n")
+// Returns the weeks that `earlier` doesn't have.
+pub fn weeks_since(earlier: Publication, now: Publication) -> List<Section> {
+  var sections = all_weeks(now)
+  for edit section in sections {
+    section.entries.remove_range(0, earlier.entries(section.category).size)
+  }
+
+  sections.filter(section => not section.entries.is_empty())
+}
+
+pub fn index_csv(sections: [Section]) -> Text {
+  var sheet = new_sheet()
+  sheet.write_row([
+    "category", "week", "index", "index_error", "since", "change_percent", "change_error",
+    "products", "links", "movers", "set_aside",
+  ])
+  for section in sections {
+    for entry in section.entries {
+      figures = figures_of(entry)
+      sheet.write_row([
+        section.category,
+        "{entry.week}",
+        figures.index,
+        figures.index_error,
+        figures.since,
+        figures.change,
+        figures.change_error,
+        "{entry.products}",
+        "{entry.links}",
+        describe_movers(figures.movers),
+        entry.jumped.join("; "),
+      ])
+    }
+  }
+
+  sheet.take_text()
+}
+
+pub fn index_table(sections: [Section]) -> Text {
+  sections.map(section => category_table(section.category, section.entries)).join("\n")
 }
 
 fn category_table(category: Str, entries: [Entry]) -> Text {
@@ -122,6 +161,7 @@ pub fn describe_notice(notice: Notice) -> Text {
     :unfinished(weeks) =>
       "left {weeks.with_noun("unfinished week", "unfinished weeks")} for a later run"
     :screened_out(listings) => "screened out {listings.with_noun("listing", "listings")}"
+    :jumped(prices) => "set aside {prices.with_noun("price", "prices")} that jumped"
     :no_listings_after(week) => "no listings after the week of {week}, so later weeks wait"
     :no_base => "not started, since no two weeks share enough products yet"
     :broken => "no week with an index is left in the window, so it needs a new series"
