@@ -3,6 +3,9 @@ import time { Date }
 import ./catalog { Price }
 import ./screening { are_close }
 
+// Two isn't enough, since in a large catalog two sellers do make the same slip in the same week.
+const sellers_to_confirm_jump = 3
+
 pub data WeekPrices { week: Date, prices: Map<Text, Price> }
 
 // `slot` is the week's position in the window.
@@ -23,7 +26,8 @@ pub type Panel {
 // A lone seller's typo can't be caught within its week, and shows up here as a jump. A jump is
 // believed only if several sellers agree on the price at each end of it.
 pub fn are_comparable(earlier: Price, later: Price) -> Bool {
-  are_close(earlier.won, later.won) or (earlier.sellers >= 2 and later.sellers >= 2)
+  are_close(earlier.won, later.won)
+    or min(earlier.sellers, later.sellers) >= sellers_to_confirm_jump
 }
 
 // A price joins the latest of its product's tracks that it's comparable with, or starts another.

@@ -21,9 +21,16 @@ test "only a jump in the newest week is named" {
 }
 
 test "a jump is believed if several sellers agree at both ends" {
-  expect are_comparable(Price { won: 1000, sellers: 2 }, Price { won: 200, sellers: 2 })
+  expect are_comparable(Price { won: 1000, sellers: 3 }, Price { won: 200, sellers: 3 })
   expect not are_comparable(Price { won: 1000, sellers: 1 }, Price { won: 200, sellers: 9 })
   expect not are_comparable(Price { won: 1000, sellers: 9 }, Price { won: 200, sellers: 1 })
+}
+
+test "two sellers who make the same typo aren't believed" {
+  expect not are_comparable(
+    Price { won: 1_570_000, sellers: 4 },
+    Price { won: 15_700_000, sellers: 2 },
+  )
 }
 
 test "a link needs a price in the newest week and in a marked one" {
