@@ -96,7 +96,7 @@ fn publish(file: cli.File, listing_files: [cli.File], options: Publish) {
   }
 
   for notice in printout.notices { io.print_error("price-index: {notice}") }
-  io.write_stdout(printout.weeks)
+  print(printout.weeks)
 }
 
 data Printout { weeks: Text = "", notices: List<Text> = [] }
@@ -112,19 +112,22 @@ fn add_weeks(edit publication: Publication, catalog: Catalog, options: Publish) 
 
 fn show(file: cli.File, options: Show) {
   publication = decode(file, io.read(file.path()))
-  io.write_stdout(format_weeks(report.all_weeks(publication), options.csv))
+  print(format_weeks(report.all_weeks(publication), options.csv))
 }
 
 fn format_weeks(sections: [report.Section], as_csv: Bool) -> Text {
   if as_csv { report.index_csv(sections) } else { report.index_table(sections) }
 }
 
+// This ends the program quietly if the reader has gone, as after `| head`.
+fn print(text: Str) { io.with_stdout(add => add(text)) }
+
 fn run(command: Command) {
   match command {
     :init(file, options) => init(file, options)
     :publish(file, listing_files, options) => publish(file, listing_files, options)
     :show(file, options) => show(file, options)
-    :prices(files) => io.write_stdout(report.prices_csv(read_catalog(files)))
+    :prices(files) => print(report.prices_csv(read_catalog(files)))
   }
 }
 

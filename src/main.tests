@@ -1,7 +1,8 @@
 // These tests run the real main on a simulated machine.
 import csv
 import server/scenarios {
-  CommandResult, check_all_or_nothing, check_concurrent, read_file, run_command, write_file,
+  CommandResult, check_all_or_nothing, check_concurrent, read_file, run_command, start_command,
+  write_file,
 }
 
 fn with_tool(scene: fn()) { scenarios.run(main, autostart: false, scene) }
@@ -167,5 +168,14 @@ test "the CSV is the same whether the weeks were published in one run or two" wi
     expect run_command("init once.json --min-links 2").exit_code == 0
     expect run_command("publish once.json first.csv next.csv --through 2021-01-31 --csv").stdout
       == shown
+  })
+}
+
+test "weeks are published even if nobody reads the output" with scenarios {
+  with_series(() => {
+    process = start_command(publish_first)
+    process.close_output()
+    expect process.wait_for_exit(1m) == 141
+    expect run_command("show index.json").stdout.contains("2021-01-11")
   })
 }
