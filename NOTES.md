@@ -13,3 +13,18 @@
 4. A week with too few products linking it to earlier weeks is blank.
 5. New models don't look like inflation: if no product's own price changes, neither does the index.
 6. One seller's extra or missing zero doesn't pass for a price change.
+
+## Other rules
+- A week runs from Monday to Sunday. `--through` can't be later than today in Korea.
+- A week is closed once `publish` has taken it in, even while its category still has no base. Later listings for it are ignored, with a notice, and don't enter later fits either.
+- Weeks before the base aren't published.
+- A category is published only up to its last week with any listing, so a late file blanks nothing. A week with no listings is blank once a later week is published.
+- If no chain of products joins a week to the last one with an index, it's spliced onto the latest one that it is joined to.
+- A row that can't be read refuses the whole run. That includes an in-stock row with an empty price or shipping, so free shipping is 0. An out-of-stock row's amounts aren't read.
+- Commas in an amount are ignored. A price of 0, or an amount too large for 64 bits, is screened out as a typo.
+- `in_stock` is yes, y, true, t, on or 1, or their opposites, in either case.
+- Names are compared exactly, apart from spaces around them. A product's name only has to be unique within its category.
+- Listings with the same product, seller, date and delivered price count once.
+- A median that falls between two won is rounded down.
+- A mover may have no price in that week, since its earlier prices still bear on the fit. A product whose price didn't change in the window is never one.
+- In CSV output, a name that a spreadsheet would run as a formula gets a ' before it.
