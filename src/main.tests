@@ -179,3 +179,35 @@ test "weeks are published even if nobody reads the output" with scenarios {
     expect run_command("show index.json").stdout.contains("2021-01-11")
   })
 }
+
+// The program wrote each series file from first.csv, and what it printed then is beside them. They
+// stand for the files that users hold, so never write them again. If the layout changes, add one.
+const first_layout: Str = embed "fixtures/series-1.json"
+const shown_table: Str = embed "fixtures/shown.txt"
+const shown_csv: Str = embed "fixtures/shown.csv"
+const carried_on_csv: Str = embed "fixtures/carried-on.csv"
+const first_listings: Str = embed "fixtures/first.csv"
+const next_listings: Str = embed "fixtures/next.csv"
+
+test "a series that an earlier build saved prints the same, and can be carried on" with scenarios {
+  with_tool(() => {
+    write_file("index.json", first_layout)
+    expect run_command("show index.json") == CommandResult { stdout: shown_table }
+    expect run_command("show index.json --csv") == CommandResult { stdout: shown_csv }
+
+    write_file("next.csv", next_listings)
+    expect run_command("publish index.json next.csv --through 2026-11-01 --csv")
+      == CommandResult { stdout: carried_on_csv }
+    expect run_command("show index.json --csv").stdout.lines()[1..].sorted()
+      == (shown_csv.lines()[1..] + carried_on_csv.lines()[1..]).sorted()
+  })
+}
+
+test "the same listings still give the figures that an earlier build published" with scenarios {
+  with_tool(() => {
+    write_file("first.csv", first_listings)
+    expect run_command("init index.json --window 4 --min-links 2").exit_code == 0
+    expect run_command("publish index.json first.csv --through 2026-10-11 --csv").stdout
+      == shown_csv
+  })
+}
