@@ -1,9 +1,11 @@
 // These tests run the real main on a simulated machine.
 import csv
+import random
 import server/scenarios {
   CommandResult, check_all_or_nothing, check_concurrent, read_file, run_command, start_command,
   write_file,
 }
+import ./helpers { week }
 
 fn with_tool(scene: fn()) { scenarios.run(main, autostart: false, scene) }
 
@@ -209,5 +211,105 @@ test "the same listings still give the figures that an earlier build published" 
     expect run_command("init index.json --window 4 --min-links 2").exit_code == 0
     expect run_command("publish index.json first.csv --through 2026-10-11 --csv").stdout
       == shown_csv
+  })
+}
+
+// The tests below take a rule from the listings all the way to the printed index.
+
+fn row(number: Int, product: Str, seller: Str, price: Int, shipping: Int) -> Text {
+  "{week(number)},laptops,{product},{seller},{price},{shipping},yes"
+}
+
+// Starts a new series, and gives it each week's rows in a run of their own. Returns what `show`
+// then prints in the columns that are asked for, with a line for each week.
+fn published(name: Str, rows: [Text], columns: [Str]) -> List<Text> {
+  expect run_command("init {name}.json --window 4 --min-links 2").exit_code == 0
+  for same_week in rows.sorted().chunks_by(line => line.first_bytes(10)) {
+    write_listings("week.csv", same_week.map(line => line[..]))
+    expect run_command("publish {name}.json week.csv --through 2021-12-31").exit_code == 0
+  }
+
+  sheet = csv.rows(run_command("show {name}.json --csv").stdout, ',')
+  positions = columns.map(column => sheet[0].find(column) else panic("the column is printed"))
+  sheet[1..].map(cells => positions.map(at => cells[at]).join(","))
+}
+
+// Six weeks of five products. Sellers come and go, and now and then add a zero.
+fn busy_market(edit rng: random.Rng) -> List<Text> {
+  var rows = List<Text>()
+  for number in 0..6 {
+    rows.push("{week(number)},laptops,sold out,a,,,no")
+    for product in 1..=5 {
+      for seller in ["a", "b", "c"] {
+        if rng.chance(0.6) { continue }
+        price = product * rng.between(10_000, 15_000) * if rng.chance(0.1) { 10 } else { 1 }
+        rows.push(row(number, "p{product}", seller, price, 3000 * rng.below(2)))
+      }
+    }
+  }
+
+  rows
+}
+
+test "products in stock for only one week change no printed figure" (seed: Int) with scenarios {
+  var rng = random.new(seed)
+  market = busy_market(edit rng)
+  var extras = List<Text>()
+  for extra in 0..8 {
+    // These sort before, among and after the other products. Some come before the first week.
+    product = "p{extra} limited"
+    number = rng.between(-1, 5)
+    extras.push("{week(max(number, 1) - 1)},laptops,{product},a,500,0,no")
+    for seller in 0..=rng.below(4) {
+      extras.push(row(number, product, "s{seller}", rng.between(1, 900_000), rng.below(5000)))
+    }
+  }
+
+  // Only the count of products may differ.
+  columns = [
+    "week", "index", "index_error", "since", "change_percent", "change_error", "links", "movers",
+    "set_aside",
+  ]
+  with_tool(() => {
+    expect published("with", market + extras, columns) == published("without", market, columns)
+  })
+}
+
+test "ever dearer new models leave the index at 100" (seed: Int) with scenarios {
+  // Two models come out each week and last for three, and each has up to four sellers.
+  var rng = random.new(seed), rows = List<Text>()
+  for model in 0..12 {
+    launch = model / 2 - 1
+    price = 500_000 * (model + 1) + rng.below(100_000)
+    for number in max(launch, 0)..launch + 3 {
+      for seller in 0..=rng.below(4) {
+        shipping = [0, 2500, 3000][rng.below(3)]
+        rows.push(row(number, "m{model}", "s{seller}", price - shipping, shipping))
+      }
+    }
+  }
+
+  with_tool(() => {
+    expect published("index", rows, ["index", "index_error", "change_percent", "movers"])
+      == ["100.00,,,"] + List<Text>.filled(6, "100.00,0.00,0.00,")
+  })
+}
+
+test "a new model's launch isn't a rise, and its later fall is counted" with scenarios {
+  rows = [
+    row(0, "old 14", "a", 997_000, 3000),
+    row(0, "old 16", "a", 1_990_000, 0),
+    row(0, "old 16", "b", 2_007_000, 3000),
+    row(1, "old 14", "b", 900_000, 0),
+    row(1, "old 16", "a", 1_797_000, 3000),
+    row(1, "new 14", "a", 2_500_000, 0),
+    row(1, "new 16", "b", 4_000_000, 0),
+    row(2, "new 14", "a", 2_240_000, 0),
+    row(2, "new 14", "b", 2_257_000, 3000),
+    row(2, "new 16", "b", 3_600_000, 0),
+  ]
+  with_tool(() => {
+    expect published("index", rows, ["index", "products", "links"])
+      == ["100.00,2,0", "90.00,4,2", "81.00,2,2"]
   })
 }
