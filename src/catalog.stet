@@ -1,13 +1,13 @@
 // Reduces listings to one delivered price for each product and week.
 import time { Date }
 import ./listings { Listing }
-import ./screening { Won, consensus }
+import ./screening { Cost, Won, consensus }
 
 // `sellers` is how many sellers agree on the price.
 pub data Price { won: Won, sellers: Size }
 
 // What an in-stock listing asks. An impossible price is none.
-pub data Quote { seller: Text, date: Date, won: Won? }
+pub data Quote { seller: Text, date: Date, cost: Cost? }
 
 // `price` is none if every quote was screened out.
 pub data ProductWeek { product: Text, price: Price?, screened_out: List<Quote> }
@@ -26,14 +26,14 @@ pub fn Catalog.add(edit self, listing: Listing) {
 
   week = listing.date.monday()
   @listed_weeks.get_or_insert(listing.category, Set()).add(week)
-  won: Won? = match listing.offer {
+  cost: Cost? = match listing.offer {
     :out_of_stock => return
     :impossible => none
-    :delivered(price) => price
+    :in_stock(asked) => asked
   }
 
   edit by_product = @quotes.get_or_insert((listing.category, week), Map())
-  quote = Quote { seller: listing.seller, date: listing.date, won }
+  quote = Quote { seller: listing.seller, date: listing.date, cost }
   by_product.get_or_insert(listing.product, []).push(quote)
 }
 
@@ -54,23 +54,27 @@ pub fn Catalog.products(self, category: Str, week: Date) -> List<ProductWeek> {
 // Each seller's quotes are reduced first, so that listing a product often gives it no more say.
 fn reduce(product: Str, quotes: [Quote]) -> ProductWeek {
   // Exports that overlap repeat some listings.
-  var distinct = quotes.sorted_by(quote => (quote.seller[..], quote.date, quote.won else 0))
-  distinct.dedup()
+  var distinct = quotes.sorted_by(quote => {
+    (quote.seller[..], quote.date, quote.cost?.delivered else 0, quote.cost?.shipping else 0)
+  })
+
+  distinct.dedup_by(quote => (quote.seller[..], quote.date, quote.cost?.delivered))
 
   by_seller = distinct.chunks_by(quote => quote.seller[..]).list()
-  seller_views = by_seller.map(own => consensus(own.filter_map(quote => quote.won)))
-  seller_prices = seller_views.filter_map(view => view.price)
-  market = consensus(seller_prices)
+  seller_views = by_seller.map(own => consensus(own.filter_map(quote => quote.cost)))
+  seller_costs = seller_views.filter_map(view => view.cost)
+  market = consensus(seller_costs)
 
   var screened_out = List<Quote>()
   for at, view in seller_views {
-    is_trusted = view.price is some(price) and not market.typos.has(price)
+    is_trusted = view.cost is some(usual) and not market.typos.has(usual)
     for quote in by_seller[at] {
-      counts = is_trusted and quote.won is some(won) and not view.typos.has(won)
+      counts = is_trusted and quote.cost is some(cost) and not view.typos.has(cost)
       if not counts { screened_out.push(quote) }
     }
   }
 
-  sellers = seller_prices.size - market.typos.size
-  ProductWeek { product, price: market.price.map(won => Price { won, sellers }), screened_out }
+  sellers = seller_costs.size - market.typos.size
+  price = market.cost.map(cost => Price { won: cost.delivered, sellers })
+  ProductWeek { product, price, screened_out }
 }

@@ -1,3 +1,4 @@
+import ./helpers { asking, cost }
 import ./listings { Offer }
 
 const monday = Date { year: 2026, month: 1, day: 5 }
@@ -20,36 +21,57 @@ fn reduced(offers: [(Str, Int, Offer)]) -> List<ProductWeek> {
 
 test "a week runs from Monday to Sunday" {
   offers: List<(Str, Int, Offer)> = [
-    ("a", 7, :delivered(150)),
-    ("a", -1, :delivered(160)),
-    ("a", 0, :delivered(100)),
-    ("a", 6, :delivered(110)),
+    ("a", 7, asking(150)),
+    ("a", -1, asking(160)),
+    ("a", 0, asking(100)),
+    ("a", 6, asking(110)),
   ]
   expect catalog_of(offers).weeks("laptops") == [day(-7), monday, day(7)]
   expect reduced(offers)[0].price == Price { won: 105, sellers: 1 }
 }
 
 test "a seller who lists every day has one say" {
-  var offers: List<(Str, Int, Offer)> = [("b", 0, :delivered(120)), ("c", 0, :delivered(130))]
-  for offset in 0..7 { offers.push(("a", offset, :delivered(100))) }
+  var offers: List<(Str, Int, Offer)> = [("b", 0, asking(120)), ("c", 0, asking(130))]
+  for offset in 0..7 { offers.push(("a", offset, asking(100))) }
   expect reduced(offers)[0].price == Price { won: 120, sellers: 3 }
 }
 
 test "typos are screened out within a seller and between sellers" {
   [gram] = reduced([
-    ("a", 0, :delivered(100)),
-    ("a", 1, :delivered(1000)),
-    ("a", 2, :delivered(100)),
-    ("b", 0, :delivered(110)),
-    ("c", 0, :delivered(12)),
+    ("a", 0, asking(100)),
+    ("a", 1, asking(1000)),
+    ("a", 2, asking(100)),
+    ("b", 0, asking(110)),
+    ("c", 0, asking(12)),
     ("d", 0, :impossible),
   ]) else panic("expected one product")
   expect gram.price == Price { won: 105, sellers: 2 }
   expect gram.screened_out == [
-    Quote { seller: "a", date: day(1), won: 1000 },
-    Quote { seller: "c", date: monday, won: 12 },
-    Quote { seller: "d", date: monday, won: none },
+    Quote { seller: "a", date: day(1), cost: cost(1000) },
+    Quote { seller: "c", date: monday, cost: cost(12) },
+    Quote { seller: "d", date: monday, cost: none },
   ]
+}
+
+test "a slip that shipping hides is screened out within a seller and between sellers" {
+  [gram] = reduced([
+    ("a", 0, asking(5000, 3000)),
+    ("a", 1, asking(500, 3000)),
+    ("a", 2, asking(5200, 3000)),
+    ("b", 0, asking(8300)),
+    ("c", 0, asking(510, 2500)),
+  ]) else panic("expected one product")
+  expect gram.price is some(price) and price.won == 8200 and price.sellers == 2
+  expect gram.screened_out.map(quote => quote.cost?.delivered) == [3500, 3010]
+}
+
+test "listings with the same seller, date and delivered price count once" {
+  offers: List<(Str, Int, Offer)> = [
+    ("a", 0, asking(8000)),
+    ("a", 0, asking(5000, 3000)),
+    ("a", 1, asking(9000)),
+  ]
+  expect reduced(offers)[0].price?.won == 8500
 }
 
 type Seller = a | b | c

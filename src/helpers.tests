@@ -2,8 +2,9 @@
 import random
 import time { Date }
 import ./catalog { Price }
+import ./listings { Offer }
 import ./panel { WeekPrices }
-import ./screening { Won }
+import ./screening { Cost, Fee, Won }
 
 // A row for each product, named p0, p1 and so on, and a column for each week. 0 is no price.
 pub type Grid = List<List<Int>>
@@ -11,6 +12,12 @@ pub type Grid = List<List<Int>>
 pub fn week(number: Int) -> Date {
   Date { year: 2021, month: 1, day: 4 }.plus_days(7 * number) else panic("the date is in range")
 }
+
+pub fn cost(price: Won, shipping: Fee = 0) -> Cost {
+  Cost { delivered: price + shipping, shipping }
+}
+
+pub fn asking(price: Won, shipping: Fee = 0) -> Offer { :in_stock(cost(price, shipping)) }
 
 // Every price has one seller.
 pub fn weeks_of(grid: Grid) -> List<WeekPrices> {

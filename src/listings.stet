@@ -1,14 +1,14 @@
 // Reads sellers' listings from CSV.
 import csv
 import time { Date }
-import ./screening { Won }
+import ./screening { Cost, Fee, Won }
 
 pub type Name = Text where not it.is_empty(), "can't be blank"
 
 pub type Offer =
   | out_of_stock
-  | impossible      // a price of zero, or one with more digits than an Int holds
-  | delivered(Won)  // the price with shipping
+  | impossible  // a price of zero, or one with more digits than an Int holds
+  | in_stock(Cost)
 
 pub data Listing { date: Date, category: Name, product: Name, seller: Name, offer: Offer }
 
@@ -50,11 +50,7 @@ fn Row.offer(self, line: Int) -> Offer {
   if not @in_stock { return :out_of_stock }
   price_digits = amount_digits(@price, "price", line)
   shipping_digits = amount_digits(@shipping, "shipping", line)
-  if delivered_price(price_digits, shipping_digits) is some(price) {
-    :delivered(price)
-  } else {
-    :impossible
-  }
+  if cost_of(price_digits, shipping_digits) is some(cost) { :in_stock(cost) } else { :impossible }
 }
 
 // Accepts 1290000 or 1,290,000, and returns the digits.
@@ -67,7 +63,8 @@ fn amount_digits(cell: Str, column: Str, line: Int) -> Text {
   digits
 }
 
-fn delivered_price(price_digits: Str, shipping_digits: Str) -> Won? {
+fn cost_of(price_digits: Str, shipping_digits: Str) -> Cost? {
   price = try Won.of(try price_digits.to_int())
-  Won.of(try price.checked_add(try shipping_digits.to_int()))
+  shipping = try Fee.of(try shipping_digits.to_int())
+  Cost { delivered: try price.checked_add(shipping), shipping }
 }

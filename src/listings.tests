@@ -10,8 +10,8 @@ fn offer_of(cells: Str) -> Offer {
   read_all("{header}2026-01-05,laptops,gram,shop,{cells}")[0].offer
 }
 
-expect offer_of("1290000,2500,yes") == :delivered(1_292_500)
-expect offer_of(`"1,290,000",0,1`) == :delivered(1_290_000)
+expect offer_of("1290000,2500,yes") == :in_stock(Cost { delivered: 1_292_500, shipping: 2500 })
+expect offer_of(`"1,290,000",0,1`) == :in_stock(Cost { delivered: 1_290_000, shipping: 0 })
 expect offer_of("1290000,2500,no") == :out_of_stock
 expect offer_of("품절,,N") == :out_of_stock
 expect offer_of("0,2500,yes") == :impossible
@@ -38,5 +38,5 @@ test "a spreadsheet's export is read by its column names" {
   [listing] = read_all(text) else panic("expected one listing")
   expect "{listing.date}|{listing.category}|{listing.product}|{listing.seller}"
     == "2026-01-07|노트북|그램 14|용산몰"
-  expect listing.offer == :delivered(993_000)
+  expect listing.offer == :in_stock(Cost { delivered: 993_000, shipping: 3000 })
 }

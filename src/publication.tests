@@ -1,5 +1,5 @@
 import random
-import ./helpers { week }
+import ./helpers { asking, week }
 import ./listings { Listing, Offer }
 
 const small = Rules { window: 3, min_links: 2 }
@@ -14,7 +14,7 @@ fn catalog_of(listings: [Listing]) -> Catalog {
 }
 
 // Lists the same two laptops on each of these dates.
-fn laptops_on(dates: [Date], offer: Offer = :delivered(1000)) -> List<Listing> {
+fn laptops_on(dates: [Date], offer: Offer = asking(1000)) -> List<Listing> {
   dates.flat_map(date => {
     ["a", "b"].map(product => Listing { date, category: "laptops", product, seller: "s", offer })
   })
@@ -75,8 +75,8 @@ fn random_listings(seed: Int) -> List<Listing> {
       seller: "s{rng.below(3)}",
       offer: match rng.below(10) {
         0 | 1 => :out_of_stock
-        2 => :delivered(rng.between(10_000, 20_000))
-        else => :delivered(rng.between(1000, 2000))
+        2 => asking(rng.between(10_000, 20_000))
+        else => asking(rng.between(1000, 2000))
       },
     })
   }

@@ -32,7 +32,7 @@ pub fn prices_csv(catalog: Catalog) -> Text {
 }
 
 fn describe_quote(quote: Quote) -> Text {
-  amount = quote.won.map(won => "{won}") else "an impossible price"
+  amount = quote.cost.map(cost => "{cost.delivered}") else "an impossible price"
   "{amount} from {quote.seller} on {quote.date}"
 }
 

@@ -1,12 +1,19 @@
 // Reduces several prices for the same thing to one, leaving out likely typing errors.
 
 pub type Won = Int where it >= 1
+pub type Fee = Int where it >= 0
+
+// What a buyer pays, and how much of that is shipping.
+pub data Cost { delivered: Won, shipping: Fee } where shipping < delivered
+
+// The price before shipping, as the seller typed it.
+pub fn Cost.price(self) -> Won { @delivered - @shipping }
 
 // An extra or a missing digit changes a price about tenfold. Three is halfway there on a log scale,
 // and well beyond a half-price sale.
 const typo_ratio = 3
 
-pub data Consensus { price: Won?, typos: List<Won> }
+pub data Consensus { cost: Cost?, typos: List<Cost> }
 
 pub fn are_close(a: Won, b: Won) -> Bool {
   claim result == (a <= 3 * b and b <= 3 * a)
@@ -14,42 +21,78 @@ pub fn are_close(a: Won, b: Won) -> Bool {
   i128(max(a, b)) <= i128(min(a, b)) * typo_ratio
 }
 
-// Returns the two middle prices, lower first. They're the same one if the count is odd.
-fn middle_pair(prices: [Won]) -> (Won, Won)? {
-  claim (result is none) == prices.is_empty()
-  claim if result is some((low, high)) { low <= high and prices.has(low) and prices.has(high) }
+// Shipping can hide a slip in a cheap product's price, so this looks at the prices before shipping.
+// But some sellers put the shipping in the price, so a gap is fine if shipping makes up half of it.
+fn look_mistyped(a: Cost, b: Cost) -> Bool {
+  not are_close(a.price(), b.price())
+    and (a.delivered - b.delivered).abs() > (a.price() - b.price()).abs() / 2
+}
 
-  if prices.is_empty() { return none }
-  rising = prices.sorted()
+// Returns the two middle costs by an amount, lower first. They're the same one if the count is odd.
+inline fn middle_pair(costs: [Cost], amount: fn(Cost) -> Won) -> (Cost, Cost)? {
+  claim (result is none) == costs.is_empty()
+  claim if result is some((low, high)) {
+    amount(low) <= amount(high) and costs.has(low) and costs.has(high)
+  }
+
+  if costs.is_empty() { return none }
+  rising = costs.sorted_by(amount)
   (rising[(rising.size - 1) / 2], rising[rising.size / 2])
 }
 
-// Returns the median of the prices that are close to the middle, and the others as typos. If the
-// two middle prices are far apart, nothing says which half is right, so all of them are suspect.
-pub fn consensus(prices: [Won]) -> Consensus {
-  // The price is within the range of those that passed the screen.
-  claim if result.price is some(agreed) {
-    (any price in prices { price <= agreed and not result.typos.has(price) })
-      and (any price in prices { price >= agreed and not result.typos.has(price) })
-  }
-
-  // Prices that agree with each other are never thrown out.
-  claim if every a in prices {
-    every b in prices { a <= 3 * b }
-  } {
-    result.typos.is_empty() and (result.price is none) == prices.is_empty()
-  }
-
-  (low, high) = middle_pair(prices) else return Consensus { price: none, typos: [] }
-  if not are_close(low, high) { return Consensus { price: none, typos: copy prices } }
-
-  middle = midpoint(low, high)
-  plausible = prices.filter(price => are_close(price, middle))
-  (lower, upper) = middle_pair(plausible) else panic("the middle prices are plausible")
-  Consensus {
-    price: midpoint(lower, upper),
-    typos: prices.filter(price => not are_close(price, middle)),
+fn median(costs: [Cost]) -> Cost? {
+  (low, high) = try middle_pair(costs, cost => cost.delivered)
+  Cost {
+    delivered: midpoint(low.delivered, high.delivered),
+    shipping: midpoint(low.shipping, high.shipping),
   }
 }
 
-fn midpoint(low: Won, high: Won) -> Won { low + (high - low) / 2 }
+fn midpoint(a: Fee, b: Fee) -> Fee { min(a, b) + (a - b).abs() / 2 }
+
+// What each cost is judged by: the median with shipping, and the two middle ones without it.
+type Middle { delivered: Won, cheaper: Cost, dearer: Cost }
+
+// Returns none if the two middle costs are far apart, since nothing then says which half is right.
+fn find_middle(costs: [Cost]) -> Middle? {
+  (low, high) = try middle_pair(costs, cost => cost.delivered)
+  (cheaper, dearer) = try middle_pair(costs, cost => cost.price())
+  if not are_close(low.delivered, high.delivered) or look_mistyped(cheaper, dearer) { return none }
+  Middle { delivered: midpoint(low.delivered, high.delivered), cheaper, dearer }
+}
+
+fn Middle.admits(self, cost: Cost) -> Bool {
+  are_close(cost.delivered, @delivered)
+    and not (look_mistyped(cost, @cheaper) and look_mistyped(cost, @dearer))
+}
+
+// Returns the median of the costs that are close to the middle, and the others as typos.
+pub fn consensus(costs: [Cost]) -> Consensus {
+  // The price is within the range of those that passed the screen.
+  claim if result.cost is some(agreed) {
+    (any cost in costs {
+      cost.delivered <= agreed.delivered and not result.typos.has(cost)
+    })
+      and (any cost in costs {
+        cost.delivered >= agreed.delivered and not result.typos.has(cost)
+      })
+  }
+
+  // Prices that agree with each other, with shipping and without, are never thrown out.
+  claim if every a in costs {
+    every b in costs {
+      a.delivered <= 3 * b.delivered and a.price() <= 3 * b.price()
+    }
+  } {
+    result.typos.is_empty() and (result.cost is none) == costs.is_empty()
+  }
+
+  // This is only for speed, since most sellers list a product once a week.
+  if costs is [only] { return Consensus { cost: only, typos: [] } }
+
+  middle = find_middle(costs) else return Consensus { cost: none, typos: copy costs }
+  Consensus {
+    cost: median(costs.filter(cost => middle.admits(cost))),
+    typos: costs.filter(cost => not middle.admits(cost)),
+  }
+}
