@@ -5,6 +5,7 @@
 - **What follows a complete break?** If a category is blank for so long that no week with an index is left in the window, it stays blank, and `publish` says so. Restarting at 100 by itself would look like a price change, so someone has to start a new series.
 - **The first week has nothing earlier to link to. Is it blank?** I made it the base, at 100, once a later week shares enough products with it.
 - **Which of the sellers' prices is the product's?** I took the median and not the lowest, so that one bait offer can't move the index.
+- **Does rule 6 cover a zero in the shipping fee?** I took it to. With fewer than three sellers, a fee that moves more than five times is set aside as a jump, so a real change that large is lost too. Free shipping is never a jump, so a slip in the first fee after it passes, and its correction is then what's set aside.
 
 ## Rules that must always hold
 1. A week that we've published never changes, whatever data comes later.
@@ -25,6 +26,9 @@
 - `in_stock` is yes, y, true, t, on or 1, or their opposites, in either case.
 - Names are compared exactly, apart from spaces around them. A product's name only has to be unique within its category.
 - Listings with the same product, seller, date and delivered price count once.
+- Within a week, prices before shipping may be more than three times apart if shipping makes up at least half of the gap, since some sellers put it in the price.
+- A delivered price that hasn't changed is never a jump, however it's split.
+- A series file from before shipping was kept can be carried on, but that older build can't read it afterwards. Its prices are taken to have had the same shipping as the price that they're compared with.
 - A median that falls between two won is rounded down.
 - A mover may have no price in that week, since its earlier prices still bear on the fit. A product whose price didn't change in the window is never one.
 - In CSV output, a name that a spreadsheet would run as a formula gets a ' before it.

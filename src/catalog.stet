@@ -3,8 +3,12 @@ import time { Date }
 import ./listings { Listing }
 import ./screening { Cost, Won, consensus }
 
-// `sellers` is how many sellers agree on the price.
-pub data Price { won: Won, sellers: Size }
+// `sellers` is how many sellers agree on the price. `parts` is none if an earlier build saved it.
+pub data Price { won: Won, sellers: Size, parts: Parts? = none }
+
+// The amounts that were typed in the listings behind a price. `fees` leaves out free shipping.
+pub data Parts { prices: Span, fees: Span? }
+pub data Span { least: Won, most: Won }
 
 // What an in-stock listing asks. An impossible price is none.
 pub data Quote { seller: Text, date: Date, cost: Cost? }
@@ -65,16 +69,28 @@ fn reduce(product: Str, quotes: [Quote]) -> ProductWeek {
   seller_costs = seller_views.filter_map(view => view.cost)
   market = consensus(seller_costs)
 
-  var screened_out = List<Quote>()
+  var counted = List<Cost>(), screened_out = List<Quote>()
   for at, view in seller_views {
     is_trusted = view.cost is some(usual) and not market.typos.has(usual)
     for quote in by_seller[at] {
-      counts = is_trusted and quote.cost is some(cost) and not view.typos.has(cost)
-      if not counts { screened_out.push(quote) }
+      if is_trusted and quote.cost is some(cost) and not view.typos.has(cost) {
+        counted.push(cost)
+      } else {
+        screened_out.push(quote)
+      }
     }
   }
 
   sellers = seller_costs.size - market.typos.size
-  price = market.cost.map(cost => Price { won: cost.delivered, sellers })
+  price = market.cost.map(cost => Price { won: cost.delivered, sellers, parts: parts_of(counted) })
   ProductWeek { product, price, screened_out }
 }
+
+fn parts_of(costs: [Cost]) -> Parts? {
+  Parts {
+    prices: try span_of(costs.map(cost => cost.price())),
+    fees: span_of(costs.filter_map(cost => Won.of(cost.shipping))),
+  }
+}
+
+fn span_of(amounts: [Won]) -> Span? { Span { least: try amounts.min(), most: try amounts.max() } }

@@ -19,6 +19,10 @@ fn reduced(offers: [(Str, Int, Offer)]) -> List<ProductWeek> {
   catalog_of(offers).products("laptops", monday)
 }
 
+fn free_shipping(won: Won, sellers: Size, prices: Span) -> Price {
+  Price { won, sellers, parts: Parts { prices, fees: none } }
+}
+
 test "a week runs from Monday to Sunday" {
   offers: List<(Str, Int, Offer)> = [
     ("a", 7, asking(150)),
@@ -27,13 +31,13 @@ test "a week runs from Monday to Sunday" {
     ("a", 6, asking(110)),
   ]
   expect catalog_of(offers).weeks("laptops") == [day(-7), monday, day(7)]
-  expect reduced(offers)[0].price == Price { won: 105, sellers: 1 }
+  expect reduced(offers)[0].price == free_shipping(105, 1, Span { least: 100, most: 110 })
 }
 
 test "a seller who lists every day has one say" {
   var offers: List<(Str, Int, Offer)> = [("b", 0, asking(120)), ("c", 0, asking(130))]
   for offset in 0..7 { offers.push(("a", offset, asking(100))) }
-  expect reduced(offers)[0].price == Price { won: 120, sellers: 3 }
+  expect reduced(offers)[0].price == free_shipping(120, 3, Span { least: 100, most: 130 })
 }
 
 test "typos are screened out within a seller and between sellers" {
@@ -45,7 +49,7 @@ test "typos are screened out within a seller and between sellers" {
     ("c", 0, asking(12)),
     ("d", 0, :impossible),
   ]) else panic("expected one product")
-  expect gram.price == Price { won: 105, sellers: 2 }
+  expect gram.price == free_shipping(105, 2, Span { least: 100, most: 110 })
   expect gram.screened_out == [
     Quote { seller: "a", date: day(1), cost: cost(1000) },
     Quote { seller: "c", date: monday, cost: cost(12) },
@@ -61,7 +65,15 @@ test "a slip that shipping hides is screened out within a seller and between sel
     ("b", 0, asking(8300)),
     ("c", 0, asking(510, 2500)),
   ]) else panic("expected one product")
-  expect gram.price is some(price) and price.won == 8200 and price.sellers == 2
+  expect gram.price == Price {
+    won: 8200,
+    sellers: 2,
+    parts: Parts {
+      prices: Span { least: 5000, most: 8300 },
+      fees: Span { least: 3000, most: 3000 },
+    },
+  }
+
   expect gram.screened_out.map(quote => quote.cost?.delivered) == [3500, 3010]
 }
 

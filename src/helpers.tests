@@ -1,8 +1,8 @@
 // Builds weekly prices for tests.
 import random
 import time { Date }
-import ./catalog { Price }
-import ./listings { Offer }
+import ./catalog { Catalog, Price }
+import ./listings { Listing, Offer }
 import ./panel { WeekPrices }
 import ./screening { Cost, Fee, Won }
 
@@ -18,6 +18,17 @@ pub fn cost(price: Won, shipping: Fee = 0) -> Cost {
 }
 
 pub fn asking(price: Won, shipping: Fee = 0) -> Offer { :in_stock(cost(price, shipping)) }
+
+// Returns the weekly price of a product with a seller for each of these costs.
+pub fn price_from(costs: [Cost]) -> Price {
+  var catalog = Catalog.new()
+  for at, asked in costs {
+    offer: Offer = :in_stock(asked)
+    catalog.add(Listing { date: week(0), category: "c", product: "p", seller: "s{at}", offer })
+  }
+
+  catalog.products("c", week(0))[0].price else panic("the costs agree")
+}
 
 // Every price has one seller.
 pub fn weeks_of(grid: Grid) -> List<WeekPrices> {

@@ -185,6 +185,7 @@ test "weeks are published even if nobody reads the output" with scenarios {
 // The program wrote each series file from first.csv, and what it printed then is beside them. They
 // stand for the files that users hold, so never write them again. If the layout changes, add one.
 const first_layout: Str = embed "fixtures/series-1.json"
+const layout_with_parts: Str = embed "fixtures/series-2.json"
 const shown_table: Str = embed "fixtures/shown.txt"
 const shown_csv: Str = embed "fixtures/shown.csv"
 const carried_on_csv: Str = embed "fixtures/carried-on.csv"
@@ -192,8 +193,9 @@ const first_listings: Str = embed "fixtures/first.csv"
 const next_listings: Str = embed "fixtures/next.csv"
 
 test "a series that an earlier build saved prints the same, and can be carried on" with scenarios {
+  saved = each(first_layout, layout_with_parts)
   with_tool(() => {
-    write_file("index.json", first_layout)
+    write_file("index.json", saved)
     expect run_command("show index.json") == CommandResult { stdout: shown_table }
     expect run_command("show index.json --csv") == CommandResult { stdout: shown_csv }
 
@@ -311,5 +313,68 @@ test "a new model's launch isn't a rise, and its later fall is counted" with sce
   with_tool(() => {
     expect published("index", rows, ["index", "products", "links"])
       == ["100.00,2,0", "90.00,4,2", "81.00,2,2"]
+  })
+}
+
+// Five products whose prices never change.
+fn steady_rows(weeks: Size) -> List<Text> {
+  List.filled_by(5 * weeks, at => row(at / 5, "p{at % 5}", "a", 10_000 * (at % 5 + 1), 3000))
+}
+
+test "a lone seller's missing zero is set aside with a notice, though shipping hides it"
+    with scenarios {
+  cables = List.filled_by(3, number => row(number, "cable", "a", [5000, 500, 5000][number], 3000))
+  with_tool(() => {
+    write_listings("all.csv", (steady_rows(3) + cables).map(line => line[..]))
+    expect run_command("init index.json").exit_code == 0
+    run = run_command("publish index.json all.csv --through 2021-01-24 --csv")
+    expect run.stderr == "price-index: laptops: set aside 1 price that jumped\n"
+    expect run.stdout.lines()[1..] == [
+      "laptops,2021-01-04,100.00,,,,,6,0,,",
+      "laptops,2021-01-11,100.00,0.00,2021-01-04,0.00,0.00,6,5,,cable",
+      "laptops,2021-01-18,100.00,0.00,2021-01-11,0.00,0.00,6,6,,",
+    ]
+  })
+}
+
+test "one zero too many or too few, wherever it is, leaves a steady index at 100" with scenarios {
+  price = each(400, 5000, 1_290_000)
+  (typed_price, typed_fee) =
+    each((price * 10, 3000), (price / 10, 3000), (price, 30_000), (price, 300))
+  (slipped_week, rivals, rival_fee) = (each(0..3), each(0..3), each(0, 2500, 3000))
+  var rows = steady_rows(3)
+  for number in 0..3 {
+    (asked, fee) = if number == slipped_week { (typed_price, typed_fee) } else { (price, 3000) }
+    rows.push(row(number, "cable", "a", asked, fee))
+    for rival in 0..rivals {
+      rows.push(row(number, "cable", "rival {rival}", price + 3000 - rival_fee, rival_fee))
+    }
+  }
+
+  with_tool(() => {
+    expect published("index", rows, ["index"]) == ["100.00", "100.00", "100.00"]
+  })
+}
+
+test "a real change in shipping is a price change" with scenarios {
+  var rows = List<Text>()
+  for number, fee in [2500, 10_000, 0, 2500] {
+    for product in ["a", "b"] { rows.push(row(number, product, "a", 47_500, fee)) }
+  }
+
+  with_tool(() => {
+    expect published("index", rows, ["index"]) == ["100.00", "115.00", "95.00", "100.00"]
+  })
+}
+
+test "a hidden slip is caught in the first week after an earlier build's" with scenarios {
+  with_tool(() => {
+    write_file("index.json", first_layout)
+    write_listings("next.csv", [
+      "2026-10-12,케이블,HDMI 2m,누리샵,500,3000,yes",
+      "2026-10-12,케이블,USB-C 1m,누리샵,4000,3000,yes",
+    ])
+    printed = run_command("publish index.json next.csv --through 2026-10-18 --csv").stdout
+    expect csv.rows(printed, ',')[1].join(",") == "케이블,2026-10-12,,,,,,2,1,,HDMI 2m"
   })
 }

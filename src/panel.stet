@@ -1,10 +1,8 @@
 // Lines up each product's prices over a window of weeks, so that it can be compared with itself.
 import time { Date }
 import ./catalog { Price }
+import ./jumps { are_comparable }
 import ./screening { are_close }
-
-// Two isn't enough, since in a large catalog two sellers do make the same slip in the same week.
-const sellers_to_confirm_jump = 3
 
 pub data WeekPrices { week: Date, prices: Map<Text, Price> }
 
@@ -23,11 +21,16 @@ pub type Panel {
   // A price that's alone on its track is neither fitted nor counted as a link.
   claim every track in @tracks { track.points.size >= 2 }
 
-// A lone seller's typo can't be caught within its week, and shows up here as a jump. A jump is
-// believed only if several sellers agree on the price at each end of it.
-pub fn are_comparable(earlier: Price, later: Price) -> Bool {
-  are_close(earlier.won, later.won)
-    or min(earlier.sellers, later.sellers) >= sellers_to_confirm_jump
+// Says whether a price can follow a run of its product's earlier ones.
+fn continues(run: [Point], price: Price) -> Bool {
+  last = run[run.size - 1].price
+
+  // The build that saved prices without their parts could take a slip for a price change. If the
+  // run ends with one, the correction has to be let in too, or the index would keep the error.
+  are_comparable(last, price)
+    or (last.parts is none
+      and are_close(last.won, price.won)
+      and run.any(point => are_comparable(point.price, price)))
 }
 
 // A price joins the latest of its product's tracks that it's comparable with, or starts another.
@@ -37,7 +40,7 @@ pub fn Panel.new(window: [WeekPrices]) -> Panel {
   for slot, week in window {
     for product, price in week.prices {
       edit runs = by_product.get_or_insert(product, [])
-      found = runs.find_last_where(run => are_comparable(run[run.size - 1].price, price))
+      found = runs.find_last_where(run => continues(run, price))
       if found is none and not runs.is_empty() and slot == window.size - 1 { jumped.push(product) }
 
       var latest = if found is some(at) { runs.remove(at) } else { List<Point>() }

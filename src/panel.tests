@@ -1,4 +1,4 @@
-import ./helpers { Grid, weeks_of }
+import ./helpers { Grid, cost, price_from, weeks_of }
 
 fn panel_of(grid: Grid) -> Panel { Panel.new(weeks_of(grid)) }
 
@@ -20,17 +20,10 @@ test "only a jump in the newest week is named" {
   expect panel_of([[100, 980, 97], [100, 98, 9], [0, 0, 5]]).jumped == ["p1"]
 }
 
-test "a jump is believed if several sellers agree at both ends" {
-  expect are_comparable(Price { won: 1000, sellers: 3 }, Price { won: 200, sellers: 3 })
-  expect not are_comparable(Price { won: 1000, sellers: 1 }, Price { won: 200, sellers: 9 })
-  expect not are_comparable(Price { won: 1000, sellers: 9 }, Price { won: 200, sellers: 1 })
-}
-
-test "two sellers who make the same typo aren't believed" {
-  expect not are_comparable(
-    Price { won: 1_570_000, sellers: 4 },
-    Price { won: 15_700_000, sellers: 2 },
-  )
+test "a slip that an earlier build let in is followed by its correction" {
+  var window = weeks_of([[8000, 3500, 0]])
+  window[2].prices["p0"] = price_from([cost(5000, 3000)])
+  expect Panel.new(window).prices() == [[8000, 3500, 8000]]
 }
 
 test "a link needs a price in the newest week and in a marked one" {

@@ -11,7 +11,7 @@ pub fn Cost.price(self) -> Won { @delivered - @shipping }
 
 // An extra or a missing digit changes a price about tenfold. Three is halfway there on a log scale,
 // and well beyond a half-price sale.
-const typo_ratio = 3
+pub const typo_ratio = 3
 
 pub data Consensus { cost: Cost?, typos: List<Cost> }
 

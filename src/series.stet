@@ -2,7 +2,8 @@
 import json { Json }
 import time { Date }
 import ./fit { Comparison }
-import ./panel { Panel, WeekPrices, are_comparable }
+import ./jumps { are_comparable }
+import ./panel { Panel, WeekPrices }
 
 const movers_kept = 5
 
