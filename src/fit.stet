@@ -78,8 +78,8 @@ fn Equations.pin_to_zero(edit self, slot: Size) {
 
 // These are relative to the first price, so a price that never moves gives exact zeros.
 fn log_prices(track: Track) -> List<F64> {
-  first = F64(track.points[0].price.won)
-  track.points.map(point => (F64(point.price.won) / first).ln())
+  first = F64(track.points[0].won)
+  track.points.map(point => (F64(point.won) / first).ln())
 }
 
 fn share_of(track: Track, week_effects: [F64], week_weights: [F64]) -> Share {

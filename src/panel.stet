@@ -2,12 +2,12 @@
 import time { Date }
 import ./catalog { Price }
 import ./jumps { are_comparable }
-import ./screening { are_close }
+import ./screening { Won, are_close }
 
 pub data WeekPrices { week: Date, prices: Map<Text, Price> }
 
 // `slot` is the week's position in the window.
-pub data Point { slot: Size, price: Price }
+pub data Point { slot: Size, won: Won }
 
 // One product's comparable prices, oldest first.
 pub data Track { product: Text, points: List<Point> }
@@ -21,8 +21,53 @@ pub type Panel {
   // A price that's alone on its track is neither fitted nor counted as a link.
   claim every track in @tracks { track.points.size >= 2 }
 
-// Says whether a price can follow a run of its product's earlier ones.
-fn continues(run: [Point], price: Price) -> Bool {
+pub fn Panel.new(window: [WeekPrices]) -> Panel {
+  var tracks = List<Track>(), jumped = List<Text>()
+  for product, history in histories(window) {
+    runs = split_at_jumps(history)
+    for run in runs {
+      if run.size >= 2 {
+        points = run.map(seen => Point { slot: seen.slot, won: seen.price.won })
+        tracks.push(Track { product, points })
+      } else if runs.size > 1 and run[0].slot == window.size - 1 {
+        jumped.push(product)
+      }
+    }
+  }
+
+  jumped.sort()
+  Panel { slots: window.size, tracks, jumped }
+}
+
+data Sighting { slot: Size, price: read Price }
+
+// Returns each product's prices, oldest first.
+fn histories(window: [WeekPrices]) -> Map<Text, List<Sighting>> {
+  var by_product = Map<Text, List<Sighting>>()
+  for slot, week in window {
+    for product, price in week.prices {
+      by_product.get_or_insert(product, []).push(Sighting { slot, price })
+    }
+  }
+
+  by_product
+}
+
+// A price joins the latest run that it's comparable with, or starts another. So we needn't know
+// which side of a jump is the typo: it ends up alone, and the rest carry on.
+fn split_at_jumps(history: [Sighting]) -> List<List<Sighting>> {
+  var runs = List<List<Sighting>>()
+  for seen in history {
+    found = runs.find_last_where(run => continues(run, seen.price))
+    var latest = if found is some(at) { runs.remove(at) } else { List<Sighting>() }
+    latest.push(seen)
+    runs.push(latest)
+  }
+
+  runs
+}
+
+fn continues(run: [Sighting], price: Price) -> Bool {
   last = run[run.size - 1].price
 
   // The build that saved prices without their parts could take a slip for a price change. If the
@@ -30,33 +75,7 @@ fn continues(run: [Point], price: Price) -> Bool {
   are_comparable(last, price)
     or (last.parts is none
       and are_close(last.won, price.won)
-      and run.any(point => are_comparable(point.price, price)))
-}
-
-// A price joins the latest of its product's tracks that it's comparable with, or starts another.
-// So we needn't know which side of a jump is the typo: it ends up alone, and the rest carry on.
-pub fn Panel.new(window: [WeekPrices]) -> Panel {
-  var by_product = Map<Text, List<List<Point>>>(), jumped = List<Text>()
-  for slot, week in window {
-    for product, price in week.prices {
-      edit runs = by_product.get_or_insert(product, [])
-      found = runs.find_last_where(run => continues(run, price))
-      if found is none and not runs.is_empty() and slot == window.size - 1 { jumped.push(product) }
-
-      var latest = if found is some(at) { runs.remove(at) } else { List<Point>() }
-      latest.push(Point { slot, price })
-      runs.push(latest)
-    }
-  }
-
-  var tracks = List<Track>()
-  for product, runs in by_product {
-    for points in runs {
-      if points.size >= 2 { tracks.push(Track { product, points }) }
-    }
-  }
-
-  Panel { slots: window.size, tracks, jumped }
+      and run.any(seen => are_comparable(seen.price, price)))
 }
 
 // Counts the products that have comparable prices in the newest week and in a marked one.

@@ -3,7 +3,7 @@ import ./helpers { Grid, cost, price_from, weeks_of }
 fn panel_of(grid: Grid) -> Panel { Panel.new(weeks_of(grid)) }
 
 fn Panel.prices(self) -> Grid {
-  @tracks.map(track => track.points.map(point => Int(point.price.won)))
+  @tracks.map(track => track.points.map(point => Int(point.won)))
 }
 
 test "a track spans gaps, and needs two prices" {
@@ -18,6 +18,7 @@ test "a lone seller's typo is left out, whichever week it's in" {
 
 test "only a jump in the newest week is named" {
   expect panel_of([[100, 980, 97], [100, 98, 9], [0, 0, 5]]).jumped == ["p1"]
+  expect panel_of([[0, 100, 9], [100, 100, 9]]).jumped == ["p0", "p1"]
 }
 
 test "a slip that an earlier build let in is followed by its correction" {
