@@ -1,7 +1,9 @@
 // Reduces listings to one delivered price for each product and week.
+part proofs/catalog
+
 import time { Date }
 import ./listings { Listing }
-import ./screening { Cost, Won, consensus }
+import ./screening { Consensus, Cost, Won, agree, all_agree, consensus }
 
 // `sellers` is how many sellers agree on the price. `parts` is none if an earlier build saved it.
 pub data Price { won: Won, sellers: Size, parts: Parts? = none }
@@ -24,9 +26,28 @@ pub type Catalog {
 
 pub fn Catalog.new() -> Catalog { Catalog {} }
 
+spec fn Catalog.quotes_for(self, category: Text, week: Date, product: Text) -> [Quote] {
+  by_product = @quotes.get((category, week)) else return []
+  by_product.get(product) else []
+}
+
 pub fn Catalog.add(edit self, listing: Listing) {
   // Prices are made from the quotes alone, so a listing that's out of stock never counts.
   claim if listing.offer is :out_of_stock { identical(@quotes, old @quotes) }
+
+  // One that's in stock is quoted at its cost, for its own product and week and for no other.
+  claim if listing.offer is :in_stock(cost) {
+    every category: Text, week: Date, product: Text {
+      @quotes_for(category, week, product)
+        == (old self).quotes_for(category, week, product)
+          + if (category, week, product)
+              == (listing.category, listing.date.monday(), listing.product) {
+                [Quote { seller: listing.seller, date: listing.date, cost }]
+              } else {
+                []
+              }
+    }
+  }
 
   week = listing.date.monday()
   @listed_weeks.get_or_insert(listing.category, Set()).add(week)
@@ -51,28 +72,63 @@ pub fn Catalog.weeks(self, category: Str) -> List<Date> {
 
 // Returns the products that were in stock that week, in order of name.
 pub fn Catalog.products(self, category: Str, week: Date) -> List<ProductWeek> {
+  // Each product's price is made from its own quotes for that week, and none is left out.
+  claim every reduced in result {
+    reduced == reduce(reduced.product, @quotes_for(category, week, reduced.product))
+  }
+
+  claim every product: Text {
+    @quotes_for(category, week, product).is_empty() or result.any(each => each.product == product)
+  }
+
   by_product = @quotes.get((category, week)) else return []
   by_product.map((product, quotes) => reduce(product, quotes)).sorted_by(each => each.product[..])
 }
 
+// Some quote asks no more than this, and some quote no less.
+spec fn spans(quotes: [Quote], won: Int) -> Bool {
+  (any quote in quotes { quote.cost is some(cost) and cost.delivered <= won })
+    and (any quote in quotes { quote.cost is some(cost) and cost.delivered >= won })
+}
+
+spec fn quotes_agree(quotes: [Quote]) -> Bool {
+  every a in quotes {
+    every b in quotes {
+      a.cost is some(one) and b.cost is some(other) and agree(one, other)
+    }
+  }
+}
+
 // Each seller's quotes are reduced first, so that listing a product often gives it no more say.
 fn reduce(product: Str, quotes: [Quote]) -> ProductWeek {
-  // Exports that overlap repeat some listings.
-  var distinct = quotes.sorted_by(quote => {
-    (quote.seller[..], quote.date, quote.cost?.delivered else 0, quote.cost?.shipping else 0)
-  })
+  claim result.product == product
 
-  distinct.dedup_by(quote => (quote.seller[..], quote.date, quote.cost?.delivered))
+  // A price is never outside the range of what was quoted.
+  claim if result.price is some(price) { spans(quotes, price.won) }
 
+  // If the quotes agree with each other, they all count, and there's a price.
+  claim if quotes_agree(quotes) {
+    result.screened_out.is_empty() and (result.price is none) == quotes.is_empty()
+  }
+
+  distinct = without_repeats(quotes)
   by_seller = distinct.chunks_by(quote => quote.seller[..]).list()
-  seller_views = by_seller.map(own => consensus(own.filter_map(quote => quote.cost)))
+  seller_views = by_seller.map(own => seller_view(own))
   seller_costs = seller_views.filter_map(view => view.cost)
   market = consensus(seller_costs)
+  proof views_within_quotes(quotes, by_seller, seller_views)
+  prove if quotes_agree(quotes) { all_agree(seller_costs) } by {
+    views_agree(quotes, by_seller, seller_views)
+  }
 
   var counted = List<Cost>(), screened_out = List<Quote>()
   for at, view in seller_views {
+    invariant if quotes_agree(quotes) { screened_out.is_empty() }
+
     is_trusted = view.cost is some(usual) and not market.typos.has(usual)
     for quote in by_seller[at] {
+      invariant if quotes_agree(quotes) { screened_out.is_empty() }
+
       if is_trusted and quote.cost is some(cost) and not view.typos.has(cost) {
         counted.push(cost)
       } else {
@@ -84,6 +140,42 @@ fn reduce(product: Str, quotes: [Quote]) -> ProductWeek {
   sellers = seller_costs.size - market.typos.size
   price = market.cost.map(cost => Price { won: cost.delivered, sellers, parts: parts_of(counted) })
   ProductWeek { product, price, screened_out }
+}
+
+// Exports that overlap repeat some listings. This returns each one once, in order of seller.
+fn without_repeats(quotes: [Quote]) -> List<Quote> {
+  claim every quote in result { quotes.has(quote) }
+  claim every quote in quotes {
+    any kept in result {
+      kept.seller == quote.seller
+        and kept.date == quote.date
+        and kept.cost?.delivered == quote.cost?.delivered
+    }
+  }
+
+  var distinct = quotes.sorted_by(quote => {
+    (quote.seller[..], quote.date, quote.cost?.delivered else 0, quote.cost?.shipping else 0)
+  })
+
+  distinct.dedup_by(quote => (quote.seller[..], quote.date, quote.cost?.delivered))
+  distinct
+}
+
+// Whatever agrees with all of the quotes agrees with this cost.
+spec fn is_typical(typical: Cost, quotes: [Quote]) -> Bool {
+  every other: Cost {
+    agree(other, typical)
+      or any quote in quotes { quote.cost is some(cost) and not agree(other, cost) }
+  }
+}
+
+fn seller_view(own: [Quote]) -> Consensus {
+  claim if result.cost is some(agreed) { spans(own, agreed.delivered) and is_typical(agreed, own) }
+  claim if quotes_agree(own) {
+    result.typos.is_empty() and (result.cost is none) == own.is_empty()
+  }
+
+  consensus(own.filter_map(quote => quote.cost))
 }
 
 fn parts_of(costs: [Cost]) -> Parts? {

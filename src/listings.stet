@@ -44,8 +44,30 @@ pub fn each_listing(text: Str, handle: fn(Listing)) {
   }
 }
 
+// The number in a cell that has only digits and commas.
+spec fn amount_in(cell: Str) -> Int? {
+  digits = cell.replace(",", "")
+  if every byte in digits { '0' <= byte <= '9' } { parsed_int(digits) } else { none }
+}
+
 fn Row.offer(self, line: Int) -> Offer {
   claim if not @in_stock { succeeds and result is :out_of_stock }
+
+  // A row that's in stock costs its price plus its shipping, and is refused if it lacks either.
+  claim if @in_stock {
+    if amount_in(@price) is some(price) and amount_in(@shipping) is some(shipping) {
+      succeeds
+        and if 1 <= price and price + shipping <= Int.max_value() {
+          result is :in_stock(cost)
+            and cost.delivered == price + shipping
+            and cost.shipping == shipping
+        } else {
+          result is :impossible
+        }
+    } else {
+      fails
+    }
+  }
 
   if not @in_stock { return :out_of_stock }
   price_digits = amount_digits(@price, "price", line)

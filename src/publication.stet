@@ -100,6 +100,12 @@ fn catch_up(
 }
 
 fn week_prices(week: Date, products: [ProductWeek]) -> WeekPrices {
+  claim result.week == week
+  claim every reduced in products { reduced.price is none or result.prices.has(reduced.product) }
+  claim every product, price in result.prices {
+    products.any(reduced => reduced.product == product and reduced.price == price)
+  }
+
   var prices = Map<Text, Price>()
   for reduced in products {
     if reduced.price is some(price) { prices[reduced.product] = price }

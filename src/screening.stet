@@ -66,6 +66,20 @@ fn Middle.admits(self, cost: Cost) -> Bool {
     and not (look_mistyped(cost, @cheaper) and look_mistyped(cost, @dearer))
 }
 
+// Neither is more than three times the other, with shipping or without it.
+pub spec fn agree(a: Cost, b: Cost) -> Bool {
+  a.delivered <= 3 * b.delivered
+    and b.delivered <= 3 * a.delivered
+    and a.delivered - a.shipping <= 3 * (b.delivered - b.shipping)
+    and b.delivered - b.shipping <= 3 * (a.delivered - a.shipping)
+}
+
+pub spec fn all_agree(costs: [Cost]) -> Bool {
+  every a in costs {
+    every b in costs { agree(a, b) }
+  }
+}
+
 // Returns the median of the costs that are close to the middle, and the others as typos.
 pub fn consensus(costs: [Cost]) -> Consensus {
   // The price is within the range of those that passed the screen.
@@ -79,12 +93,15 @@ pub fn consensus(costs: [Cost]) -> Consensus {
   }
 
   // Prices that agree with each other, with shipping and without, are never thrown out.
-  claim if every a in costs {
-    every b in costs {
-      a.delivered <= 3 * b.delivered and a.price() <= 3 * b.price()
-    }
-  } {
+  claim if all_agree(costs) {
     result.typos.is_empty() and (result.cost is none) == costs.is_empty()
+  }
+
+  // What agrees with all the costs agrees with their median.
+  claim if result.cost is some(agreed) {
+    every other: Cost {
+      agree(other, agreed) or any cost in costs { not agree(other, cost) }
+    }
   }
 
   // This is only for speed, since most sellers list a product once a week.
