@@ -1,4 +1,6 @@
 // Lines up each product's prices over a window of weeks, so that it can be compared with itself.
+part proofs/panel
+
 import time { Date }
 import ./catalog { Price }
 import ./jumps { are_comparable }
@@ -21,18 +23,90 @@ pub type Panel {
   // A price that's alone on its track is neither fitted nor counted as a link.
   claim every track in @tracks { track.points.size >= 2 }
 
-pub fn Panel.new(window: [WeekPrices]) -> Panel {
-  var tracks = List<Track>(), jumped = List<Text>()
-  for product, history in histories(window) {
-    runs = split_at_jumps(history)
-    for run in runs {
-      if run.size >= 2 {
-        points = run.map(seen => Point { slot: seen.slot, won: seen.price.won })
-        tracks.push(Track { product, points })
-      } else if runs.size > 1 and run[0].slot == window.size - 1 {
-        jumped.push(product)
+pub spec fn weeks_seen(product: Text, window: [WeekPrices]) -> Int {
+  window.count(week => week.prices.has(product))
+}
+
+// The track has the product's own prices, from two weeks or more, and at most one from each.
+pub spec fn is_drawn_from(track: Track, window: [WeekPrices]) -> Bool {
+  points = track.points
+  points.size >= 2
+    and (every at in 1..points.size { points[at - 1].slot < points[at].slot })
+    and every point in points {
+      point.slot < window.size
+        and window[point.slot].prices.get(track.product) is some(price)
+        and price.won == point.won
+    }
+}
+
+spec fn Track.covers(self, slot: Int) -> Bool {
+  any point in @points { point.slot == slot }
+}
+
+// No product has a week on two tracks.
+spec fn are_separate(tracks: [Track]) -> Bool {
+  every i, one in tracks {
+    every j, other in tracks {
+      i == j
+        or one.product != other.product
+        or every point in one.points { not other.covers(point.slot) }
+    }
+  }
+}
+
+pub spec fn never_jumps(product: Text, window: [WeekPrices]) -> Bool {
+  every one in window {
+    every other in window {
+      if one.prices.get(product) is some(a) and other.prices.get(product) is some(b) {
+        are_comparable(a, b)
       }
     }
+  }
+}
+
+// If the product never jumps, any two of its weeks share a track.
+spec fn is_lined_up(product: Text, window: [WeekPrices], tracks: [Track]) -> Bool {
+  not never_jumps(product, window) or every late in 0..window.size {
+    every early in 0..late {
+      if window[early].prices.has(product) and window[late].prices.has(product) {
+        any track in tracks {
+          track.product == product and track.covers(early) and track.covers(late)
+        }
+      }
+    }
+  }
+}
+
+pub fn Panel.new(window: [WeekPrices]) -> Panel {
+  // A product that's seen in only one week is on no track, and the fit reads nothing else.
+  claim every track in result.tracks { weeks_seen(track.product, window) >= 2 } by {
+    seen_twice(track, window)
+  }
+
+  claim result.slots == window.size
+  claim every track in result.tracks { is_drawn_from(track, window) }
+  claim are_separate(result.tracks)
+  claim every product: Text { is_lined_up(product, window, result.tracks) }
+
+  var tracks = List<Track>(), jumped = List<Text>()
+  by_product = histories(window)
+  for product, history in by_product {
+    invariant every track in tracks {
+      is_drawn_from(track, window) and not _rest.has(track.product)
+    }
+
+    invariant are_separate(tracks)
+    invariant every done, _ in by_product { _rest.has(done) or is_lined_up(done, window, tracks) }
+
+    runs = split_at_jumps(history)
+    if runs.size > 1 and runs[runs.size - 1] is [alone] and alone.slot == window.size - 1 {
+      jumped.push(product)
+    }
+
+    own = tracks_of(product, runs)
+    proof own_tracks_are_right(window, product, history, runs, own)
+    proof tracks_join(window, tracks, own, product)
+    tracks.append(own)
   }
 
   jumped.sort()
@@ -43,9 +117,51 @@ data Sighting { slot: Size, price: read Price }
 
 // Returns each product's prices, oldest first.
 fn histories(window: [WeekPrices]) -> Map<Text, List<Sighting>> {
+  claim every product, history in result {
+    is_rising(history) and are_seen_in(history, product, window)
+  }
+
+  claim every slot, week in window {
+    every product, _ in week.prices {
+      result.get(product) is some(history) and has_slot(history, slot)
+    }
+  }
+
   var by_product = Map<Text, List<Sighting>>()
   for slot, week in window {
+    invariant every product, history in by_product {
+      is_rising(history)
+        and are_seen_in(history, product, window)
+        and every seen in history { seen.slot < slot }
+    }
+
+    invariant every done in 0..slot {
+      every product, _ in window[done].prices {
+        by_product.get(product) is some(history) and has_slot(history, done)
+      }
+    }
+
     for product, price in week.prices {
+      invariant every name, history in by_product {
+        is_rising(history) and are_seen_in(history, name, window)
+      }
+
+      invariant every name, history in by_product {
+        every seen in history {
+          seen.slot < slot or (seen.slot == slot and not _rest.has(name))
+        }
+      }
+
+      invariant every done in 0..slot {
+        every name, _ in window[done].prices {
+          by_product.get(name) is some(history) and has_slot(history, done)
+        }
+      }
+
+      invariant every name, _ in week.prices {
+        _rest.has(name) or (by_product.get(name) is some(history) and has_slot(history, slot))
+      }
+
       by_product.get_or_insert(product, []).push(Sighting { slot, price })
     }
   }
@@ -56,8 +172,19 @@ fn histories(window: [WeekPrices]) -> Map<Text, List<Sighting>> {
 // A price joins the latest run that it's comparable with, or starts another. So we needn't know
 // which side of a jump is the typo: it ends up alone, and the rest carry on.
 fn split_at_jumps(history: [Sighting]) -> List<List<Sighting>> {
+  proved require is_rising(history)
+  claim are_runs_of(result, history)
+  claim if is_steady(history) and not history.is_empty() {
+    result.size == 1 and result[0] == history
+  }
+
   var runs = List<List<Sighting>>()
-  for seen in history {
+  for done, seen in history {
+    invariant are_runs_of(runs, history[..done])
+    invariant if is_steady(history) {
+      if done == 0 { runs.is_empty() } else { runs.size == 1 and runs[0] == history[..done] }
+    }
+
     found = runs.find_last_where(run => continues(run, seen.price))
     var latest = if found is some(at) { runs.remove(at) } else { List<Sighting>() }
     latest.push(seen)
@@ -65,6 +192,38 @@ fn split_at_jumps(history: [Sighting]) -> List<List<Sighting>> {
   }
 
   runs
+}
+
+fn tracks_of(product: Text, runs: [List<Sighting>]) -> List<Track> {
+  proved require share_no_slot(runs)
+  claim every track in result {
+    any run in runs { is_track_of(track, product, run) }
+  }
+
+  claim every run in runs {
+    run.size < 2 or any track in result { is_track_of(track, product, run) }
+  }
+
+  claim are_separate(result)
+
+  var tracks = List<Track>()
+  for done, run in runs {
+    invariant every track in tracks {
+      any at in 0..done { is_track_of(track, product, runs[at]) }
+    }
+
+    invariant every at in 0..done {
+      runs[at].size < 2 or any track in tracks { is_track_of(track, product, runs[at]) }
+    }
+
+    invariant are_separate(tracks)
+
+    if run.size < 2 { continue }
+    points = run.map(seen => Point { slot: seen.slot, won: seen.price.won })
+    tracks.push(Track { product, points })
+  }
+
+  tracks
 }
 
 fn continues(run: [Sighting], price: Price) -> Bool {

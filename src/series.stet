@@ -3,7 +3,7 @@ import json { Json }
 import time { Date }
 import ./fit { Comparison }
 import ./jumps { are_comparable }
-import ./panel { Panel, WeekPrices }
+import ./panel { Panel, WeekPrices, weeks_seen }
 
 const movers_kept = 5
 
@@ -92,6 +92,9 @@ fn Series.start_if_linked(edit self, rules: Rules) {
 }
 
 fn in_common(earlier: WeekPrices, later: WeekPrices) -> Size {
+  // A product that's in only one of the weeks doesn't help to start a series.
+  claim result <= later.prices.count((product, _) => earlier.prices.has(product))
+
   later.prices.count((product, price) => {
     earlier.prices.get(product) is some(before) and are_comparable(before, price)
   })
@@ -118,6 +121,9 @@ fn Series.log_index_of(self, week: Date) -> F64? {
 // This is a movement splice. The new fit has its own view of the earlier weeks, but only its change
 // since the latest published one is used.
 fn Series.splice(edit self, panel: Panel, links: AtLeastTwo) -> Estimate {
+  // A product that's seen in only one week never reaches the fit.
+  proved require every track in panel.tracks { weeks_seen(track.product, @window) >= 2 }
+
   (anchor, published) = @anchor(panel)
   comparison = fit.compare(panel, anchor)
 
