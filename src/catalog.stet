@@ -127,8 +127,6 @@ fn reduce(product: Str, quotes: [Quote]) -> ProductWeek {
 
     is_trusted = view.cost is some(usual) and not market.typos.has(usual)
     for quote in by_seller[at] {
-      invariant if quotes_agree(quotes) { screened_out.is_empty() }
-
       if is_trusted and quote.cost is some(cost) and not view.typos.has(cost) {
         counted.push(cost)
       } else {

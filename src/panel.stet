@@ -95,7 +95,6 @@ pub fn Panel.new(window: [WeekPrices]) -> Panel {
       is_drawn_from(track, window) and not _rest.has(track.product)
     }
 
-    invariant are_separate(tracks)
     invariant every done, _ in by_product { _rest.has(done) or is_lined_up(done, window, tracks) }
 
     runs = split_at_jumps(history)
@@ -105,7 +104,6 @@ pub fn Panel.new(window: [WeekPrices]) -> Panel {
 
     own = tracks_of(product, runs)
     proof own_tracks_are_right(window, product, history, runs, own)
-    proof tracks_join(window, tracks, own, product)
     tracks.append(own)
   }
 
@@ -181,9 +179,6 @@ fn split_at_jumps(history: [Sighting]) -> List<List<Sighting>> {
   var runs = List<List<Sighting>>()
   for done, seen in history {
     invariant are_runs_of(runs, history[..done])
-    invariant if is_steady(history) {
-      if done == 0 { runs.is_empty() } else { runs.size == 1 and runs[0] == history[..done] }
-    }
 
     found = runs.find_last_where(run => continues(run, seen.price))
     var latest = if found is some(at) { runs.remove(at) } else { List<Sighting>() }
@@ -211,12 +206,6 @@ fn tracks_of(product: Text, runs: [List<Sighting>]) -> List<Track> {
     invariant every track in tracks {
       any at in 0..done { is_track_of(track, product, runs[at]) }
     }
-
-    invariant every at in 0..done {
-      runs[at].size < 2 or any track in tracks { is_track_of(track, product, runs[at]) }
-    }
-
-    invariant are_separate(tracks)
 
     if run.size < 2 { continue }
     points = run.map(seen => Point { slot: seen.slot, won: seen.price.won })

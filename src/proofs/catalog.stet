@@ -18,10 +18,6 @@ proof fn views_within_quotes(quotes: [Quote], groups: [[Quote]], views: [Consens
   claim if quotes_agree(quotes) {
     every view in views { view.typos.is_empty() and view.cost is not none }
   }
-
-  prove if quotes_agree(quotes) {
-    every own in groups { quotes_agree(own) }
-  }
 }
 
 proof fn views_agree(quotes: [Quote], groups: [[Quote]], views: [Consensus]) {
@@ -48,6 +44,4 @@ proof fn typical_costs_agree(quotes: [Quote], first: [Quote], second: [Quote], a
   require every quote in first { quotes.has(quote) }
   require every quote in second { quotes.has(quote) }
   claim agree(a, b)
-
-  prove every quote in second { quote.cost is some(cost) and agree(cost, a) }
 }

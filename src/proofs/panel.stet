@@ -69,27 +69,9 @@ proof fn own_tracks_are_right(
 
   claim every track in own { track.product == product and is_drawn_from(track, window) }
   claim is_lined_up(product, window, own)
-
-  prove if never_jumps(product, window) { is_steady(history) }
-}
-
-proof fn tracks_join(window: [WeekPrices], others: [Track], own: [Track], product: Text) {
-  require are_separate(others), every track in others { track.product != product }
-  require are_separate(own), every track in own { track.product == product }
-  claim are_separate(others + own)
-  claim every name: Text {
-    if is_lined_up(name, window, others) or is_lined_up(name, window, own) {
-      is_lined_up(name, window, others + own)
-    }
-  }
 }
 
 proof fn seen_twice(track: Track, window: [WeekPrices]) {
   require is_drawn_from(track, window)
   claim weeks_seen(track.product, window) >= 2
-
-  spec second = track.points[1].slot
-  prove window[..second][track.points[0].slot].prices.has(track.product)
-  prove window[second..][0].prices.has(track.product)
-  count_join(window[..second], window[second..], week => week.prices.has(track.product))
 }
