@@ -226,9 +226,17 @@ fn continues(run: [Sighting], price: Price) -> Bool {
       and run.any(seen => are_comparable(seen.price, price)))
 }
 
+// The product has a price in a marked week before the newest.
+pub spec fn was_priced(product: Text, window: [WeekPrices], is_marked: [Bool]) -> Bool {
+  any slot in 0..min(window.size - 1, is_marked.size) {
+    is_marked[slot] and window[slot].prices.has(product)
+  }
+}
+
 // Counts the products that have comparable prices in the newest week and in a marked one.
 pub fn Panel.links(self, is_marked: [Bool]) -> Size {
   require is_marked.size == @slots
+  claim result == @tracks.count(track => is_linking(track, is_marked))
 
   @tracks.count(track => {
     track.points.any(point => point.slot == @slots - 1)

@@ -3,7 +3,7 @@ import json { Json }
 import time { Date }
 import ./fit { Comparison }
 import ./jumps { are_comparable }
-import ./panel { Panel, WeekPrices, weeks_seen }
+import ./panel { Panel, WeekPrices, links_count_products, never_jumps, weeks_seen }
 
 const movers_kept = 5
 
@@ -68,6 +68,16 @@ pub fn Series.is_broken(self, rules: Rules) -> Bool {
 // Adds the week after the last one, and publishes it unless the series still has no base.
 pub fn Series.add_week(edit self, take prices: WeekPrices, rules: Rules) {
   claim extends(@entries, old @entries)
+  claim every at in old @entries.size..@entries.size {
+    if at == 0 { @entries[at].outcome is :base } else { is_blank_if_thin(@entries[at], rules) }
+  }
+
+  // Once there's a base, the week is always published, and is judged by the latest weeks.
+  claim if not (old @entries).is_empty() and old @window.size <= rules.window {
+    @entries.size == old @entries.size + 1
+      and identical(@window, (old @window + [old prices]).last_items(rules.window))
+      and counts_links(@entries[@entries.size - 1], @window, old @entries)
+  }
 
   @window.push(prices)
   if @window.size > rules.window { _ = @window.remove(0) }
@@ -100,15 +110,52 @@ fn in_common(earlier: WeekPrices, later: WeekPrices) -> Size {
   })
 }
 
+pub spec fn is_blank_if_thin(entry: Entry, rules: Rules) -> Bool {
+  if entry.links < rules.min_links { entry.outcome is :blank } else { entry.outcome is :linked(_) }
+}
+
+// The product had a price in an earlier week of the window, and that week has an index.
+spec fn may_link(product: Text, window: [WeekPrices], entries: [Entry]) -> Bool {
+  any slot in 0..window.size - 1 {
+    window[slot].prices.has(product)
+      and entries.last_where(entry => entry.week == window[slot].week) is some(then)
+      and then.outcome is not :blank
+  }
+}
+
+// The entry is for the newest week. Of that week's products, its links count none but those that
+// may link, and leave one of those out only if its price jumped.
+spec fn counts_links(entry: Entry, window: [WeekPrices], entries: [Entry]) -> Bool {
+  newest = window.last() else return false
+  products = newest.prices.keys()
+  entry.week == newest.week
+    and entry.links <= products.count(product => may_link(product, window, entries))
+    and entry.links >= products.count(
+      product => may_link(product, window, entries) and never_jumps(product, window)
+    )
+}
+
 fn Series.publish_newest(edit self, rules: Rules) {
+  require not @window.is_empty()
   claim extends(@entries, old @entries) and @entries.size == old @entries.size + 1
 
   // The week is blank if it has too few links, and only then.
-  claim @entries.last() is some(entry)
-    and (entry.outcome is :blank) == (entry.links < rules.min_links)
+  claim @entries.last() is some(entry) and is_blank_if_thin(entry, rules)
+  claim identical(@window, old @window)
+  claim @entries.last() is some(entry) and counts_links(entry, @window, old @entries)
 
   panel = Panel.new(@window)
-  links = panel.links(@window.map(each => @log_index_of(each.week) is not none))
+  is_published = @window.map(each => @log_index_of(each.week) is not none)
+  links = panel.links(is_published)
+  proof {
+    links_count_products(
+      panel.tracks,
+      @window,
+      is_published,
+      product => may_link(product, @window, @entries),
+    )
+  }
+
   outcome: Outcome = if links < rules.min_links { :blank } else { :linked(@splice(panel, links)) }
   WeekPrices { week, prices } = @window[@window.size - 1]
   @entries.push(Entry { week, products: prices.size, links, jumped: panel.jumped, outcome })

@@ -92,6 +92,40 @@ test "links match a count made straight from the prices" (seed: Int) {
   }
 }
 
+test "links and prices set aside match a plain count when prices jump" (seed: Int) {
+  // A product's prices are within twice each other, before some get one or two extra zeros. So two
+  // of them are comparable exactly if they got the same number.
+  var rng = random.new(seed), grid = random_grid(seed, 5, 10), zeros = Grid()
+  for edit row in grid {
+    extra = row.map(_ => if rng.chance(0.3) { rng.between(1, 2) } else { 0 })
+    for at, count in extra { row[at] *= (10).pow(count) }
+    zeros.push(extra)
+  }
+
+  min_links: AtLeastTwo = each(2, 3)
+  entries = series_of(grid, Rules { window: 4, min_links }).entries
+  first = 10 - entries.size
+  for now in first + 1..10 {
+    var links = 0, jumped = List<Text>()
+    for product, row in grid {
+      if row[now] == 0 { continue }
+      earlier =
+        List.filled_by(now, at => at).filter(at => at >= max(first, now - 3) and row[at] > 0)
+      alike = earlier.filter(at => zeros[product][at] == zeros[product][now])
+      if alike.any(at => entries[at - first].outcome is not :blank) { links += 1 }
+      if alike.is_empty() and not earlier.is_empty() { jumped.push("p{product}") }
+    }
+
+    entry = entries[now - first]
+    expect (entry.week, entry.links, entry.jumped) == (week(now), links, jumped)
+    expect (entry.outcome is :blank) == (links < min_links)
+  }
+}
+
+test "products that jumped don't start a series" {
+  expect series_of([[100, 1000, 900], [100, 100, 90]]).entries[0].week == week(1)
+}
+
 fn last_estimate(grid: Grid) -> Estimate {
   some(:linked(estimate)) = series_of(grid).entries.last()?.outcome else panic("expected an index")
   estimate
