@@ -12,6 +12,25 @@ pub data Price { won: Won, sellers: Size, parts: Parts? = none }
 pub data Parts { prices: Span, fees: Span? }
 pub data Span { least: Won, most: Won }
 
+// The price is that of a single listing, with this cost.
+pub spec fn is_only(price: Price, cost: Cost) -> Bool {
+  price.won == cost.delivered
+    and price.sellers == 1
+    and price.parts is some(parts)
+    and are_parts_of(parts, cost)
+}
+
+spec fn are_parts_of(parts: Parts, cost: Cost) -> Bool {
+  typed = cost.delivered - cost.shipping
+  parts.prices.least == typed
+    and parts.prices.most == typed
+    and if parts.fees is some(paid) {
+      paid.least == cost.shipping and paid.most == cost.shipping
+    } else {
+      cost.shipping == 0
+    }
+}
+
 // What an in-stock listing asks. An impossible price is none.
 pub data Quote { seller: Text, date: Date, cost: Cost? }
 
@@ -111,30 +130,32 @@ fn reduce(product: Str, quotes: [Quote]) -> ProductWeek {
     result.screened_out.is_empty() and (result.price is none) == quotes.is_empty()
   }
 
+  claim if quotes is [only] and only.cost is some(cost) {
+    result.price is some(price) and is_only(price, cost)
+  }
+
   distinct = without_repeats(quotes)
   by_seller = distinct.chunks_by(quote => quote.seller[..]).list()
   seller_views = by_seller.map(own => seller_view(own))
   seller_costs = seller_views.filter_map(view => view.cost)
   market = consensus(seller_costs)
+  prove if quotes is [only] { distinct == [only] }
+  prove if quotes is [only] { by_seller.size == 1 and by_seller[0] == [only] }
+  prove if quotes is [only] and only.cost is some(cost) {
+    seller_views.size == 1 and seller_views[0].cost == cost and seller_views[0].typos.is_empty()
+  }
+
+  prove if quotes is [only] and only.cost is some(cost) { seller_costs == [cost] }
+  prove if quotes is [only] and only.cost is some(cost) {
+    market.cost == cost and market.typos.is_empty()
+  }
+
   proof views_within_quotes(quotes, by_seller, seller_views)
   prove if quotes_agree(quotes) { all_agree(seller_costs) } by {
     views_agree(quotes, by_seller, seller_views)
   }
 
-  var counted = List<Cost>(), screened_out = List<Quote>()
-  for at, view in seller_views {
-    invariant if quotes_agree(quotes) { screened_out.is_empty() }
-
-    is_trusted = view.cost is some(usual) and not market.typos.has(usual)
-    for quote in by_seller[at] {
-      if is_trusted and quote.cost is some(cost) and not view.typos.has(cost) {
-        counted.push(cost)
-      } else {
-        screened_out.push(quote)
-      }
-    }
-  }
-
+  (counted, screened_out) = sort_out(by_seller, seller_views, market)
   sellers = seller_costs.size - market.typos.size
   price = market.cost.map(cost => Price { won: cost.delivered, sellers, parts: parts_of(counted) })
   ProductWeek { product, price, screened_out }
@@ -176,7 +197,44 @@ fn seller_view(own: [Quote]) -> Consensus {
   consensus(own.filter_map(quote => quote.cost))
 }
 
+// Returns the costs that passed both screens, and the quotes that didn't.
+fn sort_out(
+  by_seller: [[Quote]],
+  views: [Consensus],
+  market: Consensus,
+) -> (List<Cost>, List<Quote>) {
+  require by_seller.size == views.size
+  spec all_pass = market.typos.is_empty() and every at, view in views {
+    view.typos.is_empty()
+      and view.cost is not none
+      and every quote in by_seller[at] { quote.cost is not none }
+  }
+
+  claim if all_pass { result.1.is_empty() }
+  claim if all_pass and by_seller is [[only]] { result.0 is [cost] and only.cost == cost }
+
+  var counted = List<Cost>(), screened_out = List<Quote>()
+  for at, view in views {
+    invariant if all_pass and by_seller is [[only]] {
+      counted.size == at and every cost in counted { only.cost == cost }
+    }
+
+    is_trusted = view.cost is some(usual) and not market.typos.has(usual)
+    for quote in by_seller[at] {
+      if is_trusted and quote.cost is some(cost) and not view.typos.has(cost) {
+        counted.push(cost)
+      } else {
+        screened_out.push(quote)
+      }
+    }
+  }
+
+  (counted, screened_out)
+}
+
 fn parts_of(costs: [Cost]) -> Parts? {
+  claim if costs is [only] { result is some(parts) and are_parts_of(parts, only) }
+
   Parts {
     prices: try span_of(costs.map(cost => cost.price())),
     fees: span_of(costs.filter_map(cost => Won.of(cost.shipping))),

@@ -1,7 +1,7 @@
 // Decides whether a product's prices in two weeks can be compared. A lone seller's typo can't be
 // caught within its week, and shows up here as a jump.
-import ./catalog { Parts, Price, Span }
-import ./screening { Won, are_close, typo_ratio }
+import ./catalog { Parts, Price, Span, is_only }
+import ./screening { Cost, Won, agree, are_close, typo_ratio }
 
 // Two isn't enough, since in a large catalog two sellers do make the same slip in the same week.
 const sellers_to_confirm_jump = 3
@@ -9,8 +9,44 @@ const sellers_to_confirm_jump = 3
 // Honest shipping fees differ more than prices do, as a parcel's 2,500 and a courier's 10,000.
 const fee_typo_ratio = 5
 
+// `typed` is `meant` with a zero added or its last digit dropped.
+spec fn is_mistyped(typed: Int, meant: Int) -> Bool { typed == 10 * meant or typed == meant / 10 }
+
+// `price` comes from one listing. What its seller meant was within three times the lowest price
+// behind `other`, or was its lowest or highest fee, and a zero slipped in that amount.
+spec fn has_slip(price: Price, other: Price) -> Bool {
+  other.parts is some(Parts { prices, fees }) and any typed: Cost, meant: Won {
+    is_only(price, typed)
+      and ((is_mistyped(typed.delivered - typed.shipping, meant)
+          and prices.least <= 3 * meant
+          and meant <= 3 * prices.least)
+        or (typed.shipping > 0
+          and is_mistyped(typed.shipping, meant)
+          and fees is some(paid)
+          and (meant == paid.least or meant == paid.most)))
+  }
+}
+
 // A jump is believed only if several sellers agree on the price at each end of it.
 pub fn are_comparable(earlier: Price, later: Price) -> Bool {
+  // A lone seller's slipped zero is never compared with a sound price, whichever comes first.
+  claim if earlier.won != later.won and (has_slip(earlier, later) or has_slip(later, earlier)) {
+    not result
+  }
+
+  // A price that stays the same is never a jump, and nor is a lone seller's ordinary change.
+  claim if earlier.won == later.won { result }
+  claim every was: Cost, now: Cost {
+    if is_only(earlier, was)
+        and is_only(later, now)
+        and agree(was, now)
+        and (was.shipping == 0
+          or now.shipping == 0
+          or (was.shipping <= 5 * now.shipping and now.shipping <= 5 * was.shipping)) {
+      result
+    }
+  }
+
   earlier.won == later.won
     or min(earlier.sellers, later.sellers) >= sellers_to_confirm_jump
     or (are_close(earlier.won, later.won) and not hides_jump(earlier, later))

@@ -39,6 +39,14 @@ pub spec fn is_drawn_from(track: Track, window: [WeekPrices]) -> Bool {
     }
 }
 
+spec fn has_no_jump(track: Track, window: [WeekPrices]) -> Bool {
+  every at in 1..track.points.size {
+    window.get(track.points[at - 1].slot)?.prices.get(track.product) is some(earlier)
+      and window.get(track.points[at].slot)?.prices.get(track.product) is some(later)
+      and (earlier.parts is none or are_comparable(earlier, later))
+  }
+}
+
 spec fn Track.covers(self, slot: Int) -> Bool {
   any point in @points { point.slot == slot }
 }
@@ -83,6 +91,9 @@ pub fn Panel.new(window: [WeekPrices]) -> Panel {
     seen_twice(track, window)
   }
 
+  // No track crosses a jump, except from a price that an earlier build saved.
+  claim every track in result.tracks { has_no_jump(track, window) }
+
   claim result.slots == window.size
   claim every track in result.tracks { is_drawn_from(track, window) }
   claim are_separate(result.tracks)
@@ -92,7 +103,7 @@ pub fn Panel.new(window: [WeekPrices]) -> Panel {
   by_product = histories(window)
   for product, history in by_product {
     invariant every track in tracks {
-      is_drawn_from(track, window) and not _rest.has(track.product)
+      is_drawn_from(track, window) and has_no_jump(track, window) and not _rest.has(track.product)
     }
 
     invariant every done, _ in by_product { _rest.has(done) or is_lined_up(done, window, tracks) }

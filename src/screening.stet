@@ -1,4 +1,5 @@
 // Reduces several prices for the same thing to one, leaving out likely typing errors.
+part proofs/screening
 
 pub type Won = Int where it >= 1
 pub type Fee = Int where it >= 0
@@ -35,12 +36,38 @@ inline fn middle_pair(costs: [Cost], amount: fn(Cost) -> Won) -> (Cost, Cost)? {
     amount(low) <= amount(high) and costs.has(low) and costs.has(high)
   }
 
+  claim every odd in 0..costs.size {
+    if result is some((low, high)) and costs.size >= 3 {
+      others_span(costs, odd, amount, amount(low), amount(high))
+    }
+  } by {
+    if costs.size >= 3 { middle_is_inner(costs, costs.sorted_by(amount), amount, odd) }
+  }
+
   if costs.is_empty() { return none }
   rising = costs.sorted_by(amount)
   (rising[(rising.size - 1) / 2], rising[rising.size / 2])
 }
 
 fn median(costs: [Cost]) -> Cost? {
+  claim (result is none) == costs.is_empty()
+  claim if result is some(middle) {
+    (any cost in costs { cost.delivered <= middle.delivered })
+      and (any cost in costs { cost.delivered >= middle.delivered })
+  }
+
+  claim if result is some(middle) {
+    every other: Cost {
+      agree(other, middle) or any cost in costs { not agree(other, cost) }
+    }
+  }
+
+  claim every odd in 0..costs.size {
+    if result is some(middle) and costs.size >= 3 {
+      others_span(costs, odd, cost => cost.delivered, middle.delivered, middle.delivered)
+    }
+  }
+
   (low, high) = try middle_pair(costs, cost => cost.delivered)
   Cost {
     delivered: midpoint(low.delivered, high.delivered),
@@ -55,6 +82,22 @@ type Middle { delivered: Won, cheaper: Cost, dearer: Cost }
 
 // Returns none if the two middle costs are far apart, since nothing then says which half is right.
 fn find_middle(costs: [Cost]) -> Middle? {
+  claim if all_agree(costs) and not costs.is_empty() {
+    result is some(middle) and every cost in costs { middle.admits(cost) }
+  }
+
+  claim every odd in 0..costs.size {
+    if is_outvoted(costs, odd) {
+      result is some(middle) and every at, cost in costs { at == odd or middle.admits(cost) }
+    }
+  }
+
+  claim every odd in 0..costs.size {
+    if is_outvoted(costs, odd) and has_slipped(costs, odd) {
+      result is some(middle) and not middle.admits(costs[odd])
+    }
+  }
+
   (low, high) = try middle_pair(costs, cost => cost.delivered)
   (cheaper, dearer) = try middle_pair(costs, cost => cost.price())
   if not are_close(low.delivered, high.delivered) or look_mistyped(cheaper, dearer) { return none }
@@ -80,6 +123,29 @@ pub spec fn all_agree(costs: [Cost]) -> Bool {
   }
 }
 
+// There are two costs or more besides the one at `odd`, and they agree with each other.
+spec fn is_outvoted(costs: [Cost], odd: Int) -> Bool {
+  costs.size >= 3 and every i, a in costs {
+    every j, b in costs { i == odd or j == odd or agree(a, b) }
+  }
+}
+
+// The cost at `odd` has the same shipping as the others, and a price over three times from each.
+spec fn has_slipped(costs: [Cost], odd: Int) -> Bool {
+  typed = costs.get(odd) else return false
+  every at, cost in costs {
+    at == odd
+      or (cost.shipping == typed.shipping
+        and (cost.price() > 3 * typed.price() or typed.price() > 3 * cost.price()))
+  }
+}
+
+// Besides the cost at `odd`, one has an amount of `low` or less, and one of `high` or more.
+spec fn others_span(costs: [Cost], odd: Int, amount: fn(Cost) -> Won, low: Int, high: Int) -> Bool {
+  (any at, cost in costs { at != odd and amount(cost) <= low })
+    and (any at, cost in costs { at != odd and amount(cost) >= high })
+}
+
 // Returns the median of the costs that are close to the middle, and the others as typos.
 pub fn consensus(costs: [Cost]) -> Consensus {
   // The price is within the range of those that passed the screen.
@@ -95,6 +161,29 @@ pub fn consensus(costs: [Cost]) -> Consensus {
   // Prices that agree with each other, with shipping and without, are never thrown out.
   claim if all_agree(costs) {
     result.typos.is_empty() and (result.cost is none) == costs.is_empty()
+  }
+
+  // Whatever one cost says, others that outvote it are kept, and the price is within their range.
+  claim every odd in 0..costs.size {
+    if is_outvoted(costs, odd) {
+      every at, cost in costs { at == odd or not result.typos.has(cost) }
+    }
+  }
+
+  claim every odd in 0..costs.size {
+    if is_outvoted(costs, odd) {
+      result.cost is some(agreed)
+        and others_span(costs, odd, cost => cost.delivered, agreed.delivered, agreed.delivered)
+    }
+  } by {
+    if is_outvoted(costs, odd) and find_middle(costs) is some(middle) {
+      if middle.admits(costs[odd]) { filter_all(costs, cost => middle.admits(cost)) }
+    }
+  }
+
+  // Shipping doesn't hide a slip, however large the fee is.
+  claim every odd in 0..costs.size {
+    if is_outvoted(costs, odd) and has_slipped(costs, odd) { result.typos.has(costs[odd]) }
   }
 
   // What agrees with all the costs agrees with their median.

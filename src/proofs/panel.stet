@@ -34,9 +34,18 @@ spec fn share_no_slot(runs: [List<Sighting>]) -> Bool {
   }
 }
 
+spec fn is_unbroken(run: [Sighting]) -> Bool {
+  every at in 1..run.size {
+    run[at - 1].price.parts is none or are_comparable(run[at - 1].price, run[at].price)
+  }
+}
+
 spec fn are_runs_of(runs: [List<Sighting>], history: [Sighting]) -> Bool {
   share_no_slot(runs) and every run in runs {
-    not run.is_empty() and is_rising(run) and every seen in run { history.has(seen) }
+    not run.is_empty()
+      and is_rising(run)
+      and is_unbroken(run)
+      and every seen in run { history.has(seen) }
   }
 }
 
@@ -68,6 +77,7 @@ proof fn own_tracks_are_right(
   }
 
   claim every track in own { track.product == product and is_drawn_from(track, window) }
+  claim every track in own { has_no_jump(track, window) }
   claim is_lined_up(product, window, own)
 }
 
