@@ -6,11 +6,14 @@ import system
 import time { Date }
 import ./catalog { Catalog }
 import ./listings
-import ./publication { Publication }
+import ./publication { Publication, keeps_published }
 import ./report
 import ./series { AtLeastTwo, Rules }
 
 const korea_offset = 9h  // from UTC, all year round
+
+// Only `publish` replaces a file, since `io.save_new` fails if there is one.
+claim never uses files except [files.read, io.save_new, publish]
 
 // Measures each category's price changes by comparing every product with itself.
 //
@@ -74,6 +77,9 @@ fn publish(file: cli.File, listing_files: [cli.File], options: Publish) {
   claim if options.dry_run { io.update never called }
   claim never uses files except [files.read, io.update]
 
+  // What's written out keeps every week that was read in.
+  claim before encode(now) { last decode returned was and keeps_published(was, now) }
+
   if options.through > time.date(Clock.now() + korea_offset) {
     fail Refusal { message: "--through {options.through} is in the future" }
   }
@@ -102,6 +108,8 @@ fn publish(file: cli.File, listing_files: [cli.File], options: Publish) {
 data Printout { weeks: Text = "", notices: List<Text> = [] }
 
 fn add_weeks(edit publication: Publication, catalog: Catalog, options: Publish) -> Printout {
+  claim keeps_published(old publication, publication)
+
   earlier = copy publication
   var notices = publication.publish(catalog, options.through)
     .map(((category, notice)) => "{category}: {report.describe_notice(notice)}")

@@ -253,6 +253,28 @@ fn busy_market(edit rng: random.Rng) -> List<Text> {
   rows
 }
 
+test "what each run printed is what show prints after any later listings" (seed: Int)
+    with scenarios {
+  var rng = random.new(seed)
+  with_tool(() => {
+    expect run_command("init index.json --window 3 --min-links 2").exit_code == 0
+    var printed = List<Text>()
+    for number in 1..=6 {
+      // Every run gets new prices for all the weeks, including those that are closed.
+      write_listings("all.csv", busy_market(edit rng).map(line => line[..]))
+      run = run_command("publish index.json all.csv --through {week(number)} --csv")
+      expect run.exit_code == 0
+      for line in run.stdout.lines()[1..] { printed.push(line) }
+      expect run_command("show index.json --csv").stdout.lines()[1..].join("\n")
+        == printed.join("\n")
+    }
+
+    // No week is published twice, or skipped.
+    expect printed.map(line => csv.rows(line, ',')[0][1])
+      == List.filled_by(printed.size, at => "{week(6 - printed.size + at)}")
+  })
+}
+
 test "products in stock for only one week change no printed figure" (seed: Int) with scenarios {
   var rng = random.new(seed)
   market = busy_market(edit rng)

@@ -30,6 +30,8 @@ pub fn Publication.new(rules: Rules) -> Publication { Publication { rules, categ
 
 // Leaves out those with nothing published, so that a misspelled one isn't reported forever.
 pub fn Publication.category_names(self) -> List<Text> {
+  claim every category: Text { result.has(category) == not @entries(category).is_empty() }
+
   @categories.keys().filter(category => not @entries(category).is_empty()).sorted()
 }
 

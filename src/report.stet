@@ -84,6 +84,15 @@ fn describe_movers(movers: [Mover]) -> Text {
 pub data Section { category: Text, entries: List<Entry> }
 
 pub fn all_weeks(publication: Publication) -> List<Section> {
+  // Every published week is there, as it was saved.
+  claim every section in result {
+    identical(section.entries[..], publication.entries(section.category))
+  }
+
+  claim every category: Text {
+    publication.entries(category).is_empty() or result.any(section => section.category == category)
+  }
+
   publication.category_names()
     .map(category => Section { category, entries: publication.entries(category) })
 }
