@@ -3,7 +3,7 @@ import csv
 import random
 import server/scenarios {
   CommandResult, check_all_or_nothing, check_concurrent, read_file, run_command, start_command,
-  write_file,
+  wait, write_file,
 }
 import ./helpers { week }
 
@@ -103,6 +103,48 @@ test "a run that's refused or repeated leaves the series as it was" with scenari
     expect run_command("publish index.json next.csv").exit_code == 2
     expect run_command(publish_first).stderr.ends_with("price-index: no new weeks\n")
     expect read_file("index.json") == before
+  })
+}
+
+test "--through may be today in Korea, and no later" with scenarios {
+  with_series(() => {
+    // The clock starts at 18:00 on 1 March in Korea.
+    tomorrow = "publish index.json first.csv --through 2027-03-02"
+    wait(5h + 50m)
+    expect run_command(tomorrow) == refused("--through 2027-03-02 is in the future")
+    wait(10m)
+    expect run_command(tomorrow).exit_code == 0
+  })
+}
+
+test "publish says why weeks are waiting, and when a series has broken" with scenarios {
+  with_series(() => {
+    expect run_command("publish index.json first.csv --through 2021-01-16").stderr.lines() == [
+      "price-index: laptops: left 1 unfinished week for a later run",
+      "price-index: laptops: not started, since no two weeks share enough products yet",
+      "price-index: no new weeks",
+    ]
+
+    write_listings("late.csv", [
+      "2021-01-11,laptops,gram,a,810,0,yes", "2021-01-11,laptops,book,a,2000,0,yes",
+      "2021-07-05,laptops,gram,a,810,0,yes",
+    ])
+    expect run_command("publish index.json late.csv --through 2021-07-18").stderr.lines() == [
+      "price-index: laptops: no listings after the week of 2021-07-05, so later weeks wait",
+      "price-index: laptops: no week with an index is left in the window, so it needs a new series",
+    ]
+  })
+}
+
+test "a fall too small to show is printed as 0.00, with no sign" with scenarios {
+  rows = [
+    row(0, "a", "s", 1_000_000, 0),
+    row(0, "b", "s", 500, 0),
+    row(1, "a", "s", 999_990, 0),
+    row(1, "b", "s", 500, 0),
+  ]
+  with_tool(() => {
+    expect published("index", rows, ["change_percent"]) == ["", "0.00"]
   })
 }
 
