@@ -19,6 +19,13 @@ test "weeks that aren't connected are left out" {
   expect comparison.shares.map(share => share.product) == ["p1"]
 }
 
+test "a product with two tracks contributes through both" {
+  comparison = compared([[100, 1000, 110, 1300], [100, 105, 90, 95]], 2)
+  totals = comparison.by_product(share => share.contribution)
+  expect (comparison.shares.size, totals.size) == (3, 2)
+  expect is_near(totals.values().sum(), comparison.log_change)
+}
+
 // Least squares the slow way: set each effect in turn to the mean of what the others leave over.
 fn plain_week_effects(grid: Grid) -> List<F64> {
   var weeks = List.filled(grid[0].size, 0.0), products = List.filled(grid.size, 0.0)

@@ -45,6 +45,10 @@ test "shipping may become free, or move into the price" {
   expect can_follow([cost(500, 3000)], [cost(3500)])
 }
 
+test "a new fee that more than triples the delivered price is a jump" {
+  expect not can_follow([cost(5000)], [cost(5000, 30_000)])
+}
+
 test "sellers whose fees always differ can be compared with themselves" {
   expect can_follow(
     [cost(90_000, 3000), cost(70_000, 30_000)],

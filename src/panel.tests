@@ -16,6 +16,14 @@ test "a lone seller's typo is left out, whichever week it's in" {
   expect panel_of([[100, 98, 9]]).prices() == [[100, 98]]
 }
 
+test "a price that could join two tracks joins the later" {
+  expect panel_of([[100, 400, 200]]).prices() == [[400, 200]]
+}
+
+test "a jump back to a much earlier price is still a jump" {
+  expect panel_of([[100, 250, 600, 110]]).prices() == [[100, 250, 600]]
+}
+
 test "only a jump in the newest week is named" {
   expect panel_of([[100, 980, 97], [100, 98, 9], [0, 0, 5]]).jumped == ["p1"]
   expect panel_of([[0, 100, 9], [100, 100, 9]]).jumped == ["p0", "p1"]

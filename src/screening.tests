@@ -21,6 +21,7 @@ test "a typo is left out before the median is taken" {
 test "three times the middle price passes, and any more doesn't" {
   expect screen([100, 300, 900]).typos == []
   expect screen([99, 300, 901]).typos == [99, 901]
+  expect screen([100, 200, 400, 900]).typos == []
 }
 
 test "an even split gives no price" {
