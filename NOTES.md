@@ -21,6 +21,7 @@
 - Weeks before the base aren't published.
 - A category is published only up to its last week with any listing, so a late file blanks nothing. A week with no listings is blank once a later week is published.
 - If no chain of products joins a week to the last one with an index, it's spliced onto the latest one that it is joined to.
+- A series file whose weeks are out of order, or don't match its window, is refused as damaged.
 - A row that can't be read refuses the whole run. That includes an in-stock row with an empty price or shipping, so free shipping is 0. An out-of-stock row's amounts aren't read.
 - Commas in an amount are ignored. A price of 0, or an amount too large for 64 bits, is screened out as a typo.
 - `in_stock` is yes, y, true, t, on or 1, or their opposites, in either case.

@@ -63,9 +63,15 @@ fn read_catalog(files: [cli.File]) -> Catalog {
 fn encode(publication: Publication) -> List<u8> { "{json.encode(publication)}\n".into_bytes() }
 
 fn decode(file: cli.File, saved: [u8]) -> Publication {
-  json.decode_saved<Publication>(saved) catch e {
+  publication = json.decode_saved<Publication>(saved) catch e {
     fail Refusal { message: "{file.text()} isn't a series file: {e}" }
   }
+
+  if not publication.has_weeks_in_order() {
+    fail Refusal { message: "{file.text()} is damaged: its weeks are out of order" }
+  }
+
+  publication
 }
 
 fn init(file: cli.File, options: Init) {

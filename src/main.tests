@@ -249,6 +249,24 @@ test "a series that an earlier build saved prints the same, and can be carried o
   })
 }
 
+test "a series whose weeks are out of order is refused, so none is published twice" with scenarios {
+  (sound, changed) = each(
+    (`"2026-10-05","prices":{"HDMI`, `"2026-09-29","prices":{"HDMI`),
+    (`"2026-10-05","prices":{"HDMI`, `"2026-09-25","prices":{"HDMI`),
+    (`"week":"2026-09-07"`, `"week":"2026-10-12"`),
+    (`"entries":[],"window":[`, `"entries":[],"window":[{"week":"2026-10-05","prices":{}},`),
+    (`"window":4`, `"window":3`),
+  )
+  damaged = first_layout.replace(sound, changed)
+  with_tool(() => {
+    write_file("index.json", damaged)
+    write_file("first.csv", first_listings)
+    expect run_command("publish index.json first.csv --through 2026-10-11")
+      == refused("index.json is damaged: its weeks are out of order")
+    expect read_file("index.json") == damaged
+  })
+}
+
 test "the same listings still give the figures that an earlier build published" with scenarios {
   with_tool(() => {
     write_file("first.csv", first_listings)

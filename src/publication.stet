@@ -39,6 +39,10 @@ pub fn Publication.entries(self, category: Str) -> [Entry] {
   if @categories.get(category) is some(series) { series.entries } else { [] }
 }
 
+pub fn Publication.has_weeks_in_order(self) -> Bool {
+  @categories.all((_, series) => series.has_weeks_in_order(@rules))
+}
+
 fn is_finished(week: Date, through: Date) -> Bool { time.days_between(week, through) >= 6 }
 
 // The calendar's very first week is short, which is why this looks for the Monday again.

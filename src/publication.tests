@@ -61,6 +61,7 @@ test "dates at the ends of the calendar do no harm" {
     week(0),
   ]
   expect publication.run(laptops_on(dates), sunday(1)) == [:unfinished(1)]
+  expect publication.has_weeks_in_order()
   expect publication.blanks() == [false, false]
 }
 
@@ -95,6 +96,7 @@ test "publishing each week from its own listings matches publishing them all at 
   var weekly = Publication.new(small)
   for number in 0..8 {
     _ = weekly.run(listings.filter(each => each.date.monday() == week(number)), sunday(number))
+    expect weekly.has_weeks_in_order()
   }
 
   expect weekly == published_at_once(listings)

@@ -59,6 +59,19 @@ pub fn Entry.log_index(self) -> F64? {
 
 pub fn Series.last_week(self) -> Date? { @window.last()?.week }
 
+// The window says which week comes next. If a damaged file's window didn't match its entries, a
+// week could be published twice.
+pub fn Series.has_weeks_in_order(self, rules: Rules) -> Bool {
+  kept = @window.map(each => each.week)
+  published = @entries.map(entry => entry.week)
+  if published.is_empty() { return are_in_order(kept) and kept.size <= rules.window }
+  are_in_order(published) and kept == published.last_items(rules.window)
+}
+
+fn are_in_order(weeks: [Date]) -> Bool {
+  every at in 1..weeks.size { weeks[at - 1] < weeks[at] }
+}
+
 // Returns true if no later week's window can hold a week with an index.
 pub fn Series.is_broken(self, rules: Rules) -> Bool {
   within_reach = @entries.last_items(rules.window - 1)
