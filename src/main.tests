@@ -460,3 +460,16 @@ test "a hidden slip is caught in the first week after an earlier build's" with s
     expect csv.rows(printed, ',')[1].join(",") == "케이블,2026-10-12,,,,,,2,1,,HDMI 2m"
   })
 }
+
+test "a model that fell with the rest and then sold out isn't a mover" with scenarios {
+  var rows = List<Text>()
+  for number, price in [1_000_000, 900_000, 810_000, 729_000] {
+    for product in ["a", "b"] { rows.push(row(number, product, "s", price, 0)) }
+    if number < 3 { rows.push(row(number, "sold out", "s", price, 0)) }
+  }
+
+  with_tool(() => {
+    expect published("index", rows, ["change_percent", "movers"])[3]
+      == "-10.00,a (-5.000); b (-5.000)"
+  })
+}
