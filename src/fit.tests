@@ -66,3 +66,23 @@ test "the fit matches plain least squares, and its shares add up" (seed: Int) {
     expect is_near(comparison.shares.sum(share => share.influence), 0.0)
   }
 }
+
+test "a product in both weeks contributes its own change, whatever else comes and goes" (
+  seed: Int,
+) {
+  grid = random_grid(seed, 7, 5)
+  panel = Panel.new(weeks_of(grid))
+  fitted = grid.count(row => row[4] > 0 and row[..4].any(won => won > 0))
+  for anchor in 0..4 {
+    if not panel.connected()[anchor] { continue }
+    totals = compare(panel, anchor).by_product(share => share.contribution)
+    for product, row in grid {
+      contribution = totals.get("p{product}") else 0.0
+      if row[anchor] > 0 and row[4] > 0 {
+        expect is_near(contribution, (F64(row[4]) / F64(row[anchor])).ln() / F64(fitted))
+      } else if row[anchor] == 0 and row[4] == 0 {
+        expect contribution == 0.0
+      }
+    }
+  }
+}

@@ -186,3 +186,23 @@ test "only the top five movers are kept, and ties go by name" {
 }
 
 expect last_estimate([[100, 93, 71, 71], [100, 117, 131, 131]]).movers.is_empty()
+
+test "if all prices move together, the week's linked products share its change" (seed: Int) {
+  levels = random_grid(seed, 1, 8)[0].map(won => 1000 + won % 1000)
+  var grid = random_grid(seed, 5, 8)
+  for product, edit row in grid {
+    for at, edit won in row { won = min(won, 1) * (product + 1) * levels[at] }
+  }
+
+  weeks = weeks_of(grid)
+  for entry in series_of(grid).entries {
+    :linked(estimate) = entry.outcome else continue
+    on_sale = weeks.first_where(each => each.week == entry.week) else panic("the week was added")
+    percent = 100.0 * estimate.log_change.expm1()
+    expect is_near(estimate.movers.sum(mover => mover.points), percent)
+    for mover in estimate.movers {
+      expect on_sale.prices.has(mover.product)
+      expect is_near(mover.points, percent / F64(estimate.movers.size))
+    }
+  }
+}
