@@ -31,5 +31,5 @@
 - A delivered price that hasn't changed is never a jump, however it's split.
 - A series file from before shipping was kept can be carried on, but that older build can't read it afterwards. Its prices are taken to have had the same shipping as the price that they're compared with.
 - A median that falls between two won is rounded down.
-- A mover may have no price in that week, since its earlier prices still bear on the fit. A product whose price didn't change in the window is never one.
+- A mover may have no price in that week, since a product that was off the trend moves the fit by leaving. One with the same price in both of the weeks compared is never a mover.
 - In CSV output, a name that a spreadsheet would run as a formula gets a ' before it.

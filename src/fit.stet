@@ -5,9 +5,9 @@
 import ./linear { solve }
 import ./panel { Panel, Track }
 
-// A track's part in a fitted change. The contributions add up to the change. An influence is the
-// contribution less what it would be if the product had followed the week effects exactly, so
-// those add up to zero, and their spread shows how far the change depends on the products on offer.
+// A track's part in a fitted change. The contributions add up to the change. An influence is how
+// far the track moved it by straying from the week effects, so those add up to zero, and their
+// spread shows how far the change depends on the products on offer.
 pub data Share { product: Text, contribution: F64, influence: F64 }
 
 pub data Comparison { log_change: F64, shares: List<Share> }
@@ -40,10 +40,14 @@ pub fn compare(panel: Panel, anchor: Size) -> Comparison {
   unit = List.filled_by(panel.slots, slot => if slot == newest { 1.0 } else { 0.0 })
   week_weights = solve(equations.matrix, unit)
 
-  Comparison {
-    log_change: week_effects[newest],
-    shares: tracks.map(track => share_of(track, week_effects, week_weights)),
-  }
+  on_sale = F64(tracks.count(track => track.points.any(point => point.slot == newest)))
+  shares = tracks.map(track => Share {
+    product: track.product,
+    contribution: own_change(track, week_effects, anchor) / on_sale,
+    influence: influence_of(track, week_effects, week_weights),
+  })
+
+  Comparison { log_change: week_effects[newest], shares }
 }
 
 // The normal equations for the week effects.
@@ -82,15 +86,28 @@ fn log_prices(track: Track) -> List<F64> {
   track.points.map(point => (F64(point.won) / first).ln())
 }
 
-fn share_of(track: Track, week_effects: [F64], week_weights: [F64]) -> Share {
+// The change in the log price from the anchor, whose effect is zero, to the newest week. The price
+// that the fit expects in the anchor week stands in for a missing one. So a product that leaves
+// counts only by how far it was off the trend, and one that's in neither week doesn't count.
+fn own_change(track: Track, week_effects: [F64], anchor: Size) -> F64 {
   logs = log_prices(track)
-  mean_weight = track.points.sum(point => week_weights[point.slot]) / F64(logs.size)
-  var contribution = 0.0, influence = 0.0
+  expected = (logs.sum() - track.points.sum(point => week_effects[point.slot])) / F64(logs.size)
+  var was = expected, now = expected
   for at, point in track.points {
-    weight = week_weights[point.slot] - mean_weight
-    contribution += weight * logs[at]
-    influence += weight * (logs[at] - week_effects[point.slot])
+    if point.slot == anchor { was = logs[at] }
+    if point.slot == week_effects.size - 1 { now = logs[at] }
   }
 
-  Share { product: track.product, contribution, influence }
+  now - was
+}
+
+fn influence_of(track: Track, week_effects: [F64], week_weights: [F64]) -> F64 {
+  logs = log_prices(track)
+  mean_weight = track.points.sum(point => week_weights[point.slot]) / F64(logs.size)
+  var influence = 0.0
+  for at, point in track.points {
+    influence += (week_weights[point.slot] - mean_weight) * (logs[at] - week_effects[point.slot])
+  }
+
+  influence
 }
