@@ -482,3 +482,16 @@ test "a model that fell with the rest and then sold out isn't a mover" with scen
       == "-10.00,a (-5.000); b (-5.000)"
   })
 }
+
+// Returns the index of steady products and a lamp, whose seller asks these fees in turn.
+fn index_with_fees(fees: [Int], rivals: [Text] = []) -> Text {
+  lamps = List.filled_by(fees.size, number => row(number, "lamp", "a", 20_000, fees[number]))
+  published("index", steady_rows(fees.size) + lamps + rivals, ["index"]).join(" ")
+}
+
+test "a slip that was set aside stays aside when shipping then becomes free" with scenarios {
+  with_tool(() => {
+    // This is what's published if the lamp isn't listed in the second week.
+    expect index_with_fees([3000, 30_000, 0, 0]) == "100.00 100.00 98.84 98.84"
+  })
+}
