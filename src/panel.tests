@@ -1,4 +1,5 @@
-import ./helpers { Grid, cost, price_from, weeks_of }
+import random
+import ./helpers { Grid, cost, price_from, week, weeks_of }
 
 fn panel_of(grid: Grid) -> Panel { Panel.new(weeks_of(grid)) }
 
@@ -45,4 +46,28 @@ test "a link needs a price in the newest week and in a marked one" {
 test "weeks are connected through chains of products" {
   panel = panel_of([[9, 0, 9, 0, 0], [0, 9, 0, 9, 0], [0, 0, 9, 0, 9]])
   expect panel.connected() == [true, false, true, false, true]
+}
+
+// A lone seller's product at 20,000 won, with one of these fees in each week.
+fn panel_with_fees(fees: [Int]) -> Panel {
+  Panel.new(List.filled_by(fees.size, at => WeekPrices {
+    week: week(at),
+    prices: Map.of_pairs([("p", price_from([cost(20_000, fees[at])]))]),
+  }))
+}
+
+const usual_fees = [2500, 3000, 5000, 10_000]
+
+test "a slip that was set aside is never what a later price is measured from" (seed: Int) {
+  var rng = random.new(seed), fees = List<Int>()
+  for _ in 0..6 {
+    fees.push(if rng.chance(0.4) { 0 } else { usual_fees[rng.below(4)] })
+  }
+
+  slipped = rng.between(2, 5)
+  meant = usual_fees[rng.below(4)]
+  fees[slipped - 1] = meant
+  sound = fees.map(fee => 20_000 + fee)
+  fees.insert(slipped, each(meant * 10, meant / 10))
+  expect panel_with_fees(fees).prices() == [sound]
 }
