@@ -28,6 +28,7 @@
 - Names are compared exactly, apart from spaces around them. A product's name only has to be unique within its category.
 - Listings with the same product, seller, date and delivered price count once.
 - Within a week, prices before shipping may be more than three times apart if shipping makes up at least half of the gap, since some sellers put it in the price.
+- A price that's comparable with both sides of a jump is measured from a side that lasted two weeks or more. If both did or neither did, it's measured from the nearer.
 - A delivered price that hasn't changed is never a jump, however it's split.
 - A series file from before shipping was kept can be carried on, but that older build can't read it afterwards. Its prices are taken to have had the same shipping as the price that they're compared with.
 - A median that falls between two won is rounded down.

@@ -178,8 +178,8 @@ fn histories(window: [WeekPrices]) -> Map<Text, List<Sighting>> {
   by_product
 }
 
-// A price joins the latest run that it's comparable with, or starts another. So we needn't know
-// which side of a jump is the typo: it ends up alone, and the rest carry on.
+// A price joins a run that it's comparable with, or starts another. So we needn't know which side
+// of a jump is the typo: it ends up alone, and the rest carry on.
 fn split_at_jumps(history: [Sighting]) -> List<List<Sighting>> {
   proved require is_rising(history)
   claim are_runs_of(result, history)
@@ -191,7 +191,7 @@ fn split_at_jumps(history: [Sighting]) -> List<List<Sighting>> {
   for done, seen in history {
     invariant are_runs_of(runs, history[..done])
 
-    found = runs.find_last_where(run => continues(run, seen.price))
+    found = run_to_join(runs, seen.price)
     var latest = if found is some(at) { runs.remove(at) } else { List<Sighting>() }
     latest.push(seen)
     runs.push(latest)
@@ -224,6 +224,18 @@ fn tracks_of(product: Text, runs: [List<Sighting>]) -> List<Track> {
   }
 
   tracks
+}
+
+// A price can be comparable with both sides of a jump, as free shipping is with any fee. A price
+// that's alone is then the likely typo. Failing that, the smaller change is the safer to believe.
+fn run_to_join(runs: [List<Sighting>], price: Price) -> Int? {
+  best = try runs.find_max_by(run => {
+    last = run[run.size - 1]
+    nearness = F64(min(last.price.won, price.won)) / F64(max(last.price.won, price.won))
+    (continues(run, price), run.size >= 2, nearness, last.slot)
+  })
+
+  if continues(runs[best], price) { best } else { none }
 }
 
 fn continues(run: [Sighting], price: Price) -> Bool {

@@ -17,7 +17,10 @@ test "a lone seller's typo is left out, whichever week it's in" {
   expect panel_of([[100, 98, 9]]).prices() == [[100, 98]]
 }
 
-test "a price that could join two tracks joins the later" {
+test "a price that could join two tracks joins the nearer, or else the later" {
+  expect panel_of([[100, 400, 199]]).prices() == [[100, 199]]
+  expect panel_of([[400, 100, 199]]).prices() == [[100, 199]]
+  expect panel_of([[100, 100, 400, 400, 199]]).prices() == [[400, 400], [100, 100, 199]]
   expect panel_of([[100, 400, 200]]).prices() == [[400, 200]]
 }
 
