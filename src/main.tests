@@ -495,3 +495,10 @@ test "a slip that was set aside stays aside when shipping then becomes free" wit
     expect index_with_fees([3000, 30_000, 0, 0]) == "100.00 100.00 98.84 98.84"
   })
 }
+
+test "a week of free shipping doesn't hide a slip in the next fee" with scenarios {
+  with_tool(() => {
+    // This is what's published if the lamp isn't listed in the third week.
+    expect index_with_fees([3000, 0, 30_000]) == "100.00 97.70 98.84"
+  })
+}
