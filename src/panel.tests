@@ -74,3 +74,12 @@ test "a slip that was set aside is never what a later price is measured from" (s
   fees.insert(slipped, each(meant * 10, meant / 10))
   expect panel_with_fees(fees).prices() == [sound]
 }
+
+test "a fee is judged by the last one, however long shipping was free" (seed: Int) {
+  var rng = random.new(seed)
+  meant = usual_fees[rng.below(4)]
+  before = [usual_fees[rng.below(4)], meant] + List.filled(rng.below(6), 0)
+  after = List.filled(rng.below(3), 0) + [usual_fees[rng.below(4)]]
+  expect panel_with_fees(before + [each(meant * 10, meant / 10)] + after).prices()
+    == [(before + after).map(fee => 20_000 + fee)]
+}
