@@ -27,7 +27,6 @@ spec fn has_slip(price: Price, other: Price) -> Bool {
   }
 }
 
-// A jump is believed only if several sellers agree on the price at each end of it.
 pub fn are_comparable(earlier: Price, later: Price) -> Bool {
   // A lone seller's slipped zero is never compared with a sound price, whichever comes first.
   claim if earlier.won != later.won and (has_slip(earlier, later) or has_slip(later, earlier)) {
@@ -47,9 +46,21 @@ pub fn are_comparable(earlier: Price, later: Price) -> Bool {
     }
   }
 
-  earlier.won == later.won
-    or min(earlier.sellers, later.sellers) >= sellers_to_confirm_jump
+  is_beyond_doubt(earlier, later)
     or (are_close(earlier.won, later.won) and not hides_jump(earlier, later))
+}
+
+// Free shipping says nothing about the next fee, so that's judged by the one before. `charged` is
+// the latest price that had a fee, and `previous` is the latest of all.
+pub fn fee_returns_with_jump(charged: Price, previous: Price, later: Price) -> Bool {
+  fees_jump(charged.parts?.fees, later.parts?.fees)
+    and not is_beyond_doubt(charged, later)
+    and not is_beyond_doubt(previous, later)
+}
+
+// A jump is believed only if several sellers agree on the price at each end of it.
+fn is_beyond_doubt(earlier: Price, later: Price) -> Bool {
+  earlier.won == later.won or min(earlier.sellers, later.sellers) >= sellers_to_confirm_jump
 }
 
 // A slip in the price or in the shipping may move their sum only a little.
@@ -62,10 +73,11 @@ fn hides_jump(earlier: Price, later: Price) -> Bool {
 }
 
 fn parts_jump(was: Parts, now: Parts) -> Bool {
-  span_jumps(was.prices, now.prices, typo_ratio)
-    or (was.fees is some(before)
-      and now.fees is some(after)
-      and span_jumps(before, after, fee_typo_ratio))
+  span_jumps(was.prices, now.prices, typo_ratio) or fees_jump(was.fees, now.fees)
+}
+
+fn fees_jump(earlier: Span?, later: Span?) -> Bool {
+  earlier is some(was) and later is some(now) and span_jumps(was, now, fee_typo_ratio)
 }
 
 // A slip moves an end of the span, even if the median of two sellers would dilute it.

@@ -3,7 +3,7 @@ part proofs/panel
 
 import time { Date }
 import ./catalog { Price }
-import ./jumps { are_comparable }
+import ./jumps { are_comparable, fee_returns_with_jump }
 import ./screening { Won, are_close }
 
 pub data WeekPrices { week: Date, prices: Map<Text, Price> }
@@ -240,6 +240,10 @@ fn run_to_join(runs: [List<Sighting>], price: Price) -> Int? {
 
 fn continues(run: [Sighting], price: Price) -> Bool {
   last = run[run.size - 1].price
+  if run.last_where(seen => seen.price.parts?.fees is not none) is some(charged)
+      and fee_returns_with_jump(charged.price, last, price) {
+    return false
+  }
 
   // The build that saved prices without their parts could take a slip for a price change. If the
   // run ends with one, the correction has to be let in too, or the index would keep the error.

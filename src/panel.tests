@@ -83,3 +83,16 @@ test "a fee is judged by the last one, however long shipping was free" (seed: In
   expect panel_with_fees(before + [each(meant * 10, meant / 10)] + after).prices()
     == [(before + after).map(fee => 20_000 + fee)]
 }
+
+test "a very different fee may follow free shipping if the price holds, or three sellers ask it" {
+  (free, charged) = each(
+    (price_from([cost(50_000)]), price_from([cost(20_000, 30_000)])),
+    (price_from([cost(20_000); 3]), price_from([cost(20_000, 30_000); 3])),
+  )
+  var window = weeks_of([[0, 0, 0]])
+  for at, price in [price_from([cost(20_000, 3000)]), free, charged] {
+    window[at].prices["p0"] = price
+  }
+
+  expect Panel.new(window).prices() == [[23_000, free.won, 50_000]]
+}
