@@ -502,3 +502,10 @@ test "a week of free shipping doesn't hide a slip in the next fee" with scenario
     expect index_with_fees([3000, 0, 30_000]) == "100.00 97.70 98.84"
   })
 }
+
+test "a second seller's higher fee doesn't hide a slip" with scenarios {
+  rivals = List.filled_by(3, number => row(number, "lamp", "b", 20_000, 5000))
+  with_tool(() => {
+    expect index_with_fees([2500, 25_000, 2500], rivals) == "100.00 100.00 100.00"
+  })
+}
