@@ -27,10 +27,27 @@ spec fn has_slip(price: Price, other: Price) -> Bool {
   }
 }
 
+spec fn has_fees(price: Price, one: Won, other: Won) -> Bool {
+  price.parts?.fees == Span { least: min(one, other), most: max(one, other) }
+}
+
+// Of the lowest and highest fee behind `sound`, one is the same in `price`, and a zero slipped in
+// the other.
+spec fn has_slip_in_one_fee(price: Price, sound: Price) -> Bool {
+  any kept: Won, meant: Won, typed: Won {
+    has_fees(sound, kept, meant) and has_fees(price, kept, typed) and is_mistyped(typed, meant)
+  }
+}
+
 pub fn are_comparable(earlier: Price, later: Price) -> Bool {
   // A lone seller's slipped zero is never compared with a sound price, whichever comes first.
   claim if earlier.won != later.won and (has_slip(earlier, later) or has_slip(later, earlier)) {
     not result
+  }
+
+  // Nor is a slip in one of two sellers' fees, whatever the other's fee is.
+  claim if earlier.won != later.won and min(earlier.sellers, later.sellers) <= 2 {
+    if has_slip_in_one_fee(earlier, later) or has_slip_in_one_fee(later, earlier) { not result }
   }
 
   // A price that stays the same is never a jump, and nor is a lone seller's ordinary change.
