@@ -94,7 +94,13 @@ fn parts_jump(was: Parts, now: Parts) -> Bool {
 }
 
 fn fees_jump(earlier: Span?, later: Span?) -> Bool {
-  earlier is some(was) and later is some(now) and span_jumps(was, now, fee_typo_ratio)
+  (some(was), some(now)) = (earlier, later) else return false
+  span_jumps(was, now, fee_typo_ratio) or fee_overtakes(was, now) or fee_overtakes(now, was)
+}
+
+// A slip can carry one seller's fee past the other's, and then each end moves only part of the way.
+fn fee_overtakes(lower: Span, higher: Span) -> Bool {
+  lower.most <= higher.least and are_apart(lower.least, higher.most, fee_typo_ratio)
 }
 
 // A slip moves an end of the span, even if the median of two sellers would dilute it.

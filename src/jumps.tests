@@ -33,6 +33,12 @@ test "a slip by one of two sellers is a jump, though their week's screen passes 
   expect not can_follow([cost(900_000, 3000), other], [cost(900_000, each(300, 30_000)), other])
 }
 
+test "one seller's fee may overtake the other's, if it moves no more than five times" {
+  other = cost(90_000, 5000)
+  expect can_follow([cost(90_000, 2500), other], [cost(90_000, 12_500), other])
+  expect not can_follow([cost(90_000, 2500), other], [cost(90_000, 12_501), other])
+}
+
 test "a price may move three times and a fee five, and no more" {
   expect can_follow([cost(1000, 9000)], [cost(3000, 9000)])
   expect not can_follow([cost(1000, 9000)], [cost(3001, 9000)])
