@@ -206,3 +206,7 @@ test "if all prices move together, the week's linked products share its change" 
     }
   }
 }
+
+test "a product that's measured from another week doesn't help to choose the base" {
+  expect index_of([[100, 400, 256, 256], [9, 9, 9, 9]]) == "100.0 80.0 80.0"
+}
