@@ -210,3 +210,15 @@ test "if all prices move together, the week's linked products share its change" 
 test "a product that's measured from another week doesn't help to choose the base" {
   expect index_of([[100, 400, 256, 256], [9, 9, 9, 9]]) == "100.0 80.0 80.0"
 }
+
+test "however prices jump, a base comes with a week that's spliced onto it" (seed: Int) {
+  var rng = random.new(seed), grid = random_grid(seed, 4, 8), series = Series.new()
+  for edit row in grid {
+    for edit won in row { won *= rng.between(1, 6) }
+  }
+
+  for prices in weeks_of(grid) {
+    series.add_week(prices, small)
+    expect series.entries.is_empty() or series.entries.any(entry => entry.outcome is :linked(_))
+  }
+}
