@@ -100,8 +100,9 @@ pub fn Series.add_week(edit self, take prices: WeekPrices, rules: Rules) {
 // The base isn't chosen until a later week links to it. Otherwise, products that are never seen
 // again could start a series that nothing can be spliced onto.
 fn Series.start_if_linked(edit self, rules: Rules) {
-  newest = @window.size - 1
-  base = @window[..newest].find_where(week => in_common(week, @window[newest]) >= rules.min_links)
+  base = List
+      .filled_by(@window.size - 1, slot => slot)
+      .find_where(slot => can_start(@window[slot..], rules))
     else return
 
   later_weeks = @window.split_off(base + 1)
@@ -112,6 +113,13 @@ fn Series.start_if_linked(edit self, rules: Rules) {
     @window.push(later)
     @publish_newest(rules)
   }
+}
+
+// Says whether enough products link the last of the weeks to the first. The count in common is
+// quick, but isn't enough, since a price may be measured from a jump in a week between.
+fn can_start(weeks: [WeekPrices], rules: Rules) -> Bool {
+  in_common(weeks[0], weeks[weeks.size - 1]) >= rules.min_links
+    and Panel.new(weeks).links(List.filled_by(weeks.size, slot => slot == 0)) >= rules.min_links
 }
 
 fn in_common(earlier: WeekPrices, later: WeekPrices) -> Size {
