@@ -222,3 +222,9 @@ test "however prices jump, a base comes with a week that's spliced onto it" (see
     expect series.entries.is_empty() or series.entries.any(entry => entry.outcome is :linked(_))
   }
 }
+
+test "the index's error leaves out a week that the splice passed over" {
+  grid: Grid = [[9, 9, 9, 0, 9], [9, 9, 9, 0, 9], [100, 0, 0, 70, 0], [100, 0, 0, 130, 0]]
+  estimate = last_estimate(grid)
+  expect (estimate.since, estimate.index_error.to_fixed(3)) == (week(2), "0.000")
+}
