@@ -228,3 +228,42 @@ test "the index's error leaves out a week that the splice passed over" {
   estimate = last_estimate(grid)
   expect (estimate.since, estimate.index_error.to_fixed(3)) == (week(2), "0.000")
 }
+
+// All six products are on sale in the first week. After that, it's either the first three or the
+// others, and neither group is away for more than two weeks.
+fn market_in_turns(edit rng: random.Rng) -> Grid {
+  var grid: Grid = List.filled(6, [1000]), group = 0
+  for _ in 0..8 {
+    for _ in 0..=rng.below(2) {
+      for product, edit row in grid {
+        row.push(if product / 3 == group { rng.between(700, 1400) } else { 0 })
+      }
+    }
+
+    group = 1 - group
+  }
+
+  grid
+}
+
+test "the index's error comes from just the splices that lead back to the base" (seed: Int) {
+  var rng = random.new(seed)
+  grid = market_in_turns(edit rng)
+  weeks = weeks_of(grid)
+  entries = series_of(grid).entries
+
+  // This model keeps every week's influences, and adds each splice's to its anchor's.
+  var by_week: List<Map<Text, F64>> = [Map()]
+  for now in 1..weeks.size {
+    :linked(estimate) = entries[now].outcome else panic("every week has three links")
+    since = time.days_between(week(0), estimate.since) / 7
+    first = max(now - 3, 0)
+    var totals = copy by_week[since]
+    for share in fit.compare(Panel.new(weeks[first..now + 1]), since - first).shares {
+      totals.get_or_insert(share.product, 0.0) += share.influence * (3.0 / 2.0).sqrt()
+    }
+
+    expect is_near(estimate.index_error, standard_error(totals))
+    by_week.push(totals)
+  }
+}
