@@ -30,7 +30,7 @@
 - Within a week, prices before shipping may be more than three times apart if shipping makes up at least half of the gap, since some sellers put it in the price.
 - A price that's comparable with both sides of a jump is measured from a side that lasted two weeks or more. If both did or neither did, it's measured from the nearer.
 - A delivered price that hasn't changed is never a jump, however it's split.
-- A series file from before shipping was kept can be carried on, but that older build can't read it afterwards. Its prices are taken to have had the same shipping as the price that they're compared with.
+- An earlier build's series file can be carried on, but that build can't read it afterwards. Prices saved without their shipping are taken to have had the same as the price that they're compared with. A week that an earlier build published stays in the index's error even if a splice passes over it.
 - A median that falls between two won is rounded down.
 - A mover may have no price in that week, since a product that was off the trend moves the fit by leaving. One with the same price in both of the weeks compared is never a mover.
 - In CSV output, a name that a spreadsheet would run as a formula gets a ' before it.

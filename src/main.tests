@@ -230,22 +230,29 @@ const first_layout: Str = embed "fixtures/series-1.json"
 const layout_with_parts: Str = embed "fixtures/series-2.json"
 const shown_table: Str = embed "fixtures/shown.txt"
 const shown_csv: Str = embed "fixtures/shown.csv"
+const layout_with_shifts: Str = embed "fixtures/series-3.json"
+const table_with_shifts: Str = embed "fixtures/shown-3.txt"
+const csv_with_shifts: Str = embed "fixtures/shown-3.csv"
 const carried_on_csv: Str = embed "fixtures/carried-on.csv"
 const first_listings: Str = embed "fixtures/first.csv"
 const next_listings: Str = embed "fixtures/next.csv"
 
 test "a series that an earlier build saved prints the same, and can be carried on" with scenarios {
-  saved = each(first_layout, layout_with_parts)
+  (saved, as_table, as_csv) = each(
+    (first_layout, shown_table, shown_csv),
+    (layout_with_parts, shown_table, shown_csv),
+    (layout_with_shifts, table_with_shifts, csv_with_shifts),
+  )
   with_tool(() => {
     write_file("index.json", saved)
-    expect run_command("show index.json") == CommandResult { stdout: shown_table }
-    expect run_command("show index.json --csv") == CommandResult { stdout: shown_csv }
+    expect run_command("show index.json") == CommandResult { stdout: as_table }
+    expect run_command("show index.json --csv") == CommandResult { stdout: as_csv }
 
     write_file("next.csv", next_listings)
     expect run_command("publish index.json next.csv --through 2026-11-01 --csv")
       == CommandResult { stdout: carried_on_csv }
     expect run_command("show index.json --csv").stdout.lines()[1..].sorted()
-      == (shown_csv.lines()[1..] + carried_on_csv.lines()[1..]).sorted()
+      == (as_csv.lines()[1..] + carried_on_csv.lines()[1..]).sorted()
   })
 }
 

@@ -35,10 +35,14 @@ pub type Outcome = base | blank | linked(Estimate)
 // earlier week with an index. Those in `jumped` were set aside as likely typos.
 pub data Entry { week: Date, products: Size, links: Size, jumped: List<Text>, outcome: Outcome }
 
+// What publishing a week added to each product's influence on the index.
+data Shift { week: Date, by_product: Map<Text, F64> }
+
 pub type Series {
   pub readonly entries: List<Entry> = [],
   window: List<WeekPrices> = [],       // the latest weeks that were added
-  influences: Map<Text, F64> = Map(),  // each product's influence on all changes since the base
+  influences: Map<Text, F64> = Map(),  // each product's influence on the latest index
+  shifts: List<Shift> = [],            // for the weeks that a splice could still pass over
 }
 
 pub Series is Json
@@ -198,10 +202,7 @@ fn Series.splice(edit self, panel: Panel, links: AtLeastTwo) -> Estimate {
   // This is the n / (n - 1) of a sample variance.
   correction = (F64(links) / F64(links - 1)).sqrt()
   influences = comparison.by_product(share => share.influence * correction)
-
-  // Adding up the weeks' variances would overstate the index's, since a sale that ends undoes the
-  // error that it caused. So each product's influences are added up before they're squared.
-  for product, influence in influences { @influences.get_or_insert(product, 0.0) += influence }
+  @add_influences(influences, @window[anchor].week)
 
   Estimate {
     log_index: published + comparison.log_change,
@@ -211,6 +212,21 @@ fn Series.splice(edit self, panel: Panel, links: AtLeastTwo) -> Estimate {
     change_error: standard_error(influences),
     movers: top_movers(comparison),
   }
+}
+
+// Adding up the weeks' variances would overstate the index's, since a sale that ends undoes the
+// error that it caused. So each product's influences are added up before they're squared. The weeks
+// after `since` have no part in the new index, so what they added is taken back.
+fn Series.add_influences(edit self, take by_product: Map<Text, F64>, since: Date) {
+  for shift in @shifts {
+    if shift.week <= since { continue }
+    for product, added in shift.by_product { by_product.get_or_insert(product, 0.0) -= added }
+  }
+
+  for product, added in by_product { @influences.get_or_insert(product, 0.0) += added }
+  oldest = @window[0].week
+  @shifts.retain(shift => shift.week > oldest)
+  @shifts.push(Shift { week: @window[@window.size - 1].week, by_product })
 }
 
 // Returns the slot and log index of the latest published week that the newest can be compared with.
