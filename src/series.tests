@@ -267,3 +267,9 @@ test "the index's error comes from just the splices that lead back to the base" 
     by_week.push(totals)
   }
 }
+
+test "one product doesn't set the index by joining a week to the one before" {
+  // The last week has only the first two products, whose prices never change.
+  grid: Grid = [[9, 9, 0, 9], [9, 9, 0, 9], [9, 0, 9, 0], [9, 0, 9, 0], [0, 1000, 500, 0]]
+  expect index_of(grid, Rules { ..small, window: 3 }) == "100.0 100.0 70.7 100.0"
+}
