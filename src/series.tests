@@ -273,3 +273,16 @@ test "one product doesn't set the index by joining a week to the one before" {
   grid: Grid = [[9, 9, 0, 9], [9, 9, 0, 9], [9, 0, 9, 0], [9, 0, 9, 0], [0, 1000, 500, 0]]
   expect index_of(grid, Rules { ..small, window: 3 }) == "100.0 100.0 70.7 100.0"
 }
+
+test "a week is spliced onto one that its links reach, whatever a stray product does" (seed: Int) {
+  var rng = random.new(seed)
+  var grid = market_in_turns(edit rng)
+  grid.append(random_grid(seed, 1, grid[0].size))
+  entries = series_of(grid).entries
+
+  // From here on, the first week is out of the window, and only the stray joins the two groups.
+  for now in 4..entries.size {
+    same_group = grid[0][..now].find_last_where(won => (won > 0) == (grid[0][now] > 0))
+    expect entries[now].outcome is :linked(estimate) and estimate.since == same_group.map(week)
+  }
+}
