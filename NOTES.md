@@ -20,7 +20,7 @@
 - A week is closed once `publish` has taken it in, even while its category still has no base. Later listings for it are ignored, with a notice, and don't enter later fits either.
 - Weeks before the base aren't published.
 - A category is published only up to its last week with any listing, so a late file blanks nothing. A week with no listings is blank once a later week is published.
-- If no chain of products joins a week to the last one with an index, it's spliced onto the latest one that it is joined to.
+- A week is spliced onto the latest one with an index that `--min-links` products join it to, directly or through other weeks. If there's none, it's the latest that any product joins it to.
 - A series file whose weeks are out of order, or don't match its window, is refused as damaged.
 - A row that can't be read refuses the whole run. That includes an in-stock row with an empty price or shipping, so free shipping is 0. An out-of-stock row's amounts aren't read.
 - Commas in an amount are ignored. A price of 0, or an amount too large for 64 bits, is screened out as a typo.

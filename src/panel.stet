@@ -271,15 +271,19 @@ pub fn Panel.links(self, is_marked: [Bool]) -> Size {
   })
 }
 
-// Says which weeks are joined to the newest by some chain of products. Only those can be compared
-// with it.
-pub fn Panel.connected(self) -> List<Bool> {
+// Says which weeks can be reached from the newest, if each has to share `fewest` products with the
+// weeks reached so far. A week that not even one product reaches can't be compared with it.
+pub fn Panel.connected(self, fewest: Int = 1) -> List<Bool> {
   var is_reached = List.filled_by(@slots, slot => slot == @slots - 1)
   loop {
+    var shared = List.filled(@slots, 0)
     before = is_reached.count(reached => reached)
     for track in @tracks {
       if not track.points.any(point => is_reached[point.slot]) { continue }
-      for point in track.points { is_reached[point.slot] = true }
+      for point in track.points {
+        shared[point.slot] += 1
+        if shared[point.slot] >= fewest { is_reached[point.slot] = true }
+      }
     }
 
     if is_reached.count(reached => reached) == before { return is_reached }

@@ -181,7 +181,12 @@ fn Series.publish_newest(edit self, rules: Rules) {
     )
   }
 
-  outcome: Outcome = if links < rules.min_links { :blank } else { :linked(@splice(panel, links)) }
+  outcome: Outcome = if links < rules.min_links {
+    :blank
+  } else {
+    :linked(@splice(panel, links, rules.min_links))
+  }
+
   WeekPrices { week, prices } = @window[@window.size - 1]
   @entries.push(Entry { week, products: prices.size, links, jumped: panel.jumped, outcome })
 }
@@ -191,12 +196,15 @@ fn Series.log_index_of(self, week: Date) -> F64? {
 }
 
 // This is a movement splice. The new fit has its own view of the earlier weeks, but only its change
-// since the latest published one is used.
-fn Series.splice(edit self, panel: Panel, links: AtLeastTwo) -> Estimate {
+// since one published week, the anchor, is used.
+fn Series.splice(edit self, panel: Panel, links: AtLeastTwo, min_links: Int) -> Estimate {
   // A product that's seen in only one week never reaches the fit.
   proved require every track in panel.tracks { weeks_seen(track.product, @window) >= 2 }
 
-  (anchor, published) = @anchor(panel)
+  // If only a few products joined the anchor to this week, they alone would set the index.
+  (anchor, published) = @anchor(panel.connected(min_links))
+    else @anchor(panel.connected())
+    else panic("a week with links is connected to a published one")
   comparison = fit.compare(panel, anchor)
 
   // This is the n / (n - 1) of a sample variance.
@@ -229,13 +237,13 @@ fn Series.add_influences(edit self, take by_product: Map<Text, F64>, since: Date
   @shifts.push(Shift { week: @window[@window.size - 1].week, by_product })
 }
 
-// Returns the slot and log index of the latest published week that the newest can be compared with.
-fn Series.anchor(self, panel: Panel) -> (Size, F64) {
-  for slot, is_connected in reverse panel.connected() {
+// Returns the slot and log index of the latest published week among those that are connected.
+fn Series.anchor(self, connected: [Bool]) -> (Size, F64)? {
+  for slot, is_connected in reverse connected {
     if is_connected and @log_index_of(@window[slot].week) is some(log) { return (slot, log) }
   }
 
-  panic("a week with links is connected to a published one")
+  none
 }
 
 fn standard_error(influences: Map<Text, F64>) -> F64 {
