@@ -516,3 +516,24 @@ test "a second seller's higher fee doesn't hide a slip" with scenarios {
     expect index_with_fees([2500, 25_000, 2500], rivals) == "100.00 100.00 100.00"
   })
 }
+
+test "a name can't send control codes to the terminal" with scenarios {
+  name = "x\u{1b}[2J\u{7}"
+  command = each("prices all.csv", "show index.json", "show index.json --csv")
+  rows = steady_rows(2) + [
+    row(0, "{name} moved", name, 1000, 0),
+    row(1, "{name} moved", name, 900, 0),
+    row(1, "{name} moved", name, 0, 0),
+    row(0, "{name} jumped", name, 1000, 0),
+    row(1, "{name} jumped", name, 100, 0),
+  ]
+  listed = rows.map(line => line.replace("laptops", name))
+  with_tool(() => {
+    write_listings("all.csv", listed.map(line => line[..]))
+    expect run_command("init index.json").exit_code == 0
+    run = run_command("publish index.json all.csv --through 2021-01-17")
+    printed = run_command(command).stdout
+    expect printed.contains("x\u{fffd}[2J\u{fffd} moved")
+    expect (printed + run.stderr).bytes.all(byte => byte >= ' ' or byte == '\n')
+  })
+}
