@@ -33,4 +33,4 @@
 - An earlier build's series file can be carried on, but that build can't read it afterwards. Prices saved without their shipping are taken to have had the same as the price that they're compared with. A week that an earlier build published stays in the index's error even if a splice passes over it.
 - A median that falls between two won is rounded down.
 - A mover may have no price in that week, since a product that was off the trend moves the fit by leaving. One with the same price in both of the weeks compared is never a mover.
-- In CSV output, a name that a spreadsheet would run as a formula gets a ' before it.
+- In CSV output, a name that a spreadsheet would run as a formula gets a ' before it. In CSV and in the table, a control character is printed as U+FFFD.

@@ -1,5 +1,6 @@
 // Formats what the commands print.
 import csv
+import printf
 import unicode
 import ./catalog { Catalog, Quote }
 import ./publication { Notice, Publication }
@@ -10,13 +11,18 @@ const movers_in_table = 3
 // Sellers choose the names, so no cell may run as a formula in a spreadsheet.
 fn new_sheet() -> csv.Writer { csv.Writer.for_people(',', line_ending: :lf) }
 
+// Nor may a cell hold control codes, since the CSV is often printed to a terminal.
+fn write_cells(edit sheet: csv.Writer, cells: [Str]) {
+  sheet.write_row(cells.map(cell => printf.replace_control_chars(cell)))
+}
+
 pub fn prices_csv(catalog: Catalog) -> Text {
   var sheet = new_sheet()
   sheet.write_row(["category", "week", "product", "price", "sellers", "screened_out"])
   for category in catalog.categories() {
     for week in catalog.weeks(category) {
       for reduced in catalog.products(category, week) {
-        sheet.write_row([
+        write_cells(edit sheet, [
           category,
           "{week}",
           reduced.product,
@@ -116,7 +122,7 @@ pub fn index_csv(sections: [Section]) -> Text {
   for section in sections {
     for entry in section.entries {
       figures = figures_of(entry)
-      sheet.write_row([
+      write_cells(edit sheet, [
         section.category,
         "{entry.week}",
         figures.index,
