@@ -213,15 +213,17 @@ fn sort_out(
   claim if all_pass { result.1.is_empty() }
   claim if all_pass and by_seller is [[only]] { result.0 is [cost] and only.cost == cost }
 
+  market_typos = Set.of(market.typos)
   var counted = List<Cost>(), screened_out = List<Quote>()
   for at, view in views {
     invariant if all_pass and by_seller is [[only]] {
       counted.size == at and every cost in counted { only.cost == cost }
     }
 
-    is_trusted = view.cost is some(usual) and not market.typos.has(usual)
+    is_trusted = view.cost is some(usual) and not market_typos.has(usual)
+    own_typos = Set.of(view.typos)
     for quote in by_seller[at] {
-      if is_trusted and quote.cost is some(cost) and not view.typos.has(cost) {
+      if is_trusted and quote.cost is some(cost) and not own_typos.has(cost) {
         counted.push(cost)
       } else {
         screened_out.push(quote)

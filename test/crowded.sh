@@ -1,7 +1,7 @@
 #!/bin/sh
 set -eu
 # A feed can file a great many listings under one name. Here a million share a product and a week,
-# half from one seller, and a third have an extra zero. Screening them takes about a second.
+# half from one seller, and a third have an extra zero. Screening them takes a few seconds.
 python3 - > crowded.csv <<'END'
 print("date,category,product,seller,price,shipping,in_stock")
 for at in range(500_001):
