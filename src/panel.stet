@@ -229,6 +229,9 @@ fn tracks_of(product: Text, runs: [List<Sighting>]) -> List<Track> {
 // A price can be comparable with both sides of a jump, as free shipping is with any fee. A price
 // that's alone is then the likely typo. Failing that, the smaller change is the safer to believe.
 fn run_to_join(runs: [List<Sighting>], price: Price) -> Int? {
+  // This is only for speed, since most products never jump.
+  if runs is [only] and continues(only, price) { return 0 }
+
   best = try runs.find_max_by(run => {
     last = run[run.size - 1]
     nearness = F64(min(last.price.won, price.won)) / F64(max(last.price.won, price.won))
