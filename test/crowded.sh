@@ -11,5 +11,5 @@ for at in range(500_001):
 END
 
 "$PROGRAM" init index.json
-timeout 20 "$PROGRAM" publish index.json crowded.csv --through 2021-01-10 2> notices
+(ulimit -t 20; "$PROGRAM" publish index.json crowded.csv --through 2021-01-10 2> notices)
 grep -q "screened out 333,334 listings" notices
