@@ -50,6 +50,9 @@ pub fn are_comparable(earlier: Price, later: Price) -> Bool {
     if has_slip_in_one_fee(earlier, later) or has_slip_in_one_fee(later, earlier) { not result }
   }
 
+  // A price that three sellers ask in both weeks is never lost as a jump.
+  claim if earlier.sellers >= 3 and later.sellers >= 3 { result }
+
   // A price that stays the same is never a jump, and nor is a lone seller's ordinary change.
   claim if earlier.won == later.won { result }
   claim every was: Cost, now: Cost {
