@@ -5,7 +5,13 @@
 - **What follows a complete break?** If a category is blank for so long that no week with an index is left in the window, it stays blank, and `publish` says so. Restarting at 100 by itself would look like a price change, so someone has to start a new series.
 - **The first week has nothing earlier to link to. Is it blank?** I made it the base, at 100, once a later week shares enough products with it.
 - **Which of the sellers' prices is the product's?** I took the median and not the lowest, so that one bait offer can't move the index.
-- **Does rule 6 cover a zero in the shipping fee?** I took it to. With fewer than three sellers, a fee that moves more than five times is set aside as a jump, so a real change that large is lost too. Free shipping is never a jump, so a slip in the first fee after it passes, and its correction is then what's set aside.
+- **Does rule 6 cover a zero in the shipping fee?** I took it to. With fewer than three sellers, a fee that's more than five times from the product's last one is set aside as a jump, so a real change that large is lost too.
+- **Should a fee also be judged by other products' or sellers' fees?** It isn't, since that would set aside real freight charges. So rule 6 fails in two cases.
+  - A slip in a product's first fee in the window passes, and the next right fee is what's set aside. Among five steady products, a 20,000-won lamp with fees of 0, 30,000 and 3,000 leaves the index at 107.93, where 102.36 is right.
+  - With three sellers or more, a slip in a fee can move that week's median, within the range of the other sellers' prices.
+- **Is the splice's drift acceptable?** Each week is spliced onto one earlier week, so if products have gaps, prices can return to where they began while the index doesn't. After three years of products selling out for a week after each sale, it was 99.49 ± 0.09 and not 100. Splicing onto the mean of the window's weeks should drift less, but a week's change would then include corrections to earlier ones.
+- **Should a week with no listings at all stop the run?** It's blank for good, with no notice, as soon as a later week has any listing, even one that's out of stock. Refusing would catch a forgotten file, but would need a way to say that the week really was empty.
+- **Are names that only look alike the same?** They aren't, so a full-width or no-break space, or decomposed Hangul, makes another product or category. Normalizing them would join those, and the names in saved series would have to be converted too.
 
 ## Rules that must always hold
 1. A week that we've published never changes, whatever data comes later.
@@ -18,6 +24,7 @@
 ## Other rules
 - A week runs from Monday to Sunday. `--through` can't be later than today in Korea.
 - A week is closed once `publish` has taken it in, even while its category still has no base. Later listings for it are ignored, with a notice, and don't enter later fits either.
+- If `publish` can't print, it exits with 1, but its weeks are already published, and `show` has them.
 - Weeks before the base aren't published.
 - A category is published only up to its last week with any listing, so a late file blanks nothing. A week with no listings is blank once a later week is published.
 - A week is spliced onto the latest one with an index that `--min-links` products join it to, directly or through other weeks. If there's none, it's the latest that any product joins it to.
@@ -25,7 +32,7 @@
 - A row that can't be read refuses the whole run. That includes an in-stock row with an empty price or shipping, so free shipping is 0. An out-of-stock row's amounts aren't read.
 - Commas in an amount are ignored. A price of 0, or an amount too large for 64 bits, is screened out as a typo.
 - `in_stock` is yes, y, true, t, on or 1, or their opposites, in either case.
-- Names are compared exactly, apart from spaces around them. A product's name only has to be unique within its category.
+- Names are compared exactly, apart from ASCII spaces and tabs around them. A product's name only has to be unique within its category.
 - Listings with the same product, seller, date and delivered price count once.
 - Within a week, prices before shipping may be more than three times apart if shipping makes up at least half of the gap, since some sellers put it in the price.
 - A price that's comparable with both sides of a jump is measured from a side that lasted two weeks or more. If both did or neither did, it's measured from the nearer.
