@@ -537,3 +537,29 @@ test "a name can't send control codes to the terminal" with scenarios {
     expect (printed + run.stderr).bytes.all(byte => byte >= ' ' or byte == '\n')
   })
 }
+
+// A week's listings of products such as p0, p1 and p2, with one seller and free shipping.
+fn rows_of(number: Int, prefix: Str, products: Size, price: Int = 100_000) -> List<Text> {
+  List.filled_by(products, at => row(number, "{prefix}{at}", "s", price, 0))
+}
+
+// Nothing is listed in the 23 weeks from 2021-01-25.
+fn rows_with_gap() -> List<Text> {
+  var last = rows_of(26, "p", 6)
+  last[0] = row(26, "p0", "s", 90_000, 0)
+  rows_of(0, "p", 6) + rows_of(1, "p", 5) + rows_of(2, "p", 4) + last
+}
+
+test "a run that would close a forgotten week is refused" with scenarios {
+  command = "publish index.json all.csv --through 2021-07-11 --csv" + each("", " --dry-run")
+  with_tool(() => {
+    write_listings("all.csv", rows_with_gap().map(line => line[..]))
+    expect run_command("init index.json") == CommandResult {}
+    before = read_file("index.json")
+    run = run_command(command)
+    expect run.exit_code == 1
+    expect run.stdout == ""
+    expect run.stderr.contains("laptops") and run.stderr.contains("2021-01-25")
+    expect read_file("index.json") == before
+  })
+}
