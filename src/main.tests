@@ -563,3 +563,61 @@ test "a run that would close a forgotten week is refused" with scenarios {
     expect read_file("index.json") == before
   })
 }
+
+type Stock = unlisted | sold_out | mistyped | priced
+
+// A price of 0 is screened out, but its listing is still in stock.
+fn rows_with(stock: Stock, category: Str, number: Int) -> List<Text> {
+  cells = match stock {
+    :unlisted => return []
+    :sold_out => ",,no"
+    :mistyped => "0,0,yes"
+    :priced => "1000,0,yes"
+  }
+
+  ["a", "b"].map(product => "{week(number)},{category},{product},s,{cells}")
+}
+
+const advice_on_empty = "nothing was published: add the missing listings, or use --allow-empty"
+
+test "a run is refused just when it would close a week with nothing in stock" (seed: Int)
+    with scenarios {
+  var rng = random.new(seed)
+  with_tool(() => {
+    expect run_command("init index.json --window 3 --min-links 2").exit_code == 0
+    var first_open = Map<Text, Int>()
+    for ended in 1..=6 {
+      // Every run gets new listings, also for weeks that are closed or haven't ended.
+      var rows = List<Text>(), complaints = ""
+      for category in ["laptops", "phones"] {
+        stocks = List.filled_by(7, _ => Stock.all[min(rng.below(7), 3)])
+        for number, stock in stocks { rows.append(rows_with(stock, category, number)) }
+        first = first_open.get(category) else stocks.find_where(stock => stock is not :unlisted)
+        last = stocks[..ended].find_last_where(stock => stock is not :unlisted)
+        (some(from), some(to)) = (first, last) else continue
+        if to < from { continue }
+        first_open[category] = to + 1
+        if stocks[from..to + 1].find_where(stock => stock is :unlisted | :sold_out) is some(at) {
+          complaints.add(
+            "price-index: {category}: no listing is in stock in the week of {week(from + at)}\n"
+          )
+        }
+      }
+
+      write_listings("all.csv", rows.map(line => line[..]))
+      var command = "publish index.json all.csv --through {week(ended)}"
+      if not complaints.is_empty() {
+        before = read_file("index.json")
+        for option in ["", " --dry-run"] {
+          expect run_command(command + option)
+            == CommandResult { exit_code: 1, stderr: complaints + refused(advice_on_empty).stderr }
+          expect read_file("index.json") == before
+        }
+
+        command.add(" --allow-empty")
+      }
+
+      expect run_command(command).exit_code == 0
+    }
+  })
+}
