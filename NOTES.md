@@ -10,23 +10,24 @@
   - A slip in a product's first fee in the window passes, and the next right fee is what's set aside. Among five steady products, a 20,000-won lamp with fees of 0, 30,000 and 3,000 leaves the index at 107.93, where 102.36 is right.
   - With three sellers or more, a slip in a fee can move that week's median, within the range of the other sellers' prices.
 - **Is the splice's drift acceptable?** Each week is spliced onto one earlier week, so if products have gaps, prices can return to where they began while the index doesn't. After three years of products selling out for a week after each sale, it was 99.49 ± 0.09 and not 100. Splicing onto the mean of the window's weeks should drift less, but a week's change would then include corrections to earlier ones.
-- **Should a week with no listings at all stop the run?** It's blank for good, with no notice, as soon as a later week has any listing, even one that's out of stock. Refusing would catch a forgotten file, but would need a way to say that the week really was empty.
 - **Are names that only look alike the same?** They aren't, so a full-width or no-break space, or decomposed Hangul, makes another product or category. Normalizing them would join those, and the names in saved series would have to be converted too.
 
 ## Rules that must always hold
-1. A week that we've published never changes, whatever data comes later.
+1. A week that we've published never changes, whatever data comes later, and a run that's refused changes nothing.
 2. A listing that's out of stock never counts toward a price.
 3. A product that's seen in only one week has no effect on the index.
 4. A week with too few products linking it to earlier weeks is blank.
 5. New models don't look like inflation: if no product's own price changes, neither does the index.
 6. One seller's extra or missing zero doesn't pass for a price change.
+7. No week is closed without an in-stock listing, unless `--allow-empty` is given.
 
 ## Other rules
 - A week runs from Monday to Sunday. `--through` can't be later than today in Korea.
 - A week is closed once `publish` has taken it in, even while its category still has no base. Later listings for it are ignored, with a notice, and don't enter later fits either.
 - If `publish` can't print, it exits with 1, but its weeks are already published, and `show` has them.
 - Weeks before the base aren't published.
-- A category is published only up to its last week with any listing, so a late file blanks nothing. A week with no listings is blank once a later week is published.
+- A category is published only up to its last week with any listing, so a late file blanks nothing.
+- Rule 7 also covers the weeks before a category's base, from its first listing on. An in-stock listing meets it even if its price is screened out.
 - A week is spliced onto the latest one with an index that `--min-links` products join it to, directly or through other weeks. If there's none, it's the latest that any product joins it to.
 - A series file whose weeks are out of order, or don't match its window, is refused as damaged.
 - A row that can't be read refuses the whole run. That includes an in-stock row with an empty price or shipping, so free shipping is 0. An out-of-stock row's amounts aren't read.

@@ -6,7 +6,7 @@ import system
 import time { Date }
 import ./catalog { Catalog }
 import ./listings
-import ./publication { Publication, keeps_published }
+import ./publication { EmptyWeek, EmptyWeeks, Publication, keeps_published }
 import ./report
 import ./series { AtLeastTwo, Rules }
 
@@ -33,9 +33,10 @@ data Init {
 }
 
 data Publish {
-  through: Date,  // the last day for which the listings are complete
-  dry_run: Bool,  // print the new weeks without saving them
-  csv: Bool,      // print CSV, which has more detail
+  through: Date,      // the last day for which the listings are complete
+  dry_run: Bool,      // print the new weeks without saving them
+  allow_empty: Bool,  // close a week even if a category has no listing in stock
+  csv: Bool,          // print CSV, which has more detail
 }
 
 data Show {
@@ -86,6 +87,16 @@ fn publish(file: cli.File, listing_files: [cli.File], options: Publish) {
   // What's written out keeps every week that was read in.
   claim before encode(now) { last decode returned was and keeps_published(was, now) }
 
+  // A week is closed only if some product was in stock, or the operator allows it.
+  claim before series.Series.add_week(_, prices, _) {
+    options.allow_empty
+      or (last Catalog.products(week: prices.week) returned in_stock and not in_stock.is_empty())
+  }
+
+  // A run that's refused writes out nothing, and prints no weeks.
+  claim before encode(_) { last Publication.publish returned _ }
+  claim if Publication.publish failed _ { print never called }
+
   if options.through > time.date(Clock.now() + korea_offset) {
     fail Refusal { message: "--through {options.through} is in the future" }
   }
@@ -117,7 +128,7 @@ fn add_weeks(edit publication: Publication, catalog: Catalog, options: Publish) 
   claim keeps_published(old publication, publication)
 
   earlier = copy publication
-  var notices = publication.publish(catalog, options.through)
+  var notices = publication.publish(catalog, options.through, options.allow_empty)
     .map(((category, notice)) => "{category}: {report.describe_notice(notice)}")
   added = report.weeks_since(earlier, publication)
   if added.is_empty() { notices.push("no new weeks") }
@@ -151,6 +162,13 @@ fn main() -> u8 {
     message = match e {
       Refusal(refusal) => refusal.message
       io.Error(error) => "{error}"
+      EmptyWeeks(empty) => {
+        for EmptyWeek { category, week } in empty.found {
+          io.print_error("price-index: {category}: no listing is in stock in the week of {week}")
+        }
+
+        "nothing was published: add the missing listings, or use --allow-empty"
+      }
     }
 
     return io.report(1, "price-index: {system.unquoted_line(message)}")

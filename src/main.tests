@@ -129,7 +129,8 @@ test "publish says why weeks are waiting, and when a series has broken" with sce
       "2021-01-11,laptops,gram,a,810,0,yes", "2021-01-11,laptops,book,a,2000,0,yes",
       "2021-07-05,laptops,gram,a,810,0,yes",
     ])
-    expect run_command("publish index.json late.csv --through 2021-07-18").stderr.lines() == [
+    late = run_command("publish index.json late.csv --through 2021-07-18 --allow-empty")
+    expect late.stderr.lines() == [
       "price-index: laptops: no listings after the week of 2021-07-05, so later weeks wait",
       "price-index: laptops: no week with an index is left in the window, so it needs a new series",
     ]
@@ -249,7 +250,7 @@ test "a series that an earlier build saved prints the same, and can be carried o
     expect run_command("show index.json --csv") == CommandResult { stdout: as_csv }
 
     write_file("next.csv", next_listings)
-    expect run_command("publish index.json next.csv --through 2026-11-01 --csv")
+    expect run_command("publish index.json next.csv --through 2026-11-01 --csv --allow-empty")
       == CommandResult { stdout: carried_on_csv }
     expect run_command("show index.json --csv").stdout.lines()[1..].sorted()
       == (as_csv.lines()[1..] + carried_on_csv.lines()[1..]).sorted()
@@ -304,7 +305,8 @@ fn published(name: Str, rows: [Text], columns: [Str]) -> List<Text> {
   expect run_command("init {name}.json --window 4 --min-links 2").exit_code == 0
   for same_week in rows.sorted().chunks_by(line => line.first_bytes(10)) {
     write_listings("week.csv", same_week.map(line => line[..]))
-    expect run_command("publish {name}.json week.csv --through 2021-12-31").exit_code == 0
+    run = run_command("publish {name}.json week.csv --through 2021-12-31 --allow-empty")
+    expect run.exit_code == 0
   }
 
   sheet = csv.rows(run_command("show {name}.json --csv").stdout, ',')
@@ -338,7 +340,7 @@ test "what each run printed is what show prints after any later listings" (seed:
     for number in 1..=6 {
       // Every run gets new prices for all the weeks, including those that are closed.
       write_listings("all.csv", busy_market(edit rng).map(line => line[..]))
-      run = run_command("publish index.json all.csv --through {week(number)} --csv")
+      run = run_command("publish index.json all.csv --through {week(number)} --csv --allow-empty")
       expect run.exit_code == 0
       for line in run.stdout.lines()[1..] { printed.push(line) }
       expect run_command("show index.json --csv").stdout.lines()[1..].join("\n")

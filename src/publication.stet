@@ -20,6 +20,10 @@ pub type Notice =
   | no_base
   | broken
 
+// A category's first new week with no listing in stock, as when a file has been forgotten.
+pub data EmptyWeek { category: Text, week: Date }
+pub data EmptyWeeks { found: List<EmptyWeek> }
+
 pub spec fn keeps_published(earlier: Publication, later: Publication) -> Bool {
   every category, was in earlier.categories {
     later.categories.get(category) is some(now) and extends(now.entries, was.entries)
@@ -48,19 +52,29 @@ fn is_finished(week: Date, through: Date) -> Bool { time.days_between(week, thro
 // The calendar's very first week is short, which is why this looks for the Monday again.
 fn week_after(week: Date) -> Date? { (try week.plus_days(7)).monday() }
 
-// Publishes the new weeks that had ended by `through`, and returns notices by category.
-pub fn Publication.publish(edit self, catalog: Catalog, through: Date) -> List<(Text, Notice)> {
+// Publishes the new weeks that had ended by `through`, and returns notices by category. If it fails
+// with `EmptyWeeks`, other weeks may have been added, so the publication mustn't be saved.
+pub fn Publication.publish(
+  edit self,
+  catalog: Catalog,
+  through: Date,
+  allow_empty: Bool,
+) -> List<(Text, Notice)> {
   var names = Set.of(@category_names() + catalog.categories()).keys()
   names.sort()
 
-  var notices = List<(Text, Notice)>()
+  var notices = List<(Text, Notice)>(), empty_weeks = List<EmptyWeek>()
   for category in names {
     edit series = @categories.get_or_insert(category, Series.new())
-    for notice in catch_up(edit series, @rules, catalog, category, through) {
-      notices.push((category, notice))
+    own = catch_up(edit series, @rules, catalog, category, through, allow_empty) catch empty {
+      empty_weeks.push(empty)
+      continue
     }
+
+    for notice in own { notices.push((category, notice)) }
   }
 
+  if not empty_weeks.is_empty() { fail EmptyWeeks { found: empty_weeks } }
   notices
 }
 
@@ -72,8 +86,12 @@ fn catch_up(
   catalog: Catalog,
   category: Str,
   through: Date,
+  allow_empty: Bool,
 ) -> List<Notice> {
   claim extends(series.entries, old series.entries)
+  claim if fails EmptyWeek(empty) {
+    not allow_empty and catalog.products(category, empty.week).is_empty()
+  }
 
   listed = catalog.weeks(category)
   last_added = series.last_week()
@@ -85,6 +103,7 @@ fn catch_up(
   var next = if last_added is some(last) { week_after(last) } else { due.first() }
   while next is some(week) and due.last() is some(final) and week <= final {
     products = catalog.products(category, week)
+    if products.is_empty() and not allow_empty { fail EmptyWeek { category, week } }
     screened += products.sum(product => product.screened_out.size)
     series.add_week(week_prices(week, products), rules)
     next = week_after(week)

@@ -20,8 +20,9 @@ fn laptops_on(dates: [Date], offer: Offer = asking(1000)) -> List<Listing> {
   })
 }
 
+// This allows empty weeks. The runs that are refused for one are tested in main.tests.
 fn Publication.run(edit self, listings: [Listing], through: Date) -> List<Notice> {
-  @publish(catalog_of(listings), through).map(notice => notice.1)
+  @publish(catalog_of(listings), through, allow_empty: true).map(notice => notice.1)
 }
 
 fn Publication.blanks(self) -> List<Bool> {
