@@ -5,6 +5,7 @@ import server/scenarios {
   CommandResult, check_all_or_nothing, check_concurrent, read_file, run_command, start_command,
   wait, write_file,
 }
+import unicode
 import ./helpers { week }
 
 fn with_tool(scene: fn()) { scenarios.run(main, autostart: false, scene) }
@@ -621,5 +622,27 @@ test "a run is refused just when it would close a week with nothing in stock" (s
 
       expect run_command(command).exit_code == 0
     }
+  })
+}
+
+// An earlier build saved this with 노트북 and 그램 14 decomposed, and a no-break space in 그램 16.
+const with_odd_spellings: Str = embed "fixtures/series-spellings.json"
+
+test "names that look the same link, and what's published keeps its spelling" with scenarios {
+  with_tool(() => {
+    write_file("index.json", with_odd_spellings)
+    write_listings("next.csv", [
+      "2026-01-19,노트북,그램 14,s,900000,0,yes",
+      "2026-01-19,노트북,그램  16,s,1900000,0,yes",
+      "2026-01-19,{unicode.nfd("모니터")},울트라\u{3000}27,s,240000,0,yes",
+      "2026-01-19,모니터\u{a0},{unicode.nfd("울트라")} 32,s,500000,0,yes",
+    ])
+    run = run_command("publish index.json next.csv --through 2026-01-25 --csv")
+    expect csv.rows(run.stdout, ',')[1..].map(cells => cells.join(",")) == [
+      unicode.nfd("노트북")
+        + ",2026-01-19,92.47,2.50,2026-01-12,-7.53,2.50,2,2,그램 14 (-5.067); 그램 16 (-2.467),",
+      "모니터,2026-01-19,89.44,9.98,2026-01-12,-10.56,9.98,2,2,울트라 27 (-10.557),",
+    ]
+    expect (run.exit_code, run.stderr) == (0, "")
   })
 }
