@@ -646,3 +646,74 @@ test "names that look the same link, and what's published keeps its spelling" wi
     expect (run.exit_code, run.stderr) == (0, "")
   })
 }
+
+// A tab, and every character in Unicode's category Zs.
+const spaces = "\t \u{a0}\u{1680}\u{2000}\u{2001}\u{2002}\u{2003}\u{2004}\u{2005}\u{2006}\u{2007}"
+  + "\u{2008}\u{2009}\u{200a}\u{202f}\u{205f}\u{3000}"
+
+fn random_spaces(edit rng: random.Rng, fewest: Size) -> Text {
+  choices = spaces.char_list()
+  var gap = ""
+  for _ in 0..fewest + rng.below(2) { gap.push_char(choices[rng.below(choices.size)]) }
+  gap
+}
+
+// Draws a spelling for each place where the text has one of the names.
+fn respelled(edit rng: random.Rng, take text: Text, names: [Text]) -> Text {
+  for name in names {
+    var changed = ""
+    for at, rest in text.split_text(name).list() {
+      if at > 0 { changed.add(random_spelling(edit rng, name)) }
+      changed.add(rest)
+    }
+
+    text = changed
+  }
+
+  text
+}
+
+fn random_spelling(edit rng: random.Rng, name: Str) -> Text {
+  var spelling = random_spaces(edit rng, 0)
+  for letter in name.chars {
+    if letter == ' ' {
+      spelling.add(random_spaces(edit rng, 1))
+    } else {
+      spelling.add(if rng.chance(0.5) { unicode.nfd("{letter}") } else { "{letter}" })
+    }
+  }
+
+  spelling + random_spaces(edit rng, 0)
+}
+
+test "respelling names, in the listings or in a saved series, changes no figure" (seed: Int)
+    with scenarios {
+  var rng = random.new(seed)
+  plain = (busy_market(edit rng) + busy_market(edit rng))
+    .map(line => {
+      cells = line.split(',').list()
+      "{cells[0]},새 노트북,그램 {cells[2]},Café {cells[3]},{cells[4..].join(",")}"
+    })
+    .join("\n")
+  products = List.filled_by(5, at => "그램 p{at + 1}")
+  odd = respelled(edit rng, plain, products + ["새 노트북", "Café a", "Café b", "Café c"])
+  first_weeks = rng.between(1, 5)
+  with_tool(() => {
+    var outputs = List<List<CommandResult>>()
+    for (name, rows) in [("plain", plain), ("odd", odd)] {
+      write_listings("all.csv", [rows])
+      expect run_command("init {name}.json --window 4 --min-links 2").exit_code == 0
+      command = "publish {name}.json all.csv --csv --allow-empty --through"
+      first = run_command("{command} {week(first_weeks)}")
+      if name == "odd" {
+        saved = read_file("odd.json") else panic("the series was saved")
+        write_file("odd.json", respelled(edit rng, saved, products).replace("\t", `\t`))
+      }
+
+      outputs.push([first, run_command("{command} {week(6)}"), run_command("prices all.csv")])
+    }
+
+    expect outputs[0].all(run => run.exit_code == 0)
+    expect outputs[1] == outputs[0]
+  })
+}
