@@ -10,7 +10,6 @@
   - A slip in a product's first fee in the window passes, and the next right fee is what's set aside. Among five steady products, a 20,000-won lamp with fees of 0, 30,000 and 3,000 leaves the index at 107.93, where 102.36 is right.
   - With three sellers or more, a slip in a fee can move that week's median, within the range of the other sellers' prices.
 - **Is the splice's drift acceptable?** Each week is spliced onto one earlier week, so if products have gaps, prices can return to where they began while the index doesn't. After three years of products selling out for a week after each sale, it was 99.49 ± 0.09 and not 100. Splicing onto the mean of the window's weeks should drift less, but a week's change would then include corrections to earlier ones.
-- **Are names that only look alike the same?** They aren't, so a full-width or no-break space, or decomposed Hangul, makes another product or category. Normalizing them would join those, and the names in saved series would have to be converted too.
 
 ## Rules that must always hold
 1. A week that we've published never changes, whatever data comes later, and a run that's refused changes nothing.
@@ -20,6 +19,7 @@
 5. New models don't look like inflation: if no product's own price changes, neither does the index.
 6. One seller's extra or missing zero doesn't pass for a price change.
 7. No week is closed without an in-stock listing, unless `--allow-empty` is given.
+8. Respelling a name with the same plain form changes no figure.
 
 ## Other rules
 - A week runs from Monday to Sunday. `--through` can't be later than today in Korea.
@@ -33,7 +33,9 @@
 - A row that can't be read refuses the whole run. That includes an in-stock row with an empty price or shipping, so free shipping is 0. An out-of-stock row's amounts aren't read.
 - Commas in an amount are ignored. A price of 0, or an amount too large for 64 bits, is screened out as a typo.
 - `in_stock` is yes, y, true, t, on or 1, or their opposites, in either case.
-- Names are compared exactly, apart from ASCII spaces and tabs around them. A product's name only has to be unique within its category.
+- A name whose plain form is empty refuses the run. A product's name only has to be unique within its category.
+- If saved categories have the same plain form, the one with more published weeks carries on, or on a tie the first in `show`'s order. The other stays as it is, and `publish` says nothing of it.
+- If two saved prices of one week become one product's, it takes the one with more sellers, then the lower, and then the lower before shipping. Their parts in the index's error are added up.
 - Listings with the same product, seller, date and delivered price count once.
 - Within a week, prices before shipping may be more than three times apart if shipping makes up at least half of the gap, since some sellers put it in the price.
 - A price that's comparable with both sides of a jump is measured from a side that lasted two weeks or more. If both did or neither did, it's measured from the nearer.

@@ -1,23 +1,25 @@
 // Reads sellers' listings from CSV.
 import csv
 import time { Date }
+import ./names { plain_form }
 import ./screening { Cost, Fee, Won }
 
-pub type Name = Text where not it.is_empty(), "can't be blank"
+pub type Name = Text where not it.is_empty()
 
 pub type Offer =
   | out_of_stock
   | impossible  // a price of zero, or one with more digits than an Int holds
   | in_stock(Cost)
 
+// The names are in their plain form.
 pub data Listing { date: Date, category: Name, product: Name, seller: Name, offer: Offer }
 
 // The amounts stay text, since a listing that's out of stock often has none, or a word there.
 data Row {
   date: Date,
-  category: Name,
-  product: Name,
-  seller: Name,
+  category: Text,
+  product: Text,
+  seller: Text,
   price: Text,
   shipping: Text,
   in_stock: Bool,
@@ -38,10 +40,18 @@ pub fn each_listing(text: Str, handle: fn(Listing)) {
     // Spreadsheets save a blank row as a line of commas.
     if reader.row.all(cell => cell.is_blank()) { continue }
     row = reader.decode<Row>(csv.RecordOptions { trim_cells: true })
-    offer = row.offer(reader.line)
-    Row { date, category, product, seller, .. } = take row
-    handle(Listing { date, category, product, seller, offer })
+    handle(Listing {
+      date: row.date,
+      category: name_in(row.category, "category", reader.line),
+      product: name_in(row.product, "product", reader.line),
+      seller: name_in(row.seller, "seller", reader.line),
+      offer: row.offer(reader.line),
+    })
   }
+}
+
+fn name_in(cell: Str, column: Str, line: Int) -> Name {
+  Name.of(plain_form(cell)) else fail csv.RecordError { column, line, message: "can't be blank" }
 }
 
 // The number in a cell that has only digits and commas.

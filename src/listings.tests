@@ -32,6 +32,15 @@ test "other damage is refused too" {
   expect read_all("{header}2026-02-03,a, ,c,1,0,y") fails csv.RecordError { column: "product", .. }
 }
 
+test "a name that's only spaces is refused, whichever spaces they are" {
+  name = each("", " ", "\u{a0}", "\u{3000}\t\u{2003}")
+  expect read_all("{header}2026-02-03,a,b,{name},1,0,y") fails csv.RecordError {
+    column: "seller",
+    line: 2,
+    ..,
+  }
+}
+
 test "a spreadsheet's export is read by its column names" {
   text = "\u{feff}Seller, Product,url,Category,Date,In_Stock,Shipping,Price\r\n,,,,,,,\r\n"
     + "용산몰, 그램 14 ,x,노트북,2026-01-07,TRUE,3000,990000\r\n"

@@ -2,6 +2,7 @@
 import json { Json }
 import time { Date }
 import ./catalog { Catalog, Price, ProductWeek }
+import ./names { plain_form }
 import ./panel { WeekPrices }
 import ./series { Entry, Rules, Series, extends }
 
@@ -60,11 +61,8 @@ pub fn Publication.publish(
   through: Date,
   allow_empty: Bool,
 ) -> List<(Text, Notice)> {
-  var names = Set.of(@category_names() + catalog.categories()).keys()
-  names.sort()
-
   var notices = List<(Text, Notice)>(), empty_weeks = List<EmptyWeek>()
-  for category in names {
+  for category in @categories_to_update(catalog) {
     edit series = @categories.get_or_insert(category, Series.new())
     own = catch_up(edit series, @rules, catalog, category, through, allow_empty) catch empty {
       empty_weeks.push(empty)
@@ -76,6 +74,18 @@ pub fn Publication.publish(
 
   if not empty_weeks.is_empty() { fail EmptyWeeks { found: empty_weeks } }
   notices
+}
+
+// Returns the categories that are published or listed, in order. A saved one keeps its spelling. Of
+// saved ones with the same plain form, only the first with the most published weeks carries on.
+fn Publication.categories_to_update(self, catalog: Catalog) -> List<Text> {
+  var spellings = Map<Text, Text>()
+  for saved in @categories.keys().sorted_by(name => (-@entries(name).size, name[..])) {
+    _ = spellings.get_or_insert(plain_form(saved), saved)
+  }
+
+  wanted = Set.of(@category_names().map(plain_form) + catalog.categories())
+  wanted.map(name => spellings.get(name) else name).sorted()
 }
 
 // This stops at the category's last listing, so that a file that's forgotten or late doesn't blank
@@ -90,19 +100,21 @@ fn catch_up(
 ) -> List<Notice> {
   claim extends(series.entries, old series.entries)
   claim if fails EmptyWeek(empty) {
-    not allow_empty and catalog.products(category, empty.week).is_empty()
+    not allow_empty and catalog.products(plain_form(category), empty.week).is_empty()
   }
 
-  listed = catalog.weeks(category)
+  listed_as = plain_form(category)
+  listed = catalog.weeks(listed_as)
   last_added = series.last_week()
   fresh = listed.filter(week => if last_added is some(last) { week > last } else { true })
   due = fresh.filter(week => is_finished(week, through))
+  if not due.is_empty() { series.use_plain_names() }
 
   published_before = series.entries.size
   var screened = 0
   var next = if last_added is some(last) { week_after(last) } else { due.first() }
   while next is some(week) and due.last() is some(final) and week <= final {
-    products = catalog.products(category, week)
+    products = catalog.products(listed_as, week)
     if products.is_empty() and not allow_empty { fail EmptyWeek { category, week } }
     screened += products.sum(product => product.screened_out.size)
     series.add_week(week_prices(week, products), rules)

@@ -119,3 +119,38 @@ test "other categories and listings that are out of stock have no effect" (seed:
   expect published_at_once(listings).entries("laptops")
     == published_at_once(counted).entries("laptops")
 }
+
+// This is what an earlier build saved for the two laptops, with a no-break space after each name.
+fn saved_series(weeks: Size) -> Series {
+  var series = Series.new()
+  price = Price { won: 1000, sellers: 1 }
+  for number in 0..weeks {
+    prices = Map<Text, Price>.of_pairs([("a\u{a0}", price), ("b\u{a0}", price)])
+    series.add_week(WeekPrices { week: week(number), prices }, small)
+  }
+
+  series
+}
+
+test "of saved categories that look the same, the longer carries on, or else the first shown" {
+  (first, second) = each(("laptops", "laptops\u{a0}"), ("laptops\u{a0}", "\u{3000}laptops"))
+  (first_weeks, second_weeks) = (each(1..=3), each(1..=3))
+  var publication = Publication.new(small)
+  publication.categories[second] = saved_series(second_weeks)
+  publication.categories[first] = saved_series(first_weeks)
+  before = copy publication
+  (kept, left) = if second_weeks > first_weeks { (second, first) } else { (first, second) }
+
+  catalog = catalog_of(laptops_on(List.filled_by(5, week)))
+  _ = publication.publish(catalog, sunday(0), allow_empty: false)
+  expect publication == before
+
+  for number in 3..=4 {
+    notices = publication.publish(catalog, sunday(number), allow_empty: false)
+    expect notices.all(((category, _)) => category == kept)
+  }
+
+  expect publication.entries(kept).map(entry => entry.links) == [0, 2, 2, 2, 2]
+  expect publication.categories.get(left) == before.categories.get(left)
+  expect publication.categories.size == 2
+}

@@ -1,8 +1,10 @@
 // One category's index. Each new week is fitted with the weeks before it, and spliced on.
 import json { Json }
 import time { Date }
+import ./catalog { Price }
 import ./fit { Comparison }
 import ./jumps { are_comparable }
+import ./names { plain_form }
 import ./panel { Panel, WeekPrices, links_count_products, never_jumps, weeks_seen }
 
 const movers_kept = 5
@@ -80,6 +82,41 @@ fn are_in_order(weeks: [Date]) -> Bool {
 pub fn Series.is_broken(self, rules: Rules) -> Bool {
   within_reach = @entries.last_items(rules.window - 1)
   not within_reach.is_empty() and within_reach.all(entry => entry.outcome is :blank)
+}
+
+// An earlier build saved products' names as they were typed. Published weeks keep that spelling.
+pub fn Series.use_plain_names(edit self) {
+  claim identical(@entries, old @entries)
+
+  for edit week in @window { week.prices = by_plain_name(week.prices, preferred_price) }
+  @influences = by_plain_name(@influences, (one, other) => one + other)
+  for edit shift in @shifts {
+    shift.by_product = by_plain_name(shift.by_product, (one, other) => one + other)
+  }
+}
+
+fn by_plain_name<T: Plain>(saved: Map<Text, T>, merge: fn(T, T) -> T) -> Map<Text, T> {
+  var merged = Map<Text, T>()
+  for spelling, value in saved {
+    name = plain_form(spelling)
+    merged[name] = if merged.get(name) is some(earlier) { merge(earlier, value) } else { value }
+  }
+
+  merged
+}
+
+// The parts only break a tie, which would otherwise go by how the two names were spelled.
+fn preferred_price(one: Price, other: Price) -> Price {
+  claim result == one or result == other
+  claim result.sellers == max(one.sellers, other.sellers)
+  claim if one.sellers == other.sellers { result.won == min(one.won, other.won) }
+
+  if rank(other) < rank(one) { other } else { one }
+}
+
+fn rank(price: Price) -> (Int, Int, List<Int>) {
+  spans = [price.parts?.prices, price.parts?.fees].filter_map(span => span)
+  (-price.sellers, price.won, spans.flat_map(span => [Int(span.least), Int(span.most)]))
 }
 
 // Adds the week after the last one, and publishes it unless the series still has no base.

@@ -1,5 +1,5 @@
 import random
-import ./helpers { Grid, is_near, random_grid, week, weeks_of }
+import ./helpers { Grid, cost, is_near, price_from, random_grid, week, weeks_of }
 
 const small = Rules { window: 4, min_links: 2 }
 
@@ -285,4 +285,25 @@ test "a week is spliced onto one that its links reach, whatever a stray product 
     same_group = grid[0][..now].find_last_where(won => (won > 0) == (grid[0][now] > 0))
     expect entries[now].outcome is :linked(estimate) and estimate.since == same_group.map(week)
   }
+}
+
+test "of a product's two saved prices, the one with more sellers is kept, and then the lower" {
+  (kept, dropped) = each(
+    (price_from([cost(900); 2]), price_from([cost(800)])),
+    (price_from([cost(800)]), price_from([cost(700, 200)])),
+    (price_from([cost(700, 100)]), price_from([cost(800)])),
+  )
+  (first, second) = each((kept, dropped), (dropped, kept))
+  prices = Map<Text, Price>.of_pairs([("gram 14", first), ("gram\u{a0}14", second)])
+  var series = Series { window: [WeekPrices { week: week(0), prices }] }
+  series.use_plain_names()
+  expect series.window[0].prices == Map.of_pairs([("gram 14", kept)])
+}
+
+test "the influences that were saved under a product's spellings are added up" {
+  by_product = Map<Text, F64>.of_pairs([("gram 14", 0.5), ("gram\u{a0}14", -0.125)])
+  var series = Series { influences: by_product, shifts: [Shift { week: week(1), by_product }] }
+  series.use_plain_names()
+  expect series.influences == Map.of_pairs([("gram 14", 0.375)])
+  expect series.shifts[0].by_product == series.influences
 }
