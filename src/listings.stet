@@ -40,17 +40,19 @@ pub fn each_listing(text: Str, handle: fn(Listing)) {
     // Spreadsheets save a blank row as a line of commas.
     if reader.row.all(cell => cell.is_blank()) { continue }
     row = reader.decode<Row>(csv.RecordOptions { trim_cells: true })
+    offer = row.offer(reader.line)
+    Row { date, category, product, seller, .. } = take row
     handle(Listing {
-      date: row.date,
-      category: name_in(row.category, "category", reader.line),
-      product: name_in(row.product, "product", reader.line),
-      seller: name_in(row.seller, "seller", reader.line),
-      offer: row.offer(reader.line),
+      date,
+      category: name_in(category, "category", reader.line),
+      product: name_in(product, "product", reader.line),
+      seller: name_in(seller, "seller", reader.line),
+      offer,
     })
   }
 }
 
-fn name_in(cell: Str, column: Str, line: Int) -> Name {
+fn name_in(take cell: Text, column: Str, line: Int) -> Name {
   Name.of(plain_form(cell)) else fail csv.RecordError { column, line, message: "can't be blank" }
 }
 

@@ -9,3 +9,11 @@ test "case, full-width letters, line breaks and invisible characters are left al
   name = each("Gram", "ｇｒａｍ １４", "gram\n14\n", "gram\u{2028}14", "gram\u{200b}14", "ㄱㅡ")
   expect plain_form(name) == name
 }
+
+test "the shortcut for plain names changes no answer" {
+  pieces = ["", " ", "\t", "\u{a0}", "e", "\u{301}", "가", "힣", "\u{11a8}"]
+  name = each(pieces) + each(pieces) + each(pieces) + each("", "e")
+
+  // A name that starts with a tab never takes the shortcut.
+  expect plain_form(name) == plain_form("\t{name}")
+}
