@@ -717,3 +717,70 @@ test "respelling names, in the listings or in a saved series, changes no figure"
     expect outputs[1] == outputs[0]
   })
 }
+
+// Publishes the rows in one run of a new series, and returns the CSV's lines without the category.
+fn published_at_once(rows: [Text], init_options: Str = "") -> List<Text> {
+  write_listings("all.csv", rows.map(line => line[..]))
+  expect run_command("init index.json {init_options}") == CommandResult {}
+  run = run_command("publish index.json all.csv --through 2021-12-31 --csv --allow-empty")
+  expect run.exit_code == 0
+  csv.rows(run.stdout, ',')[1..].map(cells => cells[1..].join(","))
+}
+
+// Returns the weeks after the base, for steady products and a lamp with these fees in turn.
+fn weeks_with_fees(fees: [Int], sellers: Size = 1) -> List<Text> {
+  var rows = steady_rows(fees.size)
+  for number, fee in fees {
+    for seller in 0..sellers { rows.push(row(number, "lamp", "s{seller}", 20_000, fee)) }
+  }
+
+  published_at_once(rows)[1..]
+}
+
+const lamp_set_aside = "2021-01-11,100.00,0.00,2021-01-04,0.00,0.00,6,5,,lamp"
+const lamp_unchanged = "2021-01-11,100.00,0.00,2021-01-04,0.00,0.00,6,6,,"
+
+test "a slipped fee beside free shipping stays out of the index" with scenarios {
+  with_tool(() => {
+    expect weeks_with_fees([0, 30_000, 3000])
+      == [lamp_set_aside, "2021-01-18,101.17,1.18,2021-01-11,1.17,1.18,6,6,lamp (+1.171),"]
+  })
+}
+
+test "a slipped fee between weeks of free shipping isn't what the next is judged by"
+    with scenarios {
+  with_tool(() => {
+    expect weeks_with_fees([0, 30_000, 0, 3000]) == [
+      lamp_set_aside,
+      "2021-01-18,100.00,0.00,2021-01-11,0.00,0.00,6,6,,",
+      "2021-01-25,102.36,2.38,2021-01-18,2.36,2.38,6,6,lamp (+2.357),",
+    ]
+  })
+}
+
+test "free shipping isn't measured from a slipped fee that lasted two weeks" with scenarios {
+  with_tool(() => {
+    expect weeks_with_fees([30_000, 30_000, 3000, 0]) == [
+      lamp_unchanged,
+      "2021-01-18,100.00,0.00,2021-01-11,0.00,0.00,6,5,,lamp",
+      "2021-01-25,97.70,2.28,2021-01-18,-2.30,2.28,6,6,lamp (-2.302),",
+    ]
+  })
+}
+
+test "free shipping may turn into a fee of 15,000, or more if three sellers ask it" with scenarios {
+  (fee, sellers, expected) = each(
+    (15_000, 1, "2021-01-11,109.78,10.24,2021-01-04,9.78,10.24,6,6,lamp (+9.776),"),
+    (15_001, 1, lamp_set_aside),
+    (30_000, 2, lamp_set_aside),
+    (30_000, 3, "2021-01-11,116.50,17.79,2021-01-04,16.50,17.79,6,6,lamp (+16.499),"),
+  )
+  with_tool(() => { expect weeks_with_fees([0, fee], sellers) == [expected] })
+}
+
+test "a large fee may come out of the price" with scenarios {
+  lamps = [row(0, "lamp", "s", 50_000, 0), row(1, "lamp", "s", 20_000, 30_000)]
+  with_tool(() => {
+    expect published_at_once(steady_rows(2) + lamps)[1..] == [lamp_unchanged]
+  })
+}
