@@ -39,6 +39,14 @@ spec fn has_slip_in_one_fee(price: Price, sound: Price) -> Bool {
   }
 }
 
+// All the shipping behind `free` was free, and some fee behind `charged` is over 15,000 won.
+spec fn has_large_new_fee(charged: Price, free: Price) -> Bool {
+  free.parts is some(parts)
+    and parts.fees is none
+    and charged.parts?.fees is some(paid)
+    and paid.most > 15_000
+}
+
 pub fn are_comparable(earlier: Price, later: Price) -> Bool {
   // A lone seller's slipped zero is never compared with a sound price, whichever comes first.
   claim if earlier.won != later.won and (has_slip(earlier, later) or has_slip(later, earlier)) {
@@ -48,6 +56,11 @@ pub fn are_comparable(earlier: Price, later: Price) -> Bool {
   // Nor is a slip in one of two sellers' fees, whatever the other's fee is.
   claim if earlier.won != later.won and min(earlier.sellers, later.sellers) <= 2 {
     if has_slip_in_one_fee(earlier, later) or has_slip_in_one_fee(later, earlier) { not result }
+  }
+
+  // Nor is a fee that's large enough to have an extra zero compared with free shipping.
+  claim if earlier.won != later.won and min(earlier.sellers, later.sellers) <= 2 {
+    if has_large_new_fee(earlier, later) or has_large_new_fee(later, earlier) { not result }
   }
 
   // A price that three sellers ask in both weeks is never lost as a jump.
