@@ -5,10 +5,6 @@
 - **What follows a complete break?** If a category is blank for so long that no week with an index is left in the window, it stays blank, and `publish` says so. Restarting at 100 by itself would look like a price change, so someone has to start a new series.
 - **The first week has nothing earlier to link to. Is it blank?** I made it the base, at 100, once a later week shares enough products with it.
 - **Which of the sellers' prices is the product's?** I took the median and not the lowest, so that one bait offer can't move the index.
-- **Does rule 6 cover a zero in the shipping fee?** I took it to. With fewer than three sellers, a fee that's more than five times from the product's last one is set aside as a jump, so a real change that large is lost too.
-- **Should a fee also be judged by other products' or sellers' fees?** It isn't, since that would set aside real freight charges. So rule 6 fails in two cases.
-  - A slip in a product's first fee in the window passes, and the next right fee is what's set aside. Among five steady products, a 20,000-won lamp with fees of 0, 30,000 and 3,000 leaves the index at 107.93, where 102.36 is right.
-  - With three sellers or more, a slip in a fee can move that week's median, within the range of the other sellers' prices.
 - **Is the splice's drift acceptable?** Each week is spliced onto one earlier week, so if products have gaps, prices can return to where they began while the index doesn't. After three years of products selling out for a week after each sale, it was 99.49 ± 0.09 and not 100. Splicing onto the mean of the window's weeks should drift less, but a week's change would then include corrections to earlier ones.
 
 ## Rules that must always hold
@@ -39,6 +35,8 @@
 - Listings with the same product, seller, date and delivered price count once.
 - Within a week, prices before shipping may be more than three times apart if shipping makes up at least half of the gap, since some sellers put it in the price.
 - A price that's comparable with both sides of a jump is measured from a side that lasted two weeks or more. If both did or neither did, it's measured from the nearer.
+- Rule 6 covers a zero in the shipping fee, within the limits that README.md gives. A fee isn't judged by other products' or sellers' fees.
+- A move, either way, between a week with only free shipping and one with any fee over 15,000 won is a jump, unless there are three sellers at each end. Fees of listings that were screened out don't count.
 - A delivered price that hasn't changed is never a jump, however it's split.
 - An earlier build's series file can be carried on, but that build can't read it afterwards. Prices saved without their shipping are taken to have had the same as the price that they're compared with. A week that an earlier build published stays in the index's error even if a splice passes over it.
 - A median that falls between two won is rounded down.

@@ -9,6 +9,9 @@ const sellers_to_confirm_jump = 3
 // Honest shipping fees differ more than prices do, as a parcel's 2,500 and a courier's 10,000.
 const fee_typo_ratio = 5
 
+// Free shipping gives no ratio to judge a fee by, so one above this is taken for a slip.
+const max_fee_beside_free = 15_000
+
 // `typed` is `meant` with a zero added or its last digit dropped.
 spec fn is_mistyped(typed: Int, meant: Int) -> Bool { typed == 10 * meant or typed == meant / 10 }
 
@@ -72,8 +75,8 @@ pub fn are_comparable(earlier: Price, later: Price) -> Bool {
     if is_only(earlier, was)
         and is_only(later, now)
         and agree(was, now)
-        and (was.shipping == 0
-          or now.shipping == 0
+        and ((was.shipping == 0 and now.shipping <= 15_000)
+          or (now.shipping == 0 and was.shipping <= 15_000)
           or (was.shipping <= 5 * now.shipping and now.shipping <= 5 * was.shipping)) {
       result
     }
@@ -83,8 +86,8 @@ pub fn are_comparable(earlier: Price, later: Price) -> Bool {
     or (are_close(earlier.won, later.won) and not hides_jump(earlier, later))
 }
 
-// Free shipping says nothing about the next fee, so that's judged by the one before. `charged` is
-// the latest price that had a fee, and `previous` is the latest of all.
+// Free shipping says little about the next fee, so that's also judged by the one before. `charged`
+// is the latest price that had a fee, and `previous` is the latest of all.
 pub fn fee_returns_with_jump(charged: Price, previous: Price, later: Price) -> Bool {
   fees_jump(charged.parts?.fees, later.parts?.fees)
     and not is_beyond_doubt(charged, later)
@@ -106,7 +109,10 @@ fn hides_jump(earlier: Price, later: Price) -> Bool {
 }
 
 fn parts_jump(was: Parts, now: Parts) -> Bool {
-  span_jumps(was.prices, now.prices, typo_ratio) or fees_jump(was.fees, now.fees)
+  span_jumps(was.prices, now.prices, typo_ratio) or match (was.fees, now.fees) {
+    (some(paid), none) | (none, some(paid)) => paid.most > max_fee_beside_free
+    else => fees_jump(was.fees, now.fees)
+  }
 }
 
 fn fees_jump(earlier: Span?, later: Span?) -> Bool {

@@ -47,11 +47,20 @@ test "a price may move three times and a fee five, and no more" {
 }
 
 test "shipping may become free, or move into the price" {
-  expect can_follow([cost(90_000, 30_000)], [cost(90_000)])
+  expect can_follow([cost(90_000, 15_000)], [cost(90_000)])
   expect can_follow([cost(500, 3000)], [cost(3500)])
 }
 
+test "any seller's fee over 15,000 is a jump from a week with only free shipping" {
+  (free, freight) = (cost(90_000), cost(90_000, 15_001))
+  expect not can_follow([free], [freight])
+  expect not can_follow([free, free], [each(free, cost(90_000, 3000)), freight])
+  expect not can_follow([free; 3], [freight; 2])
+  expect can_follow([free, freight], [freight])
+}
+
 test "a new fee that more than triples the delivered price is a jump" {
+  expect not can_follow([cost(5000)], [cost(5000, 10_001)])
   expect not can_follow([cost(5000)], [cost(5000, 30_000)])
 }
 
@@ -68,4 +77,5 @@ test "a price that was saved without its parts is taken to have the same shippin
   expect not are_comparable(saved, price_from([cost(500, 3000)]))
   expect are_comparable(saved, price_from([cost(3500)]))
   expect are_comparable(saved, price_from([cost(1000, 8000)]))
+  expect are_comparable(Price { won: 90_000, sellers: 1 }, price_from([cost(80_000, 30_000)]))
 }
