@@ -784,3 +784,23 @@ test "a large fee may come out of the price" with scenarios {
     expect published_at_once(steady_rows(2) + lamps)[1..] == [lamp_unchanged]
   })
 }
+
+// Two groups of five products are in the base, and then have a week each. In the fourth week, some
+// of the first group are back at the same price, and some of the second at twice theirs.
+fn after_two_groups(steady: Size, doubled: Size) -> Text {
+  rows = rows_of(0, "a", 5) + rows_of(0, "b", 5) + rows_of(1, "a", 5) + rows_of(2, "b", 5)
+  last = rows_of(3, "a", steady) + rows_of(3, "b", doubled, 200_000)
+  weeks = published_at_once(rows + last, "--window 3")
+  expect weeks[..3] == [
+    "2021-01-04,100.00,,,,,10,0,,",
+    "2021-01-11,100.00,0.00,2021-01-04,0.00,0.00,5,5,,",
+    "2021-01-18,100.00,0.00,2021-01-11,0.00,0.00,5,5,,",
+  ]
+  weeks[3]
+}
+
+test "one product doesn't set the index when four join the week to another" with scenarios {
+  with_tool(() => {
+    expect after_two_groups(4, 1) == "2021-01-25,100.00,0.00,2021-01-11,0.00,0.00,5,5,,"
+  })
+}
