@@ -307,3 +307,41 @@ test "the influences that were saved under a product's spellings are added up" {
   expect series.influences == Map.of_pairs([("gram 14", 0.375)])
   expect series.shifts[0].by_product == series.influences
 }
+
+// Returns the weeks from `first` on that `fewest` products join to `now`, directly or through
+// others.
+fn weeks_joined(grid: Grid, first: Int, now: Int, fewest: Int) -> List<Int> {
+  var joined: List<Int> = [now]
+  for _ in first..now {
+    for other in first..now {
+      if grid.count(row => row[other] > 0 and joined.any(at => row[at] > 0)) >= fewest {
+        _ = joined.push_unique(other)
+      }
+    }
+  }
+
+  joined[1..]
+}
+
+test "a week is spliced onto the latest of the best joined, up to the fewest links" (seed: Int) {
+  // After the base, each product is on sale so seldom that a week's links are scattered.
+  var rng = random.new(seed)
+  grid: Grid = List.filled_by(30, _ => {
+    List.filled_by(12, at => if at == 0 or rng.chance(0.25) { rng.between(700, 1400) } else { 0 })
+  })
+
+  min_links: AtLeastTwo = each(2, 3, 5, 6)
+  entries = series_of(grid, Rules { window: 4, min_links }).entries
+  for now, entry in entries {
+    :linked(estimate) = entry.outcome else continue
+    var expected: Int? = none
+    for fewest in reverse 1..=min_links {
+      expected = expected
+        else weeks_joined(grid, max(now - 3, 0), now, fewest)
+          .filter(at => entries[at].outcome is not :blank)
+          .max()
+    }
+
+    expect estimate.since == expected.map(week)
+  }
+}
