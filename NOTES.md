@@ -24,7 +24,7 @@
 - Weeks before the base aren't published.
 - A category is published only up to its last week with any listing, so a late file blanks nothing.
 - Rule 7 also covers the weeks before a category's base, from its first listing on. An in-stock listing meets it even if its price is screened out.
-- A week is spliced onto the latest one with an index that `--min-links` products join it to, directly or through other weeks. If there's none, it's the latest that any product joins it to.
+- A week is spliced onto the latest one with an index that `--min-links` products join it to, directly or through other weeks. If there's none, one product fewer is tried, and so on down to one.
 - A series file whose weeks are out of order, or don't match its window, is refused as damaged.
 - A row that can't be read refuses the whole run. That includes an in-stock row with an empty price or shipping, so free shipping is 0. An out-of-stock row's amounts aren't read.
 - Commas in an amount are ignored. A price of 0, or an amount too large for 64 bits, is screened out as a typo.

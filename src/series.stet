@@ -240,7 +240,7 @@ fn Series.splice(edit self, panel: Panel, links: AtLeastTwo, min_links: Int) -> 
 
   // If only a few products joined the anchor to this week, they alone would set the index.
   (anchor, published) = @anchor(panel.connected(min_links))
-    else @anchor(panel.connected())
+    else @best_joined_anchor(panel, min_links)
     else panic("a week with links is connected to a published one")
   comparison = fit.compare(panel, anchor)
 
@@ -281,6 +281,15 @@ fn Series.anchor(self, connected: [Bool]) -> (Size, F64)? {
   }
 
   none
+}
+
+// Finds the anchor for the largest number of products below `limit` that has one. Whatever one
+// number reaches, a smaller one does too, so this needn't try them all.
+fn Series.best_joined_anchor(self, panel: Panel, limit: Int) -> (Size, F64)? {
+  most = List
+    .filled_by(limit - 1, at => at + 1)
+    .partition_point(fewest => @anchor(panel.connected(fewest)) is not none)
+  @anchor(panel.connected(most))
 }
 
 fn standard_error(influences: Map<Text, F64>) -> F64 {

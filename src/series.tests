@@ -324,7 +324,7 @@ fn weeks_joined(grid: Grid, first: Int, now: Int, fewest: Int) -> List<Int> {
 }
 
 test "a week is spliced onto the latest of the best joined, up to the fewest links" (seed: Int) {
-  // After the base, each product is on sale so seldom that a week's links are scattered.
+  // After the first week, each product is on sale so seldom that a week's links are scattered.
   var rng = random.new(seed)
   grid: Grid = List.filled_by(30, _ => {
     List.filled_by(12, at => if at == 0 or rng.chance(0.25) { rng.between(700, 1400) } else { 0 })
@@ -332,13 +332,14 @@ test "a week is spliced onto the latest of the best joined, up to the fewest lin
 
   min_links: AtLeastTwo = each(2, 3, 5, 6)
   entries = series_of(grid, Rules { window: 4, min_links }).entries
-  for now, entry in entries {
-    :linked(estimate) = entry.outcome else continue
+  base = 12 - entries.size
+  for now in base..12 {
+    :linked(estimate) = entries[now - base].outcome else continue
     var expected: Int? = none
     for fewest in reverse 1..=min_links {
       expected = expected
-        else weeks_joined(grid, max(now - 3, 0), now, fewest)
-          .filter(at => entries[at].outcome is not :blank)
+        else weeks_joined(grid, max(now - 3, base), now, fewest)
+          .filter(at => entries[at - base].outcome is not :blank)
           .max()
     }
 
