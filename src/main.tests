@@ -804,3 +804,36 @@ test "one product doesn't set the index when four join the week to another" with
     expect after_two_groups(4, 1) == "2021-01-25,100.00,0.00,2021-01-11,0.00,0.00,5,5,,"
   })
 }
+
+test "two products don't set the index when five join the week to another" with scenarios {
+  with_tool(() => {
+    expect after_two_groups(5, 2) == "2021-01-25,100.00,0.00,2021-01-11,0.00,0.00,7,7,,"
+  })
+}
+
+test "a base needs as many real links as any other week" with scenarios {
+  // The last product's 250,000 is measured from its 400,000, so only two link to the first week.
+  var rows = rows_of(0, "p", 3) + [row(1, "p2", "s", 400_000, 0)]
+  for number in 2..4 {
+    rows += rows_of(number, "p", 2) + [row(number, "p2", "s", 250_000, 0)]
+  }
+
+  with_tool(() => {
+    expect published_at_once(rows, "--min-links 3")
+      == ["2021-01-18,100.00,,,,,3,0,,", "2021-01-25,100.00,0.00,2021-01-18,0.00,0.00,3,3,,"]
+  })
+}
+
+test "by default, the window is 26 weeks and a week needs five links" with scenarios {
+  with_tool(() => {
+    // The last week's window has the second week's five products, but not the first week's six.
+    weeks = published_at_once(rows_with_gap())
+    expect weeks[..3] == [
+      "2021-01-04,100.00,,,,,6,0,,",
+      "2021-01-11,100.00,0.00,2021-01-04,0.00,0.00,5,5,,",
+      "2021-01-18,,,,,,4,4,,",
+    ]
+    expect weeks[3..26] == List.filled_by(23, at => "{week(3 + at)},,,,,,0,0,,")
+    expect weeks[26..] == ["2021-07-05,97.91,2.06,2021-01-11,-2.09,2.06,6,5,p0 (-2.085),"]
+  })
+}
