@@ -154,3 +154,19 @@ test "of saved categories that look the same, the longer carries on, or else the
   expect publication.categories.get(left) == before.categories.get(left)
   expect publication.categories.size == 2
 }
+
+test "a saved series that only its spellings kept from starting gets the same base" {
+  // The third week's products are new in the second, so only the second can link to the first.
+  price = Price { won: 1000, sellers: 1 }
+  first_week: List<Text> = each(["c", "d"], ["c\u{a0}", "d\u{a0}"])
+  var series = Series.new(), publication = Publication.new(small)
+  for number, products in [first_week, ["a", "b", "c", "d"]] {
+    prices = Map.of(products, product => (product, price))
+    series.add_week(WeekPrices { week: week(number), prices }, small)
+  }
+
+  publication.categories["laptops"] = series
+  expect publication.run(laptops_on([week(2)]), sunday(2)) == []
+  expect publication.entries("laptops").map(entry => (entry.week, entry.links))
+    == [(week(0), 0), (week(1), 2), (week(2), 2)]
+}
