@@ -32,6 +32,7 @@
 - A name whose plain form is empty refuses the run. A product's name only has to be unique within its category.
 - If saved categories have the same plain form, the one with more published weeks carries on, or on a tie the first in `show`'s order. The other stays as it is, and `publish` says nothing of it.
 - If two saved prices of one week become one product's, it takes the one with more sellers, then the lower, and then the lower before shipping. Their parts in the index's error are added up.
+- A saved series that only its spellings kept from starting gets the base that it would have had, when it next takes in a week.
 - Listings with the same product, seller, date and delivered price count once.
 - Within a week, prices before shipping may be more than three times apart if shipping makes up at least half of the gap, since some sellers put it in the price.
 - A price that's comparable with both sides of a jump is measured from a side that lasted two weeks or more. If both did or neither did, it's measured from the nearer.

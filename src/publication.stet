@@ -108,9 +108,9 @@ fn catch_up(
   last_added = series.last_week()
   fresh = listed.filter(week => if last_added is some(last) { week > last } else { true })
   due = fresh.filter(week => is_finished(week, through))
-  if not due.is_empty() { series.use_plain_names() }
 
   published_before = series.entries.size
+  if not due.is_empty() { series.use_plain_names(rules) }
   var screened = 0
   var next = if last_added is some(last) { week_after(last) } else { due.first() }
   while next is some(week) and due.last() is some(final) and week <= final {

@@ -85,13 +85,25 @@ pub fn Series.is_broken(self, rules: Rules) -> Bool {
 }
 
 // An earlier build saved products' names as they were typed. Published weeks keep that spelling.
-pub fn Series.use_plain_names(edit self) {
-  claim identical(@entries, old @entries)
+pub fn Series.use_plain_names(edit self, rules: Rules) {
+  claim extends(@entries, old @entries)
+  claim are_blank_if_thin(@entries, old @entries.size, rules)
 
+  may_gain_base = @entries.is_empty()
+    and @window.any(week => week.prices.any((product, _) => plain_form(product) != product))
   for edit week in @window { week.prices = by_plain_name(week.prices, preferred_price) }
   @influences = by_plain_name(@influences, (one, other) => one + other)
   for edit shift in @shifts {
     shift.by_product = by_plain_name(shift.by_product, (one, other) => one + other)
+  }
+
+  // If only the spellings kept the series from starting, it starts where it would have.
+  if not may_gain_base { return }
+  saved_weeks = @window.split_off(0)
+  for saved in take saved_weeks {
+    invariant are_blank_if_thin(@entries, 0, rules)
+
+    @take_in(saved, rules)
   }
 }
 
@@ -122,9 +134,7 @@ fn rank(price: Price) -> (Int, Int, List<Int>) {
 // Adds the week after the last one, and publishes it unless the series still has no base.
 pub fn Series.add_week(edit self, take prices: WeekPrices, rules: Rules) {
   claim extends(@entries, old @entries)
-  claim every at in old @entries.size..@entries.size {
-    if at == 0 { @entries[at].outcome is :base } else { is_blank_if_thin(@entries[at], rules) }
-  }
+  claim are_blank_if_thin(@entries, old @entries.size, rules)
 
   // Once there's a base, the week is always published, and is judged by the latest weeks.
   claim if not (old @entries).is_empty() and old @window.size <= rules.window {
@@ -132,6 +142,14 @@ pub fn Series.add_week(edit self, take prices: WeekPrices, rules: Rules) {
       and identical(@window, (old @window + [old prices]).last_items(rules.window))
       and counts_links(@entries[@entries.size - 1], @window, old @entries)
   }
+
+  @take_in(prices, rules)
+}
+
+// Unlike `add_week`, this is also given weeks that were closed before.
+fn Series.take_in(edit self, take prices: WeekPrices, rules: Rules) {
+  claim extends(@entries, old @entries)
+  claim are_blank_if_thin(@entries, old @entries.size, rules)
 
   @window.push(prices)
   if @window.size > rules.window { _ = @window.remove(0) }
@@ -174,6 +192,13 @@ fn in_common(earlier: WeekPrices, later: WeekPrices) -> Size {
 
 pub spec fn is_blank_if_thin(entry: Entry, rules: Rules) -> Bool {
   if entry.links < rules.min_links { entry.outcome is :blank } else { entry.outcome is :linked(_) }
+}
+
+// This covers the entries from `first` on. The base has no links, and is never blank.
+pub spec fn are_blank_if_thin(entries: [Entry], first: Size, rules: Rules) -> Bool {
+  every at in first..entries.size {
+    if at == 0 { entries[at].outcome is :base } else { is_blank_if_thin(entries[at], rules) }
+  }
 }
 
 // The product had a price in an earlier week of the window, and that week has an index.

@@ -296,14 +296,14 @@ test "of a product's two saved prices, the one with more sellers is kept, and th
   (first, second) = each((kept, dropped), (dropped, kept))
   prices = Map<Text, Price>.of_pairs([("gram 14", first), ("gram\u{a0}14", second)])
   var series = Series { window: [WeekPrices { week: week(0), prices }] }
-  series.use_plain_names()
+  series.use_plain_names(small)
   expect series.window[0].prices == Map.of_pairs([("gram 14", kept)])
 }
 
 test "the influences that were saved under a product's spellings are added up" {
   by_product = Map<Text, F64>.of_pairs([("gram 14", 0.5), ("gram\u{a0}14", -0.125)])
   var series = Series { influences: by_product, shifts: [Shift { week: week(1), by_product }] }
-  series.use_plain_names()
+  series.use_plain_names(small)
   expect series.influences == Map.of_pairs([("gram 14", 0.375)])
   expect series.shifts[0].by_product == series.influences
 }
