@@ -1,11 +1,7 @@
 # Notes
 
 ## Open questions
-- **Does a link to a blank week count?** I decided that it doesn't. Otherwise the few products that were too thin to publish one week would set the level of every week after it.
-- **What follows a complete break?** If a category is blank for so long that no week with an index is left in the window, it stays blank, and `publish` says so. Restarting at 100 by itself would look like a price change, so someone has to start a new series.
-- **The first week has nothing earlier to link to. Is it blank?** I made it the base, at 100, once a later week shares enough products with it.
-- **Which of the sellers' prices is the product's?** I took the median and not the lowest, so that one bait offer can't move the index.
-- **Is the splice's drift acceptable?** Each week is spliced onto one earlier week, so if products have gaps, prices can return to where they began while the index doesn't. After three years of products selling out for a week after each sale, it was 99.49 ± 0.09 and not 100. Splicing onto the mean of the window's weeks should drift less, but a week's change would then include corrections to earlier ones.
+None.
 
 ## Rules that must always hold
 1. A week that we've published never changes, whatever data comes later, and a run that's refused changes nothing.
@@ -21,10 +17,13 @@
 - A week runs from Monday to Sunday. `--through` can't be later than today in Korea.
 - A week is closed once `publish` has taken it in, even while its category still has no base. Later listings for it are ignored, with a notice, and don't enter later fits either.
 - If `publish` can't print, it exits with 1, but its weeks are already published, and `show` has them.
-- Weeks before the base aren't published.
+- The base, at 100, is the first week that `--min-links` products link a later week to. Weeks before it aren't published.
+- A link to a blank week doesn't count.
+- A category stays blank once no week with an index is left in its window, and `publish` says that it needs a new series.
 - A category is published only up to its last week with any listing, so a late file blanks nothing.
 - Rule 7 also covers the weeks before a category's base, from its first listing on. An in-stock listing meets it even if its price is screened out.
 - A week is spliced onto the latest one with an index that `--min-links` products join it to, directly or through other weeks. If there's none, one product fewer is tried, and so on down to one.
+- Each week is spliced onto just one earlier week, though the index can then drift.
 - A series file whose weeks are out of order, or don't match its window, is refused as damaged.
 - A row that can't be read refuses the whole run. That includes an in-stock row with an empty price or shipping, so free shipping is 0. An out-of-stock row's amounts aren't read.
 - Commas in an amount are ignored. A price of 0, or an amount too large for 64 bits, is screened out as a typo.
@@ -37,9 +36,9 @@
 - Within a week, prices before shipping may be more than three times apart if shipping makes up at least half of the gap, since some sellers put it in the price.
 - A price that's comparable with both sides of a jump is measured from a side that lasted two weeks or more. If both did or neither did, it's measured from the nearer.
 - Rule 6 covers a zero in the shipping fee, within the limits that README.md gives. A fee isn't judged by other products' or sellers' fees.
-- A move, either way, between a week with only free shipping and one with any fee over 15,000 won is a jump, unless there are three sellers at each end. Fees of listings that were screened out don't count.
+- A move, either way, between a week with only free shipping and one with any fee over 15,000 won is a jump, unless the delivered price is the same or there are three sellers at each end. Fees of listings that were screened out don't count.
 - A delivered price that hasn't changed is never a jump, however it's split.
-- An earlier build's series file can be carried on, but that build can't read it afterwards. Prices saved without their shipping are taken to have had the same as the price that they're compared with. A week that an earlier build published stays in the index's error even if a splice passes over it.
-- A median that falls between two won is rounded down.
+- An earlier build's series file can be carried on, but that build may not be able to read it afterwards. Prices saved without their shipping are taken to have had the same as the price that they're compared with. A week that an earlier build published stays in the index's error even if a splice passes over it.
+- A product's price is its sellers' median, and not their lowest. A median that falls between two won is rounded down.
 - A mover may have no price in that week, since a product that was off the trend moves the fit by leaving. One with the same price in both of the weeks compared is never a mover.
 - In CSV output, a name that a spreadsheet would run as a formula gets a ' before it. In CSV and in the table, a control character is printed as U+FFFD.
