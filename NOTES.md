@@ -1,7 +1,8 @@
 # Notes
 
 ## Open questions
-None.
+- Should two sales rows that disagree refuse a run if their week is closed or unfinished, and so would be ignored? For now they do, as an unreadable row does.
+- Should a week's own sales decide whether it's the base? For now they can, since the base's first links are weighed by them. So a first week without sales isn't published, unless a later week links to it by the sales of the weeks between.
 
 ## Rules that must always hold
 1. A week that we've published never changes, whatever data comes later, and a run that's refused changes nothing.
@@ -10,8 +11,13 @@ None.
 4. A week with too few products linking it to earlier weeks is blank.
 5. New models don't look like inflation: if no product's own price changes, neither does the index.
 6. One seller's extra or missing zero doesn't pass for a price change.
-7. No week is closed without an in-stock listing, unless `--allow-empty` is given.
+7. No week is closed without an in-stock listing, or in a weighted series without a sales row, unless `--allow-empty` is given.
 8. Respelling a name with the same plain form changes no figure.
+9. In a weighted series, no product's share of a week exceeds 1/N, where N is `--min-links`.
+10. A week's own sales never change its index.
+11. Products that all sell the same positive amount every week give the unweighted figures.
+
+Rules 1 to 8 hold for weighted and unweighted series alike.
 
 ## Other rules
 - A week runs from Monday to Sunday. `--through` can't be later than today in Korea.
@@ -21,7 +27,7 @@ None.
 - A link to a blank week doesn't count.
 - A category stays blank once no week with an index is left in its window, and `publish` says that it needs a new series.
 - A category is published only up to its last week with any listing, so a late file blanks nothing.
-- Rule 7 also covers the weeks before a category's base, from its first listing on. An in-stock listing meets it even if its price is screened out.
+- Rule 7 also covers the weeks before a category's base, from its first listing on. An in-stock listing meets it even if its price is screened out, and a sales row even if its product has no price. A refusal names a category's first week that lacks either.
 - A week is spliced onto the latest one with an index that `--min-links` products join it to, directly or through other weeks. If there's none, one product fewer is tried, and so on down to one.
 - Each week is spliced onto just one earlier week, though the index can then drift.
 - A series file whose weeks are out of order, or don't match its window, is refused as damaged.
@@ -42,3 +48,7 @@ None.
 - A product's price is its sellers' median, and not their lowest. A median that falls between two won is rounded down.
 - A mover may have no price in that week, since a product that was off the trend moves the fit by leaving. One with the same price in both of the weeks compared is never a mover.
 - In CSV output, a name that a spreadsheet would run as a formula gets a ' before it. In CSV and in the table, a control character is printed as U+FFFD.
+- A sales amount is digits, with a minus sign before a refund, and has to fit in a signed 64-bit number. A week's sum may be larger.
+- Of two sales rows, the later is the one in the later `--sales` file, or further down the same one.
+- The "no price" notice counts a product once in a run, if it has a sales row, even of 0, in a finished week that wasn't closed before and has no price in it. That includes a week or a category with no listings.
+- A product whose newest price is set aside keeps its earlier prices in the fit, and can be a mover, but isn't one of the week's products in `weights`.
