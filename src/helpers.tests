@@ -5,6 +5,7 @@ import ./catalog { Catalog, Price }
 import ./listings { Listing, Offer }
 import ./panel { WeekPrices }
 import ./screening { Cost, Fee, Won }
+import ./weights { Sales }
 
 // A row for each product, named p0, p1 and so on, and a column for each week. 0 is no price.
 pub type Grid = List<List<Int>>
@@ -40,6 +41,20 @@ pub fn weeks_of(grid: Grid) -> List<WeekPrices> {
 
     WeekPrices { week: week(number), prices }
   })
+}
+
+// The sales are laid out as the prices are.
+pub fn weeks_with_sales(grid: Grid, sales: Grid) -> List<WeekPrices> {
+  var weeks = weeks_of(grid)
+  for number, edit each_week in weeks {
+    for product, row in grid {
+      if row[number] > 0 {
+        each_week.sales["p{product}"] = Sales(sales[product][number])
+      }
+    }
+  }
+
+  weeks
 }
 
 pub fn is_near(a: F64, b: F64) -> Bool { (a - b).abs() < 1e-9 }

@@ -5,14 +5,16 @@ import time { Date }
 import ./catalog { Price }
 import ./jumps { are_comparable, fee_returns_with_jump }
 import ./screening { Won, are_close }
+import ./weights { Sales, Weight, cap_for, weight_from }
 
-pub data WeekPrices { week: Date, prices: Map<Text, Price> }
+// Only a weighted series has `sales`, and only for products with a price. A missing one sold none.
+pub data WeekPrices { week: Date, prices: Map<Text, Price>, sales: Map<Text, Sales> = Map() }
 
 // `slot` is the week's position in the window.
 pub data Point { slot: Size, won: Won }
 
-// One product's comparable prices, oldest first.
-pub data Track { product: Text, points: List<Point> }
+// One product's comparable prices, oldest first. The weight is the product's, before any cap.
+pub data Track { product: Text, weight: Weight, points: List<Point> }
 
 // `jumped` names the products whose newest price is comparable with none of their earlier ones.
 pub type Panel {
@@ -85,7 +87,8 @@ spec fn is_lined_up(product: Text, window: [WeekPrices], tracks: [Track]) -> Boo
   }
 }
 
-pub fn Panel.new(window: [WeekPrices]) -> Panel {
+// A product that weighs nothing gets no track, so it's neither fitted nor counted as a link.
+pub fn Panel.new(window: [WeekPrices], weighted: Bool = false) -> Panel {
   // A product that's seen in only one week is on no track, and the fit reads nothing else.
   claim every track in result.tracks { weeks_seen(track.product, window) >= 2 } by {
     seen_twice(track, window)
@@ -113,13 +116,25 @@ pub fn Panel.new(window: [WeekPrices]) -> Panel {
       jumped.push(product)
     }
 
-    own = tracks_of(product, runs)
+    weight = weight_of(product, window, weighted)
+    if weight == 0 { continue }
+    own = tracks_of(product, weight, runs)
     proof own_tracks_are_right(window, product, history, runs, own)
     tracks.append(own)
   }
 
   jumped.sort()
   Panel { slots: window.size, tracks, jumped }
+}
+
+// A price that was set aside counts as one of the product's weeks too.
+pub fn weight_of(product: Text, window: [WeekPrices], weighted: Bool) -> Weight {
+  if not weighted { return 1 }
+  weight_from(window.filter_map(week => week.sales_if_priced(product)))
+}
+
+fn WeekPrices.sales_if_priced(self, product: Text) -> Sales? {
+  if @prices.has(product) { @sales.get(product) else 0 } else { none }
 }
 
 data Sighting { slot: Size, price: read Price }
@@ -200,7 +215,7 @@ fn split_at_jumps(history: [Sighting]) -> List<List<Sighting>> {
   runs
 }
 
-fn tracks_of(product: Text, runs: [List<Sighting>]) -> List<Track> {
+fn tracks_of(product: Text, weight: Weight, runs: [List<Sighting>]) -> List<Track> {
   proved require share_no_slot(runs)
   claim every track in result {
     any run in runs { is_track_of(track, product, run) }
@@ -220,7 +235,7 @@ fn tracks_of(product: Text, runs: [List<Sighting>]) -> List<Track> {
 
     if run.size < 2 { continue }
     points = run.map(seen => Point { slot: seen.slot, won: seen.price.won })
-    tracks.push(Track { product, points })
+    tracks.push(Track { product, weight, points })
   }
 
   tracks
@@ -268,10 +283,22 @@ pub fn Panel.links(self, is_marked: [Bool]) -> Size {
   require is_marked.size == @slots
   claim result == @tracks.count(track => is_linking(track, is_marked))
 
-  @tracks.count(track => {
-    track.points.any(point => point.slot == @slots - 1)
-      and track.points.any(point => point.slot < @slots - 1 and is_marked[point.slot])
-  })
+  @tracks.count(track => track.is_link(is_marked))
+}
+
+fn Track.is_link(self, is_marked: [Bool]) -> Bool {
+  newest = is_marked.size - 1
+  @has_price_in(newest) and @points.any(point => point.slot < newest and is_marked[point.slot])
+}
+
+pub fn Track.has_price_in(self, slot: Int) -> Bool { @points.any(point => point.slot == slot) }
+
+// Returns the weight that every track is cut to. There have to be `min_links` links or more.
+pub fn Panel.cap(self, is_marked: [Bool], min_links: Int) -> Weight {
+  require is_marked.size == @slots
+
+  links = @tracks.filter_map(track => if track.is_link(is_marked) { track.weight } else { none })
+  cap_for(links, min_links)
 }
 
 // Says which weeks can be reached from the newest, if each has to share `fewest` products with the

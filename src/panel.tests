@@ -1,5 +1,6 @@
 import random
-import ./helpers { Grid, cost, price_from, week, weeks_of }
+import ./helpers { Grid, cost, price_from, week, weeks_of, weeks_with_sales }
+import ./weights { parts_per_won }
 
 fn panel_of(grid: Grid) -> Panel { Panel.new(weeks_of(grid)) }
 
@@ -95,4 +96,34 @@ test "a very different fee may follow free shipping if the price holds, or three
   }
 
   expect Panel.new(window).prices() == [[23_000, free.won, 50_000]]
+}
+
+fn weighted_panel(grid: Grid, sales: Grid) -> Panel {
+  Panel.new(weeks_with_sales(grid, sales), weighted: true)
+}
+
+fn Panel.weights_in_won(self) -> List<i128> { @tracks.map(track => track.weight / parts_per_won) }
+
+test "a weight goes by the weeks with a price, even one that's set aside" {
+  expect weighted_panel([[0, 100, 0, 100, 100]], [[7, 10, 7, 30, 7]]).weights_in_won() == [20]
+  expect weighted_panel([[1000, 100, 100]], [[10, 30, 7]]).weights_in_won() == [20]
+}
+
+test "a product has one weight on both sides of a jump" {
+  expect weighted_panel([[100, 100, 900, 900]], [[10, 30, 7, 7]]).weights_in_won() == [20, 20]
+}
+
+test "a product that weighs nothing joins no weeks, but its jump is still named" {
+  panel = weighted_panel([[9, 9, 9], [9, 9, 90], [0, 9, 9]], [[0, 0, 5], [0, 0, 5], [0, 1, 0]])
+  expect panel.tracks.map(track => track.product) == ["p2"]
+  expect panel.links([true, true, false]) == 1
+  expect panel.connected() == [false, true, true]
+  expect panel.jumped == ["p1"]
+}
+
+test "only the links set the cap" {
+  // The last two are a product that has left, and one that joins only an unmarked week.
+  grid: Grid = [[9, 0, 9], [9, 0, 9], [9, 0, 9], [9, 0, 9], [9, 9, 0], [0, 9, 9]]
+  panel = weighted_panel(grid, [9, 3, 2, 2, 50, 50].map(won => List.filled(3, won)))
+  expect panel.cap([true, false, false], 3) == 7 * parts_per_won / 2
 }

@@ -166,7 +166,7 @@ fn Series.start_if_linked(edit self, rules: Rules) {
 
   later_weeks = @window.split_off(base + 1)
   @window.remove_range(0, base)
-  WeekPrices { week, prices } = @window[0]
+  WeekPrices { week, prices, .. } = @window[0]
   @entries.push(Entry { week, products: prices.size, links: 0, jumped: [], outcome: :base })
   for later in take later_weeks {
     @window.push(later)
@@ -249,7 +249,7 @@ fn Series.publish_newest(edit self, rules: Rules) {
     :linked(@splice(panel, links, rules.min_links))
   }
 
-  WeekPrices { week, prices } = @window[@window.size - 1]
+  WeekPrices { week, prices, .. } = @window[@window.size - 1]
   @entries.push(Entry { week, products: prices.size, links, jumped: panel.jumped, outcome })
 }
 
