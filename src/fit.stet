@@ -1,9 +1,11 @@
-// Fits  log price = product effect + week effect  by least squares.
+// Fits  log price = product effect + week effect  by least squares, with a weight for each product.
 //
 // Subtracting each product's own mean removes the product effects. That leaves one equation for
 // each week, however many products there are.
 import ./linear { solve }
+import ./network { Network, rises }
 import ./panel { Panel, Track }
+import ./weights { Weight }
 
 // A track's part in a fitted change. The contributions add up to the change. An influence is how
 // far the track moved it by straying from the week effects, so those add up to zero, and their
@@ -20,37 +22,79 @@ pub fn Comparison.by_product(self, amount: fn(Share) -> F64) -> Map<Text, F64> {
 }
 
 // Estimates the change in prices from the week in slot `anchor` to the newest week. The two have to
-// be connected.
-pub fn compare(panel: Panel, anchor: Size) -> Comparison {
-  require anchor < panel.slots - 1
+// be connected. Every weight is cut to `cap`.
+pub fn compare(panel: Panel, anchor: Size, cap: Weight = 1) -> Comparison {
+  require anchor < panel.slots - 1, cap > 0
 
   is_connected = panel.connected()
   if not is_connected[anchor] { panic("the anchor is connected to the newest week") }
   tracks = panel.tracks.filter(track => is_connected[track.points[0].slot])
   newest = panel.slots - 1
 
-  var equations = Equations.new(tracks, panel.slots)
-  for slot, connected in is_connected {
-    if slot == anchor or not connected { equations.pin_to_zero(slot) }
+  // With equal weights, every figure is the unweighted one down to the last bit.
+  capped = tracks.map(track => min(track.weight, cap))
+  heaviest = capped.max() else panic("a track connects the two weeks")
+  weights = capped.map(weight => F64(weight) / F64(heaviest))
+  Solution { week_effects, week_weights } = if capped.all(weight => weight == heaviest) {
+    solve_unweighted(tracks, is_connected, anchor)
+  } else {
+    solve_weighted(tracks, weights, panel.slots, anchor)
   }
 
-  week_effects = solve(equations.matrix, equations.targets)
+  var on_sale = 0.0
+  for at, track in tracks {
+    if track.has_price_in(newest) { on_sale += weights[at] }
+  }
 
-  // The newest week's effect is a weighted sum of the targets, by this row of the inverse matrix.
-  unit = List.filled_by(panel.slots, slot => if slot == newest { 1.0 } else { 0.0 })
-  week_weights = solve(equations.matrix, unit)
-
-  on_sale = F64(tracks.count(track => track.points.any(point => point.slot == newest)))
-  shares = tracks.map(track => Share {
-    product: track.product,
-    contribution: own_change(track, week_effects, anchor) / on_sale,
-    influence: influence_of(track, week_effects, week_weights),
+  shares = List.filled_by(tracks.size, at => {
+    track = tracks[at]
+    Share {
+      product: track.product,
+      contribution: weights[at] * own_change(track, week_effects, anchor) / on_sale,
+      influence: weights[at]
+        * influence_of(track, week_effects, week_weights[track.points[0].slot]),
+    }
   })
 
   Comparison { log_change: week_effects[newest], shares }
 }
 
-// The normal equations for the week effects.
+// The newest week's effect is a weighted sum of the equations' targets, by `week_weights`. Only
+// their differences matter, so there's a row of them for each week, which is accurate near it.
+data Solution { week_effects: List<F64>, week_weights: List<List<F64>> }
+
+fn solve_unweighted(tracks: [Track], is_connected: [Bool], anchor: Size) -> Solution {
+  slots = is_connected.size
+  var equations = Equations.new(tracks, slots)
+  for slot, connected in is_connected {
+    if slot == anchor or not connected { equations.pin_to_zero(slot) }
+  }
+
+  unit = List.filled_by(slots, slot => if slot == slots - 1 { 1.0 } else { 0.0 })
+  Solution {
+    week_effects: solve(equations.matrix, equations.targets),
+    week_weights: List.filled(slots, solve(equations.matrix, unit)),
+  }
+}
+
+// A track's squared distances from its mean add up to its pairs' squared steps, over its length.
+fn solve_weighted(tracks: [Track], weights: [F64], slots: Size, anchor: Size) -> Solution {
+  var network = Network.new(slots)
+  for at, track in tracks {
+    logs = log_prices(track)
+    weight = weights[at] / F64(logs.size)
+    for late, to in track.points {
+      for early, from in track.points[..late] {
+        network.join(from.slot, to.slot, weight, logs[late] - logs[early])
+      }
+    }
+  }
+
+  week_weights = rises(network.with_unit_pull(anchor, slots - 1))
+  Solution { week_effects: rises(network)[anchor], week_weights }
+}
+
+// The normal equations for the week effects, if all tracks weigh the same.
 type Equations { matrix: List<List<F64>>, targets: List<F64> }
 
 fn Equations.new(tracks: [Track], slots: Size) -> Equations {

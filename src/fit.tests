@@ -1,4 +1,6 @@
-import ./helpers { Grid, is_near, random_grid, weeks_of }
+import random
+import ./helpers { Grid, is_near, random_grid, weeks_of, weeks_with_sales }
+import ./weights { parts_per_won }
 
 fn compared(grid: Grid, anchor: Size) -> Comparison { compare(Panel.new(weeks_of(grid)), anchor) }
 
@@ -27,7 +29,7 @@ test "a product with two tracks contributes through both" {
 }
 
 // Least squares the slow way: set each effect in turn to the mean of what the others leave over.
-fn plain_week_effects(grid: Grid) -> List<F64> {
+fn plain_week_effects(grid: Grid, weights: [F64]) -> List<F64> {
   var weeks = List.filled(grid[0].size, 0.0), products = List.filled(grid.size, 0.0)
   var cells = List<(Int, Int, F64)>()
   for product, row in grid {
@@ -45,7 +47,8 @@ fn plain_week_effects(grid: Grid) -> List<F64> {
 
     var moved = 0.0
     for week, own in by_week {
-      effect = own.sum(cell => cell.2 - products[cell.0]) / F64(own.size)
+      effect = own.sum(cell => weights[cell.0] * (cell.2 - products[cell.0]))
+        / own.sum(cell => weights[cell.0])
       moved += (effect - weeks[week]).abs()
       weeks[week] = effect
     }
@@ -56,7 +59,7 @@ fn plain_week_effects(grid: Grid) -> List<F64> {
 
 test "the fit matches plain least squares, and its shares add up" (seed: Int) {
   grid = random_grid(seed, 7, 5)
-  expected = plain_week_effects(grid)
+  expected = plain_week_effects(grid, List.filled(7, 1.0))
   panel = Panel.new(weeks_of(grid))
   for anchor in 0..4 {
     if not panel.connected()[anchor] { continue }
@@ -84,5 +87,74 @@ test "a product in both weeks contributes its own change, whatever else comes an
         expect contribution == 0.0
       }
     }
+  }
+}
+
+// Each product sells the same amount every week.
+fn weighted_panel(grid: Grid, sales: [Int]) -> Panel {
+  Panel.new(weeks_with_sales(grid, sales.map(won => List.filled(grid[0].size, won))), true)
+}
+
+test "the weighted fit matches plain weighted least squares, with the weights cut to the cap" (
+  seed: Int,
+) {
+  var rng = random.new(seed)
+  grid = random_grid(seed, 7, 5)
+  sales = grid.map(_ => rng.between(1, 9))
+  weights = sales.map(won => F64(min(won, 6)))
+  expected = plain_week_effects(grid, weights)
+  on_sale = List
+    .filled_by(7, at => at)
+    .filter(at => grid[at][4] > 0 and grid[at][..4].any(won => won > 0))
+    .sum(at => weights[at])
+  panel = weighted_panel(grid, sales)
+  for anchor in 0..4 {
+    if not panel.connected()[anchor] { continue }
+    comparison = compare(panel, anchor, 6 * parts_per_won)
+    expect is_near(comparison.log_change, expected[4] - expected[anchor])
+    expect is_near(comparison.shares.sum(share => share.contribution), comparison.log_change)
+    totals = comparison.by_product(share => share.contribution)
+    for product, row in grid {
+      if row[anchor] == 0 or row[4] == 0 { continue }
+      change = (F64(row[4]) / F64(row[anchor])).ln()
+      expect is_near(totals.get("p{product}") else 0.0, change * weights[product] / on_sale)
+    }
+  }
+}
+
+test "a product that weighs three has the influence of three copies that weigh one" (seed: Int) {
+  var rng = random.new(seed)
+  grid = random_grid(seed, 7, 5)
+  sales = grid.map(_ => rng.between(1, 4))
+  owners = List.filled_by(7, at => List.filled(sales[at], at)).flat_map(copies => copies)
+  panel = weighted_panel(grid, sales)
+  for anchor in 0..4 {
+    if not panel.connected()[anchor] { continue }
+    found = compare(panel, anchor, 4 * parts_per_won).by_product(share => share.influence)
+    copied = compared(owners.map(owner => grid[owner]), anchor).by_product(share => share.influence)
+    for at, owner in owners {
+      expect is_near(
+        found.get("p{owner}") else 0.0,
+        F64(sales[owner]) * (copied.get("p{at}") else 0.0),
+      )
+    }
+  }
+}
+
+test "sales of a few won still join two weeks, beside the largest sales there can be" {
+  // Only the last two products join the first two weeks to the last two.
+  grid: Grid = [
+    [100, 110, 0, 0],
+    [100, 130, 0, 0],
+    [0, 0, 100, 70],
+    [0, 0, 100, 90],
+    [0, 100, 0, 80],
+    [0, 100, 0, 120],
+  ]
+  panel = weighted_panel(grid, List.filled(4, Int.max_value()) + [1, 3])
+  comparison = compare(panel, 1, i128(Int.max_value()) * parts_per_won)
+  expect is_near(comparison.log_change, ((0.8).ln() + 3.0 * (1.2).ln()) / 4.0)
+  for product, influence in comparison.by_product(share => share.influence) {
+    expect is_near(influence.abs(), if product < "p4" { 0.0 } else { 3.0 / 16.0 * (1.5).ln() })
   }
 }
