@@ -5,7 +5,8 @@ import ./catalog { Price }
 import ./fit { Comparison }
 import ./jumps { are_comparable }
 import ./names { plain_form }
-import ./panel { Panel, WeekPrices, links_count_products, never_jumps, weeks_seen }
+import ./panel { Panel, WeekPrices, links_count_products, never_jumps, weeks_seen, weight_of }
+import ./weights { Weight }
 
 const movers_kept = 5
 
@@ -13,8 +14,9 @@ const movers_kept = 5
 pub type AtLeastTwo = Int where it >= 2
 
 pub data Rules {
-  window: AtLeastTwo,     // weeks in each fit, counting the new one
-  min_links: AtLeastTwo,  // linking products below which a week is blank
+  window: AtLeastTwo,      // weeks in each fit, counting the new one
+  min_links: AtLeastTwo,   // linking products below which a week is blank
+  weighted: Bool = false,  // whether products are weighed by their sales
 }
 
 // `log_index` is 0 in the base week, and `log_change` is measured from the week `since`. Each
@@ -91,7 +93,11 @@ pub fn Series.use_plain_names(edit self, rules: Rules) {
 
   may_gain_base = @entries.is_empty()
     and @window.any(week => week.prices.any((product, _) => plain_form(product) != product))
-  for edit week in @window { week.prices = by_plain_name(week.prices, preferred_price) }
+  for edit week in @window {
+    week.prices = by_plain_name(week.prices, preferred_price)
+    week.sales = by_plain_name(week.sales, (one, other) => max(one, other))
+  }
+
   @influences = by_plain_name(@influences, (one, other) => one + other)
   for edit shift in @shifts {
     shift.by_product = by_plain_name(shift.by_product, (one, other) => one + other)
@@ -177,16 +183,22 @@ fn Series.start_if_linked(edit self, rules: Rules) {
 // Says whether enough products link the last of the weeks to the first. The count in common is
 // quick, but isn't enough, since a price may be measured from a jump in a week between.
 fn can_start(weeks: [WeekPrices], rules: Rules) -> Bool {
-  in_common(weeks[0], weeks[weeks.size - 1]) >= rules.min_links
-    and Panel.new(weeks).links(List.filled_by(weeks.size, slot => slot == 0)) >= rules.min_links
+  is_first = List.filled_by(weeks.size, slot => slot == 0)
+  in_common(weeks, rules.weighted) >= rules.min_links
+    and Panel.new(weeks, rules.weighted).links(is_first) >= rules.min_links
 }
 
-fn in_common(earlier: WeekPrices, later: WeekPrices) -> Size {
-  // A product that's in only one of the weeks doesn't help to start a series.
-  claim result <= later.prices.count((product, _) => earlier.prices.has(product))
+// Counts the products that weigh something, and have comparable prices in the first and last weeks.
+fn in_common(weeks: [WeekPrices], weighted: Bool) -> Size {
+  require not weeks.is_empty()
 
-  later.prices.count((product, price) => {
-    earlier.prices.get(product) is some(before) and are_comparable(before, price)
+  // A product that's in only one of the weeks doesn't help to start a series.
+  claim result <= weeks[weeks.size - 1].prices.count((product, _) => weeks[0].prices.has(product))
+
+  weeks[weeks.size - 1].prices.count((product, price) => {
+    weeks[0].prices.get(product) is some(before)
+      and are_comparable(before, price)
+      and weight_of(product, weeks, weighted) > 0
   })
 }
 
@@ -231,8 +243,8 @@ fn Series.publish_newest(edit self, rules: Rules) {
   claim identical(@window, old @window)
   claim @entries.last() is some(entry) and counts_links(entry, @window, old @entries)
 
-  panel = Panel.new(@window)
-  is_published = @window.map(each => @log_index_of(each.week) is not none)
+  panel = Panel.new(@window, rules.weighted)
+  is_published = @weeks_with_index()
   links = panel.links(is_published)
   proof {
     links_count_products(
@@ -246,11 +258,15 @@ fn Series.publish_newest(edit self, rules: Rules) {
   outcome: Outcome = if links < rules.min_links {
     :blank
   } else {
-    :linked(@splice(panel, links, rules.min_links))
+    :linked(@splice(panel, panel.cap(is_published, rules.min_links), links, rules.min_links))
   }
 
   WeekPrices { week, prices, .. } = @window[@window.size - 1]
   @entries.push(Entry { week, products: prices.size, links, jumped: panel.jumped, outcome })
+}
+
+fn Series.weeks_with_index(self) -> List<Bool> {
+  @window.map(each => @log_index_of(each.week) is not none)
 }
 
 fn Series.log_index_of(self, week: Date) -> F64? {
@@ -259,7 +275,13 @@ fn Series.log_index_of(self, week: Date) -> F64? {
 
 // This is a movement splice. The new fit has its own view of the earlier weeks, but only its change
 // since one published week, the anchor, is used.
-fn Series.splice(edit self, panel: Panel, links: AtLeastTwo, min_links: Int) -> Estimate {
+fn Series.splice(
+  edit self,
+  panel: Panel,
+  cap: Weight,
+  links: AtLeastTwo,
+  min_links: Int,
+) -> Estimate {
   // A product that's seen in only one week never reaches the fit.
   proved require every track in panel.tracks { weeks_seen(track.product, @window) >= 2 }
 
@@ -267,7 +289,7 @@ fn Series.splice(edit self, panel: Panel, links: AtLeastTwo, min_links: Int) -> 
   (anchor, published) = @anchor(panel.connected(min_links))
     else @best_joined_anchor(panel, min_links)
     else panic("a week with links is connected to a published one")
-  comparison = fit.compare(panel, anchor)
+  comparison = fit.compare(panel, anchor, cap)
 
   // This is the n / (n - 1) of a sample variance.
   correction = (F64(links) / F64(links - 1)).sqrt()

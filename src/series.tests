@@ -1,5 +1,5 @@
 import random
-import ./helpers { Grid, cost, is_near, price_from, random_grid, week, weeks_of }
+import ./helpers { Grid, cost, is_near, price_from, random_grid, week, weeks_of, weeks_with_sales }
 
 const small = Rules { window: 4, min_links: 2 }
 
@@ -345,4 +345,98 @@ test "a week is spliced onto the latest of the best joined, up to the fewest lin
 
     expect estimate.since == expected.map(week)
   }
+}
+
+const by_sales = Rules { ..small, weighted: true }
+
+fn weighted_series(grid: Grid, sales: Grid, rules: Rules = by_sales) -> Series {
+  var series = Series.new()
+  for prices in weeks_with_sales(grid, sales) { series.add_week(prices, rules) }
+  series
+}
+
+// A third of the sales are 0, and the rest run from one won to the most that a row can have.
+fn random_sales(edit rng: random.Rng, grid: Grid) -> Grid {
+  grid.map(row => {
+    row.map(_ => if rng.chance(0.3) { 0 } else { Int.max_value() >> rng.below(63) })
+  })
+}
+
+// Some prices get an extra zero.
+fn grid_with_jumps(edit rng: random.Rng) -> Grid {
+  random_grid(rng.below(1_000_000), 8, 8)
+    .map(row => row.map(won => if rng.chance(0.1) { 10 * won } else { won }))
+}
+
+test "when the best sellers fall 20%, the index falls by their share of the spending" {
+  grid: Grid = List.filled_by(100, at => [1000, if at < 10 { 800 } else { 1000 }])
+  sales: Grid = List.filled_by(100, at => [if at < 10 { 504 } else { 44 }, 0])
+  entry = weighted_series(grid, sales, Rules { ..by_sales, min_links: 5 }).entries[1]
+  expect entry.log_index() is some(log) and is_near(log, 0.56 * (0.8).ln())
+}
+
+test "however much one product sells, it has at most its part of the change" {
+  grid: Grid = [[1000, 500], [9, 9], [9, 9], [9, 9], [9, 9]]
+  sales: Grid = [[Int.max_value(), 0], [1, 0], [2, 0], [3, 0], [4, 0]]
+  min_links: AtLeastTwo = each(2, 3, 4, 5)
+  entry = weighted_series(grid, sales, Rules { ..by_sales, min_links }).entries[1]
+  expect entry.log_index() is some(log) and is_near(log, (0.5).ln() / F64(min_links))
+}
+
+test "products that all sell the same give the unweighted figures, to the last bit" (seed: Int) {
+  var rng = random.new(seed)
+  grid = grid_with_jumps(edit rng)
+  won = Int.max_value() >> rng.below(63)
+  rules = Rules { window: each(2, 7), min_links: each(2, 3) }
+  sales = grid.map(row => row.map(_ => won))
+  expect weighted_series(grid, sales, Rules { ..rules, weighted: true }).entries
+    == series_of(grid, rules).entries
+}
+
+test "a week's own sales don't change what's published for it" (seed: Int) {
+  var rng = random.new(seed)
+  grid = grid_with_jumps(edit rng)
+  weeks = weeks_with_sales(grid, random_sales(edit rng, grid))
+  var series = Series.new()
+  for number, with_other_sales in weeks_with_sales(grid, random_sales(edit rng, grid)) {
+    var other = copy series
+    other.add_week(with_other_sales, by_sales)
+    series.add_week(weeks[number], by_sales)
+    expect other.entries == series.entries
+  }
+}
+
+test "products that never sell, or are seen once, have no effect on a weighted index" (seed: Int) {
+  var rng = random.new(seed)
+  grid = grid_with_jumps(edit rng)
+  sales = random_sales(edit rng, grid)
+  unsold = grid_with_jumps(edit rng)
+  once: Grid = List.filled_by(8, seen => List.filled_by(8, at => if at == seen { 500 } else { 0 }))
+  more_sales = sales + List.filled(8, List.filled(8, 0)) + random_sales(edit rng, once)
+  expect weighted_series(grid + unsold + once, more_sales).entries
+      .map(entry => (entry.week, entry.links, entry.outcome))
+    == weighted_series(grid, sales).entries.map(entry => (entry.week, entry.links, entry.outcome))
+}
+
+test "if no product's price changes, neither does the index, however sales shift" (seed: Int) {
+  var rng = random.new(seed)
+  grid = random_grid(seed, 8, 8).map(row => row.map(won => if won > 0 { row.sum() } else { 0 }))
+  for entry in weighted_series(grid, random_sales(edit rng, grid)).entries {
+    expect entry.outcome is :blank or entry.log_index() == 0.0
+  }
+}
+
+test "sales from before the base give no weight" {
+  // The first week has too few products to be the base.
+  grid: Grid = [[9, 9, 9], [0, 9, 9], [0, 9, 9]]
+  entries = weighted_series(grid, [[5, 0, 5], [0, 5, 5], [0, 5, 5]]).entries
+  expect entries.map(entry => (entry.week, entry.products, entry.links))
+    == [(week(1), 3, 0), (week(2), 3, 2)]
+}
+
+test "a product that weighs nothing doesn't make up the number that a base has in common" {
+  // The second product links the first week to the last only through the week between.
+  grid: Grid = [[9, 0, 9], [100, 250, 600], [9, 0, 9]]
+  expect weighted_series(grid, [[5, 5, 5], [5, 5, 5], [0, 0, 0]]).entries.is_empty()
+  expect weighted_series(grid, List.filled(3, [5, 5, 5])).entries.size == 3
 }
