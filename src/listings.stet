@@ -1,10 +1,8 @@
 // Reads sellers' listings from CSV.
 import csv
 import time { Date }
-import ./names { plain_form }
+import ./rows { Name, each_row, name_in }
 import ./screening { Cost, Fee, Won }
-
-pub type Name = Text where not it.is_empty()
 
 pub type Offer =
   | out_of_stock
@@ -28,32 +26,17 @@ data Row {
 Row is csv.Csv
 
 pub fn each_listing(text: Str, handle: fn(Listing)) {
-  var reader = csv.named_reader(text, ',')
-  reader.rename_columns(name => name.trim().lower_ascii())
-  for column in csv.column_names<Row>() {
-    if not reader.names.has(column) {
-      fail csv.RecordError { column, line: 1, message: "this column is missing" }
-    }
-  }
-
-  while reader.next() {
-    // Spreadsheets save a blank row as a line of commas.
-    if reader.row.all(cell => cell.is_blank()) { continue }
-    row = reader.decode<Row>(csv.RecordOptions { trim_cells: true })
-    offer = row.offer(reader.line)
+  each_row<Row>(text, (row, line) => {
+    offer = row.offer(line)
     Row { date, category, product, seller, .. } = take row
     handle(Listing {
       date,
-      category: name_in(category, "category", reader.line),
-      product: name_in(product, "product", reader.line),
-      seller: name_in(seller, "seller", reader.line),
+      category: name_in(category, "category", line),
+      product: name_in(product, "product", line),
+      seller: name_in(seller, "seller", line),
       offer,
     })
-  }
-}
-
-fn name_in(take cell: Text, column: Str, line: Int) -> Name {
-  Name.of(plain_form(cell)) else fail csv.RecordError { column, line, message: "can't be blank" }
+  })
 }
 
 // The number in a cell that has only digits and commas.
