@@ -6,8 +6,9 @@ import system
 import time { Date }
 import ./catalog { Catalog }
 import ./listings
-import ./publication { EmptyWeek, EmptyWeeks, Publication, keeps_published }
+import ./publication { EmptyWeek, EmptyWeeks, Input, Publication, keeps_published }
 import ./report
+import ./sales { Ledger }
 import ./series { AtLeastTwo, Rules }
 
 const korea_offset = 9h  // from UTC, all year round
@@ -18,7 +19,7 @@ claim never uses files except [files.read, io.save_new, publish]
 // Measures each category's price changes by comparing every product with itself.
 //
 // Listings are CSV files in UTF-8, with the columns date, category, product, seller, price,
-// shipping and in_stock.
+// shipping and in_stock. Sales have the columns date, category, product and sales.
 type Command =
   | init(series: cli.File, Init)  // create an empty series file
   | publish(series: cli.File, listings: Files, Publish)  // add the new weeks, and print them
@@ -30,13 +31,15 @@ type Files = List<cli.File> where it.size > 0
 data Init {
   window: AtLeastTwo = 26,    // weeks in each fit
   min_links: AtLeastTwo = 5,  // leave a week blank if fewer products link it to earlier weeks
+  weighted: Bool,             // weigh products by their sales, which publish then needs
 }
 
 data Publish {
-  through: Date,      // the last day for which the listings are complete
-  dry_run: Bool,      // print the new weeks without saving them
-  allow_empty: Bool,  // close a week even if a category has no listing in stock
-  csv: Bool,          // print CSV, which has more detail
+  through: Date,          // the last day for which the listings are complete
+  sales: List<cli.File>,  // the new weeks' sales, for a weighted series
+  dry_run: Bool,          // print the new weeks without saving them
+  allow_empty: Bool,      // close a week even if a category has no listing in stock, or no sales
+  csv: Bool,              // print CSV, which has more detail
 }
 
 data Show {
@@ -44,7 +47,11 @@ data Show {
 }
 
 Command is cli.Cli
-Publish is cli.Cli { through as "--through DATE" }
+
+Publish is cli.Cli {
+  through as "--through DATE"
+  sales as "--sales FILE"
+}
 
 // Holds the message for the user.
 type Refusal { message: Text }
@@ -59,6 +66,16 @@ fn read_catalog(files: [cli.File]) -> Catalog {
   }
 
   catalog
+}
+
+fn read_ledger(files: [cli.File]) -> Ledger {
+  var ledger = Ledger.new()
+  for file in files {
+    text = io.read_text(file.path())
+    ledger.add_csv(text) catch e { fail Refusal { message: "{file.text()}: {e}" } }
+  }
+
+  ledger
 }
 
 fn encode(publication: Publication) -> List<u8> { "{json.encode(publication)}\n".into_bytes() }
@@ -76,7 +93,7 @@ fn decode(file: cli.File, saved: [u8]) -> Publication {
 }
 
 fn init(file: cli.File, options: Init) {
-  rules = Rules { window: options.window, min_links: options.min_links }
+  rules = Rules { window: options.window, min_links: options.min_links, weighted: options.weighted }
   io.save_new(file.path(), encode(Publication.new(rules)))
 }
 
@@ -91,6 +108,13 @@ fn publish(file: cli.File, listing_files: [cli.File], options: Publish) {
   claim before series.Series.add_week(_, prices, _) {
     options.allow_empty
       or (last Catalog.products(week: prices.week) returned in_stock and not in_stock.is_empty())
+  }
+
+  // In a weighted series, the same goes for a sales row.
+  claim before series.Series.add_week(_, prices, rules) {
+    options.allow_empty
+      or not rules.weighted
+      or (last Ledger.sales(week: prices.week) returned sold and not sold.is_empty())
   }
 
   // A run that's refused writes out nothing, and prints no weeks.
@@ -127,8 +151,13 @@ data Printout { weeks: Text = "", notices: List<Text> = [] }
 fn add_weeks(edit publication: Publication, catalog: Catalog, options: Publish) -> Printout {
   claim keeps_published(old publication, publication)
 
+  if not options.sales.is_empty() and not publication.rules.weighted {
+    fail Refusal { message: "--sales needs a series that was created with --weighted" }
+  }
+
+  ledger = read_ledger(options.sales)
   earlier = copy publication
-  var notices = publication.publish(catalog, options.through, options.allow_empty)
+  var notices = publication.publish(catalog, ledger, options.through, options.allow_empty)
     .map(((category, notice)) => "{category}: {report.describe_notice(notice)}")
   added = report.weeks_since(earlier, publication)
   if added.is_empty() { notices.push("no new weeks") }
@@ -163,11 +192,14 @@ fn main() -> u8 {
       Refusal(refusal) => refusal.message
       io.Error(error) => "{error}"
       EmptyWeeks(empty) => {
-        for EmptyWeek { category, week } in empty.found {
-          io.print_error("price-index: {category}: no listing is in stock in the week of {week}")
+        for EmptyWeek { category, week, missing } in empty.found {
+          lack = report.describe_missing(missing)
+          io.print_error("price-index: {category}: {lack} in the week of {week}")
         }
 
-        "nothing was published: add the missing listings, or use --allow-empty"
+        inputs = Input.all.filter(input => empty.found.any(each => each.missing == input))
+        names = inputs.map(input => input.name).join(" and ")
+        "nothing was published: add the missing {names}, or use --allow-empty"
       }
     }
 

@@ -837,3 +837,111 @@ test "by default, the window is 26 weeks and a week needs five links" with scena
     expect weeks[26..] == ["2021-07-05,97.91,2.06,2021-01-11,-2.09,2.06,6,5,p0 (-2.085),"]
   })
 }
+
+// The tests below are of weighted series.
+
+const weighted_listings: Str = embed "fixtures/weighted-listings.csv"
+const first_sales: Str = embed "fixtures/sales-first.csv"
+const second_sales: Str = embed "fixtures/sales-second.csv"
+const weigh_first = "publish s.json l.csv --through 2026-01-25 --csv --sales first.csv"
+const weigh_second = "publish s.json l.csv --through 2026-02-08 --csv --sales second.csv"
+
+fn write_sales(name: Str, rows: [Text]) {
+  write_file(name, "date,category,product,sales\n" + rows.join("\n"))
+}
+
+// Returns the rows below the header, without their quotes.
+fn csv_lines(printed: Str) -> List<Text> {
+  csv.rows(printed, ',')[1..].map(cells => cells.join(","))
+}
+
+// Starts with an empty weighted series and five weeks of listings. The first three weeks' sales are
+// in first.csv, and the fourth's in second.csv.
+fn with_weighted_series(scene: fn()) {
+  with_tool(() => {
+    write_file("l.csv", weighted_listings)
+    write_file("first.csv", first_sales)
+    write_file("second.csv", second_sales)
+    expect run_command("init s.json --weighted --window 4 --min-links 3") == CommandResult {}
+    scene()
+  })
+}
+
+test "a weighted series is published from each run's own sales" with scenarios {
+  with_weighted_series(() => {
+    write_sales("overlap.csv", [
+      "2026-01-11,laptops,B,1000000",
+      "2026-01-05,laptops,그램 14,9000000",
+    ])
+    first = run_command("{weigh_first} --sales overlap.csv")
+    expect first.exit_code == 0
+    expect csv_lines(first.stdout) == [
+      "laptops,2026-01-05,100.00,,,,,5,0,,",
+      "laptops,2026-01-12,97.45,3.53,2026-01-05,-2.55,3.53,6,4,그램 14 (-3.467); C (+0.917),",
+      "laptops,2026-01-19,95.57,3.74,2026-01-12,-1.93,1.67,5,3,B (-1.693); D (-0.233),D",
+      "tablets,2026-01-05,100.00,,,,,4,0,,",
+      "tablets,2026-01-12,97.82,4.22,2026-01-05,-2.18,4.22,4,3,T1 (-3.474); T3 (+1.293),",
+      "tablets,2026-01-19,,,,,,3,2,,",
+    ]
+
+    second = run_command("{weigh_second} --allow-empty")
+    expect second.exit_code == 0
+    expect csv_lines(second.stdout) == [
+      "laptops,2026-01-26,97.94,2.10,2026-01-19,2.48,3.97,4,3,그램 14 (+3.216); C (-0.913); D (+0.178),",
+      "laptops,2026-02-02,95.42,3.19,2026-01-26,-2.57,2.45,5,5,B (-1.779); 그램 14 (-1.705); E (+1.363); C (-0.454),",
+      "tablets,2026-01-26,94.96,5.00,2026-01-12,-2.92,1.49,4,3,T2 (-1.685); T1 (-1.240),",
+      "tablets,2026-02-02,,,,,,3,2,,",
+    ]
+  })
+}
+
+test "a run that would close a week without sales is refused" with scenarios {
+  command = "publish s.json l.csv --through 2026-02-08 --sales first.csv" + each("", " --dry-run")
+  with_weighted_series(() => {
+    before = read_file("s.json")
+    run = run_command(command)
+    expect (run.exit_code, run.stdout) == (1, "")
+    expect run.stderr.lines() == [
+      "price-index: laptops: there's no sales row in the week of 2026-01-26",
+      "price-index: tablets: there's no sales row in the week of 2026-01-26",
+      "price-index: nothing was published: add the missing sales, or use --allow-empty",
+    ]
+    expect read_file("s.json") == before
+  })
+}
+
+test "a refusal names each category's first week that lacks listings or sales" with scenarios {
+  with_weighted_series(() => {
+    write_listings("more.csv", ["2025-12-29,tablets,T1,s,,,no", "2025-12-29,laptops,B,s,9,0,yes"])
+    expect run_command("{weigh_first} more.csv").stderr.lines() == [
+      "price-index: laptops: there's no sales row in the week of 2025-12-29",
+      "price-index: tablets: no listing is in stock in the week of 2025-12-29",
+      "price-index: nothing was published: add the missing listings and sales, or use --allow-empty",
+    ]
+  })
+}
+
+test "sales that disagree or can't be read refuse the run, with the place" with scenarios {
+  (amount, complaint) = each(
+    ("1000001", "differs from an earlier row for this product and date"),
+    ("9223372036854775808", "must be a whole number of won that fits in 64 bits"),
+  )
+  with_weighted_series(() => {
+    before = read_file("s.json")
+    write_sales("clash.csv", ["2026-01-11,laptops,B,{amount}"])
+    expect run_command("{weigh_first} --sales clash.csv")
+      == refused("clash.csv: sales: {complaint}, on line 2")
+    expect read_file("s.json") == before
+  })
+}
+
+test "an unweighted series takes no sales" with scenarios {
+  saved = `{"rules":{"window":4,"min_links":3},"categories":{}}`
+  options = each("", " --dry-run", " --sales missing.csv")
+  with_weighted_series(() => {
+    write_file("s.json", saved)
+    expect run_command(weigh_first + options)
+      == refused("--sales needs a series that was created with --weighted")
+    expect read_file("s.json") == saved
+  })
+}

@@ -4,7 +4,9 @@ import time { Date }
 import ./catalog { Catalog, Price, ProductWeek }
 import ./names { plain_form }
 import ./panel { WeekPrices }
+import ./sales { Ledger }
 import ./series { Entry, Rules, Series, extends }
+import ./weights { Sales }
 
 pub type Publication { pub readonly rules: Rules, categories: Map<Text, Series> }
   claim every method { keeps_published(old self, self) }
@@ -21,9 +23,11 @@ pub type Notice =
   | no_base
   | broken
 
-// A category's first new week with no listing in stock, as when a file has been forgotten.
-pub data EmptyWeek { category: Text, week: Date }
+// A category's first new week with no listing in stock, or in a weighted series with no sales row,
+// as when a file has been forgotten.
+pub data EmptyWeek { category: Text, week: Date, missing: Input }
 pub data EmptyWeeks { found: List<EmptyWeek> }
+pub type Input = listings | sales
 
 pub spec fn keeps_published(earlier: Publication, later: Publication) -> Bool {
   every category, was in earlier.categories {
@@ -58,13 +62,22 @@ fn week_after(week: Date) -> Date? { (try week.plus_days(7)).monday() }
 pub fn Publication.publish(
   edit self,
   catalog: Catalog,
+  ledger: Ledger,
   through: Date,
   allow_empty: Bool,
 ) -> List<(Text, Notice)> {
   var notices = List<(Text, Notice)>(), empty_weeks = List<EmptyWeek>()
   for category in @categories_to_update(catalog) {
     edit series = @categories.get_or_insert(category, Series.new())
-    own = catch_up(edit series, @rules, catalog, category, through, allow_empty) catch empty {
+    own = catch_up(
+      edit series,
+      @rules,
+      catalog,
+      ledger,
+      category,
+      through,
+      allow_empty,
+    ) catch empty {
       empty_weeks.push(empty)
       continue
     }
@@ -94,13 +107,17 @@ fn catch_up(
   edit series: Series,
   rules: Rules,
   catalog: Catalog,
+  ledger: Ledger,
   category: Str,
   through: Date,
   allow_empty: Bool,
 ) -> List<Notice> {
   claim extends(series.entries, old series.entries)
   claim if fails EmptyWeek(empty) {
-    not allow_empty and catalog.products(plain_form(category), empty.week).is_empty()
+    not allow_empty and match empty.missing {
+      :listings => catalog.products(plain_form(category), empty.week).is_empty()
+      :sales => rules.weighted and ledger.sales(plain_form(category), empty.week).is_empty()
+    }
   }
 
   listed_as = plain_form(category)
@@ -115,9 +132,14 @@ fn catch_up(
   var next = if last_added is some(last) { week_after(last) } else { due.first() }
   while next is some(week) and due.last() is some(final) and week <= final {
     products = catalog.products(listed_as, week)
-    if products.is_empty() and not allow_empty { fail EmptyWeek { category, week } }
+    sales = ledger.sales(listed_as, week)
+    if not allow_empty {
+      if products.is_empty() { fail EmptyWeek { category, week, missing: :listings } }
+      if rules.weighted and sales.is_empty() { fail EmptyWeek { category, week, missing: :sales } }
+    }
+
     screened += products.sum(product => product.screened_out.size)
-    series.add_week(week_prices(week, products), rules)
+    series.add_week(week_prices(week, products, sales), rules)
     next = week_after(week)
   }
 
@@ -136,7 +158,7 @@ fn catch_up(
   notices
 }
 
-fn week_prices(week: Date, products: [ProductWeek]) -> WeekPrices {
+fn week_prices(week: Date, products: [ProductWeek], take sales: Map<Text, Sales>) -> WeekPrices {
   claim result.week == week
   claim every reduced in products { reduced.price is none or result.prices.has(reduced.product) }
   claim every product, price in result.prices {
@@ -148,5 +170,6 @@ fn week_prices(week: Date, products: [ProductWeek]) -> WeekPrices {
     if reduced.price is some(price) { prices[reduced.product] = price }
   }
 
-  WeekPrices { week, prices }
+  sales.retain((product, _) => prices.has(product))
+  WeekPrices { week, prices, sales }
 }

@@ -22,7 +22,7 @@ fn laptops_on(dates: [Date], offer: Offer = asking(1000)) -> List<Listing> {
 
 // This allows empty weeks. The runs that are refused for one are tested in main.tests.
 fn Publication.run(edit self, listings: [Listing], through: Date) -> List<Notice> {
-  @publish(catalog_of(listings), through, allow_empty: true).map(notice => notice.1)
+  @publish(catalog_of(listings), Ledger.new(), through, allow_empty: true).map(notice => notice.1)
 }
 
 fn Publication.blanks(self) -> List<Bool> {
@@ -142,11 +142,11 @@ test "of saved categories that look the same, the longer carries on, or else the
   (kept, left) = if second_weeks > first_weeks { (second, first) } else { (first, second) }
 
   catalog = catalog_of(laptops_on(List.filled_by(5, week)))
-  _ = publication.publish(catalog, sunday(0), allow_empty: false)
+  _ = publication.publish(catalog, Ledger.new(), sunday(0), allow_empty: false)
   expect publication == before
 
   for number in 3..=4 {
-    notices = publication.publish(catalog, sunday(number), allow_empty: false)
+    notices = publication.publish(catalog, Ledger.new(), sunday(number), allow_empty: false)
     expect notices.all(((category, _)) => category == kept)
   }
 

@@ -3,7 +3,7 @@ import csv
 import printf
 import unicode
 import ./catalog { Catalog, Quote }
-import ./publication { Notice, Publication }
+import ./publication { Input, Notice, Publication }
 import ./series { Entry, Mover }
 
 const movers_in_table = 3
@@ -181,4 +181,9 @@ pub fn describe_notice(notice: Notice) -> Text {
     :no_base => "not started, since no two weeks share enough products yet"
     :broken => "no week with an index is left in the window, so it needs a new series"
   }
+}
+
+pub table describe_missing(input: Input) -> Str {
+  :listings => "no listing is in stock"
+  :sales    => "there's no sales row"
 }
