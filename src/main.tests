@@ -875,6 +875,12 @@ test "a weighted series is published from each run's own sales" with scenarios {
     ])
     first = run_command("{weigh_first} --sales overlap.csv")
     expect first.exit_code == 0
+    expect first.stderr.lines() == [
+      "price-index: laptops: ignored the sales of 1 product with no price that week",
+      "price-index: laptops: left 2 unfinished weeks for a later run",
+      "price-index: laptops: set aside 1 price that jumped",
+      "price-index: tablets: left 2 unfinished weeks for a later run",
+    ]
     expect csv_lines(first.stdout) == [
       "laptops,2026-01-05,100.00,,,,,5,0,,",
       "laptops,2026-01-12,97.45,3.53,2026-01-05,-2.55,3.53,6,4,그램 14 (-3.467); C (+0.917),",

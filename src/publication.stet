@@ -19,6 +19,7 @@ pub type Notice =
   | unfinished(weeks: Size)     // their listings were left for a later run
   | screened_out(listings: Size)
   | jumped(prices: Size)
+  | no_price(products: Size)  // their sales were ignored
   | no_listings_after(week: Date)
   | no_base
   | broken
@@ -67,6 +68,11 @@ pub fn Publication.publish(
   allow_empty: Bool,
 ) -> List<(Text, Notice)> {
   var notices = List<(Text, Notice)>(), empty_weeks = List<EmptyWeek>()
+  for category in ledger.categories() {
+    unpriced = @count_unpriced(catalog, ledger, category, through)
+    if unpriced > 0 { notices.push((category, :no_price(unpriced))) }
+  }
+
   for category in @categories_to_update(catalog) {
     edit series = @categories.get_or_insert(category, Series.new())
     own = catch_up(
@@ -86,7 +92,31 @@ pub fn Publication.publish(
   }
 
   if not empty_weeks.is_empty() { fail EmptyWeeks { found: empty_weeks } }
-  notices
+  notices.sorted_by(notice => notice.0[..])
+}
+
+// Counts the products with sales but no price in a week that's finished, and not yet closed. The
+// category needn't have any listings, since it may be its name that's wrong.
+fn Publication.count_unpriced(
+  self,
+  catalog: Catalog,
+  ledger: Ledger,
+  category: Str,
+  through: Date,
+) -> Size {
+  last_added = @categories.get(category)?.last_week()
+  var unpriced = Set<Text>()
+  for week in ledger.weeks(category) {
+    if not is_finished(week, through) or (last_added is some(last) and week <= last) { continue }
+    var sales = ledger.sales(category, week)
+    for reduced in catalog.products(category, week) {
+      if reduced.price is not none { _ = sales.swap_remove(reduced.product) }
+    }
+
+    unpriced.extend(sales.keys())
+  }
+
+  unpriced.size
 }
 
 // Returns the categories that are published or listed, in order. A saved one keeps its spelling. Of

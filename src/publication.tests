@@ -170,3 +170,117 @@ test "a saved series that only its spellings kept from starting gets the same ba
   expect publication.entries("laptops").map(entry => (entry.week, entry.links))
     == [(week(0), 0), (week(1), 2), (week(2), 2)]
 }
+
+const by_sales = Rules { ..small, weighted: true }
+
+data Sale { date: Date, category: Text = "laptops", product: Text, won: Int = 100 }
+
+fn ledger_of(sales: [Sale]) -> Ledger {
+  var ledger = Ledger.new(), text = "date,category,product,sales\n"
+  for sale in sales {
+    text.add("{sale.date},{sale.category},{sale.product},{sale.won}\n")
+  }
+
+  ledger.add_csv(text) catch _ { panic("the sales can be read") }
+  ledger
+}
+
+fn sales_on(dates: [Date]) -> List<Sale> {
+  dates.flat_map(date => ["a", "b"].map(product => Sale { date, product }))
+}
+
+test "a notice counts each product whose sales in a new week have no price" {
+  var publication = Publication.new(by_sales)
+  weeks = [week(0), week(1)]
+  unusable = [
+    Listing { ..laptops_on(weeks)[0], product: "sold out", offer: :out_of_stock },
+    Listing { ..laptops_on(weeks)[0], product: "mistyped", offer: :impossible },
+  ]
+  ledger = ledger_of(
+    sales_on(weeks) + [
+      Sale { date: week(0), product: "sold out" },
+      Sale { date: week(0), product: "mistyped" },
+      Sale { date: week(0), product: "unlisted" },
+      Sale { date: week(1), product: "unlisted" },
+      Sale { date: week(2), product: "unfinished" },
+    ]
+  )
+  expect publication.publish(catalog_of(laptops_on(weeks) + unusable), ledger, sunday(1), false)
+    == [("laptops", :no_price(3)), ("laptops", :screened_out(1))]
+  expect publication.publish(Catalog.new(), ledger, sunday(1), false).is_empty()
+}
+
+test "sales alone start no category and close no week" {
+  var publication = Publication.new(by_sales)
+  weeks = [week(0), week(1)]
+  _ = publication.publish(
+    catalog_of(laptops_on(weeks)),
+    ledger_of(sales_on(weeks)),
+    sunday(1),
+    false,
+  )
+  before = copy publication
+  ledger =
+    ledger_of(sales_on([week(2)]) + [Sale { date: week(2), category: "cables", product: "a" }])
+  expect publication.publish(Catalog.new(), ledger, sunday(2), allow_empty: each(false, true)) == [
+    ("cables", :no_price(1)),
+    ("laptops", :no_price(2)),
+    ("laptops", :no_listings_after(week(1))),
+  ]
+  expect publication == before
+}
+
+test "any sales row lets a week close, and a week without one can still have an index" {
+  listings = catalog_of(laptops_on([week(0), week(1)]))
+  var refused = Publication.new(by_sales)
+  expect refused.publish(
+    listings,
+    ledger_of(sales_on([week(0)])),
+    sunday(1),
+    false,
+  ) fails EmptyWeeks { found: [EmptyWeek { missing: :sales, .. }] }
+
+  (rows, allow_empty): (List<Sale>, Bool) = each(
+    ([], true),
+    ([Sale { date: sunday(1), product: "a", won: 0 }], false),
+    ([Sale { date: week(1), product: "unlisted", won: -5 }], false),
+  )
+  var publication = Publication.new(by_sales)
+  _ = publication.publish(listings, ledger_of(sales_on([week(0)]) + rows), sunday(1), allow_empty)
+  expect publication.blanks() == [false, false]
+}
+
+// Each product that `random_listings` has may have a sale or a refund on each of its days.
+fn random_sales(seed: Int) -> List<Sale> {
+  var rng = random.new(seed), sales = List<Sale>()
+  for number in 0..56 {
+    for product in 0..12 {
+      if rng.chance(0.7) { continue }
+      category = if product < 6 { "laptops" } else { "phones" }
+      won = rng.between(-500, 1000)
+      sales.push(Sale { date: day(number), category, product: "p{product % 6}", won })
+    }
+  }
+
+  sales
+}
+
+test "a run uses only the sales of the weeks that it closes" (seed: Int, other_seed: Int) {
+  sales = random_sales(seed)
+  others = random_sales(other_seed)
+
+  // A listing in every week keeps each from waiting for a later run.
+  sold_out = laptops_on(List.filled_by(8, week), :out_of_stock)
+  catalog = catalog_of(
+    random_listings(seed) + sold_out + sold_out.map(each => Listing { ..each, category: "phones" })
+  )
+  var weekly = Publication.new(by_sales), at_once = Publication.new(by_sales)
+  for number in 0..8 {
+    given = sales.filter(sale => sale.date.monday() == week(number))
+      + others.filter(sale => sale.date.monday() != week(number))
+    _ = weekly.publish(catalog, ledger_of(given), sunday(number), allow_empty: true)
+  }
+
+  _ = at_once.publish(catalog, ledger_of(sales), sunday(7), allow_empty: true)
+  expect weekly == at_once
+}

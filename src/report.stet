@@ -177,6 +177,8 @@ pub fn describe_notice(notice: Notice) -> Text {
       "left {weeks.with_noun("unfinished week", "unfinished weeks")} for a later run"
     :screened_out(listings) => "screened out {listings.with_noun("listing", "listings")}"
     :jumped(prices) => "set aside {prices.with_noun("price", "prices")} that jumped"
+    :no_price(products) =>
+      "ignored the sales of {products.with_noun("product", "products")} with no price that week"
     :no_listings_after(week) => "no listings after the week of {week}, so later weeks wait"
     :no_base => "not started, since no two weeks share enough products yet"
     :broken => "no week with an index is left in the window, so it needs a new series"
