@@ -24,6 +24,7 @@ type Command =
   | init(series: cli.File, Init)  // create an empty series file
   | publish(series: cli.File, listings: Files, Publish)  // add the new weeks, and print them
   | show(series: cli.File, Show)  // print every published week
+  | weights(series: cli.File)  // print the weights in each category's last published week
   | prices(listings: Files)  // print each product's weekly price, and what was screened out
 
 type Files = List<cli.File> where it.size > 0
@@ -169,6 +170,15 @@ fn show(file: cli.File, options: Show) {
   print(format_weeks(report.all_weeks(publication), options.csv))
 }
 
+fn show_weights(file: cli.File) {
+  publication = decode(file, io.read(file.path()))
+  if not publication.rules.weighted {
+    fail Refusal { message: "{file.text()} has no weights: it wasn't created with --weighted" }
+  }
+
+  print(report.weights_csv(publication))
+}
+
 fn format_weeks(sections: [report.Section], as_csv: Bool) -> Text {
   if as_csv { report.index_csv(sections) } else { report.index_table(sections) }
 }
@@ -181,6 +191,7 @@ fn run(command: Command) {
     :init(file, options) => init(file, options)
     :publish(file, listing_files, options) => publish(file, listing_files, options)
     :show(file, options) => show(file, options)
+    :weights(file) => show_weights(file)
     :prices(files) => print(report.prices_csv(read_catalog(files)))
   }
 }

@@ -951,3 +951,68 @@ test "an unweighted series takes no sales" with scenarios {
     expect read_file("s.json") == saved
   })
 }
+
+const weights_header = "category,week,product,weight,share"
+
+test "weights lists the products in each category's last fit, unless that week is blank"
+    with scenarios {
+  with_weighted_series(() => {
+    expect run_command("weights s.json") == CommandResult { stdout: "{weights_header}\n" }
+    expect run_command(weigh_first).exit_code == 0
+    expect run_command("weights s.json").stdout.lines() == [
+      weights_header,
+      "laptops,2026-01-19,B,3500000,33.33",
+      "laptops,2026-01-19,C,1000000,33.33",
+      "laptops,2026-01-19,그램 14,18000000,33.33",
+    ]
+
+    expect run_command("{weigh_second} --allow-empty").exit_code == 0
+    expect run_command("weights s.json").stdout.lines() == [
+      weights_header,
+      "laptops,2026-02-02,B,4500000,33.33",
+      "laptops,2026-02-02,그램 14,23500000,33.33",
+      "laptops,2026-02-02,E,1500000,15.87",
+      "laptops,2026-02-02,D,1000000,10.58",
+      "laptops,2026-02-02,C,650000,6.88",
+    ]
+  })
+}
+
+test "weights rounds down to a won, and breaks a tie in the printed share by name" with scenarios {
+  // Each name comes with its sales in the first two of three weeks.
+  sold = [
+    ("b", 1_000_001, 1_000_002),
+    ("a", 1_000_000, 1_000_000),
+    ("=c", 1, 0),
+    ("d", 500_000, 500_000),
+  ]
+  var listed = List<Text>(), sales = List<Text>()
+  for (product, first, second) in sold {
+    for number, won in [first, second, 7] {
+      listed.push(row(number, product, "s", 1000, 0))
+      sales.push("{week(number)},laptops,{product},{won}")
+    }
+  }
+
+  with_tool(() => {
+    write_listings("all.csv", listed.map(line => line[..]))
+    write_sales("sales.csv", sales)
+    expect run_command("init s.json --weighted --min-links 2").exit_code == 0
+    expect run_command("publish s.json all.csv --through 2021-01-24 --sales sales.csv").exit_code
+      == 0
+    expect csv_lines(run_command("weights s.json").stdout) == [
+      "laptops,2021-01-18,a,1000000,40.00",
+      "laptops,2021-01-18,b,1000001,40.00",
+      "laptops,2021-01-18,d,500000,20.00",
+      "laptops,2021-01-18,'=c,0,0.00",
+    ]
+  })
+}
+
+test "an unweighted series has no weights" with scenarios {
+  with_series(() => {
+    expect run_command(publish_first).exit_code == 0
+    expect run_command("weights index.json")
+      == refused("index.json has no weights: it wasn't created with --weighted")
+  })
+}

@@ -5,7 +5,7 @@ import ./catalog { Catalog, Price, ProductWeek }
 import ./names { plain_form }
 import ./panel { WeekPrices }
 import ./sales { Ledger }
-import ./series { Entry, Rules, Series, extends }
+import ./series { Entry, Rules, Series, Weighed, extends }
 import ./weights { Sales }
 
 pub type Publication { pub readonly rules: Rules, categories: Map<Text, Series> }
@@ -47,6 +47,10 @@ pub fn Publication.category_names(self) -> List<Text> {
 
 pub fn Publication.entries(self, category: Str) -> [Entry] {
   if @categories.get(category) is some(series) { series.entries } else { [] }
+}
+
+pub fn Publication.last_weights(self, category: Str) -> List<Weighed> {
+  if @categories.get(category) is some(series) { series.last_weights(@rules) } else { [] }
 }
 
 pub fn Publication.has_weeks_in_order(self) -> Bool {

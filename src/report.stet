@@ -5,6 +5,7 @@ import unicode
 import ./catalog { Catalog, Quote }
 import ./publication { Input, Notice, Publication }
 import ./series { Entry, Mover }
+import ./weights { Weight, parts_per_won }
 
 const movers_in_table = 3
 
@@ -167,6 +168,34 @@ fn category_table(category: Str, entries: [Entry]) -> Text {
   }
 
   unicode.format_table(rows, [:left, :right, :right, :right, :right, :right])
+}
+
+pub fn weights_csv(publication: Publication) -> Text {
+  var sheet = new_sheet()
+  sheet.write_row(["category", "week", "product", "weight", "share"])
+  for category in publication.category_names() {
+    last = publication.entries(category).last() else panic("the category has a published week")
+    products = publication.last_weights(category)
+    total = products.sum(each => i128(each.capped))
+    for each in products.sorted_by(each => (-percent(each.capped, total).units, each.product[..])) {
+      write_cells(edit sheet, [
+        category,
+        "{last.week}",
+        each.product,
+        "{each.weight / parts_per_won}",
+        "{percent(each.capped, total)}",
+      ])
+    }
+  }
+
+  sheet.take_text()
+}
+
+type Percent = Decimal(2)
+
+fn percent(part: Weight, whole: Weight) -> Percent {
+  hundredths = part.mul_div(10_000, whole, :half_up) else panic("the whole weighs something")
+  Percent.units(Int(hundredths))
 }
 
 pub fn describe_notice(notice: Notice) -> Text {

@@ -39,6 +39,9 @@ pub type Outcome = base | blank | linked(Estimate)
 // earlier week with an index. Those in `jumped` were set aside as likely typos.
 pub data Entry { week: Date, products: Size, links: Size, jumped: List<Text>, outcome: Outcome }
 
+// One of a week's products in the fit, with its weight before and after the cap.
+pub data Weighed { product: Text, weight: Weight, capped: Weight }
+
 // What publishing a week added to each product's influence on the index.
 data Shift { week: Date, by_product: Map<Text, F64> }
 
@@ -263,6 +266,20 @@ fn Series.publish_newest(edit self, rules: Rules) {
 
   WeekPrices { week, prices, .. } = @window[@window.size - 1]
   @entries.push(Entry { week, products: prices.size, links, jumped: panel.jumped, outcome })
+}
+
+// Returns the last published week's products in the fit, or none of them if it's blank. The window
+// is still as it was for that fit, so they needn't be saved.
+pub fn Series.last_weights(self, rules: Rules) -> List<Weighed> {
+  panel = Panel.new(@window, rules.weighted)
+  is_published = @weeks_with_index()
+  if panel.links(is_published) < rules.min_links { return [] }
+  cap = panel.cap(is_published, rules.min_links)
+  panel.tracks.filter(track => track.has_price_in(panel.slots - 1)).map(track => Weighed {
+    product: track.product,
+    weight: track.weight,
+    capped: min(track.weight, cap),
+  })
 }
 
 fn Series.weeks_with_index(self) -> List<Bool> {

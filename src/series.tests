@@ -440,3 +440,39 @@ test "a product that weighs nothing doesn't make up the number that a base has i
   expect weighted_series(grid, [[5, 5, 5], [5, 5, 5], [0, 0, 0]]).entries.is_empty()
   expect weighted_series(grid, List.filled(3, [5, 5, 5])).entries.size == 3
 }
+
+test "the weights that are shown are the fit's, and none has more than its share" (seed: Int) {
+  var rng = random.new(seed), series = Series.new()
+  grid = grid_with_jumps(edit rng)
+  rules = Rules { ..by_sales, min_links: each(2, 3) }
+  weeks = weeks_with_sales(grid, random_sales(edit rng, grid))
+  for now in weeks {
+    series.add_week(now, rules)
+    shown = series.last_weights(rules)
+    some(:linked(estimate)) = series.entries.last()?.outcome else {
+      expect shown.is_empty()
+      continue
+    }
+
+    total = shown.sum(each => i128(each.capped))
+    expect total > 0 and shown.all(each => each.capped * rules.min_links <= total)
+
+    then = weeks.first_where(each => each.week == estimate.since) else panic("the week was added")
+    points_per_log = 100.0 * estimate.log_change.expm1() / estimate.log_change
+    for each in shown {
+      mover = estimate.movers.first_where(mover => mover.product == each.product) else continue
+      was = then.prices.get(each.product) else continue
+      price = now.prices.get(each.product) else panic("only the week's products are shown")
+
+      // A product that has jumped can also move the index through its other track.
+      if series.window.any(
+        other => other.prices.get(each.product) is some(one) and not are_comparable(one, price)
+      ) {
+        continue
+      }
+
+      change = (F64(price.won) / F64(was.won)).ln()
+      expect is_near(mover.points, points_per_log * change * F64(each.capped) / F64(total))
+    }
+  }
+}
