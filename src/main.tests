@@ -300,13 +300,34 @@ fn row(number: Int, product: Str, seller: Str, price: Int, shipping: Int) -> Tex
   "{week(number)},laptops,{product},{seller},{price},{shipping},yes"
 }
 
+// Gives each listing's product sales of 1 to 1,000 million won, which go by its name and the date.
+fn sales_for(rows: [Text]) -> List<Text> {
+  rows.map(line => {
+    sale = line.split(',').list()[..3].join(",")
+    var rng = random.new(sale.bytes.sum(byte => Int(byte)))
+    "{sale},{(10).pow(rng.between(6, 9))}"
+  })
+}
+
+fn kind_option(weighted: Bool) -> Str {
+  if weighted { "--weighted" } else { "" }
+}
+
+fn sales_option(weighted: Bool) -> Str {
+  if weighted { "--sales sales.csv" } else { "" }
+}
+
 // Starts a new series, and gives it each week's rows in a run of their own. Returns what `show`
 // then prints in the columns that are asked for, with a line for each week.
-fn published(name: Str, rows: [Text], columns: [Str]) -> List<Text> {
-  expect run_command("init {name}.json --window 4 --min-links 2").exit_code == 0
+fn published(name: Str, rows: [Text], columns: [Str], weighted: Bool = false) -> List<Text> {
+  expect run_command("init {name}.json --window 4 --min-links 2 {kind_option(weighted)}").exit_code
+    == 0
+  if weighted { write_sales("sales.csv", sales_for(rows)) }
   for same_week in rows.sorted().chunks_by(line => line.first_bytes(10)) {
     write_listings("week.csv", same_week.map(line => line[..]))
-    run = run_command("publish {name}.json week.csv --through 2021-12-31 --allow-empty")
+    run = run_command(
+      "publish {name}.json week.csv --through 2021-12-31 --allow-empty {sales_option(weighted)}"
+    )
     expect run.exit_code == 0
   }
 
@@ -335,13 +356,17 @@ fn busy_market(edit rng: random.Rng) -> List<Text> {
 test "what each run printed is what show prints after any later listings" (seed: Int)
     with scenarios {
   var rng = random.new(seed)
+  weighted = each(false, true)
   with_tool(() => {
-    expect run_command("init index.json --window 3 --min-links 2").exit_code == 0
+    expect run_command("init index.json --window 3 --min-links 2 {kind_option(weighted)}").exit_code
+      == 0
     var printed = List<Text>()
     for number in 1..=6 {
       // Every run gets new prices for all the weeks, including those that are closed.
       write_listings("all.csv", busy_market(edit rng).map(line => line[..]))
-      run = run_command("publish index.json all.csv --through {week(number)} --csv --allow-empty")
+      if weighted { write_sales("sales.csv", sales_for(busy_market(edit rng))) }
+      command = "publish index.json all.csv --csv --allow-empty {sales_option(weighted)}"
+      run = run_command("{command} --through {week(number)}")
       expect run.exit_code == 0
       for line in run.stdout.lines()[1..] { printed.push(line) }
       expect run_command("show index.json --csv").stdout.lines()[1..].join("\n")
@@ -373,8 +398,10 @@ test "products in stock for only one week change no printed figure" (seed: Int) 
     "week", "index", "index_error", "since", "change_percent", "change_error", "links", "movers",
     "set_aside",
   ]
+  weighted = each(false, true)
   with_tool(() => {
-    expect published("with", market + extras, columns) == published("without", market, columns)
+    expect published("with", market + extras, columns, weighted)
+      == published("without", market, columns, weighted)
   })
 }
 
@@ -392,8 +419,9 @@ test "ever dearer new models leave the index at 100" (seed: Int) with scenarios 
     }
   }
 
+  weighted = each(false, true)
   with_tool(() => {
-    expect published("index", rows, ["index", "index_error", "change_percent", "movers"])
+    expect published("index", rows, ["index", "index_error", "change_percent", "movers"], weighted)
       == ["100.00,,,"] + List<Text>.filled(6, "100.00,0.00,0.00,")
   })
 }
@@ -452,8 +480,9 @@ test "one zero too many or too few, wherever it is, leaves a steady index at 100
     }
   }
 
+  weighted = each(false, true)
   with_tool(() => {
-    expect published("index", rows, ["index"]) == ["100.00", "100.00", "100.00"]
+    expect published("index", rows, ["index"], weighted) == ["100.00", "100.00", "100.00"]
   })
 }
 
@@ -698,12 +727,18 @@ test "respelling names, in the listings or in a saved series, changes no figure"
   products = List.filled_by(5, at => "그램 p{at + 1}")
   odd = respelled(edit rng, plain, products + ["새 노트북", "Café a", "Café b", "Café c"])
   first_weeks = rng.between(1, 5)
+  weighted = each(false, true)
+  sales = sales_for(plain.lines().map(line => Text(line))).join("\n")
+  odd_sales = respelled(edit rng, sales, products + ["새 노트북"])
   with_tool(() => {
     var outputs = List<List<CommandResult>>()
-    for (name, rows) in [("plain", plain), ("odd", odd)] {
+    for (name, rows, sold) in [("plain", plain, sales), ("odd", odd, odd_sales)] {
       write_listings("all.csv", [rows])
-      expect run_command("init {name}.json --window 4 --min-links 2").exit_code == 0
-      command = "publish {name}.json all.csv --csv --allow-empty --through"
+      write_sales("sales.csv", [sold])
+      expect run_command(
+        "init {name}.json --window 4 --min-links 2 {kind_option(weighted)}"
+      ).exit_code == 0
+      command = "publish {name}.json all.csv --csv --allow-empty {sales_option(weighted)} --through"
       first = run_command("{command} {week(first_weeks)}")
       if name == "odd" {
         saved = read_file("odd.json") else panic("the series was saved")
@@ -1014,5 +1049,29 @@ test "an unweighted series has no weights" with scenarios {
     expect run_command(publish_first).exit_code == 0
     expect run_command("weights index.json")
       == refused("index.json has no weights: it wasn't created with --weighted")
+  })
+}
+
+// The program wrote this by `weigh_first`. Like the other series files, it's never written again.
+const layout_with_sales: Str = embed "fixtures/series-4.json"
+
+test "a weighted series that was saved carries on as a new one does" with scenarios {
+  with_weighted_series(() => {
+    commands = ["weights s.json", "{weigh_second} --allow-empty", "show s.json --csv"]
+    expect run_command(weigh_first).exit_code == 0
+    expected = commands.map(command => run_command(command))
+    write_file("s.json", layout_with_sales)
+    expect commands.map(command => run_command(command)) == expected
+  })
+}
+
+test "two commands on a weighted series act as if one ran after the other" with scenarios {
+  other = each(weigh_first, "{weigh_second} --allow-empty", "weights s.json")
+  with_weighted_series(() => check_concurrent(weigh_first, other))
+}
+
+test "whatever fails, a weighted run publishes all its weeks or none" with scenarios {
+  with_weighted_series(() => {
+    check_all_or_nothing(weigh_first, reads: ["show s.json", "weights s.json"])
   })
 }
