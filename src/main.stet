@@ -151,6 +151,7 @@ data Printout { weeks: Text = "", notices: List<Text> = [] }
 
 fn add_weeks(edit publication: Publication, catalog: Catalog, options: Publish) -> Printout {
   claim keeps_published(old publication, publication)
+  claim if Publication.publish failed _ { fails }
 
   if not options.sales.is_empty() and not publication.rules.weighted {
     fail Refusal { message: "--sales needs a series that was created with --weighted" }

@@ -5,7 +5,7 @@ import time { Date }
 import ./catalog { Price }
 import ./jumps { are_comparable, fee_returns_with_jump }
 import ./screening { Won, are_close }
-import ./weights { Sales, Weight, cap_for, weight_from }
+import ./weights { Sales, Weight, cap_for, older_mean, total_cut_to, weight_from }
 
 // Only a weighted series has `sales`, and only for products with a price. A missing one sold none.
 pub data WeekPrices { week: Date, prices: Map<Text, Price>, sales: Map<Text, Sales> = Map() }
@@ -29,6 +29,29 @@ pub spec fn weeks_seen(product: Text, window: [WeekPrices]) -> Int {
   window.count(week => week.prices.has(product))
 }
 
+pub spec fn weight_in(product: Text, window: [WeekPrices], weighted: Bool) -> Int {
+  if weighted { older_mean(sales_in(product, window)) } else { 1 }
+}
+
+spec fn sales_in(product: Text, window: [WeekPrices]) -> [Sales] {
+  window.filter_map(week => if week.prices.has(product) {
+    week.sales.get(product) else 0
+  } else {
+    none
+  })
+}
+
+// Only a product with an earlier price is fitted, and the newest sales are no part of its weight.
+pub proof fn own_sales_give_no_weight(
+  product: Text,
+  earlier: [WeekPrices],
+  newest: WeekPrices,
+  other: WeekPrices,
+) {
+  require identical(newest.prices, other.prices), weeks_seen(product, earlier + [newest]) >= 2
+  claim weight_in(product, earlier + [newest], true) == weight_in(product, earlier + [other], true)
+}
+
 // The track has the product's own prices, from two weeks or more, and at most one from each.
 pub spec fn is_drawn_from(track: Track, window: [WeekPrices]) -> Bool {
   points = track.points
@@ -39,6 +62,10 @@ pub spec fn is_drawn_from(track: Track, window: [WeekPrices]) -> Bool {
         and window[point.slot].prices.get(track.product) is some(price)
         and price.won == point.won
     }
+}
+
+pub spec fn is_weighed(track: Track, window: [WeekPrices], weighted: Bool) -> Bool {
+  track.weight > 0 and track.weight == weight_in(track.product, window, weighted)
 }
 
 spec fn has_no_jump(track: Track, window: [WeekPrices]) -> Bool {
@@ -100,7 +127,10 @@ pub fn Panel.new(window: [WeekPrices], weighted: Bool = false) -> Panel {
   claim result.slots == window.size
   claim every track in result.tracks { is_drawn_from(track, window) }
   claim are_separate(result.tracks)
-  claim every product: Text { is_lined_up(product, window, result.tracks) }
+  claim every track in result.tracks { is_weighed(track, window, weighted) }
+  claim every product: Text {
+    weight_in(product, window, weighted) == 0 or is_lined_up(product, window, result.tracks)
+  }
 
   var tracks = List<Track>(), jumped = List<Text>()
   by_product = histories(window)
@@ -109,7 +139,10 @@ pub fn Panel.new(window: [WeekPrices], weighted: Bool = false) -> Panel {
       is_drawn_from(track, window) and has_no_jump(track, window) and not _rest.has(track.product)
     }
 
-    invariant every done, _ in by_product { _rest.has(done) or is_lined_up(done, window, tracks) }
+    invariant every track in tracks { is_weighed(track, window, weighted) }
+    invariant every done, _ in by_product {
+      _rest.has(done) or weight_in(done, window, weighted) == 0 or is_lined_up(done, window, tracks)
+    }
 
     runs = split_at_jumps(history)
     if runs.size > 1 and runs[runs.size - 1] is [alone] and alone.slot == window.size - 1 {
@@ -129,6 +162,8 @@ pub fn Panel.new(window: [WeekPrices], weighted: Bool = false) -> Panel {
 
 // A price that was set aside counts as one of the product's weeks too.
 pub fn weight_of(product: Text, window: [WeekPrices], weighted: Bool) -> Weight {
+  claim result == weight_in(product, window, weighted)
+
   if not weighted { return 1 }
   weight_from(window.filter_map(week => week.sales_if_priced(product)))
 }
@@ -226,6 +261,7 @@ fn tracks_of(product: Text, weight: Weight, runs: [List<Sighting>]) -> List<Trac
   }
 
   claim are_separate(result)
+  claim every track in result { track.weight == weight }
 
   var tracks = List<Track>()
   for done, run in runs {
@@ -293,12 +329,21 @@ fn Track.is_link(self, is_marked: [Bool]) -> Bool {
 
 pub fn Track.has_price_in(self, slot: Int) -> Bool { @points.any(point => point.slot == slot) }
 
+// The total weight of the newest week's products in the fit.
+pub spec fn week_total(tracks: [Track], newest: Int, cap: Weight) -> Int {
+  tracks.sum(track => if track.covers(newest) { min(track.weight, cap) } else { 0 })
+}
+
 // Returns the weight that every track is cut to. There have to be `min_links` links or more.
 pub fn Panel.cap(self, is_marked: [Bool], min_links: Int) -> Weight {
   require is_marked.size == @slots
+  claim result * min_links <= week_total(@tracks, @slots - 1, result)
+  claim any track in @tracks { track.weight <= result }
 
-  links = @tracks.filter_map(track => if track.is_link(is_marked) { track.weight } else { none })
-  cap_for(links, min_links)
+  links = @tracks.filter(track => track.is_link(is_marked)).map(track => track.weight)
+  cap = cap_for(links, min_links)
+  proof links_within_week(@tracks, is_marked, cap)
+  cap
 }
 
 // Says which weeks can be reached from the newest, if each has to share `fewest` products with the

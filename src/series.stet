@@ -5,7 +5,10 @@ import ./catalog { Price }
 import ./fit { Comparison }
 import ./jumps { are_comparable }
 import ./names { plain_form }
-import ./panel { Panel, WeekPrices, links_count_products, never_jumps, weeks_seen, weight_of }
+import ./panel {
+  Panel, WeekPrices, links_count_products, never_jumps, week_total, weeks_seen, weight_in,
+  weight_of,
+}
 import ./weights { Weight }
 
 const movers_kept = 5
@@ -149,7 +152,7 @@ pub fn Series.add_week(edit self, take prices: WeekPrices, rules: Rules) {
   claim if not (old @entries).is_empty() and old @window.size <= rules.window {
     @entries.size == old @entries.size + 1
       and identical(@window, (old @window + [old prices]).last_items(rules.window))
-      and counts_links(@entries[@entries.size - 1], @window, old @entries)
+      and counts_links(@entries[@entries.size - 1], @window, old @entries, rules)
   }
 
   @take_in(prices, rules)
@@ -186,22 +189,20 @@ fn Series.start_if_linked(edit self, rules: Rules) {
 // Says whether enough products link the last of the weeks to the first. The count in common is
 // quick, but isn't enough, since a price may be measured from a jump in a week between.
 fn can_start(weeks: [WeekPrices], rules: Rules) -> Bool {
+  common = in_common(weeks[0], weeks[weeks.size - 1])
   is_first = List.filled_by(weeks.size, slot => slot == 0)
-  in_common(weeks, rules.weighted) >= rules.min_links
+  common.count(product => weight_of(product, weeks, rules.weighted) > 0) >= rules.min_links
     and Panel.new(weeks, rules.weighted).links(is_first) >= rules.min_links
 }
 
-// Counts the products that weigh something, and have comparable prices in the first and last weeks.
-fn in_common(weeks: [WeekPrices], weighted: Bool) -> Size {
-  require not weeks.is_empty()
-
+fn in_common(earlier: WeekPrices, later: WeekPrices) -> List<Text> {
   // A product that's in only one of the weeks doesn't help to start a series.
-  claim result <= weeks[weeks.size - 1].prices.count((product, _) => weeks[0].prices.has(product))
+  claim result.size <= later.prices.keys().count(product => earlier.prices.has(product))
 
-  weeks[weeks.size - 1].prices.count((product, price) => {
-    weeks[0].prices.get(product) is some(before)
+  later.prices.keys().filter(product => {
+    earlier.prices.get(product) is some(before)
+      and later.prices.get(product) is some(price)
       and are_comparable(before, price)
-      and weight_of(product, weeks, weighted) > 0
   })
 }
 
@@ -216,9 +217,9 @@ pub spec fn are_blank_if_thin(entries: [Entry], first: Size, rules: Rules) -> Bo
   }
 }
 
-// The product had a price in an earlier week of the window, and that week has an index.
-spec fn may_link(product: Text, window: [WeekPrices], entries: [Entry]) -> Bool {
-  any slot in 0..window.size - 1 {
+// The product weighs something, and had a price in an earlier week of the window that has an index.
+spec fn may_link(product: Text, window: [WeekPrices], entries: [Entry], rules: Rules) -> Bool {
+  weight_in(product, window, rules.weighted) > 0 and any slot in 0..window.size - 1 {
     window[slot].prices.has(product)
       and entries.last_where(entry => entry.week == window[slot].week) is some(then)
       and then.outcome is not :blank
@@ -227,13 +228,13 @@ spec fn may_link(product: Text, window: [WeekPrices], entries: [Entry]) -> Bool 
 
 // The entry is for the newest week. Of that week's products, its links count none but those that
 // may link, and leave one of those out only if its price jumped.
-spec fn counts_links(entry: Entry, window: [WeekPrices], entries: [Entry]) -> Bool {
+spec fn counts_links(entry: Entry, window: [WeekPrices], entries: [Entry], rules: Rules) -> Bool {
   newest = window.last() else return false
   products = newest.prices.keys()
   entry.week == newest.week
-    and entry.links <= products.count(product => may_link(product, window, entries))
+    and entry.links <= products.count(product => may_link(product, window, entries, rules))
     and entry.links >= products.count(
-      product => may_link(product, window, entries) and never_jumps(product, window)
+      product => may_link(product, window, entries, rules) and never_jumps(product, window)
     )
 }
 
@@ -244,7 +245,7 @@ fn Series.publish_newest(edit self, rules: Rules) {
   // The week is blank if it has too few links, and only then.
   claim @entries.last() is some(entry) and is_blank_if_thin(entry, rules)
   claim identical(@window, old @window)
-  claim @entries.last() is some(entry) and counts_links(entry, @window, old @entries)
+  claim @entries.last() is some(entry) and counts_links(entry, @window, old @entries, rules)
 
   panel = Panel.new(@window, rules.weighted)
   is_published = @weeks_with_index()
@@ -253,8 +254,9 @@ fn Series.publish_newest(edit self, rules: Rules) {
     links_count_products(
       panel.tracks,
       @window,
+      rules.weighted,
       is_published,
-      product => may_link(product, @window, @entries),
+      product => may_link(product, @window, @entries, rules),
     )
   }
 
@@ -271,6 +273,10 @@ fn Series.publish_newest(edit self, rules: Rules) {
 // Returns the last published week's products in the fit, or none of them if it's blank. The window
 // is still as it was for that fit, so they needn't be saved.
 pub fn Series.last_weights(self, rules: Rules) -> List<Weighed> {
+  claim every each in result {
+    each.capped > 0 and each.capped * rules.min_links <= result.sum(other => other.capped)
+  }
+
   panel = Panel.new(@window, rules.weighted)
   is_published = @weeks_with_index()
   if panel.links(is_published) < rules.min_links { return [] }
@@ -301,6 +307,9 @@ fn Series.splice(
 ) -> Estimate {
   // A product that's seen in only one week never reaches the fit.
   proved require every track in panel.tracks { weeks_seen(track.product, @window) >= 2 }
+
+  // No weight that's cut to the cap is more than its share of the week.
+  proved require cap * min_links <= week_total(panel.tracks, panel.slots - 1, cap)
 
   // If only a few products joined the anchor to this week, they alone would set the index.
   (anchor, published) = @anchor(panel.connected(min_links))

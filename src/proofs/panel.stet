@@ -95,13 +95,21 @@ pub spec fn is_linking(track: Track, is_marked: [Bool]) -> Bool {
 pub proof fn links_count_products(
   tracks: [Track],
   window: [WeekPrices],
+  weighted: Bool,
   is_marked: [Bool],
   may_link: fn(Text) -> Bool,
 ) {
   require window.size > 0, is_marked.size == window.size, are_separate(tracks)
   require every track in tracks { is_drawn_from(track, window) }
-  require every product: Text { is_lined_up(product, window, tracks) }
-  require every product: Text { may_link(product) == was_priced(product, window, is_marked) }
+  require every track in tracks { is_weighed(track, window, weighted) }
+  require every product: Text {
+    weight_in(product, window, weighted) == 0 or is_lined_up(product, window, tracks)
+  }
+
+  require every product: Text {
+    may_link(product)
+      == (weight_in(product, window, weighted) > 0 and was_priced(product, window, is_marked))
+  }
 
   spec products = window[window.size - 1].prices.keys()
   spec links = tracks.count(track => is_linking(track, is_marked))
@@ -135,4 +143,15 @@ pub proof fn links_count_products(
 proof fn filter_keeps_distinct(names: [Text], keep: fn(Text) -> Bool) {
   require names.all_distinct(name => name)
   claim names.filter(keep).all_distinct(name => name)
+}
+
+// The links are among the newest week's products.
+proof fn links_within_week(tracks: [Track], is_marked: [Bool], cap: Weight) {
+  spec links = tracks.filter(track => is_linking(track, is_marked))
+  claim total_cut_to(cap, links.map(track => track.weight))
+    <= week_total(tracks, is_marked.size - 1, cap)
+
+  prove total_cut_to(cap, links.map(track => track.weight))
+    == links.sum(track => min(track.weight, cap))
+  filter_sum(tracks, track => is_linking(track, is_marked), track => min(track.weight, cap))
 }
