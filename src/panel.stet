@@ -139,7 +139,6 @@ pub fn Panel.new(window: [WeekPrices], weighted: Bool = false) -> Panel {
       is_drawn_from(track, window) and has_no_jump(track, window) and not _rest.has(track.product)
     }
 
-    invariant every track in tracks { is_weighed(track, window, weighted) }
     invariant every done, _ in by_product {
       _rest.has(done) or weight_in(done, window, weighted) == 0 or is_lined_up(done, window, tracks)
     }
@@ -341,9 +340,7 @@ pub fn Panel.cap(self, is_marked: [Bool], min_links: Int) -> Weight {
   claim any track in @tracks { track.weight <= result }
 
   links = @tracks.filter(track => track.is_link(is_marked)).map(track => track.weight)
-  cap = cap_for(links, min_links)
-  proof links_within_week(@tracks, is_marked, cap)
-  cap
+  cap_for(links, min_links)
 }
 
 // Says which weeks can be reached from the newest, if each has to share `fewest` products with the

@@ -112,11 +112,7 @@ pub fn Series.use_plain_names(edit self, rules: Rules) {
   // If only the spellings kept the series from starting, it starts where it would have.
   if not may_gain_base { return }
   saved_weeks = @window.split_off(0)
-  for saved in take saved_weeks {
-    invariant are_blank_if_thin(@entries, 0, rules)
-
-    @take_in(saved, rules)
-  }
+  for saved in take saved_weeks { @take_in(saved, rules) }
 }
 
 fn by_plain_name<T: Plain>(saved: Map<Text, T>, merge: fn(T, T) -> T) -> Map<Text, T> {

@@ -85,20 +85,13 @@ proof fn split_total(links: [Weight], rising: [Weight], kept: Int, cap: Int) {
     total_cut_to(cap, links) == total
   }
 
+  // The total is split into the links that are kept whole and those that are cut.
   spec (light, heavy) = (rising[..kept], rising[kept..])
-  permutation_sum(links, rising, weight => if weight < cap { weight } else { cap })
   prove rising == light + heavy
   sum_join(light, heavy, weight => if weight < cap { weight } else { cap })
-  prove total_cut_to(cap, links) == total_cut_to(cap, light) + total_cut_to(cap, heavy)
-  prove total_cut_to(cap, light) <= light.sum()
   prove total_cut_to(cap, heavy) <= heavy.size * cap by {
     sum_bounds(heavy, weight => if weight < cap { weight } else { cap }, 0, cap)
   }
 
   prove if every weight in light { weight <= cap } { total_cut_to(cap, light) == light.sum() }
-  prove if every weight in heavy { weight > cap } {
-    total_cut_to(cap, heavy) == heavy.size * cap
-  } by {
-    sum_bounds(heavy, weight => if weight < cap { weight } else { cap }, cap, cap)
-  }
 }

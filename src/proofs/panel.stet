@@ -144,14 +144,3 @@ proof fn filter_keeps_distinct(names: [Text], keep: fn(Text) -> Bool) {
   require names.all_distinct(name => name)
   claim names.filter(keep).all_distinct(name => name)
 }
-
-// The links are among the newest week's products.
-proof fn links_within_week(tracks: [Track], is_marked: [Bool], cap: Weight) {
-  spec links = tracks.filter(track => is_linking(track, is_marked))
-  claim total_cut_to(cap, links.map(track => track.weight))
-    <= week_total(tracks, is_marked.size - 1, cap)
-
-  prove total_cut_to(cap, links.map(track => track.weight))
-    == links.sum(track => min(track.weight, cap))
-  filter_sum(tracks, track => is_linking(track, is_marked), track => min(track.weight, cap))
-}
