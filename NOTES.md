@@ -44,7 +44,7 @@ Rules 1 to 8 hold for weighted and unweighted series alike.
 - Rule 6 covers a zero in the shipping fee, within the limits that README.md gives. A fee isn't judged by other products' or sellers' fees.
 - A move, either way, between a week with only free shipping and one with any fee over 15,000 won is a jump, unless the delivered price is the same or there are three sellers at each end. Fees of listings that were screened out don't count.
 - A delivered price that hasn't changed is never a jump, however it's split.
-- An earlier build's series file can be carried on, but that build may not be able to read it afterwards. Prices saved without their shipping are taken to have had the same as the price that they're compared with. A week that an earlier build published stays in the index's error even if a splice passes over it.
+- An earlier build's series file can be carried on, but that build may not be able to read it afterwards, and mustn't be run on a weighted series. Prices saved without their shipping are taken to have had the same as the price that they're compared with. A week that an earlier build published stays in the index's error even if a splice passes over it.
 - A product's price is its sellers' median, and not their lowest. A median that falls between two won is rounded down.
 - A mover may have no price in that week, since a product that was off the trend moves the fit by leaving. One with the same price in both of the weeks compared is never a mover.
 - In CSV output, a name that a spreadsheet would run as a formula gets a ' before it. In CSV and in the table, a control character is printed as U+FFFD.
