@@ -1,8 +1,7 @@
 # Notes
 
 ## Open questions
-- Should two sales rows that disagree refuse a run if their week is closed or unfinished, and so would be ignored? For now they do, as an unreadable row does.
-- Should a week's own sales decide whether it's the base? For now they can, since the base's first links are weighed by them. So a first week without sales isn't published, unless a later week links to it by the sales of the weeks between.
+- Should a new product count in the very week of its first sale? Skipping its wait would give sales of 0, 0 and 8 a weight of 8, all from the week that's being published, which breaks rule 10. For now the rule wins: the product weighs 0 that week, and counts from the next.
 
 ## Rules that must always hold
 1. A week that we've published never changes, whatever data comes later, and a run that's refused changes nothing.
@@ -16,6 +15,8 @@
 9. In a weighted series, no product's share of a week exceeds 1/N, where N is `--min-links`.
 10. A week's own sales never change its index.
 11. Products that all sell the same positive amount every week give the unweighted figures.
+12. While a product is new, its weight doesn't depend on how many weeks it waited for its first sale. It's new if it has no price in the window's first week, counting from the base on.
+13. A product that isn't new is weighed by the older half of all its weeks with a price, even those before its first sale.
 
 Rules 1 to 8 hold for weighted and unweighted series alike.
 
@@ -24,6 +25,7 @@ Rules 1 to 8 hold for weighted and unweighted series alike.
 - A week is closed once `publish` has taken it in, even while its category still has no base. Later listings for it are ignored, with a notice, and don't enter later fits either.
 - If `publish` can't print, it exits with 1, but its weeks are already published, and `show` has them.
 - The base, at 100, is the first week that `--min-links` products link a later week to. Weeks before it aren't published.
+- Sales may decide which week is the base, since they weigh its first links. So a first week without sales isn't published, unless a later week links to it by the sales of the weeks between.
 - A link to a blank week doesn't count.
 - A category stays blank once no week with an index is left in its window, and `publish` says that it needs a new series.
 - A category is published only up to its last week with any listing, so a late file blanks nothing.
@@ -49,6 +51,10 @@ Rules 1 to 8 hold for weighted and unweighted series alike.
 - A mover may have no price in that week, since a product that was off the trend moves the fit by leaving. One with the same price in both of the weeks compared is never a mover.
 - In CSV output, a name that a spreadsheet would run as a formula gets a ' before it. In CSV and in the table, a control character is printed as U+FFFD.
 - A sales amount is digits, with a minus sign before a refund, and has to fit in a signed 64-bit number. A week's sum may be larger.
+- Two sales rows that disagree refuse the run even if their week is closed or unfinished.
 - Of two sales rows, the later is the one in the later `--sales` file, or further down the same one.
 - The "no price" notice counts a product once in a run, if it has a sales row, even of 0, in a finished week that wasn't closed before and has no price in it. That includes a week or a category with no listings.
 - A product whose newest price is set aside keeps its earlier prices in the fit, and can be a mover, but isn't one of the week's products in `weights`.
+- A price that's set aside is still a price for a weight: it keeps a product from being new, and its week's sales can be the first sale.
+- The window's first week decides what's new even if it's blank. If it has no prices, every product is new.
+- Each category takes up the weights for new products with the next week that it publishes. Until then, `weights` shows those that the earlier build's fit used.
