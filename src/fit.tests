@@ -92,7 +92,10 @@ test "a product in both weeks contributes its own change, whatever else comes an
 
 // Each product sells the same amount every week.
 fn weighted_panel(grid: Grid, sales: [Int]) -> Panel {
-  Panel.new(weeks_with_sales(grid, sales.map(won => List.filled(grid[0].size, won))), true)
+  Panel.new(
+    weeks_with_sales(grid, sales.map(won => List.filled(grid[0].size, won))),
+    :from_first_sale,
+  )
 }
 
 test "the weighted fit matches plain weighted least squares, with the weights cut to the cap" (

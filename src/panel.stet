@@ -10,6 +10,10 @@ import ./weights { Sales, Weight, cap_for, older_mean, total_cut_to, weight_from
 // Only a weighted series has `sales`, and only for products with a price. A missing one sold none.
 pub data WeekPrices { week: Date, prices: Map<Text, Price>, sales: Map<Text, Sales> = Map() }
 
+// How a fit weighs its products. The last two go by sales, and differ in where a new product's
+// weeks are counted from.
+pub type Weighting = equal | from_first_price | from_first_sale
+
 // `slot` is the week's position in the window.
 pub data Point { slot: Size, won: Won }
 
@@ -29,8 +33,27 @@ pub spec fn weeks_seen(product: Text, window: [WeekPrices]) -> Int {
   window.count(week => week.prices.has(product))
 }
 
-pub spec fn weight_in(product: Text, window: [WeekPrices], weighted: Bool) -> Int {
-  if weighted { older_mean(sales_in(product, window)) } else { 1 }
+pub spec fn weight_in(product: Text, window: [WeekPrices], weighting: Weighting) -> Int {
+  match weighting {
+    :equal => 1
+    :from_first_sale if is_new(product, window) => weight_after_wait(product, window)
+    else => older_mean(sales_in(product, window))
+  }
+}
+
+spec fn is_new(product: Text, window: [WeekPrices]) -> Bool {
+  window.size > 0 and not window[0].prices.has(product)
+}
+
+// The newest week can't end the wait.
+spec fn weight_after_wait(product: Text, weeks: [WeekPrices]) -> Int {
+  if weeks.size < 2 { return 0 }
+  if has_sale(product, weeks[0]) { return older_mean(sales_in(product, weeks)) }
+  weight_after_wait(product, weeks[1..])
+}
+
+spec fn has_sale(product: Text, week: WeekPrices) -> Bool {
+  week.prices.has(product) and week.sales.get(product) is some(won) and won > 0
 }
 
 spec fn sales_in(product: Text, window: [WeekPrices]) -> [Sales] {
@@ -47,9 +70,11 @@ pub proof fn own_sales_give_no_weight(
   earlier: [WeekPrices],
   newest: WeekPrices,
   other: WeekPrices,
+  weighting: Weighting,
 ) {
   require identical(newest.prices, other.prices), weeks_seen(product, earlier + [newest]) >= 2
-  claim weight_in(product, earlier + [newest], true) == weight_in(product, earlier + [other], true)
+  claim weight_in(product, earlier + [newest], weighting)
+    == weight_in(product, earlier + [other], weighting)
 }
 
 // The track has the product's own prices, from two weeks or more, and at most one from each.
@@ -64,8 +89,8 @@ pub spec fn is_drawn_from(track: Track, window: [WeekPrices]) -> Bool {
     }
 }
 
-pub spec fn is_weighed(track: Track, window: [WeekPrices], weighted: Bool) -> Bool {
-  track.weight > 0 and track.weight == weight_in(track.product, window, weighted)
+pub spec fn is_weighed(track: Track, window: [WeekPrices], weighting: Weighting) -> Bool {
+  track.weight > 0 and track.weight == weight_in(track.product, window, weighting)
 }
 
 spec fn has_no_jump(track: Track, window: [WeekPrices]) -> Bool {
@@ -115,7 +140,7 @@ spec fn is_lined_up(product: Text, window: [WeekPrices], tracks: [Track]) -> Boo
 }
 
 // A product that weighs nothing gets no track, so it's neither fitted nor counted as a link.
-pub fn Panel.new(window: [WeekPrices], weighted: Bool = false) -> Panel {
+pub fn Panel.new(window: [WeekPrices], weighting: Weighting = :equal) -> Panel {
   // A product that's seen in only one week is on no track, and the fit reads nothing else.
   claim every track in result.tracks { weeks_seen(track.product, window) >= 2 } by {
     seen_twice(track, window)
@@ -127,9 +152,9 @@ pub fn Panel.new(window: [WeekPrices], weighted: Bool = false) -> Panel {
   claim result.slots == window.size
   claim every track in result.tracks { is_drawn_from(track, window) }
   claim are_separate(result.tracks)
-  claim every track in result.tracks { is_weighed(track, window, weighted) }
+  claim every track in result.tracks { is_weighed(track, window, weighting) }
   claim every product: Text {
-    weight_in(product, window, weighted) == 0 or is_lined_up(product, window, result.tracks)
+    weight_in(product, window, weighting) == 0 or is_lined_up(product, window, result.tracks)
   }
 
   var tracks = List<Track>(), jumped = List<Text>()
@@ -140,7 +165,9 @@ pub fn Panel.new(window: [WeekPrices], weighted: Bool = false) -> Panel {
     }
 
     invariant every done, _ in by_product {
-      _rest.has(done) or weight_in(done, window, weighted) == 0 or is_lined_up(done, window, tracks)
+      _rest.has(done)
+        or weight_in(done, window, weighting) == 0
+        or is_lined_up(done, window, tracks)
     }
 
     runs = split_at_jumps(history)
@@ -148,7 +175,7 @@ pub fn Panel.new(window: [WeekPrices], weighted: Bool = false) -> Panel {
       jumped.push(product)
     }
 
-    weight = weight_of(product, window, weighted)
+    weight = weight_of(product, window, weighting)
     if weight == 0 { continue }
     own = tracks_of(product, weight, runs)
     proof own_tracks_are_right(window, product, history, runs, own)
@@ -160,11 +187,25 @@ pub fn Panel.new(window: [WeekPrices], weighted: Bool = false) -> Panel {
 }
 
 // A price that was set aside counts as one of the product's weeks too.
-pub fn weight_of(product: Text, window: [WeekPrices], weighted: Bool) -> Weight {
-  claim result == weight_in(product, window, weighted)
+pub fn weight_of(product: Text, window: [WeekPrices], weighting: Weighting) -> Weight {
+  claim result == weight_in(product, window, weighting)
 
-  if not weighted { return 1 }
-  weight_from(window.filter_map(week => week.sales_if_priced(product)))
+  start = match weighting {
+    :equal => return 1
+    :from_first_price => 0
+    :from_first_sale => first_counted_slot(product, window) else return 0
+  }
+
+  weight_from(window[start..].filter_map(week => week.sales_if_priced(product)))
+}
+
+// A product with no price in the first week is new, and its weeks count from its first sale. A sale
+// in the newest week doesn't start the count yet, or that week's own sales would change its index.
+fn first_counted_slot(product: Text, window: [WeekPrices]) -> Int? {
+  if (try window.first()).prices.has(product) { return 0 }
+  window[..window.size - 1].find_where(
+    week => week.sales_if_priced(product) is some(won) and won > 0
+  )
 }
 
 fn WeekPrices.sales_if_priced(self, product: Text) -> Sales? {

@@ -99,7 +99,7 @@ test "a very different fee may follow free shipping if the price holds, or three
 }
 
 fn weighted_panel(grid: Grid, sales: Grid) -> Panel {
-  Panel.new(weeks_with_sales(grid, sales), weighted: true)
+  Panel.new(weeks_with_sales(grid, sales), :from_first_sale)
 }
 
 fn Panel.weights_in_won(self) -> List<i128> { @tracks.map(track => track.weight / parts_per_won) }
@@ -126,4 +126,33 @@ test "only the links set the cap" {
   grid: Grid = [[9, 0, 9], [9, 0, 9], [9, 0, 9], [9, 0, 9], [9, 9, 0], [0, 9, 9]]
   panel = weighted_panel(grid, [9, 3, 2, 2, 50, 50].map(won => List.filled(3, won)))
   expect panel.cap([true, false, false], 3) == 7 * parts_per_won / 2
+}
+
+test "a new product is weighed from its first sale, however long it waited" {
+  sales = List.filled(1 + each(0..30), 0) + [8, 4, 6]
+  prices = [0] + List.filled(sales.size - 1, 100)
+  expect weighted_panel([prices], [sales]).weights_in_won() == [6]
+}
+
+test "a product with a price in the first week isn't new, even if that price is set aside" {
+  prices = [each(100, 1000)] + List.filled(4, 100)
+  expect weighted_panel([prices], [[0, 0, 9, 7, 7]]).weights_in_won() == [3]
+}
+
+test "a new product's weeks without sales count once it has sold, but not those without a price" {
+  expect weighted_panel([[0, 9, 9, 9, 9]], [[0, 0, 8, 0, 7]]).weights_in_won() == [4]
+  expect weighted_panel([[0, 9, 9, 0, 9, 9]], [[0, 0, 8, 0, 2, 7]]).weights_in_won() == [5]
+}
+
+test "sales start the count in a week whose price is set aside, but not in one with no price" {
+  expect weighted_panel([[0, 9, 90, 9, 9]], [[0, 0, 8, 2, 7]]).weights_in_won() == [5]
+
+  var window = weeks_with_sales([[0, 9, 0, 9, 9, 9]], [[0, 0, 0, 0, 8, 7]])
+  window[each(0, 2)].sales["p0"] = 500
+  expect Panel.new(window, :from_first_sale).weights_in_won() == [8]
+}
+
+test "a new product weighs nothing until the week after its first sale" {
+  expect weighted_panel([[0, 9, 9, 9]], [[0, 0, 0, each(0, 8)]]).tracks.is_empty()
+  expect weighted_panel([[0, 9, 9, 9, each(0, 9)]], [[0, 0, 0, 8, 0]]).weights_in_won() == [8]
 }

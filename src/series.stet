@@ -6,8 +6,8 @@ import ./fit { Comparison }
 import ./jumps { are_comparable }
 import ./names { plain_form }
 import ./panel {
-  Panel, WeekPrices, links_count_products, never_jumps, week_total, weeks_seen, weight_in,
-  weight_of,
+  Panel, WeekPrices, Weighting, links_count_products, never_jumps, week_total, weeks_seen,
+  weight_in, weight_of,
 }
 import ./weights { Weight }
 
@@ -20,6 +20,10 @@ pub data Rules {
   window: AtLeastTwo,      // weeks in each fit, counting the new one
   min_links: AtLeastTwo,   // linking products below which a week is blank
   weighted: Bool = false,  // whether products are weighed by their sales
+}
+
+fn Rules.weighting(self) -> Weighting {
+  if @weighted { :from_first_price } else { :equal }
 }
 
 // `log_index` is 0 in the base week, and `log_change` is measured from the week `since`. Each
@@ -187,8 +191,8 @@ fn Series.start_if_linked(edit self, rules: Rules) {
 fn can_start(weeks: [WeekPrices], rules: Rules) -> Bool {
   common = in_common(weeks[0], weeks[weeks.size - 1])
   is_first = List.filled_by(weeks.size, slot => slot == 0)
-  common.count(product => weight_of(product, weeks, rules.weighted) > 0) >= rules.min_links
-    and Panel.new(weeks, rules.weighted).links(is_first) >= rules.min_links
+  common.count(product => weight_of(product, weeks, rules.weighting()) > 0) >= rules.min_links
+    and Panel.new(weeks, rules.weighting()).links(is_first) >= rules.min_links
 }
 
 fn in_common(earlier: WeekPrices, later: WeekPrices) -> List<Text> {
@@ -215,7 +219,7 @@ pub spec fn are_blank_if_thin(entries: [Entry], first: Size, rules: Rules) -> Bo
 
 // The product weighs something, and had a price in an earlier week of the window that has an index.
 spec fn may_link(product: Text, window: [WeekPrices], entries: [Entry], rules: Rules) -> Bool {
-  weight_in(product, window, rules.weighted) > 0 and any slot in 0..window.size - 1 {
+  weight_in(product, window, rules.weighting()) > 0 and any slot in 0..window.size - 1 {
     window[slot].prices.has(product)
       and entries.last_where(entry => entry.week == window[slot].week) is some(then)
       and then.outcome is not :blank
@@ -243,14 +247,14 @@ fn Series.publish_newest(edit self, rules: Rules) {
   claim identical(@window, old @window)
   claim @entries.last() is some(entry) and counts_links(entry, @window, old @entries, rules)
 
-  panel = Panel.new(@window, rules.weighted)
+  panel = Panel.new(@window, rules.weighting())
   is_published = @weeks_with_index()
   links = panel.links(is_published)
   proof {
     links_count_products(
       panel.tracks,
       @window,
-      rules.weighted,
+      rules.weighting(),
       is_published,
       product => may_link(product, @window, @entries, rules),
     )
@@ -273,7 +277,7 @@ pub fn Series.last_weights(self, rules: Rules) -> List<Weighed> {
     each.capped > 0 and each.capped * rules.min_links <= result.sum(other => other.capped)
   }
 
-  panel = Panel.new(@window, rules.weighted)
+  panel = Panel.new(@window, rules.weighting())
   is_published = @weeks_with_index()
   if panel.links(is_published) < rules.min_links { return [] }
   cap = panel.cap(is_published, rules.min_links)

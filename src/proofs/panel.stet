@@ -95,20 +95,20 @@ pub spec fn is_linking(track: Track, is_marked: [Bool]) -> Bool {
 pub proof fn links_count_products(
   tracks: [Track],
   window: [WeekPrices],
-  weighted: Bool,
+  weighting: Weighting,
   is_marked: [Bool],
   may_link: fn(Text) -> Bool,
 ) {
   require window.size > 0, is_marked.size == window.size, are_separate(tracks)
   require every track in tracks { is_drawn_from(track, window) }
-  require every track in tracks { is_weighed(track, window, weighted) }
+  require every track in tracks { is_weighed(track, window, weighting) }
   require every product: Text {
-    weight_in(product, window, weighted) == 0 or is_lined_up(product, window, tracks)
+    weight_in(product, window, weighting) == 0 or is_lined_up(product, window, tracks)
   }
 
   require every product: Text {
     may_link(product)
-      == (weight_in(product, window, weighted) > 0 and was_priced(product, window, is_marked))
+      == (weight_in(product, window, weighting) > 0 and was_priced(product, window, is_marked))
   }
 
   spec products = window[window.size - 1].prices.keys()
