@@ -1075,3 +1075,22 @@ test "whatever fails, a weighted run publishes all its weeks or none" with scena
     check_all_or_nothing(weigh_first, reads: ["show s.json", "weights s.json"])
   })
 }
+
+// This was saved by a build that weighed every product from its first price. So "hit", which waited
+// three weeks for its first sale, wasn't in the last fit, and "lull" had half its weight.
+const six_launch_weeks: Str = embed "fixtures/series-launch-6-weeks.json"
+
+const weights_from_first_price: List<Text> = [
+  "laptops,2026-04-06,A,8000000,33.33",
+  "laptops,2026-04-06,B,5000000,29.85",
+  "laptops,2026-04-06,C,2666666,15.92",
+  "laptops,2026-04-06,gap,2000000,11.94",
+  "laptops,2026-04-06,lull,1500000,8.96",
+]
+
+test "weights shows what an earlier build's fit used" with scenarios {
+  with_tool(() => {
+    write_file("s.json", six_launch_weeks)
+    expect csv_lines(run_command("weights s.json").stdout) == weights_from_first_price
+  })
+}

@@ -57,6 +57,7 @@ pub type Series {
   window: List<WeekPrices> = [],       // the latest weeks that were added
   influences: Map<Text, F64> = Map(),  // each product's influence on the latest index
   shifts: List<Shift> = [],            // for the weeks that a splice could still pass over
+  last_weighting: Weighting? = none,   // of the latest week, unless an earlier build published it
 }
 
 pub Series is Json
@@ -247,6 +248,7 @@ fn Series.publish_newest(edit self, rules: Rules) {
   claim identical(@window, old @window)
   claim @entries.last() is some(entry) and counts_links(entry, @window, old @entries, rules)
 
+  @last_weighting = rules.weighting()
   panel = Panel.new(@window, rules.weighting())
   is_published = @weeks_with_index()
   links = panel.links(is_published)
@@ -277,7 +279,7 @@ pub fn Series.last_weights(self, rules: Rules) -> List<Weighed> {
     each.capped > 0 and each.capped * rules.min_links <= result.sum(other => other.capped)
   }
 
-  panel = Panel.new(@window, rules.weighting())
+  panel = Panel.new(@window, @weighting_used(rules))
   is_published = @weeks_with_index()
   if panel.links(is_published) < rules.min_links { return [] }
   cap = panel.cap(is_published, rules.min_links)
@@ -286,6 +288,11 @@ pub fn Series.last_weights(self, rules: Rules) -> List<Weighed> {
     weight: track.weight,
     capped: min(track.weight, cap),
   })
+}
+
+// The builds that didn't save their weighting treated a new product like any other.
+fn Series.weighting_used(self, rules: Rules) -> Weighting {
+  @last_weighting else if rules.weighted { :from_first_price } else { :equal }
 }
 
 fn Series.weeks_with_index(self) -> List<Bool> {
