@@ -1094,3 +1094,101 @@ test "weights shows what an earlier build's fit used" with scenarios {
     expect csv_lines(run_command("weights s.json").stdout) == weights_from_first_price
   })
 }
+
+// The same build saved this a week earlier.
+const five_launch_weeks: Str = embed "fixtures/series-launch-5-weeks.json"
+const launch_listings: Str = embed "fixtures/launch-listings.csv"
+const launch_sales: Str = embed "fixtures/launch-sales.csv"
+
+fn with_launches(saved: Str, scene: fn()) {
+  with_tool(() => {
+    write_file("s.json", saved)
+    write_file("l.csv", launch_listings)
+    write_file("sales.csv", launch_sales)
+    scene()
+  })
+}
+
+// Returns the CSV's lines below the header.
+fn published_through(date: Str) -> List<Text> {
+  run = run_command("publish s.json l.csv --sales sales.csv --through {date} --csv")
+  expect run.exit_code == 0
+  run.stdout.lines()[1..].map(line => Text(line))
+}
+
+test "a saved series weighs new products from their first sale, until they're no longer new"
+    with scenarios {
+  with_launches(five_launch_weeks, () => {
+    expect published_through("2026-04-12") == [
+      `"laptops","2026-04-06","93.60","2.43","2026-03-30","-3.59","2.38","9","6","hit (-2.887); lull (-0.437); A (-0.290); B (+0.221); gap (-0.202)",""`,
+    ]
+    expect run_command("weights s.json").stdout.lines() == [
+      weights_header,
+      "laptops,2026-04-06,A,8000000,27.91",
+      "laptops,2026-04-06,hit,8000000,27.91",
+      "laptops,2026-04-06,B,5000000,17.44",
+      "laptops,2026-04-06,lull,3000000,10.47",
+      "laptops,2026-04-06,C,2666666,9.30",
+      "laptops,2026-04-06,gap,2000000,6.98",
+    ]
+
+    expect published_through("2026-04-19") == [
+      `"laptops","2026-04-13","90.68","3.02","2026-04-06","-3.12","0.90","9","7","A (-1.177); hit (-1.125); prompt (-0.501); lull (-0.219); C (-0.152)",""`,
+    ]
+    expect run_command("weights s.json").stdout.lines() == [
+      weights_header,
+      "laptops,2026-04-13,A,8250000,27.50",
+      "laptops,2026-04-13,hit,6000000,20.00",
+      "laptops,2026-04-13,B,5000000,16.67",
+      "laptops,2026-04-13,prompt,4500000,15.00",
+      "laptops,2026-04-13,C,2750000,9.17",
+      "laptops,2026-04-13,gap,2000000,6.67",
+      "laptops,2026-04-13,lull,1500000,5.00",
+    ]
+
+    expect published_through("2026-04-26") == [
+      `"laptops","2026-04-20","89.13","3.02","2026-04-13","-1.71","1.19","9","8","B (-0.741); gap (-0.603); prompt (-0.514); A (+0.334); hit (-0.226)",""`,
+    ]
+    expect run_command("weights s.json").stdout.lines() == [
+      weights_header,
+      "laptops,2026-04-20,A,8000000,30.48",
+      "laptops,2026-04-20,B,5000000,19.05",
+      "laptops,2026-04-20,gap,3000000,11.43",
+      "laptops,2026-04-20,prompt,2750000,10.48",
+      "laptops,2026-04-20,C,2500000,9.52",
+      "laptops,2026-04-20,hit,2000000,7.62",
+      "laptops,2026-04-20,lull,1500000,5.71",
+      "laptops,2026-04-20,slow,1500000,5.71",
+    ]
+  })
+}
+
+test "a category keeps an earlier build's weights until it publishes a week itself" with scenarios {
+  with_launches(six_launch_weeks, () => {
+    write_file("l.csv", launch_listings.replace("laptops", "tablets"))
+    write_file("sales.csv", launch_sales.replace("laptops", "tablets"))
+    expect published_through("2026-04-12").size == 6
+    shown = csv_lines(run_command("weights s.json").stdout)
+    expect shown.filter(line => line.starts_with("laptops")) == weights_from_first_price
+    expect shown.has("tablets,2026-04-06,hit,8000000,27.91")
+
+    write_file("l.csv", launch_listings)
+    write_file("sales.csv", launch_sales)
+    expect published_through("2026-04-12").is_empty()
+    expect csv_lines(run_command("weights s.json").stdout) == shown
+    expect published_through("2026-04-19").size == 1
+    expect csv_lines(run_command("weights s.json").stdout)
+      .has("laptops,2026-04-13,hit,6000000,20.00")
+  })
+}
+
+test "a week whose refunds cancel its sales isn't a new product's first sale" with scenarios {
+  with_launches(five_launch_weeks, () => {
+    canceled = "2026-04-06,laptops,late,500\n2026-04-07,laptops,late,{each(-500, -501)}\n"
+    write_file("sales.csv", "{launch_sales}{canceled}2026-04-13,laptops,late,800\n")
+    late = ["06", "13", "20"].map(day => "2026-04-{day},laptops,late,s,900000,0,yes\n")
+    write_file("l.csv", launch_listings + late.join(""))
+    expect published_through("2026-04-26").size == 3
+    expect csv_lines(run_command("weights s.json").stdout).has("laptops,2026-04-20,late,800,0.00")
+  })
+}

@@ -23,7 +23,7 @@ pub data Rules {
 }
 
 fn Rules.weighting(self) -> Weighting {
-  if @weighted { :from_first_price } else { :equal }
+  if @weighted { :from_first_sale } else { :equal }
 }
 
 // `log_index` is 0 in the base week, and `log_change` is measured from the week `since`. Each

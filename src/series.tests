@@ -1,5 +1,6 @@
 import random
 import ./helpers { Grid, cost, is_near, price_from, random_grid, week, weeks_of, weeks_with_sales }
+import ./weights { parts_per_won }
 
 const small = Rules { window: 4, min_links: 2 }
 
@@ -474,5 +475,17 @@ test "the weights that are shown are the fit's, and none has more than its share
       change = (F64(price.won) / F64(was.won)).ln()
       expect is_near(mover.points, points_per_log * change * F64(each.capped) / F64(total))
     }
+  }
+}
+
+test "a model that waits four weeks has its whole weight from its sixth, and none before" {
+  grid: Grid = [List.filled(10, 9), List.filled(10, 9), [0] + List.filled(9, 9)]
+  sales: Grid = [List.filled(10, 5), List.filled(10, 5), List.filled(5, 0) + List.filled(5, 5)]
+  rules = Rules { ..by_sales, window: 26 }
+  var series = Series.new()
+  for age, prices in weeks_with_sales(grid, sales) {
+    series.add_week(prices, rules)
+    own = series.last_weights(rules).filter(each => each.product == "p2")
+    expect own.sum(each => i128(each.weight)) == if age < 6 { 0 } else { 5 * parts_per_won }
   }
 }

@@ -15,7 +15,12 @@ def weights_in(prices, sales, window):
     weights = {}
     for product in prices:
         priced = [week for week in window if week in prices[product]]
-        older = priced[: (len(priced) + 1) // 2]
+        counted = priced
+        if window[0] not in priced:
+            # A week's own sales never change its index, so the newest can't start the count.
+            sold = [week for week in priced if week != window[-1] and sum(sales[product][week]) > 0]
+            counted = [week for week in priced if sold and week >= sold[0]]
+        older = counted[: (len(counted) + 1) // 2]
         total = sum(max(sum(sales[product][week]), 0) for week in older)
         if len(priced) >= 2 and total > 0:
             weights[product] = Fraction(total, len(older))
