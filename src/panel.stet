@@ -75,6 +75,31 @@ pub proof fn own_sales_give_no_weight(
   require identical(newest.prices, other.prices), weeks_seen(product, earlier + [newest]) >= 2
   claim weight_in(product, earlier + [newest], weighting)
     == weight_in(product, earlier + [other], weighting)
+
+  own_sales_end_no_wait(product, earlier, newest, other)
+}
+
+// The two windows differ only in the weeks before a new product has sold anything.
+pub proof fn wait_changes_no_weight(
+  product: Text,
+  wait: [WeekPrices],
+  other_wait: [WeekPrices],
+  rest: [WeekPrices],
+) {
+  require is_new(product, wait), every week in wait { not has_sale(product, week) }
+  require is_new(product, other_wait), every week in other_wait { not has_sale(product, week) }
+  claim weight_in(product, wait + rest, :from_first_sale)
+    == weight_in(product, other_wait + rest, :from_first_sale)
+  claim weight_in(product, wait, :from_first_sale) == 0
+
+  wait_is_skipped(product, wait, rest)
+  wait_is_skipped(product, other_wait, rest)
+  wait_is_skipped(product, wait, [])
+}
+
+pub proof fn only_new_products_skip_weeks(product: Text, window: [WeekPrices]) {
+  require window.size > 0, window[0].prices.has(product)
+  claim weight_in(product, window, :from_first_sale) == older_mean(sales_in(product, window))
 }
 
 // The track has the product's own prices, from two weeks or more, and at most one from each.
@@ -202,7 +227,11 @@ pub fn weight_of(product: Text, window: [WeekPrices], weighting: Weighting) -> W
 // A product with no price in the first week is new, and its weeks count from its first sale. A sale
 // in the newest week doesn't start the count yet, or that week's own sales would change its index.
 fn first_counted_slot(product: Text, window: [WeekPrices]) -> Int? {
+  claim weight_in(product, window, :from_first_sale)
+    == if result is some(slot) { older_mean(sales_in(product, window[slot..])) } else { 0 }
+
   if (try window.first()).prices.has(product) { return 0 }
+  proof wait_ends_at_first_sale(product, window)
   window[..window.size - 1].find_where(
     week => week.sales_if_priced(product) is some(won) and won > 0
   )

@@ -248,6 +248,10 @@ fn Series.publish_newest(edit self, rules: Rules) {
   claim identical(@window, old @window)
   claim @entries.last() is some(entry) and counts_links(entry, @window, old @entries, rules)
 
+  // So `last_weights` weighs the products as this week's fit did.
+  claim before Panel.new(_, weighting) { weighting == rules.weighting() }
+  claim @weighting_used(rules) == rules.weighting()
+
   @last_weighting = rules.weighting()
   panel = Panel.new(@window, rules.weighting())
   is_published = @weeks_with_index()
@@ -277,6 +281,10 @@ fn Series.publish_newest(edit self, rules: Rules) {
 pub fn Series.last_weights(self, rules: Rules) -> List<Weighed> {
   claim every each in result {
     each.capped > 0 and each.capped * rules.min_links <= result.sum(other => other.capped)
+  }
+
+  claim every each in result {
+    each.weight == weight_in(each.product, @window, @weighting_used(rules))
   }
 
   panel = Panel.new(@window, @weighting_used(rules))
