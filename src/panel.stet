@@ -90,8 +90,11 @@ pub proof fn wait_changes_no_weight(
   require is_new(product, other_wait), every week in other_wait { not has_sale(product, week) }
   claim weight_in(product, wait + rest, :from_first_sale)
     == weight_in(product, other_wait + rest, :from_first_sale)
+
+  // Until it sells, it weighs nothing.
   claim weight_in(product, wait, :from_first_sale) == 0
 
+  // Each weight comes down to that of the weeks after the wait.
   wait_is_skipped(product, wait, rest)
   wait_is_skipped(product, other_wait, rest)
   wait_is_skipped(product, wait, [])

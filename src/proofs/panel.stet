@@ -158,10 +158,6 @@ proof fn wait_ends_at_first_sale(product: Text, window: [WeekPrices]) {
   spec first_sale = window[..window.size - 1].find_where(week => has_sale(product, week))
   claim weight_after_wait(product, window)
     == if first_sale is some(slot) { older_mean(sales_in(product, window[slot..])) } else { 0 }
-
-  spec waited = first_sale else (window.size - 1)
-  prove identical(window, window[..waited] + window[waited..])
-  wait_is_skipped(product, window[..waited], window[waited..])
 }
 
 proof fn own_sales_end_no_wait(
