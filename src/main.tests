@@ -1192,3 +1192,10 @@ test "a week whose refunds cancel its sales isn't a new product's first sale" wi
     expect csv_lines(run_command("weights s.json").stdout).has("laptops,2026-04-20,late,800,0.00")
   })
 }
+
+test "an unweighted series saves no weighting, which the build before would refuse" with scenarios {
+  with_series(() => {
+    expect run_command(publish_first).exit_code == 0
+    expect read_file("index.json") is some(saved) and not saved.contains("last_weighting")
+  })
+}

@@ -57,7 +57,7 @@ pub type Series {
   window: List<WeekPrices> = [],       // the latest weeks that were added
   influences: Map<Text, F64> = Map(),  // each product's influence on the latest index
   shifts: List<Shift> = [],            // for the weeks that a splice could still pass over
-  last_weighting: Weighting? = none,   // of the latest week, unless an earlier build published it
+  last_weighting: Weighting? = none,   // how a weighted series' latest week was weighed
 }
 
 pub Series is Json
@@ -252,7 +252,7 @@ fn Series.publish_newest(edit self, rules: Rules) {
   claim before Panel.new(_, weighting) { weighting == rules.weighting() }
   claim @weighting_used(rules) == rules.weighting()
 
-  @last_weighting = rules.weighting()
+  if rules.weighted { @last_weighting = rules.weighting() }
   panel = Panel.new(@window, rules.weighting())
   is_published = @weeks_with_index()
   links = panel.links(is_published)
@@ -300,7 +300,7 @@ pub fn Series.last_weights(self, rules: Rules) -> List<Weighed> {
 
 // The builds that didn't save their weighting treated a new product like any other.
 fn Series.weighting_used(self, rules: Rules) -> Weighting {
-  @last_weighting else if rules.weighted { :from_first_price } else { :equal }
+  if rules.weighted { @last_weighting else :from_first_price } else { :equal }
 }
 
 fn Series.weeks_with_index(self) -> List<Bool> {
