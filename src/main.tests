@@ -1199,3 +1199,15 @@ test "an unweighted series saves no weighting, which the build before would refu
     expect read_file("index.json") is some(saved) and not saved.contains("last_weighting")
   })
 }
+
+// The program wrote this by carrying `five_launch_weeks` on for a week.
+const layout_with_weighting: Str = embed "fixtures/series-5.json"
+
+test "a series that was saved with its weighting shows the same weights" with scenarios {
+  with_launches(five_launch_weeks, () => {
+    expect published_through("2026-04-12").size == 1
+    expected = run_command("weights s.json")
+    write_file("s.json", layout_with_weighting)
+    expect run_command("weights s.json") == expected
+  })
+}
