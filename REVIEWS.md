@@ -58,3 +58,59 @@ These named gaps also behave as README.md says: swapped digits (25,000 as 52,000
 - A series file that was cut short, reached through a link, or published by eight runs at once; piped and repeated input; and output to a full disk. If the series is replaced during a run whose sales come from a pipe, the run is safely refused, but the message says that a column is missing.
 - Quotes, control characters and formulas in names, repeated columns and headers, 64-bit prices and settings, and dates in the years 0 and 9999.
 - 50,000 products a week, 3,000 categories, and a window of 260 weeks. None took over 20 seconds.
+
+## 2027-01-08, of 0c6452d
+A second review of the same code, which looked where the first didn't. Four more bugs were seen in the built program. The numbers carry on from the review above, and cases have the same defaults.
+
+### Bugs, worst first
+**4. A promotion that starts or ends in two steps moves the index for good, and again each time it's repeated.** Products p0 to p19 are listed in all 156 weeks from 2023-01-02, at a usual price of 100,000 won. In every 26 weeks each has one promotion, which for product n starts in week 3 + n. There are no typos or gaps, and every price is back where it began in weeks 26, 52 and so on.
+
+| The promotion's weeks | Index in week 26 | In week 156 |
+|-|-|-|
+| 50,000, then 30,000 | 71.89 | **18.66 ± 1.40** |
+| 30,000, 30,000, then 50,000 | 120.44 | **203.41 ± 2.15** |
+| The usual price, with a usual fee of 20,000 cut to 10,000, then 0 | 95.41 | **78.74 ± 0.84** |
+
+- Right: 100.00 in those weeks, since nothing has got cheaper or dearer. The program gives exactly that for the first two rows if each product has three sellers, and for the second if 30,000 is 34,000. README.md allows a jump to be set aside, but the only drift that it warns of in an unweighted series needs gaps, and is about 2 points in three years.
+- Seen: the figures above, and only the notice "set aside 120 prices that jumped". The first two rows are the same with two sellers. In a weighted series, with product n selling 1,000 × (n + 1) won every week, the first row ends at 14.20.
+- It needs neither a deep discount nor a small catalog. In the third row, no delivered price moves by more than a fifth. With 200 products that start promotions at random, in one ordinary week of twenty, the first two rows ended at 46.25 and 196.18.
+
+**5. One seller's slipped zero passes for a price change if it lasts into a second week.** This is like bug 2, but the first two cases have no vote among sellers, and the third is a slip in the price. Each has a lamp beside five steady products, for five weeks.
+
+| The lamp's sellers, as price + shipping | The slip | Index in week 3 | In weeks 4 and 5 |
+|-|-|-|-|
+| A alone lists it every day, at 20,000 + 3,000. | A's fee is 30,000 from Sunday 2026-01-18 to Thursday 2026-01-22. | **113.82** | 104.41 |
+| A asks 20,000 + 3,000. B asks 23,000 + 0, and isn't listed in week 3. | A's fee is 30,000 in weeks 2 and 3. | **105.39** | 102.66 |
+| A asks 3,000 + 3,000. B and C ask 6,000 + 0, and C isn't listed in week 3. | A's price is 300 in weeks 2 and 3. | **95.84** | 98.59 |
+
+- Right: 100.00 throughout, by rule 6. The program gives that in the first case if the slip starts a day later, on the Monday.
+- Seen: the figures above. In the second case, the slip is set aside in week 2 and still moves the index in week 3.
+
+**6. A weighted series with a long window can take minutes to find its base.** With `--weighted --window 104`, 5,000 products are listed for 156 weeks, but have sales rows only in the last eight. It's published in one run with `--allow-empty`, as a site with more history of prices than of sales would do.
+
+- Right: a few seconds, since only nine weeks are published. Given just those weeks' listings, the program prints the same indexes in 0.2 seconds. With sales in all 156 weeks, it publishes them all in 42.
+- Seen: **217 seconds**. Two years of listings took 33 seconds with a window of 52, and 9 with the default. This is minor, since the figures are right and it only happens before the base.
+
+**7. A category's name can send a control code to the terminal, and forge a notice.** Beside five steady products, one listing has the quoted category `x`, ESC, `[8m`, a line feed, and `price-index: fake`.
+
+- Right: the ESC and the line feed are printed harmlessly, as they are in the table and the CSV. The test "a name can't send control codes to the terminal" expects no ESC in notices either.
+- Seen: `publish` writes both to standard error as they are, so a line starts with `price-index: fake:`. ESC `[8m` is the code for hidden text, and nothing resets it before the table is printed. This is minor, since no figure changes.
+
+### Gaps for the owner to decide
+README.md or NOTES.md allows each of these, but they could hurt a user.
+
+10. **A change in shipping can end a category's index.** 100 products cost 1,000,000 + 30,000, and their seller makes shipping free from week 3 on. That's a cut of 3%, but all 100 prices are set aside, and every later week is blank with "too few links". Nothing says that it needs a new series until week 27. Renaming all but four products also blanks the weeks after, with no notice.
+11. **Monthly files can publish a week from one day's listings.** Five products are listed daily at 100,000, and at 80,000 on Sundays. January's file is published through January 31, and then February's alone. The week of 2026-01-26 is published for good at 80.00, where the whole week gives 100.00. The first run said that it "left 1 unfinished week for a later run", which reads as if it had kept it, and the second says nothing of the six missing days.
+12. **A slipped price that's screened out can still move the index.** Three sellers ask 100,000, 100,000 and 200,000, and the first adds a zero for a week. Beside five steady products, that gives 106.99. README.md names this only for fees.
+13. **One seller under three spellings confirms its own typo.** `Shop`, `shop` and `SHOP` all show 100,000 as 1,000,000 for a week. Beside five steady products, that gives 146.78, with no notice.
+14. **A mover's sign can be the opposite of its only price change.** Five products go from 100,000 in week 1 to 80,000 in week 2, and leave. Five others go from 100,000 in week 1 to 95,000 in week 3, and miss week 2. Each of those is named with +3.750.
+15. **Sales that match no product still close a week.** If the first two weeks' sales spell every product in capitals, both runs succeed with a notice. Once the spelling is mended, week 1 is never published, and week 3 is blank though it has sales.
+16. **Two stray quotes can swallow the rows between them.** If one product's name starts with `"` and a later one ends with `"`, as `그램 17"` does, and the export doesn't escape them, those rows are read as one product without a word.
+
+### Tried, with no bug found
+- The ± in 1,000 simulated markets with turnover and gaps. Two errors each way held the true index in 94% of the unweighted ones, and in 91% to 94% of the weighted ones.
+- 20,000 slips of one zero for one week, in a price or a fee, with one or two sellers whose offers are otherwise steady. None moved the index.
+- 600 random series saved by three older builds (e6ff3ea, 48fdce6 and cea16bb), with respelled names, and carried on by this one. No published week changed, and flat prices stayed at 100.
+- 2,000 series files with one number or date replaced by an odd or extreme one. Nothing panicked, and whatever was saved could be read again.
+- 100 runs killed near the time of saving, and a save that hit a limit on file size. The series was always the old or the new one, whole, though a hidden `.saving~` file can be left beside it. Its permissions are kept.
+- A series given as listings and the reverse, CP949, a byte-order mark, bare CRs, dates with times, unquoted commas and inch marks, and stock given as a count. Each was read rightly or refused.
