@@ -757,7 +757,7 @@ test "respelling names, in the listings or in a saved series, changes no figure"
 fn published_at_once(rows: [Text], init_options: Str = "") -> List<Text> {
   write_listings("all.csv", rows.map(line => line[..]))
   expect run_command("init index.json {init_options}") == CommandResult {}
-  run = run_command("publish index.json all.csv --through 2021-12-31 --csv --allow-empty")
+  run = run_command("publish index.json all.csv --through 2023-12-31 --csv --allow-empty")
   expect run.exit_code == 0
   csv.rows(run.stdout, ',')[1..].map(cells => cells[1..].join(","))
 }
@@ -870,6 +870,51 @@ test "by default, the window is 26 weeks and a week needs five links" with scena
     ]
     expect weeks[3..26] == List.filled_by(23, at => "{week(3 + at)},,,,,,0,0,,")
     expect weeks[26..] == ["2021-07-05,97.91,2.06,2021-01-11,-2.09,2.06,6,5,p0 (-2.085),"]
+  })
+}
+
+// Returns the index of steady products and a lamp, whose seller asks these costs in turn.
+fn index_with_lamp(costs: [(Int, Int)]) -> Text {
+  lamps = List.filled_by(costs.size, at => row(at, "lamp", "a", costs[at].0, costs[at].1))
+  index_in(published_at_once(steady_rows(costs.size) + lamps))
+}
+
+fn index_in(weeks: [Text]) -> Text { weeks.map(line => line.split(',').list()[1]).join(" ") }
+
+test "the index comes back when a promotion that went in two steps ends" with scenarios {
+  (usual, first, second, expected) = each(
+    ((100_000, 0), (50_000, 0), (30_000, 0), "100.00 100.00 89.09 81.82 100.00"),
+    ((100_000, 0), (50_000, 0), (10_000, 0), "100.00 100.00 89.09 89.09 100.00"),
+    ((100_000, 20_000), (100_000, 10_000), (100_000, 0), "100.00 100.00 98.56 97.01 100.00"),
+  )
+  with_tool(() => {
+    expect index_with_lamp([usual, usual, first, second, usual]) == expected
+  })
+}
+
+test "three years of promotions leave the index at 100" with scenarios {
+  (usual, promotion): ((Int, Int), List<(Int, Int)>) = each(
+    ((100_000, 0), [(50_000, 0), (30_000, 0)]),
+    ((100_000, 0), [(30_000, 0), (30_000, 0), (50_000, 0)]),
+    ((100_000, 20_000), [(100_000, 10_000), (100_000, 0)]),
+  )
+  rows = List.filled_by(156 * 20, at => {
+    (number, product) = (at / 20, at % 20)
+    (price, fee) = promotion.get(number % 26 - 2 - product) else usual
+    row(number, "p{product}", "s", price, fee)
+  })
+
+  with_tool(() => {
+    weeks = published_at_once(rows)
+    expect index_in(List.filled_by(6, half => weeks[26 * half + 25]))
+      == "100.00 100.00 100.00 100.00 100.00 100.00"
+  })
+}
+
+test "a slip that got in leaves again when it's corrected" with scenarios {
+  with_tool(() => {
+    expect index_with_lamp([6000, 30_000, 3000, 3000].map(fee => (20_000, fee)))
+      == "100.00 111.51 97.98 97.98"
   })
 }
 
