@@ -489,3 +489,53 @@ test "a model that waits four weeks has its whole weight from its sixth, and non
     expect own.sum(each => i128(each.weight)) == if age < 6 { 0 } else { 5 * parts_per_won }
   }
 }
+
+// Each product has a few prices, far enough apart that many moves between them are jumps. Now and
+// then, all go back to those of an earlier week.
+fn weeks_with_promotions(edit rng: random.Rng, weeks: Size) -> List<Map<Text, Price>> {
+  menus = List.filled_by(6, _ => List.filled_by(rng.between(1, 6), _ => {
+    price = [200_000, 190_000, 100_000, 60_000, 20_000][rng.below(5)]
+    price_from(List.filled_by(rng.between(1, 3), _ => cost(price, [0, 3000, 30_000][rng.below(3)])))
+  }))
+
+  var by_week = List<Map<Text, Price>>()
+  for now in 0..weeks {
+    var prices = Map<Text, Price>()
+    for product, menu in menus { prices["p{product}"] = menu[rng.below(menu.size)] }
+    if now > 0 and rng.chance(0.4) { prices = by_week[max(now - rng.between(1, 6), 0)] }
+    by_week.push(prices)
+  }
+
+  by_week
+}
+
+test "when every price is back to that of a week in the window, so is the index" (seed: Int) {
+  var rng = random.new(seed), series = Series.new()
+  rules = Rules { window: each(2, 4, 7), min_links: 2 }
+  by_week = weeks_with_promotions(edit rng, 20)
+  for now, prices in by_week {
+    // Each week is published by a run of its own.
+    series = json.decode<Series>(json.encode(series))
+    series.add_week(WeekPrices { week: week(now), prices }, rules)
+    index = series.log_index_of(week(now)) else continue
+    for then in max(now + 1 - rules.window, 0)..now {
+      was = series.log_index_of(week(then)) else continue
+      if prices.all((product, price) => by_week[then].get(product)?.won == price.won) {
+        expect is_near(index, was)
+      }
+    }
+  }
+}
+
+test "a price that's set aside gives the index of an unchanged one, but is no link" (seed: Int) {
+  // Two products have no gaps, so no week is blank.
+  var grid = random_grid(seed, 8, 7) + [List.filled(7, 500), List.filled(7, 900)]
+  grid[0][6] = grid[0][..6].last_where(won => won > 0) else return
+  rules = Rules { window: 7, min_links: 2 }
+  unchanged = series_of(grid, rules).entries[6]
+  grid[0][6] *= 10
+  slipped = series_of(grid, rules).entries[6]
+  expect (slipped.jumped, slipped.links) == (["p0"], unchanged.links - 1)
+  expect (slipped.log_index(), unchanged.log_index()) is (some(found), some(expected))
+    and is_near(found, expected)
+}
