@@ -1,7 +1,7 @@
 # Notes
 
 ## Open questions
-- Should a new product count in the very week of its first sale? Skipping its wait would give sales of 0, 0 and 8 a weight of 8, all from the week that's being published, which breaks rule 10. For now the rule wins: the product weighs 0 that week, and counts from the next.
+- Should a fee that follows free shipping count as near it? Fees of 0, 15,000 and 1,500 look just like 0, 3,000 and 300, where the last is the slip. For now rule 6 wins: the third price is set aside in both, so in the first case the slip stays in the index.
 
 ## Rules that must always hold
 1. A week that we've published never changes, whatever data comes later, and a run that's refused changes nothing.
@@ -17,6 +17,7 @@
 11. Products that all sell the same positive amount every week give the unweighted figures.
 12. While a product is new, its weight doesn't depend on how many weeks it waited for its first sale. It's new if it has no price in the window's first week, counting from the base on.
 13. A product that isn't new is weighed by the older half of all its weeks with a price, even those before its first sale.
+14. In an unweighted series whose products all have a price every week, when every price is back to that of an earlier week in the window, so is the index, unless either week is blank or was published by a build from before this rule.
 
 Rules 1 to 8 hold for weighted and unweighted series alike.
 
@@ -45,7 +46,9 @@ Rules 1 to 8 hold for weighted and unweighted series alike.
 - A price that's comparable with both sides of a jump is measured from a side that lasted two weeks or more. If both did or neither did, it's measured from the nearer.
 - Rule 6 covers a zero in the shipping fee, within the limits that README.md gives. A fee isn't judged by other products' or sellers' fees.
 - A move, either way, between a week with only free shipping and one with any fee over 15,000 won is a jump, unless the delivered price is the same or there are three sellers at each end. Fees of listings that were screened out don't count.
-- A delivered price that hasn't changed is never a jump, however it's split.
+- A delivered price that the product had in the window is never a jump, however it's split, and even if it was set aside then.
+- A price that's near several earlier ones is measured from the nearest, and on a tie from the latest.
+- A price that's set aside is no link, and a later one that's measured from it links to no week before it. It does join weeks for the splice.
 - An earlier build's series file can be carried on, but that build may not be able to read it afterwards, and mustn't be run on a weighted series. Prices saved without their shipping are taken to have had the same as the price that they're compared with. A week that an earlier build published stays in the index's error even if a splice passes over it.
 - A product's price is its sellers' median, and not their lowest. A median that falls between two won is rounded down.
 - A mover may have no price in that week, since a product that was off the trend moves the fit by leaving. One with the same price in both of the weeks compared is never a mover.
@@ -54,7 +57,6 @@ Rules 1 to 8 hold for weighted and unweighted series alike.
 - Two sales rows that disagree refuse the run even if their week is closed or unfinished.
 - Of two sales rows, the later is the one in the later `--sales` file, or further down the same one.
 - The "no price" notice counts a product once in a run, if it has a sales row, even of 0, in a finished week that wasn't closed before and has no price in it. That includes a week or a category with no listings.
-- A product whose newest price is set aside keeps its earlier prices in the fit, and can be a mover, but isn't one of the week's products in `weights`.
 - A price that's set aside is still a price for a weight: it keeps a product from being new, and its week's sales can be the first sale.
 - The window's first week decides what's new even if it's blank. If it has no prices, every product is new.
 - Each category takes up the weights for new products with the next week that it publishes. Until then, `weights` shows those that the earlier build's fit used.

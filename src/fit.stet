@@ -14,11 +14,8 @@ pub data Share { product: Text, contribution: F64, influence: F64 }
 
 pub data Comparison { log_change: F64, shares: List<Share> }
 
-// Adds up one part of the shares by product, since a product can have several tracks.
 pub fn Comparison.by_product(self, amount: fn(Share) -> F64) -> Map<Text, F64> {
-  var totals = Map<Text, F64>()
-  for share in @shares { totals.get_or_insert(share.product, 0.0) += amount(share) }
-  totals
+  Map.of(@shares, share => (share.product, amount(share)))
 }
 
 // Estimates the change in prices from the week in slot `anchor` to the newest week. The two have to
@@ -124,10 +121,11 @@ fn Equations.pin_to_zero(edit self, slot: Size) {
   @targets[slot] = 0.0
 }
 
-// These are relative to the first price, so a price that never moves gives exact zeros.
+// Returns the levels that the prices count at. These are relative to the first, so a price that
+// never moves gives exact zeros.
 fn log_prices(track: Track) -> List<F64> {
-  first = F64(track.points[0].won)
-  track.points.map(point => (F64(point.won) / first).ln())
+  first = track.points[0]
+  track.points.map(point => (F64(point.won) / F64(first.won)).ln() + (point.offset - first.offset))
 }
 
 // The change in the log price from the anchor, whose effect is zero, to the newest week. The price

@@ -21,11 +21,11 @@ test "weeks that aren't connected are left out" {
   expect comparison.shares.map(share => share.product) == ["p1"]
 }
 
-test "a product with two tracks contributes through both" {
+test "a product that has jumped has one share, for its change since the anchor" {
   comparison = compared([[100, 1000, 110, 1300], [100, 105, 90, 95]], 2)
-  totals = comparison.by_product(share => share.contribution)
-  expect (comparison.shares.size, totals.size) == (3, 2)
-  expect is_near(totals.values().sum(), comparison.log_change)
+  expect comparison.shares.size == 2
+  expect is_near(comparison.shares[0].contribution, (1.3 / 1.1).ln() / 2.0)
+  expect is_near(comparison.shares.sum(share => share.contribution), comparison.log_change)
 }
 
 // Least squares the slow way: set each effect in turn to the mean of what the others leave over.

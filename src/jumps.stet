@@ -12,6 +12,11 @@ const fee_typo_ratio = 5
 // Free shipping gives no ratio to judge a fee by, so one above this is taken for a slip.
 const max_fee_beside_free = 15_000
 
+// A price is near an earlier one if the dearer is at most this much more, and the fees at most
+// twice apart. With wider limits, a slip would often be near some price in the window.
+const near_percent = 20
+const near_fee_ratio = 2
+
 // `typed` is `meant` with a zero added or its last digit dropped.
 spec fn is_mistyped(typed: Int, meant: Int) -> Bool { typed == 10 * meant or typed == meant / 10 }
 
@@ -92,6 +97,24 @@ pub fn fee_returns_with_jump(charged: Price, previous: Price, later: Price) -> B
   fees_jump(charged.parts?.fees, later.parts?.fees)
     and not is_beyond_doubt(charged, later)
     and not is_beyond_doubt(previous, later)
+}
+
+// Says whether a price that jumped is all but back at an earlier one. `last_fees` are the latest
+// that the product had, which stand in for the earlier ones if that shipping was free.
+pub fn is_near(earlier: Price, later: Price, last_fees: Span?) -> Bool {
+  // A slipped fee hardly moves a dear product's delivered price, but doesn't get in that way.
+  claim if result { are_comparable(earlier, later) }
+  claim if result {
+    5 * earlier.won <= 6 * later.won and 5 * later.won <= 6 * earlier.won
+  }
+
+  (cheaper, dearer) = (min(earlier.won, later.won), max(earlier.won, later.won))
+  i128(dearer - cheaper) * 100 <= i128(cheaper) * near_percent
+    and are_comparable(earlier, later)
+    and match (earlier.parts?.fees, later.parts?.fees) {
+      (some(was), some(now)) => not span_jumps(was, now, near_fee_ratio)
+      (_, now) => not fees_jump(last_fees, now)
+    }
 }
 
 // A jump is believed only if several sellers agree on the price at each end of it.

@@ -277,15 +277,23 @@ test "a series whose weeks are out of order is refused, so none is published twi
 }
 
 test "the same listings still give the figures that an earlier build published" with scenarios {
-  // That build shared out the change wrongly in the two weeks whose products have gaps.
+  // That build left 비보북 15 out of the week in which it's set aside, where it's now unchanged.
   expected = shown_csv
     .replace(
+      `"97.71","4.06","2026-09-14","-0.78","3.18"`,
+      `"98.00","2.87","2026-09-14","-0.48","1.96"`,
+    )
+    .replace(
       "그램 14 (-2.094); 맥북 에어 13 (+1.097); 비보북 15 (+0.217)",
-      "그램 14 (-1.820); 맥북 에어 13 (+1.097); 비보북 15 (-0.056)",
+      "그램 14 (-1.215); 맥북 에어 13 (+0.732)",
+    )
+    .replace(
+      `"94.34","3.34","2026-09-21","-3.45","1.21"`,
+      `"94.29","2.44","2026-09-21","-3.79","1.05"`,
     )
     .replace(
       "그램 프로 17 (-1.702); 맥북 에어 13 (-1.005); 비보북 15 (-0.642); 그램 14 (-0.098)",
-      "그램 프로 17 (-1.354); 비보북 15 (-1.057); 맥북 에어 13 (-0.771); 그램 14 (-0.266)",
+      "비보북 15 (-1.402); 그램 프로 17 (-1.352); 맥북 에어 13 (-0.770); 그램 14 (-0.265)",
     )
   with_tool(() => {
     write_file("first.csv", first_listings)
@@ -530,15 +538,15 @@ fn index_with_fees(fees: [Int], rivals: [Text] = []) -> Text {
 
 test "a slip that was set aside stays aside when shipping then becomes free" with scenarios {
   with_tool(() => {
-    // This is what's published if the lamp isn't listed in the second week.
-    expect index_with_fees([3000, 30_000, 0, 0]) == "100.00 100.00 98.84 98.84"
+    // This is what's published if the second week's fee is 3,000.
+    expect index_with_fees([3000, 30_000, 0, 0]) == "100.00 100.00 97.70 97.70"
   })
 }
 
 test "a week of free shipping doesn't hide a slip in the next fee" with scenarios {
   with_tool(() => {
-    // This is what's published if the lamp isn't listed in the third week.
-    expect index_with_fees([3000, 0, 30_000]) == "100.00 97.70 98.84"
+    // This is what's published if shipping is still free in the third week.
+    expect index_with_fees([3000, 0, 30_000]) == "100.00 97.70 97.70"
   })
 }
 
@@ -778,7 +786,7 @@ const lamp_unchanged = "2021-01-11,100.00,0.00,2021-01-04,0.00,0.00,6,6,,"
 test "a slipped fee beside free shipping stays out of the index" with scenarios {
   with_tool(() => {
     expect weeks_with_fees([0, 30_000, 3000])
-      == [lamp_set_aside, "2021-01-18,101.17,1.18,2021-01-11,1.17,1.18,6,6,lamp (+1.171),"]
+      == [lamp_set_aside, "2021-01-18,102.36,2.38,2021-01-11,2.36,2.38,6,6,lamp (+2.357),"]
   })
 }
 
@@ -964,7 +972,7 @@ test "a weighted series is published from each run's own sales" with scenarios {
     expect csv_lines(first.stdout) == [
       "laptops,2026-01-05,100.00,,,,,5,0,,",
       "laptops,2026-01-12,97.45,3.53,2026-01-05,-2.55,3.53,6,4,그램 14 (-3.467); C (+0.917),",
-      "laptops,2026-01-19,95.57,3.74,2026-01-12,-1.93,1.67,5,3,B (-1.693); D (-0.233),D",
+      "laptops,2026-01-19,96.21,3.37,2026-01-12,-1.27,1.34,5,3,B (-1.274),D",
       "tablets,2026-01-05,100.00,,,,,4,0,,",
       "tablets,2026-01-12,97.82,4.22,2026-01-05,-2.18,4.22,4,3,T1 (-3.474); T3 (+1.293),",
       "tablets,2026-01-19,,,,,,3,2,,",
@@ -973,8 +981,8 @@ test "a weighted series is published from each run's own sales" with scenarios {
     second = run_command("{weigh_second} --allow-empty")
     expect second.exit_code == 0
     expect csv_lines(second.stdout) == [
-      "laptops,2026-01-26,97.94,2.10,2026-01-19,2.48,3.97,4,3,그램 14 (+3.216); C (-0.913); D (+0.178),",
-      "laptops,2026-02-02,95.42,3.19,2026-01-26,-2.57,2.45,5,5,B (-1.779); 그램 14 (-1.705); E (+1.363); C (-0.454),",
+      "laptops,2026-01-26,97.27,1.95,2026-01-19,1.11,4.01,4,3,그램 14 (+3.195); D (-1.368); C (-0.720),",
+      "laptops,2026-02-02,94.78,2.88,2026-01-26,-2.56,2.46,5,5,B (-1.779); 그램 14 (-1.705); E (+1.363); C (-0.438),",
       "tablets,2026-01-26,94.96,5.00,2026-01-12,-2.92,1.49,4,3,T2 (-1.685); T1 (-1.240),",
       "tablets,2026-02-02,,,,,,3,2,,",
     ]
@@ -1041,9 +1049,10 @@ test "weights lists the products in each category's last fit, unless that week i
     expect run_command(weigh_first).exit_code == 0
     expect run_command("weights s.json").stdout.lines() == [
       weights_header,
-      "laptops,2026-01-19,B,3500000,33.33",
-      "laptops,2026-01-19,C,1000000,33.33",
-      "laptops,2026-01-19,그램 14,18000000,33.33",
+      "laptops,2026-01-19,B,3500000,25.00",
+      "laptops,2026-01-19,C,1000000,25.00",
+      "laptops,2026-01-19,D,1500000,25.00",
+      "laptops,2026-01-19,그램 14,18000000,25.00",
     ]
 
     expect run_command("{weigh_second} --allow-empty").exit_code == 0
@@ -1100,13 +1109,24 @@ test "an unweighted series has no weights" with scenarios {
 // The program wrote this by `weigh_first`. Like the other series files, it's never written again.
 const layout_with_sales: Str = embed "fixtures/series-4.json"
 
+// The columns that don't depend on the index that a week is spliced onto.
+fn changes_in(printed: Str) -> List<Text> {
+  csv.rows(printed, ',').map(cells => (cells[..2] + cells[4..]).join(","))
+}
+
 test "a weighted series that was saved carries on as a new one does" with scenarios {
   with_weighted_series(() => {
-    commands = ["weights s.json", "{weigh_second} --allow-empty", "show s.json --csv"]
     expect run_command(weigh_first).exit_code == 0
-    expected = commands.map(command => run_command(command))
+    weights = run_command("weights s.json")
+    changes = changes_in(run_command("{weigh_second} --allow-empty").stdout)
     write_file("s.json", layout_with_sales)
-    expect commands.map(command => run_command(command)) == expected
+    expect run_command("weights s.json") == weights
+    expect changes_in(run_command("{weigh_second} --allow-empty").stdout) == changes
+
+    // The third week stays as that build published it, with D left out.
+    shown = csv.rows(run_command("show s.json --csv").stdout, ',')
+    expect shown[1..].map(cells => cells[2..4].join("±")).join(" ")
+      == "100.00± 97.45±3.53 95.57±3.74 96.63±2.75 94.16±3.35 100.00± 97.82±4.22 ± 94.96±5.00 ±"
   })
 }
 

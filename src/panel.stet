@@ -3,8 +3,9 @@ part proofs/panel
 
 import time { Date }
 import ./catalog { Price }
-import ./jumps { are_comparable, fee_returns_with_jump }
-import ./screening { Won, are_close }
+import ./history { Sighting, Step, is_sound_source, is_steady, steps_of }
+import ./jumps { are_comparable }
+import ./screening { Won }
 import ./weights { Sales, Weight, cap_for, older_mean, total_cut_to, weight_from }
 
 // Only a weighted series has `sales`, and only for products with a price. A missing one sold none.
@@ -14,19 +15,25 @@ pub data WeekPrices { week: Date, prices: Map<Text, Price>, sales: Map<Text, Sal
 // weeks are counted from.
 pub type Weighting = equal | from_first_price | from_first_sale
 
-// `slot` is the week's position in the window.
-pub data Point { slot: Size, won: Won }
+// A price counts at the level `ln(won) + offset`. One that's set aside gets the offset that keeps
+// it at the level before, and the prices that are measured from it share that. These are by week
+// and then product, and a missing product's is 0.
+pub type Offsets = Map<Date, Map<Text, F64>>
 
-// One product's comparable prices, oldest first. The weight is the product's, before any cap.
+// `slot` is the week's position in the window. Points of the same `run` are comparable.
+pub data Point { slot: Size, won: Won, offset: F64, run: Size }
+
+// All of one product's prices, oldest first. The weight is the product's, before any cap.
 pub data Track { product: Text, weight: Weight, points: List<Point> }
 
-// `jumped` names the products whose newest price is comparable with none of their earlier ones.
+// `jumped` names the products whose newest price is set aside. `offsets` has every week's.
 pub type Panel {
   pub readonly slots: Size,
   pub readonly tracks: List<Track>,
   pub readonly jumped: List<Text>,
+  pub readonly offsets: Offsets,
 }
-  // A price that's alone on its track is neither fitted nor counted as a link.
+  // A product's only price is neither fitted nor counted as a link.
   claim every track in @tracks { track.points.size >= 2 }
 
 pub spec fn weeks_seen(product: Text, window: [WeekPrices]) -> Int {
@@ -121,11 +128,15 @@ pub spec fn is_weighed(track: Track, window: [WeekPrices], weighting: Weighting)
   track.weight > 0 and track.weight == weight_in(track.product, window, weighting)
 }
 
+// Each price starts a run, or has the run of an earlier one that it's no jump from.
 spec fn has_no_jump(track: Track, window: [WeekPrices]) -> Bool {
-  every at in 1..track.points.size {
-    window.get(track.points[at - 1].slot)?.prices.get(track.product) is some(earlier)
-      and window.get(track.points[at].slot)?.prices.get(track.product) is some(later)
-      and (earlier.parts is none or are_comparable(earlier, later))
+  every at, point in track.points {
+    point.run == at or any earlier in track.points[..at] {
+      earlier.run == point.run
+        and window.get(earlier.slot)?.prices.get(track.product) is some(was)
+        and window.get(point.slot)?.prices.get(track.product) is some(now)
+        and is_sound_source(was, now)
+    }
   }
 }
 
@@ -133,16 +144,7 @@ spec fn Track.covers(self, slot: Int) -> Bool {
   any point in @points { point.slot == slot }
 }
 
-// No product has a week on two tracks.
-spec fn are_separate(tracks: [Track]) -> Bool {
-  every i, one in tracks {
-    every j, other in tracks {
-      i == j
-        or one.product != other.product
-        or every point in one.points { not other.covers(point.slot) }
-    }
-  }
-}
+spec fn are_separate(tracks: [Track]) -> Bool { tracks.all_distinct(track => track.product) }
 
 pub spec fn never_jumps(product: Text, window: [WeekPrices]) -> Bool {
   every one in window {
@@ -154,27 +156,36 @@ pub spec fn never_jumps(product: Text, window: [WeekPrices]) -> Bool {
   }
 }
 
-// If the product never jumps, any two of its weeks share a track.
+// If the product has prices in two weeks, they're all on its track, and in one run if it never
+// jumps.
 spec fn is_lined_up(product: Text, window: [WeekPrices], tracks: [Track]) -> Bool {
-  not never_jumps(product, window) or every late in 0..window.size {
+  every late in 0..window.size {
     every early in 0..late {
       if window[early].prices.has(product) and window[late].prices.has(product) {
         any track in tracks {
-          track.product == product and track.covers(early) and track.covers(late)
+          track.product == product
+            and track.covers(early)
+            and track.covers(late)
+            and (not never_jumps(product, window) or every point in track.points { point.run == 0 })
         }
       }
     }
   }
 }
 
-// A product that weighs nothing gets no track, so it's neither fitted nor counted as a link.
-pub fn Panel.new(window: [WeekPrices], weighting: Weighting = :equal) -> Panel {
+// A product that weighs nothing gets no track, so it's neither fitted nor counted as a link. Weeks
+// in `saved` keep their offsets, or a level could change as the window moves, and the index drift.
+pub fn Panel.new(
+  window: [WeekPrices],
+  weighting: Weighting = :equal,
+  saved: Offsets = Map(),
+) -> Panel {
   // A product that's seen in only one week is on no track, and the fit reads nothing else.
   claim every track in result.tracks { weeks_seen(track.product, window) >= 2 } by {
     seen_twice(track, window)
   }
 
-  // No track crosses a jump, except from a price that an earlier build saved.
+  // No run crosses a jump, except from a price that an earlier build saved.
   claim every track in result.tracks { has_no_jump(track, window) }
 
   claim result.slots == window.size
@@ -186,6 +197,8 @@ pub fn Panel.new(window: [WeekPrices], weighting: Weighting = :equal) -> Panel {
   }
 
   var tracks = List<Track>(), jumped = List<Text>()
+  var offsets: Offsets = Map.of(window, each => (each.week, Map()))
+  saved_by_slot = window.map(each => saved.get(each.week))
   by_product = histories(window)
   for product, history in by_product {
     invariant every track in tracks {
@@ -198,20 +211,23 @@ pub fn Panel.new(window: [WeekPrices], weighting: Weighting = :equal) -> Panel {
         or is_lined_up(done, window, tracks)
     }
 
-    runs = split_at_jumps(history)
-    if runs.size > 1 and runs[runs.size - 1] is [alone] and alone.slot == window.size - 1 {
-      jumped.push(product)
+    points = points_of(history, slot => saved_by_slot[slot].map(week => week.get(product) else 0.0))
+    for point in points {
+      if point.offset != 0.0 {
+        offsets.get_or_insert(window[point.slot].week, Map())[product] = point.offset
+      }
     }
 
+    if points.size < 2 { continue }
+    last = points[points.size - 1]
+    if last.slot == window.size - 1 and last.run == points.size - 1 { jumped.push(product) }
+
     weight = weight_of(product, window, weighting)
-    if weight == 0 { continue }
-    own = tracks_of(product, weight, runs)
-    proof own_tracks_are_right(window, product, history, runs, own)
-    tracks.append(own)
+    if weight > 0 { tracks.push(Track { product, weight, points }) }
   }
 
   jumped.sort()
-  Panel { slots: window.size, tracks, jumped }
+  Panel { slots: window.size, tracks, jumped, offsets }
 }
 
 // A price that was set aside counts as one of the product's weeks too.
@@ -243,8 +259,6 @@ fn first_counted_slot(product: Text, window: [WeekPrices]) -> Int? {
 fn WeekPrices.sales_if_priced(self, product: Text) -> Sales? {
   if @prices.has(product) { @sales.get(product) else 0 } else { none }
 }
-
-data Sighting { slot: Size, price: read Price }
 
 // Returns each product's prices, oldest first.
 fn histories(window: [WeekPrices]) -> Map<Text, List<Sighting>> {
@@ -300,83 +314,21 @@ fn histories(window: [WeekPrices]) -> Map<Text, List<Sighting>> {
   by_product
 }
 
-// A price joins a run that it's comparable with, or starts another. So we needn't know which side
-// of a jump is the typo: it ends up alone, and the rest carry on.
-fn split_at_jumps(history: [Sighting]) -> List<List<Sighting>> {
-  proved require is_rising(history)
-  claim are_runs_of(result, history)
-  claim if is_steady(history) and not history.is_empty() {
-    result.size == 1 and result[0] == history
-  }
-
-  var runs = List<List<Sighting>>()
-  for done, seen in history {
-    invariant are_runs_of(runs, history[..done])
-
-    found = run_to_join(runs, seen.price)
-    var latest = if found is some(at) { runs.remove(at) } else { List<Sighting>() }
-    latest.push(seen)
-    runs.push(latest)
-  }
-
-  runs
-}
-
-fn tracks_of(product: Text, weight: Weight, runs: [List<Sighting>]) -> List<Track> {
-  proved require share_no_slot(runs)
-  claim every track in result {
-    any run in runs { is_track_of(track, product, run) }
-  }
-
-  claim every run in runs {
-    run.size < 2 or any track in result { is_track_of(track, product, run) }
-  }
-
-  claim are_separate(result)
-  claim every track in result { track.weight == weight }
-
-  var tracks = List<Track>()
-  for done, run in runs {
-    invariant every track in tracks {
-      any at in 0..done { is_track_of(track, product, runs[at]) }
+// `saved` returns the product's offset in a slot, if that's settled already.
+fn points_of(history: [Sighting], saved: fn(Size) -> F64?) -> List<Point> {
+  var points = List<Point>()
+  for at, step in steps_of(history) {
+    (slot, won) = (history[at].slot, step.price.won)
+    offset = saved(slot) else match (step.source, points.last()) {
+      (some(from), _) => points[from].offset
+      (none, some(last)) => last.offset + (F64(last.won) / F64(won)).ln()
+      (none, none) => 0.0
     }
 
-    if run.size < 2 { continue }
-    points = run.map(seen => Point { slot: seen.slot, won: seen.price.won })
-    tracks.push(Track { product, weight, points })
+    points.push(Point { slot, won, offset, run: step.run })
   }
 
-  tracks
-}
-
-// A price can be comparable with both sides of a jump, as free shipping is with any fee. A price
-// that's alone is then the likely typo. Failing that, the smaller change is the safer to believe.
-fn run_to_join(runs: [List<Sighting>], price: Price) -> Int? {
-  // This is only for speed, since most products never jump.
-  if runs is [only] and continues(only, price) { return 0 }
-
-  best = try runs.find_max_by(run => {
-    last = run[run.size - 1]
-    nearness = F64(min(last.price.won, price.won)) / F64(max(last.price.won, price.won))
-    (continues(run, price), run.size >= 2, nearness, last.slot)
-  })
-
-  if continues(runs[best], price) { best } else { none }
-}
-
-fn continues(run: [Sighting], price: Price) -> Bool {
-  last = run[run.size - 1].price
-  if run.last_where(seen => seen.price.parts?.fees is not none) is some(charged)
-      and fee_returns_with_jump(charged.price, last, price) {
-    return false
-  }
-
-  // The build that saved prices without their parts could take a slip for a price change. If the
-  // run ends with one, the correction has to be let in too, or the index would keep the error.
-  are_comparable(last, price)
-    or (last.parts is none
-      and are_close(last.won, price.won)
-      and run.any(seen => are_comparable(seen.price, price)))
+  points
 }
 
 // The product has a price in a marked week before the newest.
@@ -396,7 +348,8 @@ pub fn Panel.links(self, is_marked: [Bool]) -> Size {
 
 fn Track.is_link(self, is_marked: [Bool]) -> Bool {
   newest = is_marked.size - 1
-  @has_price_in(newest) and @points.any(point => point.slot < newest and is_marked[point.slot])
+  now = @points.last_where(point => point.slot == newest) else return false
+  @points.any(point => point.slot < newest and is_marked[point.slot] and point.run == now.run)
 }
 
 pub fn Track.has_price_in(self, slot: Int) -> Bool { @points.any(point => point.slot == slot) }

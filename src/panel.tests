@@ -4,8 +4,21 @@ import ./weights { parts_per_won }
 
 fn panel_of(grid: Grid) -> Panel { Panel.new(weeks_of(grid)) }
 
+// Returns the runs of two prices or more. A product's are in the order in which they end.
 fn Panel.prices(self) -> Grid {
-  @tracks.map(track => track.points.map(point => Int(point.won)))
+  @tracks.flat_map(track => {
+    track.points
+      .group_by(point => point.run)
+      .values()
+      .filter(run => run.size >= 2)
+      .sorted_by(run => run[run.size - 1].slot)
+      .map(run => run.map(point => Int(point.won)))
+  })
+}
+
+// Returns what a product's prices count as, to the nearest won.
+fn Panel.levels(self) -> Text {
+  @tracks[0].points.map(point => (F64(point.won) * point.offset.exp()).to_fixed(0)).join(" ")
 }
 
 test "a track spans gaps, and needs two prices" {
@@ -18,15 +31,35 @@ test "a lone seller's typo is left out, whichever week it's in" {
   expect panel_of([[100, 98, 9]]).prices() == [[100, 98]]
 }
 
-test "a price that could join two tracks joins the nearer, or else the later" {
+test "a price that could join two runs joins the nearer, or else the later" {
   expect panel_of([[100, 400, 199]]).prices() == [[100, 199]]
   expect panel_of([[400, 100, 199]]).prices() == [[100, 199]]
   expect panel_of([[100, 100, 400, 400, 199]]).prices() == [[400, 400], [100, 100, 199]]
   expect panel_of([[100, 400, 200]]).prices() == [[400, 200]]
 }
 
-test "a jump back to a much earlier price is still a jump" {
-  expect panel_of([[100, 250, 600, 110]]).prices() == [[100, 250, 600]]
+test "a price that's set aside is held, and later ones are measured from it" {
+  expect panel_of([[100, 90, 900, 810]]).levels() == "100 90 90 81"
+  expect panel_of([[100, 90, 900, 80]]).levels() == "100 90 90 80"
+}
+
+test "a price that comes back has the level that it had, and isn't set aside" {
+  panel = panel_of([[100, 50, 10, 50, 20, 10]])
+  expect (panel.levels(), panel.jumped) == ("100 50 50 50 20 50", [])
+}
+
+test "a jump back to an earlier price is still a jump, unless it's within a fifth of it" {
+  expect panel_of([[100, 250, 600, 120]]).levels() == "100 250 600 120"
+  expect panel_of([[100, 250, 600, 121]]).levels() == "100 250 600 600"
+  expect panel_of([[120, 250, 600, 100]]).levels() == "120 250 600 100"
+  expect panel_of([[121, 250, 600, 100]]).levels() == "121 250 600 600"
+}
+
+test "a price that's near two earlier ones is measured from the nearer" {
+  // The 130 is set aside, and both runs then move out of reach.
+  earlier: List<Int> = [100, 250, 600, 130, 50, 20]
+  expect panel_of([earlier + [112]]).levels() == "100 250 600 600 231 92 112"
+  expect panel_of([earlier + [117]]).levels() == "100 250 600 600 231 92 540"
 }
 
 test "only a jump in the newest week is named" {
@@ -58,6 +91,12 @@ fn panel_with_fees(fees: [Int]) -> Panel {
     week: week(at),
     prices: Map.of_pairs([("p", price_from([cost(20_000, fees[at])]))]),
   }))
+}
+
+test "a fee that jumps is near an earlier one only if it's within twice that" {
+  expect panel_with_fees([6000, 30_000, 3000]).levels() == "26000 50000 23000"
+  expect panel_with_fees([6001, 30_000, 3000]).levels() == "26001 50000 50000"
+  expect panel_with_fees([0, 3000, 300]).levels() == "20000 23000 23000"
 }
 
 const usual_fees = [2500, 3000, 5000, 10_000]
@@ -110,7 +149,7 @@ test "a weight goes by the weeks with a price, even one that's set aside" {
 }
 
 test "a product has one weight on both sides of a jump" {
-  expect weighted_panel([[100, 100, 900, 900]], [[10, 30, 7, 7]]).weights_in_won() == [20, 20]
+  expect weighted_panel([[100, 100, 900, 900]], [[10, 30, 7, 7]]).weights_in_won() == [20]
 }
 
 test "a product that weighs nothing joins no weeks, but its jump is still named" {

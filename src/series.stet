@@ -6,7 +6,7 @@ import ./fit { Comparison }
 import ./jumps { are_comparable }
 import ./names { plain_form }
 import ./panel {
-  Panel, WeekPrices, Weighting, links_count_products, never_jumps, week_total, weeks_seen,
+  Offsets, Panel, WeekPrices, Weighting, links_count_products, never_jumps, week_total, weeks_seen,
   weight_in, weight_of,
 }
 import ./weights { Weight }
@@ -58,6 +58,7 @@ pub type Series {
   influences: Map<Text, F64> = Map(),  // each product's influence on the latest index
   shifts: List<Shift> = [],            // for the weeks that a splice could still pass over
   last_weighting: Weighting? = none,   // how a weighted series' latest week was weighed
+  offsets: Offsets = Map(),            // the levels that the window's prices were published at
 }
 
 pub Series is Json
@@ -113,6 +114,8 @@ pub fn Series.use_plain_names(edit self, rules: Rules) {
   for edit shift in @shifts {
     shift.by_product = by_plain_name(shift.by_product, (one, other) => one + other)
   }
+
+  for _, edit by_product in @offsets { by_product = by_plain_name(by_product, (one, _) => one) }
 
   // If only the spellings kept the series from starting, it starts where it would have.
   if not may_gain_base { return }
@@ -249,11 +252,12 @@ fn Series.publish_newest(edit self, rules: Rules) {
   claim @entries.last() is some(entry) and counts_links(entry, @window, old @entries, rules)
 
   // So `last_weights` weighs the products as this week's fit did.
-  claim before Panel.new(_, weighting) { weighting == rules.weighting() }
+  claim before Panel.new(_, weighting, _) { weighting == rules.weighting() }
   claim @weighting_used(rules) == rules.weighting()
 
   if rules.weighted { @last_weighting = rules.weighting() }
-  panel = Panel.new(@window, rules.weighting())
+  panel = Panel.new(@window, rules.weighting(), @offsets)
+  @offsets = panel.offsets
   is_published = @weeks_with_index()
   links = panel.links(is_published)
   proof {
@@ -287,6 +291,8 @@ pub fn Series.last_weights(self, rules: Rules) -> List<Weighed> {
     each.weight == weight_in(each.product, @window, @weighting_used(rules))
   }
 
+  // An earlier build may have left a week blank that would have enough links now.
+  if @entries.last()?.outcome is some(:blank) { return [] }
   panel = Panel.new(@window, @weighting_used(rules))
   is_published = @weeks_with_index()
   if panel.links(is_published) < rules.min_links { return [] }

@@ -51,11 +51,17 @@ test "the base is the first week that a later one links to" {
   expect series_of([[7, 0, 0], [7, 10, 9], [0, 10, 9]]).entries[0].week == week(1)
 }
 
-test "a lone seller's typo in any week doesn't move the index" {
+test "a lone seller's typo in any week counts as no change" {
   var grid: Grid = [[1000, 900, 800, 700], [2000, 1800, 1600, 1400], [3000, 2700, 2400, 2100]]
-  edit price = grid[0][each(0..4)]
+  (slipped, expected) = each(
+    (0, "100.0 93.2 82.9 72.5"),
+    (1, "100.0 93.2 80.0 70.0"),
+    (2, "100.0 90.0 83.2 70.0"),
+    (3, "100.0 90.0 80.0 73.2"),
+  )
+  edit price = grid[0][slipped]
   price = each(price * 10, price / 10)
-  expect index_of(grid) == "100.0 90.0 80.0 70.0"
+  expect index_of(grid) == expected
 }
 
 type WeekNumber = Int where 0 <= it < 8
@@ -465,7 +471,7 @@ test "the weights that are shown are the fit's, and none has more than its share
       was = then.prices.get(each.product) else continue
       price = now.prices.get(each.product) else panic("only the week's products are shown")
 
-      // A product that has jumped can also move the index through its other track.
+      // A product that has jumped needn't count at its price.
       if series.window.any(
         other => other.prices.get(each.product) is some(one) and not are_comparable(one, price)
       ) {

@@ -27,6 +27,24 @@ def weights_in(prices, sales, window):
     return weights
 
 
+# A price is from 1,000 to 2,000 won, or has an extra zero. Only two of the same kind are comparable.
+def are_comparable(one, other):
+    return (one > 2000) == (other > 2000)
+
+
+# Returns the log of the level that a product counts at in each week from the base on.
+def levels_of(own, base, size):
+    levels = {}
+    for now in sorted(week for week in own if week >= base):
+        earlier = [week for week in levels if week > now - size]
+        alike = [week for week in earlier if are_comparable(own[week], own[now])]
+        if alike:
+            levels[now] = levels[alike[-1]] + math.log(own[now] / own[alike[-1]])
+        else:
+            levels[now] = levels[earlier[-1]] if earlier else math.log(own[now])
+    return levels
+
+
 def cap_of(links, n):
     rising = sorted(links)
     candidates = [sum(rising[: len(rising) - cut]) / (n - cut) for cut in range(n)]
@@ -52,9 +70,9 @@ def solve(matrix, targets):
 
 
 # Returns the log change from `anchor` to `now`, and each product's influence on it.
-def fit(prices, seen, weights, anchor, now):
+def fit(levels, seen, weights, anchor, now):
     effects = list(seen) + sorted(set().union(*seen.values()) - {anchor})
-    logs = {(p, week): Fraction(math.log(prices[p][week])) for p in seen for week in seen[p]}
+    logs = {(p, week): Fraction(levels[p][week]) for p in seen for week in seen[p]}
     matrix = [
         [Fraction(sum(weights[cell[0]] for cell in logs if a in cell and b in cell)) for b in effects]
         for a in effects
@@ -72,11 +90,15 @@ def fit(prices, seen, weights, anchor, now):
 # Returns the weeks after the base, and the last one's weights and shares.
 def model(prices, sales, size, n):
     def links_to(marked, window):
-        weights = weights_in(prices, sales, window)
-        return [p for p in weights if window[-1] in prices[p] and marked & prices[p].keys()]
+        on_sale = [p for p in weights_in(prices, sales, window) if window[-1] in prices[p]]
+        return [
+            p for p in on_sale
+            if any(are_comparable(prices[p][week], prices[p][window[-1]]) for week in marked & prices[p].keys())
+        ]
 
     pairs = ((base, now) for now in range(WEEKS) for base in range(max(now - size + 1, 0), now))
     base = next((b for b, now in pairs if len(links_to({b}, range(b, now + 1))) >= n), WEEKS)
+    levels = {p: levels_of(own, base, size) for p, own in prices.items()}
     published, weeks, shares = {base: (0.0, {})}, {}, {}
     for now in range(base + 1, WEEKS):
         window = range(max(now - size + 1, base), now + 1)
@@ -92,7 +114,7 @@ def model(prices, sales, size, n):
         joined = (reached(seen, now, fewest) & published.keys() for fewest in range(n, 0, -1))
         anchor = max(next(found for found in joined if found))
         connected = {p: own for p, own in seen.items() if own & reached(seen, now, 1)}
-        change, own = fit(prices, connected, capped, anchor, now)
+        change, own = fit(levels, connected, capped, anchor, now)
         own = {p: float(part) * math.sqrt(len(links) / (len(links) - 1)) for p, part in own.items()}
         log, earlier = published[anchor]
         published[now] = (log + change, {p: earlier.get(p, 0) + own.get(p, 0) for p in prices})
@@ -119,6 +141,7 @@ def check(seed):
     rng = random.Random(seed)
     size, n, presence = rng.randint(2, 7), rng.randint(2, 3), rng.choice([0.35, 0.6, 0.9])
     scales = rng.choice([[10**7], [5], [5, 2**63 - 1], [5, 10**6, 10**12, 2**63 - 1]])
+    slips = 0 if seed % 2 else 0.15
     prices, sales = {}, {}
     with open("listings.csv", "w") as listed, open("sales.csv", "w") as sold:
         listed.write("date,category,product,seller,price,shipping,in_stock\n")
@@ -128,7 +151,7 @@ def check(seed):
             prices[product], sales[product], most = {}, {}, rng.choice(scales)
             for week in range(WEEKS):
                 if rng.random() < presence:
-                    prices[product][week] = rng.randint(1000, 2000)
+                    prices[product][week] = rng.randint(1000, 2000) * (10 if rng.random() < slips else 1)
                     listed.write(f"{date_in(week)},c,{product},s,{prices[product][week]},0,yes\n")
                 sales[product][week] = [rng.randint(-most // 3, most) for _ in range(rng.randint(0, 3))]
                 for day, amount in enumerate(sales[product][week]):
@@ -154,4 +177,4 @@ def check(seed):
     return sum("index" in week for week in weeks.values())
 
 
-assert sum(check(seed) for seed in range(int(os.environ.get("MARKETS", 200)))) > 500
+assert sum(check(seed) for seed in range(int(os.environ.get("MARKETS", 400)))) > 1000
