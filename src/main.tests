@@ -926,6 +926,45 @@ test "a slip that got in leaves again when it's corrected" with scenarios {
   })
 }
 
+// Five weeks of a lamp that's listed daily, with a slipped fee from the Sunday of week `number` to
+// the next Thursday.
+fn daily_lamp(number: Int) -> List<Text> {
+  List.filled_by(35, day => {
+    date = week(0).plus_days(day) else panic("the date is in range")
+    fee = if 6 <= day - 7 * number <= 10 { 30_000 } else { 3000 }
+    "{date},laptops,lamp,a,20000,{fee},yes"
+  })
+}
+
+const five_steady_weeks = "100.00 100.00 100.00 100.00 100.00"
+
+test "a fee that's slipped from Sunday to Thursday stays out of the index" with scenarios {
+  with_tool(() => {
+    expect index_in(published_at_once(steady_rows(5) + daily_lamp(each(1, 0)))) == five_steady_weeks
+  })
+}
+
+test "a slip stays out of the index when one of the other sellers leaves" with scenarios {
+  // The first seller slips in the second and third weeks, and the last isn't listed in the third.
+  (meant, typed, rival, rivals) = each(
+    ((20_000, 3000), (20_000, 30_000), (20_000, 3000), 2),
+    ((20_000, 3000), (20_000, 30_000), (23_000, 0), 1),
+    ((3000, 3000), (300, 3000), (6000, 0), 2),
+  )
+  var rows = steady_rows(5)
+  for number in 0..5 {
+    (price, fee) = if number is 1 | 2 { typed } else { meant }
+    rows.push(row(number, "lamp", "a", price, fee))
+    for at in 0..if number == 2 { rivals - 1 } else { rivals } {
+      rows.push(row(number, "lamp", "rival {at}", rival.0, rival.1))
+    }
+  }
+
+  with_tool(() => {
+    expect index_in(published_at_once(rows)) == five_steady_weeks
+  })
+}
+
 // The tests below are of weighted series.
 
 const weighted_listings: Str = embed "fixtures/weighted-listings.csv"
