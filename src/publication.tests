@@ -1,5 +1,5 @@
 import random
-import ./helpers { asking, week }
+import ./helpers { asking, is_near, week }
 import ./listings { Listing, Offer }
 
 const small = Rules { window: 3, min_links: 2 }
@@ -283,4 +283,40 @@ test "a run uses only the sales of the weeks that it closes" (seed: Int, other_s
 
   _ = at_once.publish(catalog, ledger_of(sales), sunday(7), allow_empty: true)
   expect weekly == at_once
+}
+
+test "however a slip's days and the other sellers fall, a steady index stays at 100" (seed: Int) {
+  var rng = random.new(seed), listings = laptops_on(List.filled_by(6, week))
+  (price, fee) = ([3000, 20_000, 1_000_000][rng.below(3)], [2500, 3000, 5000][rng.below(3)])
+  typed = each(
+    asking(price * 10, fee),
+    asking(price / 10, fee),
+    asking(price, fee * 10),
+    asking(price, fee / 10),
+  )
+
+  // The slip starts after the first week, and lasts into the next.
+  first_day = rng.between(7, 27)
+  last_day = first_day / 7 * 7 + rng.between(7, 13)
+  lamp = Listing { ..listings[0], product: "lamp" }
+  for number in 0..42 {
+    offer = if first_day <= number <= last_day { typed } else { asking(price, fee) }
+    listings.push(Listing { ..lamp, date: day(number), offer })
+  }
+
+  // The other sellers ask the same with shipping, and come and go.
+  for rival in 0..rng.below(4) {
+    own_fee = [0, 2500, 3000, 5000][rng.below(4)]
+    offer = asking(price + fee - own_fee, own_fee)
+    for number in 0..6 {
+      if rng.chance(0.3) { continue }
+      listings.push(Listing { ..lamp, date: week(number), seller: "rival {rival}", offer })
+    }
+  }
+
+  var publication = Publication.new(Rules { window: 26, min_links: 2 })
+  _ = publication.run(listings, sunday(5))
+  expect publication.entries("laptops")
+      .map(entry => entry.log_index().map(log => is_near(log, 0.0)))
+    == List.filled(6, some(true))
 }
