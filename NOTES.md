@@ -49,6 +49,7 @@ Rules 1 to 8 hold for weighted and unweighted series alike.
 - A delivered price that the product had in the window is never a jump, however it's split, and even if it was set aside then.
 - A price that's near several earlier ones is measured from the nearest, and on a tie from the latest.
 - A price that's set aside is no link, and a later one that's measured from it links to no week before it. It does join weeks for the splice.
+- When an earlier build's series publishes its next week, the levels of the weeks in its window are worked out once, without the checks for a slip's second week. So if that build let a slip in, its correction counts. Drift that was already published stays.
 - An earlier build's series file can be carried on, but that build may not be able to read it afterwards, and mustn't be run on a weighted series. Prices saved without their shipping are taken to have had the same as the price that they're compared with. A week that an earlier build published stays in the index's error even if a splice passes over it.
 - A product's price is its sellers' median, and not their lowest. A median that falls between two won is rounded down.
 - A mover may have no price in that week, since a product that was off the trend moves the fit by leaving. One with the same price in both of the weeks compared is never a mover.

@@ -1,6 +1,9 @@
 // Decides which earlier price each of a product's prices is measured from, or that it's set aside.
 import ./catalog { Price }
-import ./jumps { are_comparable, fee_returns_with_jump, is_near }
+import ./jumps {
+  are_comparable, fee_returns_with_jump, has_stray_amount, is_beyond_doubt, is_near,
+  is_only_new_vote, may_be_new_vote,
+}
 import ./screening { are_close }
 
 // `slot` is the week's position in the window.
@@ -8,11 +11,23 @@ pub data Sighting { slot: Size, price: read Price }
 
 // `source` is the position of the price that this one is measured from. One that has none is the
 // product's first or is set aside, and starts a run. `run` is the position of that start.
-pub data Step { price: read Price, source: Size?, run: Size }
+pub data Step {
+  price: read Price,
+  source: Size?,
+  run: Size,
+  last_sound: Size?,  // if its listings may hold a slip, the position of a price from before that
+}
+
+// Earlier builds judged a price by its source alone, so a slip that was in both weeks got in.
+pub type Screen = one_week_slips | lasting_slips
+
+pub spec fn is_no_jump(a: Price, b: Price) -> Bool {
+  are_comparable(a, b) and not is_only_new_vote(a, b)
+}
 
 pub spec fn is_steady(history: [Sighting]) -> Bool {
   every a in history {
-    every b in history { are_comparable(a.price, b.price) }
+    every b in history { is_no_jump(a.price, b.price) }
   }
 }
 
@@ -23,7 +38,7 @@ pub spec fn is_sound_source(earlier: Price, later: Price) -> Bool {
 
 // A price joins a run that it's comparable with, or starts another. So we needn't know which side
 // of a jump is the typo: it ends up alone, and the rest carry on.
-pub fn steps_of(history: [Sighting]) -> List<Step> {
+pub fn steps_of(history: [Sighting], screen: Screen) -> List<Step> {
   claim result.size == history.size
   claim every at, step in result {
     step.price == history[at].price
@@ -47,32 +62,56 @@ pub fn steps_of(history: [Sighting]) -> List<Step> {
 
   var steps = List<Step>()
   for at, seen in history {
-    source = source_for(steps, seen.price)
+    source = source_for(steps, seen.price, screen)
     run = if source is some(from) { steps[from].run } else { at }
-    steps.push(Step { price: seen.price, source, run })
+    last_sound = before_slip(steps, source, seen.price)
+    steps.push(Step { price: seen.price, source, run, last_sound })
   }
 
   steps
 }
 
-fn source_for(earlier: [Step], price: Price) -> Size? {
+// A stray amount is in doubt until the first ordinary change after it. If that's set aside too, the
+// doubt still ends, or a real freight charge would keep a product's changes out for a whole window.
+fn before_slip(earlier: [Step], source: Size?, price: Price) -> Size? {
+  from = source else try Size.of(earlier.size - 1)
+  was = earlier[from]
+  if are_comparable(was.price, price) and not is_beyond_doubt(was.price, price) { return none }
+  sound = was.last_sound else from
+  if has_stray_amount(price, earlier[sound].price) { sound } else { none }
+}
+
+// Says whether the change from the last of the steps may only be a slip's gain or loss of votes.
+fn follows_slip(steps: [Step], price: Price, screen: Screen) -> Bool {
+  if screen is :one_week_slips { return false }
+  last = steps[steps.size - 1]
+  if is_only_new_vote(last.price, price) { return true }
+  sound = steps[last.last_sound else return false].price
+  has_stray_amount(price, sound)
+    and not is_beyond_doubt(sound, price)
+    and may_be_new_vote(last.price, price)
+}
+
+fn source_for(earlier: [Step], price: Price, screen: Screen) -> Size? {
   earlier.find_last_where(step => step.price.won == price.won)
-    else run_to_join(earlier, price)
-    else price_nearby(earlier, price)
+    else run_to_join(earlier, price, screen)
+    else price_nearby(earlier, price, screen)
 }
 
 // Returns the position of the run's last price. A price can be comparable with both sides of a
 // jump, as free shipping is with any fee. A price that's alone is then the likely typo. Failing
 // that, the smaller change is the safer to believe.
-fn run_to_join(earlier: [Step], price: Price) -> Size? {
+fn run_to_join(earlier: [Step], price: Price, screen: Screen) -> Size? {
   // This is only for speed, since most products never jump.
-  if not earlier.is_empty() and earlier.all(step => step.run == 0) and continues(earlier, price) {
+  if not earlier.is_empty()
+      and earlier.all(step => step.run == 0)
+      and continues(earlier, price, screen) {
     return earlier.size - 1
   }
 
   List
     .filled_by(earlier.size, at => at)
-    .filter(at => ends_run(earlier, at) and continues(earlier[..at + 1], price))
+    .filter(at => ends_run(earlier, at) and continues(earlier[..at + 1], price, screen))
     .max_by(at => (earlier[at].source is not none, nearness(earlier[at].price, price), at))
 }
 
@@ -81,7 +120,8 @@ fn ends_run(steps: [Step], at: Size) -> Bool {
 }
 
 // Says whether the price can follow the last of the steps, in its run.
-fn continues(steps: [Step], price: Price) -> Bool {
+fn continues(steps: [Step], price: Price, screen: Screen) -> Bool {
+  if follows_slip(steps, price, screen) { return false }
   last = steps[steps.size - 1]
   if steps.last_where(step => step.run == last.run and has_fee(step.price)) is some(charged)
       and fee_returns_with_jump(charged.price, last.price, price) {
@@ -97,11 +137,14 @@ fn continues(steps: [Step], price: Price) -> Bool {
 }
 
 // Returns the position of the nearest earlier price that this one has all but returned to.
-fn price_nearby(earlier: [Step], price: Price) -> Size? {
+fn price_nearby(earlier: [Step], price: Price, screen: Screen) -> Size? {
   last_fees = earlier.last_where(step => has_fee(step.price))?.price.parts?.fees
   List
     .filled_by(earlier.size, at => at)
-    .filter(at => is_near(earlier[at].price, price, last_fees))
+    .filter(
+      at => is_near(earlier[at].price, price, last_fees)
+        and not follows_slip(earlier[..at + 1], price, screen)
+    )
     .max_by(at => (nearness(earlier[at].price, price), at))
 }
 

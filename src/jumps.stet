@@ -118,8 +118,54 @@ pub fn is_near(earlier: Price, later: Price, last_fees: Span?) -> Bool {
 }
 
 // A jump is believed only if several sellers agree on the price at each end of it.
-fn is_beyond_doubt(earlier: Price, later: Price) -> Bool {
+pub fn is_beyond_doubt(earlier: Price, later: Price) -> Bool {
   earlier.won == later.won or min(earlier.sellers, later.sellers) >= sellers_to_confirm_jump
+}
+
+// Says whether some listing behind `later` has an amount that's a jump beyond all of those behind
+// `sound`, though the delivered prices are close. That may be a slip that sound listings outvote.
+pub fn has_stray_amount(later: Price, sound: Price) -> Bool {
+  claim if result and not is_beyond_doubt(sound, later) { not are_comparable(sound, later) }
+
+  (some(was), some(now)) = (sound.parts, later.parts) else return false
+  are_close(sound.won, later.won)
+    and (strays(now.prices, was.prices, typo_ratio) or fees_stray(now.fees, was.fees))
+}
+
+fn fees_stray(fees: Span?, usual_fees: Span?) -> Bool {
+  paid = fees else return false
+  usual = usual_fees else return paid.most > max_fee_beside_free
+  strays(paid, usual, fee_typo_ratio)
+    or (paid.most > usual.most and fee_overtakes(usual, paid))
+    or (paid.least < usual.least and fee_overtakes(paid, usual))
+}
+
+fn strays(span: Span, usual: Span, ratio: u8) -> Bool {
+  (span.most > usual.most and are_apart(span.most, usual.most, ratio))
+    or (span.least < usual.least and are_apart(span.least, usual.least, ratio))
+}
+
+// A slip that's in both weeks moves the median if it gains or loses votes. It may have, if a seller
+// came or went, or if a week has it beside sound amounts.
+pub fn may_be_new_vote(earlier: Price, later: Price) -> Bool {
+  not is_beyond_doubt(earlier, later)
+    and (earlier.sellers != later.sellers or is_divided(earlier) or is_divided(later))
+}
+
+// The same amounts, a jump apart, gave another median. That needs no sound week to compare with.
+pub fn is_only_new_vote(earlier: Price, later: Price) -> Bool {
+  claim if earlier.won == later.won or min(earlier.sellers, later.sellers) >= 3 { not result }
+
+  earlier.parts == later.parts
+    and earlier.sellers == later.sellers
+    and is_divided(later)
+    and not is_beyond_doubt(earlier, later)
+}
+
+fn is_divided(price: Price) -> Bool {
+  Parts { prices, fees } = price.parts else return false
+  are_apart(prices.least, prices.most, typo_ratio)
+    or (fees is some(paid) and are_apart(paid.least, paid.most, fee_typo_ratio))
 }
 
 // A slip in the price or in the shipping may move their sum only a little.

@@ -944,6 +944,25 @@ test "a fee that's slipped from Sunday to Thursday stays out of the index" with 
   })
 }
 
+// An earlier build published the lamp's first weeks. The slip got in with the third, at 113.82.
+const before_slip_got_in: Str = embed "fixtures/series-slip-2-weeks.json"
+const after_slip_got_in: Str = embed "fixtures/series-slip-3-weeks.json"
+
+test "an earlier build's series keeps a lasting slip out, or takes in its correction"
+    with scenarios {
+  (saved, expected) = each(
+    (before_slip_got_in, five_steady_weeks),
+    (after_slip_got_in, "100.00 100.00 113.82 100.00 100.00"),
+  )
+  with_tool(() => {
+    write_file("index.json", saved)
+    write_listings("all.csv", (steady_rows(5) + daily_lamp(1)).map(line => line[..]))
+    expect run_command("publish index.json all.csv --through 2021-02-07").exit_code == 0
+    shown = csv.rows(run_command("show index.json --csv").stdout, ',')
+    expect shown[1..].map(cells => cells[2]).join(" ") == expected
+  })
+}
+
 test "a slip stays out of the index when one of the other sellers leaves" with scenarios {
   // The first seller slips in the second and third weeks, and the last isn't listed in the third.
   (meant, typed, rival, rivals) = each(

@@ -3,8 +3,7 @@ part proofs/panel
 
 import time { Date }
 import ./catalog { Price }
-import ./history { Sighting, Step, is_sound_source, is_steady, steps_of }
-import ./jumps { are_comparable }
+import ./history { Screen, Sighting, is_no_jump, is_sound_source, is_steady, steps_of }
 import ./screening { Won }
 import ./weights { Sales, Weight, cap_for, older_mean, total_cut_to, weight_from }
 
@@ -150,7 +149,7 @@ pub spec fn never_jumps(product: Text, window: [WeekPrices]) -> Bool {
   every one in window {
     every other in window {
       if one.prices.get(product) is some(a) and other.prices.get(product) is some(b) {
-        are_comparable(a, b)
+        is_no_jump(a, b)
       }
     }
   }
@@ -179,6 +178,7 @@ pub fn Panel.new(
   window: [WeekPrices],
   weighting: Weighting = :equal,
   saved: Offsets = Map(),
+  screen: Screen = :lasting_slips,
 ) -> Panel {
   // A product that's seen in only one week is on no track, and the fit reads nothing else.
   claim every track in result.tracks { weeks_seen(track.product, window) >= 2 } by {
@@ -211,7 +211,11 @@ pub fn Panel.new(
         or is_lined_up(done, window, tracks)
     }
 
-    points = points_of(history, slot => saved_by_slot[slot].map(week => week.get(product) else 0.0))
+    points = points_of(
+      history,
+      screen,
+      slot => saved_by_slot[slot].map(week => week.get(product) else 0.0),
+    )
     for point in points {
       if point.offset != 0.0 {
         offsets.get_or_insert(window[point.slot].week, Map())[product] = point.offset
@@ -315,9 +319,9 @@ fn histories(window: [WeekPrices]) -> Map<Text, List<Sighting>> {
 }
 
 // `saved` returns the product's offset in a slot, if that's settled already.
-fn points_of(history: [Sighting], saved: fn(Size) -> F64?) -> List<Point> {
+fn points_of(history: [Sighting], screen: Screen, saved: fn(Size) -> F64?) -> List<Point> {
   var points = List<Point>()
-  for at, step in steps_of(history) {
+  for at, step in steps_of(history, screen) {
     (slot, won) = (history[at].slot, step.price.won)
     offset = saved(slot) else match (step.source, points.last()) {
       (some(from), _) => points[from].offset

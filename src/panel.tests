@@ -1,5 +1,6 @@
 import random
 import ./helpers { Grid, cost, price_from, week, weeks_of, weeks_with_sales }
+import ./screening { Cost }
 import ./weights { parts_per_won }
 
 fn panel_of(grid: Grid) -> Panel { Panel.new(weeks_of(grid)) }
@@ -194,4 +195,54 @@ test "sales start the count in a week whose price is set aside, but not in one w
 test "a new product weighs nothing until the week after its first sale" {
   expect weighted_panel([[0, 9, 9, 9]], [[0, 0, 0, each(0, 8)]]).tracks.is_empty()
   expect weighted_panel([[0, 9, 9, 9, each(0, 9)]], [[0, 0, 0, 8, 0]]).weights_in_won() == [8]
+}
+
+// Each week has a seller for each of its costs.
+fn panel_with_sellers(weeks: [List<Cost>]) -> Panel {
+  Panel.new(List.filled_by(weeks.size, at => WeekPrices {
+    week: week(at),
+    prices: Map.of_pairs([("p", price_from(weeks[at]))]),
+  }))
+}
+
+const parcel = cost(20_000, 3000)
+const freight = cost(20_000, 30_000)
+
+test "a slip that's outvoted for weeks stays out, however the price moves meanwhile" {
+  cheaper = cost(19_000, 3000)
+  expect panel_with_sellers([
+    [parcel, parcel, parcel],
+    [freight, parcel, parcel],
+    [freight, cheaper, cheaper],
+    [freight, cheaper],
+    [cheaper, cheaper],
+  ]).levels() == "23000 23000 22000 22000 22000"
+}
+
+test "a slip stays out when the other seller leaves and then comes back" {
+  expect panel_with_sellers([[parcel, parcel], [freight], [freight, parcel]]).levels()
+    == "23000 23000 23000"
+  expect panel_with_sellers([[parcel; 3], [freight, parcel, parcel], [freight], [freight, parcel]])
+      .levels()
+    == "23000 23000 23000 23000"
+}
+
+test "a slip that was corrected keeps no later change out" {
+  earlier: List<List<Cost>> = [
+    [parcel; 3],
+    [freight, parcel, parcel],
+    [parcel; 3],
+    [cost(10_000, 3000); 2],
+  ]
+  expect panel_with_sellers(earlier[each(0, 1)..]).levels().ends_with(" 13000")
+}
+
+test "a real freight charge costs at most two changes, and none if it was always there" {
+  cut: List<List<Cost>> = List.filled_by(3, at => [freight, cost(20_000 - 2000 * at, 3000)])
+  expect panel_with_sellers(cut).levels() == "36500 35500 34500"
+  expect panel_with_sellers([List.filled(2, parcel)] + cut).levels() == "23000 23000 23000 22352"
+  expect panel_with_sellers([[freight, parcel, parcel], [freight, parcel]]).levels()
+    == "23000 36500"
+  expect panel_with_sellers([[cost(50_000)], [freight], [cost(19_000, 30_000)]]).levels()
+    == "50000 50000 49000"
 }

@@ -288,12 +288,9 @@ test "a run uses only the sales of the weeks that it closes" (seed: Int, other_s
 test "however a slip's days and the other sellers fall, a steady index stays at 100" (seed: Int) {
   var rng = random.new(seed), listings = laptops_on(List.filled_by(6, week))
   (price, fee) = ([3000, 20_000, 1_000_000][rng.below(3)], [2500, 3000, 5000][rng.below(3)])
-  typed = each(
-    asking(price * 10, fee),
-    asking(price / 10, fee),
-    asking(price, fee * 10),
-    asking(price, fee / 10),
-  )
+  (typed_price, typed_fee) =
+    each((price * 10, fee), (price / 10, fee), (price, fee * 10), (price, fee / 10))
+  typed = asking(typed_price, typed_fee)
 
   // The slip starts after the first week, and lasts into the next.
   first_day = rng.between(7, 27)
@@ -307,7 +304,15 @@ test "however a slip's days and the other sellers fall, a steady index stays at 
   // The other sellers ask the same with shipping, and come and go.
   for rival in 0..rng.below(4) {
     own_fee = [0, 2500, 3000, 5000][rng.below(4)]
-    offer = asking(price + fee - own_fee, own_fee)
+    own_price = price + fee - own_fee
+
+    // As README.md says, a slip can pass if it's no jump from what another seller really asks.
+    if typed_fee != fee and max(typed_fee, own_fee) <= 5 * min(typed_fee, own_fee) { continue }
+    if typed_price != price and max(typed_price, own_price) <= 3 * min(typed_price, own_price) {
+      continue
+    }
+
+    offer = asking(own_price, own_fee)
     for number in 0..6 {
       if rng.chance(0.3) { continue }
       listings.push(Listing { ..lamp, date: week(number), seller: "rival {rival}", offer })

@@ -252,10 +252,17 @@ fn Series.publish_newest(edit self, rules: Rules) {
   claim @entries.last() is some(entry) and counts_links(entry, @window, old @entries, rules)
 
   // So `last_weights` weighs the products as this week's fit did.
-  claim before Panel.new(_, weighting, _) { weighting == rules.weighting() }
+  claim before Panel.new(_, weighting, _, _) { weighting == rules.weighting() }
   claim @weighting_used(rules) == rules.weighting()
 
   if rules.weighted { @last_weighting = rules.weighting() }
+
+  // An earlier build saved no offsets. If it let a slip in, the correction has to count too.
+  if @offsets.is_empty() {
+    earlier_weeks = @window[..@window.size - 1]
+    @offsets = Panel.new(earlier_weeks, rules.weighting(), Map(), :one_week_slips).offsets
+  }
+
   panel = Panel.new(@window, rules.weighting(), @offsets)
   @offsets = panel.offsets
   is_published = @weeks_with_index()
