@@ -1334,3 +1334,32 @@ test "a series that was saved with its weighting shows the same weights" with sc
     expect run_command("weights s.json") == expected
   })
 }
+
+test "a hit doesn't set the index when the best sellers missed its launch" with scenarios {
+  var listed = List<Text>(), sales = List<Text>()
+  for number in 0..5 {
+    minor = List.filled_by(5, at => "minor{at}")
+    top = List.filled_by(if number == 1 { 0 } else { 4 }, at => "top{at}")
+    for product in minor + top + List<Text>.filled(min(number, 1), "hit") {
+      price = if product == "hit" and number == 2 { 700_000 } else { 1_000_000 }
+      listed.push(row(number, product, "s", price, 0))
+      sales.push(
+        "{week(number)},laptops,{product},{if minor.has(product) { 1 } else { 100 }}000000"
+      )
+    }
+  }
+
+  with_tool(() => {
+    write_listings("l.csv", listed.map(line => line[..]))
+    write_sales("sales.csv", sales)
+    expect run_command("init s.json --weighted").exit_code == 0
+    expect csv_lines(
+      run_command("publish s.json l.csv --sales sales.csv --through 2021-02-07 --csv").stdout
+    )[2..]
+      == [
+        "laptops,2021-01-18,93.80,5.63,2021-01-11,-6.20,5.63,10,10,hit (-3.839); top0 (-0.591); top1 (-0.591); top2 (-0.591); top3 (-0.591),",
+        "laptops,2021-01-25,100.66,3.61,2021-01-18,7.32,7.15,10,10,hit (+7.318),",
+        "laptops,2021-02-01,100.66,3.61,2021-01-25,0.00,0.00,10,10,,",
+      ]
+  })
+}
