@@ -545,3 +545,17 @@ test "a price that's set aside gives the index of an unchanged one, but is no li
   expect (slipped.log_index(), unchanged.log_index()) is (some(found), some(expected))
     and is_near(found, expected)
 }
+
+test "a new product's cut moves the index by at most its part, whoever missed its launch" (
+  seed: Int,
+) {
+  // Only the first product's price changes. The next four have no gaps, so no week is blank.
+  var rng = random.new(seed)
+  var grid: Grid = random_grid(seed, 12, 5).map(row => row.map(won => min(won, 1000)))
+  grid[0] = [0, 0, 0, 1000, 500]
+  for product in 1..5 { grid[product] = List.filled(5, 1000) }
+  sales = grid.map(_ => List.filled(5, (100).pow(rng.below(4))))
+  min_links: AtLeastTwo = each(2, 3, 4)
+  entry = weighted_series(grid, sales, Rules { window: 5, min_links, weighted: true }).entries[4]
+  expect entry.log_index() is some(log) and (0.5).ln() / F64(min_links) - 1e-9 <= log < 0.0
+}
