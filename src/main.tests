@@ -1040,7 +1040,7 @@ test "a weighted series is published from each run's own sales" with scenarios {
     expect second.exit_code == 0
     expect csv_lines(second.stdout) == [
       "laptops,2026-01-26,97.27,1.95,2026-01-19,1.11,4.01,4,3,그램 14 (+3.195); D (-1.368); C (-0.720),",
-      "laptops,2026-02-02,94.78,2.88,2026-01-26,-2.56,2.46,5,5,B (-1.779); 그램 14 (-1.705); E (+1.363); C (-0.438),",
+      "laptops,2026-02-02,95.20,3.07,2026-01-26,-2.13,2.72,5,5,B (-1.641); E (+1.584); 그램 14 (-1.573); C (-0.498),",
       "tablets,2026-01-26,94.96,5.00,2026-01-12,-2.92,1.49,4,3,T2 (-1.685); T1 (-1.240),",
       "tablets,2026-02-02,,,,,,3,2,,",
     ]
@@ -1116,11 +1116,11 @@ test "weights lists the products in each category's last fit, unless that week i
     expect run_command("{weigh_second} --allow-empty").exit_code == 0
     expect run_command("weights s.json").stdout.lines() == [
       weights_header,
-      "laptops,2026-02-02,B,4500000,33.33",
-      "laptops,2026-02-02,그램 14,23500000,33.33",
-      "laptops,2026-02-02,E,1500000,15.87",
-      "laptops,2026-02-02,D,1000000,10.58",
-      "laptops,2026-02-02,C,650000,6.88",
+      "laptops,2026-02-02,B,4500000,30.67",
+      "laptops,2026-02-02,그램 14,23500000,30.67",
+      "laptops,2026-02-02,E,1500000,18.40",
+      "laptops,2026-02-02,D,1000000,12.27",
+      "laptops,2026-02-02,C,650000,7.98",
     ]
   })
 }
@@ -1184,7 +1184,7 @@ test "a weighted series that was saved carries on as a new one does" with scenar
     // The third week stays as that build published it, with D left out.
     shown = csv.rows(run_command("show s.json --csv").stdout, ',')
     expect shown[1..].map(cells => cells[2..4].join("±")).join(" ")
-      == "100.00± 97.45±3.53 95.57±3.74 96.63±2.75 94.16±3.35 100.00± 97.82±4.22 ± 94.96±5.00 ±"
+      == "100.00± 97.45±3.53 95.57±3.74 96.63±2.75 94.58±3.50 100.00± 97.82±4.22 ± 94.96±5.00 ±"
   })
 }
 

@@ -363,14 +363,22 @@ pub spec fn week_total(tracks: [Track], newest: Int, cap: Weight) -> Int {
   tracks.sum(track => if track.covers(newest) { min(track.weight, cap) } else { 0 })
 }
 
-// Returns the weight that every track is cut to. There have to be `min_links` links or more.
-pub fn Panel.cap(self, is_marked: [Bool], min_links: Int) -> Weight {
-  require is_marked.size == @slots
+// Returns the weight that every track is cut to. A link that missed the `anchor` week says little
+// of the change since then, so it mustn't raise the cap.
+pub fn Panel.cap(self, is_marked: [Bool], anchor: Size, min_links: Int) -> Weight {
+  require is_marked.size == @slots, 1 <= min_links <= @links(is_marked)
   claim result * min_links <= week_total(@tracks, @slots - 1, result)
   claim any track in @tracks { track.weight <= result }
 
-  links = @tracks.filter(track => track.is_link(is_marked)).map(track => track.weight)
-  cap_for(links, min_links)
+  // No product outweighs its part of those in both weeks, unless all the links weigh the same.
+  claim result * min_links
+      <= week_total(@tracks.filter(track => track.covers(anchor)), @slots - 1, result)
+    or every track in @tracks { not is_linking(track, is_marked) or track.weight >= result }
+
+  links = @tracks.filter(track => track.is_link(is_marked))
+  in_both = links.filter(track => track.has_price_in(anchor)).map(track => track.weight)
+  if in_both.size >= min_links { return cap_for(in_both, min_links) }
+  links.map(track => track.weight).min() else panic("there are links")
 }
 
 // Says which weeks can be reached from the newest, if each has to share `fewest` products with the

@@ -280,7 +280,9 @@ fn Series.publish_newest(edit self, rules: Rules) {
   outcome: Outcome = if links < rules.min_links {
     :blank
   } else {
-    :linked(@splice(panel, panel.cap(is_published, rules.min_links), links, rules.min_links))
+    anchor = @anchor_for(panel, rules.min_links)
+    cap = panel.cap(is_published, anchor.slot, rules.min_links)
+    :linked(@splice(panel, anchor, cap, links, rules.min_links))
   }
 
   WeekPrices { week, prices, .. } = @window[@window.size - 1]
@@ -303,7 +305,7 @@ pub fn Series.last_weights(self, rules: Rules) -> List<Weighed> {
   panel = Panel.new(@window, @weighting_used(rules))
   is_published = @weeks_with_index()
   if panel.links(is_published) < rules.min_links { return [] }
-  cap = panel.cap(is_published, rules.min_links)
+  cap = panel.cap(is_published, @anchor_for(panel, rules.min_links).slot, rules.min_links)
   panel.tracks.filter(track => track.has_price_in(panel.slots - 1)).map(track => Weighed {
     product: track.product,
     weight: track.weight,
@@ -329,6 +331,7 @@ fn Series.log_index_of(self, week: Date) -> F64? {
 fn Series.splice(
   edit self,
   panel: Panel,
+  anchor: Anchor,
   cap: Weight,
   links: AtLeastTwo,
   min_links: Int,
@@ -339,21 +342,17 @@ fn Series.splice(
   // No weight that's cut to the cap is more than its share of the week.
   proved require cap * min_links <= week_total(panel.tracks, panel.slots - 1, cap)
 
-  // If only a few products joined the anchor to this week, they alone would set the index.
-  (anchor, published) = @anchor(panel.connected(min_links))
-    else @best_joined_anchor(panel, min_links)
-    else panic("a week with links is connected to a published one")
-  comparison = fit.compare(panel, anchor, cap)
+  comparison = fit.compare(panel, anchor.slot, cap)
 
   // This is the n / (n - 1) of a sample variance.
   correction = (F64(links) / F64(links - 1)).sqrt()
   influences = comparison.by_product(share => share.influence * correction)
-  @add_influences(influences, @window[anchor].week)
+  @add_influences(influences, @window[anchor.slot].week)
 
   Estimate {
-    log_index: published + comparison.log_change,
+    log_index: anchor.log_index + comparison.log_change,
     index_error: standard_error(@influences),
-    since: @window[anchor].week,
+    since: @window[anchor.slot].week,
     log_change: comparison.log_change,
     change_error: standard_error(influences),
     movers: top_movers(comparison),
@@ -375,10 +374,22 @@ fn Series.add_influences(edit self, take by_product: Map<Text, F64>, since: Date
   @shifts.push(Shift { week: @window[@window.size - 1].week, by_product })
 }
 
-// Returns the slot and log index of the latest published week among those that are connected.
-fn Series.anchor(self, connected: [Bool]) -> (Size, F64)? {
-  for slot, is_connected in reverse connected {
-    if is_connected and @log_index_of(@window[slot].week) is some(log) { return (slot, log) }
+// The published week that the newest is spliced onto.
+data Anchor { slot: Size, log_index: F64 }
+
+// If only a few products joined the anchor to the newest week, they alone would set the index.
+fn Series.anchor_for(self, panel: Panel, min_links: Int) -> Anchor {
+  @anchor(panel.connected(min_links))
+    else @best_joined_anchor(panel, min_links)
+    else panic("a week with links is connected to a published one")
+}
+
+// Returns the latest published week before the newest, among those that are connected.
+fn Series.anchor(self, connected: [Bool]) -> Anchor? {
+  for slot, is_connected in reverse connected[..connected.size - 1] {
+    if is_connected and @log_index_of(@window[slot].week) is some(log_index) {
+      return Anchor { slot, log_index }
+    }
   }
 
   none
@@ -386,7 +397,7 @@ fn Series.anchor(self, connected: [Bool]) -> (Size, F64)? {
 
 // Finds the anchor for the largest number of products below `limit` that has one. Whatever one
 // number reaches, a smaller one does too, so this needn't try them all.
-fn Series.best_joined_anchor(self, panel: Panel, limit: Int) -> (Size, F64)? {
+fn Series.best_joined_anchor(self, panel: Panel, limit: Int) -> Anchor? {
   most = List
     .filled_by(limit - 1, at => at + 1)
     .partition_point(fewest => @anchor(panel.connected(fewest)) is not none)

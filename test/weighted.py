@@ -108,11 +108,12 @@ def model(prices, sales, size, n):
             continue
 
         weights = weights_in(prices, sales, window)
-        cap = cap_of([weights[p] for p in links], n)
-        capped = {p: min(weight, cap) for p, weight in weights.items()}
         seen = {p: prices[p].keys() & window for p in weights}
         joined = (reached(seen, now, fewest) & published.keys() for fewest in range(n, 0, -1))
         anchor = max(next(found for found in joined if found))
+        in_both = [weights[p] for p in links if anchor in prices[p]]
+        cap = cap_of(in_both, n) if len(in_both) >= n else min(weights[p] for p in links)
+        capped = {p: min(weight, cap) for p, weight in weights.items()}
         connected = {p: own for p, own in seen.items() if own & reached(seen, now, 1)}
         change, own = fit(levels, connected, capped, anchor, now)
         own = {p: float(part) * math.sqrt(len(links) / (len(links) - 1)) for p, part in own.items()}
