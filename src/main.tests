@@ -1363,3 +1363,26 @@ test "a hit doesn't set the index when the best sellers missed its launch" with 
       ]
   })
 }
+
+test "sparse sales aren't published as inflation" with scenarios {
+  // Products last 30 weeks, and their prices only change by going 20% off in one week of ten. They
+  // sell in half of those weeks, and in a tenth of the others.
+  var rng = random.new(1), listed = List<Text>(), sales = List<Text>()
+  for number in 0..52 {
+    for product in 3 * number..3 * (number + 30) {
+      is_promoted = rng.chance(0.1)
+      listed.push(row(number, "p{product}", "s", if is_promoted { 8000 } else { 10_000 }, 0))
+      won = if rng.chance(if is_promoted { 0.5 } else { 0.1 }) { 10_000 } else { 0 }
+      sales.push("{week(number)},laptops,p{product},{won}")
+    }
+  }
+
+  with_tool(() => {
+    write_listings("l.csv", listed.map(line => line[..]))
+    write_sales("sales.csv", sales)
+    expect run_command("init s.json --weighted").exit_code == 0
+    before = read_file("s.json")
+    run = run_command("publish s.json l.csv --sales sales.csv --through 2022-01-02")
+    expect (run.exit_code, run.stdout, read_file("s.json")) == (1, "", before)
+  })
+}
