@@ -325,3 +325,37 @@ test "however a slip's days and the other sellers fall, a steady index stays at 
       .map(entry => entry.log_index().map(log => is_near(log, 0.0)))
     == List.filled(6, some(true))
 }
+
+test "a run is refused just when a week's unsold products hold over half its shares" (seed: Int) {
+  var rng = random.new(seed), publication = Publication.new(by_sales)
+  for number in 0..8 {
+    var listings = laptops_on([week(number)]), sales = List<Sale>()
+    for product in ["c", "d", "e"] {
+      if rng.chance(0.2) { continue }
+      offer = asking(if rng.chance(0.2) { 10_000 } else { 1000 })
+      listings.push(Listing { ..listings[0], product, offer })
+    }
+
+    for listing in listings {
+      if rng.chance(0.3) { continue }
+      sales.push(Sale { date: week(number), product: listing.product, won: rng.between(-1, 3) })
+    }
+
+    (catalog, ledger) = (catalog_of(listings), ledger_of(sales))
+    var strict = copy publication, is_refused = false
+    _ = strict.publish(catalog, ledger, sunday(number), allow_empty: true) catch _ {
+      is_refused = true
+      []
+    }
+
+    _ = publication.publish(catalog, ledger, sunday(number), allow_empty: true)
+    shares = publication.last_weights("laptops")
+    unsold =
+      shares.filter(each => not sales.any(sale => sale.product == each.product and sale.won > 0))
+    is_thin = 2 * unsold.sum(each => i128(each.capped)) > shares.sum(each => i128(each.capped))
+
+    // A week with no sales row at all needs only `allow_empty`.
+    expect is_refused == (is_thin and not sales.is_empty())
+    expect is_refused or strict == publication
+  }
+}
