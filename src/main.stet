@@ -6,7 +6,7 @@ import system
 import time { Date }
 import ./catalog { Catalog }
 import ./listings
-import ./publication { EmptyWeek, EmptyWeeks, Input, Publication, keeps_published }
+import ./publication { Publication, RefusedWeeks, keeps_published }
 import ./report
 import ./sales { Ledger }
 import ./series { AtLeastTwo, Rules }
@@ -40,6 +40,7 @@ data Publish {
   sales: List<cli.File>,  // the new weeks' sales, for a weighted series
   dry_run: Bool,          // print the new weeks without saving them
   allow_empty: Bool,      // close a week even if a category has no listing in stock, or no sales
+  allow_thin: Bool,       // publish a week even if unsold products hold over half of its shares
   csv: Bool,              // print CSV, which has more detail
 }
 
@@ -159,8 +160,9 @@ fn add_weeks(edit publication: Publication, catalog: Catalog, options: Publish) 
 
   ledger = read_ledger(options.sales)
   earlier = copy publication
-  var notices = publication.publish(catalog, ledger, options.through, options.allow_empty)
-    .map(((category, notice)) => "{category}: {report.describe_notice(notice)}")
+  var notices = publication.publish(
+    catalog, ledger, options.through, options.allow_empty, options.allow_thin,
+  ).map(((category, notice)) => "{category}: {report.describe_notice(notice)}")
   added = report.weeks_since(earlier, publication)
   if added.is_empty() { notices.push("no new weeks") }
   Printout { weeks: format_weeks(added, options.csv), notices }
@@ -203,15 +205,9 @@ fn main() -> u8 {
     message = match e {
       Refusal(refusal) => refusal.message
       io.Error(error) => "{error}"
-      EmptyWeeks(empty) => {
-        for EmptyWeek { category, week, missing } in empty.found {
-          lack = report.describe_missing(missing)
-          io.print_error("price-index: {category}: {lack} in the week of {week}")
-        }
-
-        inputs = Input.all.filter(input => empty.found.any(each => each.missing == input))
-        names = inputs.map(input => input.name).join(" and ")
-        "nothing was published: add the missing {names}, or use --allow-empty"
+      RefusedWeeks(refused) => {
+        for fault in report.describe_refused(refused) { io.print_error("price-index: {fault}") }
+        "nothing was published: {report.advice_on(refused)}"
       }
     }
 

@@ -322,7 +322,7 @@ fn kind_option(weighted: Bool) -> Str {
 }
 
 fn sales_option(weighted: Bool) -> Str {
-  if weighted { "--sales sales.csv" } else { "" }
+  if weighted { "--sales sales.csv --allow-thin" } else { "" }
 }
 
 // Starts a new series, and gives it each week's rows in a run of their own. Returns what `show`
@@ -1384,5 +1384,75 @@ test "sparse sales aren't published as inflation" with scenarios {
     before = read_file("s.json")
     run = run_command("publish s.json l.csv --sales sales.csv --through 2022-01-02")
     expect (run.exit_code, run.stdout, read_file("s.json")) == (1, "", before)
+  })
+}
+
+// Eight cameras' prices and sales in three weeks. Sales are in millions, and prices in thousands.
+fn write_cameras() {
+  prices = [
+    [1000, 800, 600, 500, 400, 300, 200, 100],
+    [980, 790, 610, 480, 390, 300, 190, 98],
+    [950, 770, 600, 470, 395, 280, 185, 90],
+  ]
+  sold: List<List<Int?>> = [
+    [6, 9, 9, 6, 2, 3, 4, 3],
+    [8, 0, -1, 2, 1, 1, none, 1],
+    [7, 0, 0, none, 1, 2, 1, 1],
+  ]
+  var listed = List<Text>(), sales = List<Text>()
+  for number in 0..3 {
+    for at, product in "ABCDEFGH".char_list() {
+      listed.push("{week(number)},cameras,{product},s,{prices[number][at]}000,0,yes")
+      if sold[number][at] is some(won) {
+        sales.push("{week(number)},cameras,{product},{won}000000")
+      }
+    }
+  }
+
+  write_listings("l.csv", listed.map(line => line[..]))
+  write_sales("sales.csv", sales)
+  expect run_command("init s.json --weighted").exit_code == 0
+}
+
+const publish_cameras = "publish s.json l.csv --sales sales.csv --csv --through"
+const thin_cameras = "price-index: cameras: products with no sales hold over half of the shares in the week of 2021-01-18"
+
+const advice_on_thin =
+  "sales this thin make the index climb, so start an unweighted series, or use --allow-thin"
+
+test "a thin week is refused, unless that's allowed" with scenarios {
+  option = each("", " --dry-run", " --allow-empty")
+  with_tool(() => {
+    write_cameras()
+    before = read_file("s.json")
+    run = run_command("{publish_cameras} 2021-01-24{option}")
+    expect (run.exit_code, run.stdout, read_file("s.json")) == (1, "", before)
+    expect run.stderr.lines()
+      == [thin_cameras, "price-index: nothing was published: {advice_on_thin}"]
+
+    expect csv_lines(run_command("{publish_cameras} 2021-01-17").stdout)[1]
+      == "cameras,2021-01-11,98.39,0.89,2021-01-04,-1.61,0.89,8,8,D (-0.607); G (-0.509); C (+0.328); A (-0.301); B (-0.250),"
+    expect csv_lines(run_command("{publish_cameras} 2021-01-24 --allow-thin").stdout) == [
+      "cameras,2021-01-18,95.45,1.15,2021-01-11,-2.98,0.68,8,8,H (-0.655); A (-0.612); F (-0.530); B (-0.444); D (-0.324),",
+    ]
+  })
+}
+
+test "a refusal names a category's first thin week, and an empty one after it" with scenarios {
+  with_tool(() => {
+    write_cameras()
+    more = List.filled_by(
+      16,
+      at => "{week(3 + at / 8)},cameras,{"ABCDEFGH"[at % 8..at % 8 + 1]},s,300000,0,yes",
+    )
+    write_listings("more.csv", more.map(line => line[..]))
+    write_sales("more-sales.csv", ["{week(3)},cameras,A,0"])
+    command = "{publish_cameras} 2021-02-07 more.csv --sales more-sales.csv"
+    expect run_command(command).stderr.lines() == [
+      "price-index: cameras: there's no sales row in the week of 2021-02-01",
+      thin_cameras,
+      "price-index: nothing was published: add the missing sales, or use --allow-empty; {advice_on_thin}",
+    ]
+    expect run_command("{command} --allow-thin").exit_code == 1
   })
 }

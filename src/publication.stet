@@ -27,8 +27,12 @@ pub type Notice =
 // A category's first new week with no listing in stock, or in a weighted series with no sales row,
 // as when a file has been forgotten.
 pub data EmptyWeek { category: Text, week: Date, missing: Input }
-pub data EmptyWeeks { found: List<EmptyWeek> }
 pub type Input = listings | sales
+
+// A category's first new week in which products with no sales hold over half of the shares.
+pub data ThinWeek { category: Text, week: Date }
+
+pub data RefusedWeeks { empty: List<EmptyWeek>, thin: List<ThinWeek> }
 
 pub spec fn keeps_published(earlier: Publication, later: Publication) -> Bool {
   every category, was in earlier.categories {
@@ -63,15 +67,16 @@ fn is_finished(week: Date, through: Date) -> Bool { time.days_between(week, thro
 fn week_after(week: Date) -> Date? { (try week.plus_days(7)).monday() }
 
 // Publishes the new weeks that had ended by `through`, and returns notices by category. If it fails
-// with `EmptyWeeks`, other weeks may have been added, so the publication mustn't be saved.
+// with `RefusedWeeks`, other weeks may have been added, so the publication mustn't be saved.
 pub fn Publication.publish(
   edit self,
   catalog: Catalog,
   ledger: Ledger,
   through: Date,
   allow_empty: Bool,
+  allow_thin: Bool = false,
 ) -> List<(Text, Notice)> {
-  var notices = List<(Text, Notice)>(), empty_weeks = List<EmptyWeek>()
+  var notices = List<(Text, Notice)>(), refused = RefusedWeeks { empty: [], thin: [] }
   for category in ledger.categories() {
     unpriced = @count_unpriced(catalog, ledger, category, through)
     if unpriced > 0 { notices.push((category, :no_price(unpriced))) }
@@ -87,15 +92,17 @@ pub fn Publication.publish(
       category,
       through,
       allow_empty,
+      edit refused.thin,
     ) catch empty {
-      empty_weeks.push(empty)
+      refused.empty.push(empty)
       continue
     }
 
     for notice in own { notices.push((category, notice)) }
   }
 
-  if not empty_weeks.is_empty() { fail EmptyWeeks { found: empty_weeks } }
+  if allow_thin { refused.thin.clear() }
+  if not refused.empty.is_empty() or not refused.thin.is_empty() { fail refused }
   notices.sorted_by(notice => notice.0[..])
 }
 
@@ -136,7 +143,7 @@ fn Publication.categories_to_update(self, catalog: Catalog) -> List<Text> {
 }
 
 // This stops at the category's last listing, so that a file that's forgotten or late doesn't blank
-// a week for good.
+// a week for good. It goes on past a thin week, so that an empty one is still found.
 fn catch_up(
   edit series: Series,
   rules: Rules,
@@ -145,6 +152,7 @@ fn catch_up(
   category: Str,
   through: Date,
   allow_empty: Bool,
+  edit thin_weeks: List<ThinWeek>,
 ) -> List<Notice> {
   claim extends(series.entries, old series.entries)
   claim if fails EmptyWeek(empty) {
@@ -173,7 +181,14 @@ fn catch_up(
     }
 
     screened += products.sum(product => product.screened_out.size)
-    series.add_week(week_prices(week, products, sales), rules)
+    for thin in series.add_week(week_prices(week, products, sales), rules) {
+      // A week with no sales row is empty instead, and finding a base can publish closed weeks.
+      is_judged = due.has(thin) and not ledger.sales(listed_as, thin).is_empty()
+      if is_judged and thin_weeks.last()?.category != category {
+        thin_weeks.push(ThinWeek { category, week: thin })
+      }
+    }
+
     next = week_after(week)
   }
 

@@ -126,7 +126,7 @@ fn saved_series(weeks: Size) -> Series {
   price = Price { won: 1000, sellers: 1 }
   for number in 0..weeks {
     prices = Map<Text, Price>.of_pairs([("a\u{a0}", price), ("b\u{a0}", price)])
-    series.add_week(WeekPrices { week: week(number), prices }, small)
+    _ = series.add_week(WeekPrices { week: week(number), prices }, small)
   }
 
   series
@@ -162,7 +162,7 @@ test "a saved series that only its spellings kept from starting gets the same ba
   var series = Series.new(), publication = Publication.new(small)
   for number, products in [first_week, ["a", "b", "c", "d"]] {
     prices = Map.of(products, product => (product, price))
-    series.add_week(WeekPrices { week: week(number), prices }, small)
+    _ = series.add_week(WeekPrices { week: week(number), prices }, small)
   }
 
   publication.categories["laptops"] = series
@@ -238,7 +238,7 @@ test "any sales row lets a week close, and a week without one can still have an 
     ledger_of(sales_on([week(0)])),
     sunday(1),
     false,
-  ) fails EmptyWeeks { found: [EmptyWeek { missing: :sales, .. }] }
+  ) fails RefusedWeeks { empty: [EmptyWeek { missing: :sales, .. }], thin: [] }
 
   (rows, allow_empty): (List<Sale>, Bool) = each(
     ([], true),
@@ -246,7 +246,13 @@ test "any sales row lets a week close, and a week without one can still have an 
     ([Sale { date: week(1), product: "unlisted", won: -5 }], false),
   )
   var publication = Publication.new(by_sales)
-  _ = publication.publish(listings, ledger_of(sales_on([week(0)]) + rows), sunday(1), allow_empty)
+  _ = publication.publish(
+    listings,
+    ledger_of(sales_on([week(0)]) + rows),
+    sunday(1),
+    allow_empty,
+    allow_thin: not allow_empty,
+  )
   expect publication.blanks() == [false, false]
 }
 
@@ -278,10 +284,16 @@ test "a run uses only the sales of the weeks that it closes" (seed: Int, other_s
   for number in 0..8 {
     given = sales.filter(sale => sale.date.monday() == week(number))
       + others.filter(sale => sale.date.monday() != week(number))
-    _ = weekly.publish(catalog, ledger_of(given), sunday(number), allow_empty: true)
+    _ = weekly.publish(
+      catalog,
+      ledger_of(given),
+      sunday(number),
+      allow_empty: true,
+      allow_thin: true,
+    )
   }
 
-  _ = at_once.publish(catalog, ledger_of(sales), sunday(7), allow_empty: true)
+  _ = at_once.publish(catalog, ledger_of(sales), sunday(7), allow_empty: true, allow_thin: true)
   expect weekly == at_once
 }
 
@@ -348,7 +360,7 @@ test "a run is refused just when a week's unsold products hold over half its sha
       []
     }
 
-    _ = publication.publish(catalog, ledger, sunday(number), allow_empty: true)
+    _ = publication.publish(catalog, ledger, sunday(number), allow_empty: true, allow_thin: true)
     shares = publication.last_weights("laptops")
     unsold =
       shares.filter(each => not sales.any(sale => sale.product == each.product and sale.won > 0))

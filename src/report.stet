@@ -3,7 +3,7 @@ import csv
 import printf
 import unicode
 import ./catalog { Catalog, Quote }
-import ./publication { Input, Notice, Publication }
+import ./publication { Input, Notice, Publication, RefusedWeeks }
 import ./series { Entry, Mover }
 import ./weights { Weight, parts_per_won }
 
@@ -214,7 +214,32 @@ pub fn describe_notice(notice: Notice) -> Text {
   }
 }
 
-pub table describe_missing(input: Input) -> Str {
+pub fn describe_refused(refused: RefusedWeeks) -> List<Text> {
+  unsold = "products with no sales hold over half of the shares"
+  refused.empty.map(
+    each => "{each.category}: {describe_missing(each.missing)} in the week of {each.week}"
+  ) + refused.thin.map(each => "{each.category}: {unsold} in the week of {each.week}")
+}
+
+pub fn advice_on(refused: RefusedWeeks) -> Text {
+  var advice = List<Text>()
+  missing = Input.all.filter(input => refused.empty.any(each => each.missing == input))
+  if not missing.is_empty() {
+    advice.push(
+      "add the missing {missing.map(input => input.name).join(" and ")}, or use --allow-empty"
+    )
+  }
+
+  if not refused.thin.is_empty() {
+    advice.push(
+      "sales this thin make the index climb, so start an unweighted series, or use --allow-thin"
+    )
+  }
+
+  advice.join("; ")
+}
+
+table describe_missing(input: Input) -> Str {
   :listings => "no listing is in stock"
   :sales    => "there's no sales row"
 }

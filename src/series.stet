@@ -9,7 +9,7 @@ import ./panel {
   Offsets, Panel, WeekPrices, Weighting, links_count_products, never_jumps, week_total, weeks_seen,
   weight_in, weight_of,
 }
-import ./weights { Weight }
+import ./weights { Sales, Weight }
 
 const movers_kept = 5
 
@@ -120,7 +120,7 @@ pub fn Series.use_plain_names(edit self, rules: Rules) {
   // If only the spellings kept the series from starting, it starts where it would have.
   if not may_gain_base { return }
   saved_weeks = @window.split_off(0)
-  for saved in take saved_weeks { @take_in(saved, rules) }
+  for saved in take saved_weeks { _ = @take_in(saved, rules) }
 }
 
 fn by_plain_name<T: Plain>(saved: Map<Text, T>, merge: fn(T, T) -> T) -> Map<Text, T> {
@@ -148,7 +148,8 @@ fn rank(price: Price) -> (Int, Int, List<Int>) {
 }
 
 // Adds the week after the last one, and publishes it unless the series still has no base.
-pub fn Series.add_week(edit self, take prices: WeekPrices, rules: Rules) {
+// Returns the weeks that got an index though most of their shares went to products with no sales.
+pub fn Series.add_week(edit self, take prices: WeekPrices, rules: Rules) -> List<Date> {
   claim extends(@entries, old @entries)
   claim are_blank_if_thin(@entries, old @entries.size, rules)
 
@@ -163,31 +164,35 @@ pub fn Series.add_week(edit self, take prices: WeekPrices, rules: Rules) {
 }
 
 // Unlike `add_week`, this is also given weeks that were closed before.
-fn Series.take_in(edit self, take prices: WeekPrices, rules: Rules) {
+fn Series.take_in(edit self, take prices: WeekPrices, rules: Rules) -> List<Date> {
   claim extends(@entries, old @entries)
   claim are_blank_if_thin(@entries, old @entries.size, rules)
 
   @window.push(prices)
   if @window.size > rules.window { _ = @window.remove(0) }
-  if @entries.is_empty() { @start_if_linked(rules) } else { @publish_newest(rules) }
+  if @entries.is_empty() { return @start_if_linked(rules) }
+  if @publish_newest(rules) is some(thin) { [thin] } else { [] }
 }
 
 // The base isn't chosen until a later week links to it. Otherwise, products that are never seen
 // again could start a series that nothing can be spliced onto.
-fn Series.start_if_linked(edit self, rules: Rules) {
+fn Series.start_if_linked(edit self, rules: Rules) -> List<Date> {
   base = List
       .filled_by(@window.size - 1, slot => slot)
       .find_where(slot => can_start(@window[slot..], rules))
-    else return
+    else return []
 
   later_weeks = @window.split_off(base + 1)
   @window.remove_range(0, base)
   WeekPrices { week, prices, .. } = @window[0]
   @entries.push(Entry { week, products: prices.size, links: 0, jumped: [], outcome: :base })
+  var thin_weeks = List<Date>()
   for later in take later_weeks {
     @window.push(later)
-    @publish_newest(rules)
+    if @publish_newest(rules) is some(thin) { thin_weeks.push(thin) }
   }
+
+  thin_weeks
 }
 
 // Says whether enough products link the last of the weeks to the first. The count in common is
@@ -242,7 +247,8 @@ spec fn counts_links(entry: Entry, window: [WeekPrices], entries: [Entry], rules
     )
 }
 
-fn Series.publish_newest(edit self, rules: Rules) {
+// Returns the week if its sales are thin.
+fn Series.publish_newest(edit self, rules: Rules) -> Date? {
   require not @window.is_empty()
   claim extends(@entries, old @entries) and @entries.size == old @entries.size + 1
 
@@ -277,16 +283,27 @@ fn Series.publish_newest(edit self, rules: Rules) {
     )
   }
 
+  var has_thin_sales = false
   outcome: Outcome = if links < rules.min_links {
     :blank
   } else {
     anchor = @anchor_for(panel, rules.min_links)
     cap = panel.cap(is_published, anchor.slot, rules.min_links)
+    has_thin_sales =
+      rules.weighted and are_thin(@window[@window.size - 1].sales, weighed(panel, cap))
     :linked(@splice(panel, anchor, cap, links, rules.min_links))
   }
 
   WeekPrices { week, prices, .. } = @window[@window.size - 1]
   @entries.push(Entry { week, products: prices.size, links, jumped: panel.jumped, outcome })
+  if has_thin_sales { week } else { none }
+}
+
+// Where few products sell, a sale tends to come in a promotion, and the weights then make the index
+// climb.
+fn are_thin(sales: Map<Text, Sales>, products: [Weighed]) -> Bool {
+  unsold = products.filter(each => (sales.get(each.product) else 0) == 0)
+  2 * unsold.sum(each => i128(each.capped)) > products.sum(each => i128(each.capped))
 }
 
 // Returns the last published week's products in the fit, or none of them if it's blank. The window
@@ -305,7 +322,10 @@ pub fn Series.last_weights(self, rules: Rules) -> List<Weighed> {
   panel = Panel.new(@window, @weighting_used(rules))
   is_published = @weeks_with_index()
   if panel.links(is_published) < rules.min_links { return [] }
-  cap = panel.cap(is_published, @anchor_for(panel, rules.min_links).slot, rules.min_links)
+  weighed(panel, panel.cap(is_published, @anchor_for(panel, rules.min_links).slot, rules.min_links))
+}
+
+fn weighed(panel: Panel, cap: Weight) -> List<Weighed> {
   panel.tracks.filter(track => track.has_price_in(panel.slots - 1)).map(track => Weighed {
     product: track.product,
     weight: track.weight,

@@ -6,7 +6,7 @@ const small = Rules { window: 4, min_links: 2 }
 
 fn series_of(grid: Grid, rules: Rules = small) -> Series {
   var series = Series.new()
-  for prices in weeks_of(grid) { series.add_week(prices, rules) }
+  for prices in weeks_of(grid) { _ = series.add_week(prices, rules) }
   series
 }
 
@@ -225,7 +225,7 @@ test "however prices jump, a base comes with a week that's spliced onto it" (see
   }
 
   for prices in weeks_of(grid) {
-    series.add_week(prices, small)
+    _ = series.add_week(prices, small)
     expect series.entries.is_empty() or series.entries.any(entry => entry.outcome is :linked(_))
   }
 }
@@ -358,7 +358,7 @@ const by_sales = Rules { ..small, weighted: true }
 
 fn weighted_series(grid: Grid, sales: Grid, rules: Rules = by_sales) -> Series {
   var series = Series.new()
-  for prices in weeks_with_sales(grid, sales) { series.add_week(prices, rules) }
+  for prices in weeks_with_sales(grid, sales) { _ = series.add_week(prices, rules) }
   series
 }
 
@@ -407,8 +407,8 @@ test "a week's own sales don't change what's published for it" (seed: Int) {
   var series = Series.new()
   for number, with_other_sales in weeks_with_sales(grid, random_sales(edit rng, grid)) {
     var other = copy series
-    other.add_week(with_other_sales, by_sales)
-    series.add_week(weeks[number], by_sales)
+    _ = other.add_week(with_other_sales, by_sales)
+    _ = series.add_week(weeks[number], by_sales)
     expect other.entries == series.entries
   }
 }
@@ -454,7 +454,7 @@ test "the weights that are shown are the fit's, and none has more than its share
   rules = Rules { ..by_sales, min_links: each(2, 3) }
   weeks = weeks_with_sales(grid, random_sales(edit rng, grid))
   for now in weeks {
-    series.add_week(now, rules)
+    _ = series.add_week(now, rules)
     shown = series.last_weights(rules)
     some(:linked(estimate)) = series.entries.last()?.outcome else {
       expect shown.is_empty()
@@ -490,7 +490,7 @@ test "a model that waits four weeks has its whole weight from its sixth, and non
   rules = Rules { ..by_sales, window: 26 }
   var series = Series.new()
   for age, prices in weeks_with_sales(grid, sales) {
-    series.add_week(prices, rules)
+    _ = series.add_week(prices, rules)
     own = series.last_weights(rules).filter(each => each.product == "p2")
     expect own.sum(each => i128(each.weight)) == if age < 6 { 0 } else { 5 * parts_per_won }
   }
@@ -522,7 +522,7 @@ test "when every price is back to that of a week in the window, so is the index"
   for now, prices in by_week {
     // Each week is published by a run of its own.
     series = json.decode<Series>(json.encode(series))
-    series.add_week(WeekPrices { week: week(now), prices }, rules)
+    _ = series.add_week(WeekPrices { week: week(now), prices }, rules)
     index = series.log_index_of(week(now)) else continue
     for then in max(now + 1 - rules.window, 0)..now {
       was = series.log_index_of(week(then)) else continue

@@ -159,7 +159,7 @@ def check(seed):
                     sold.write(f"{date_in(week, 3 * day)},c,{product},{amount}\n")
 
     run(f"init {seed}.json --weighted --window {size} --min-links {n}")
-    printed = run(f"publish {seed}.json listings.csv --sales sales.csv --through 2021-12-31 --csv --allow-empty")
+    printed = run(f"publish {seed}.json listings.csv --sales sales.csv --through 2021-12-31 --csv --allow-empty --allow-thin")
     weeks, shares = model(prices, sales, size, n)
     assert [row["week"] for row in printed[1:]] == list(weeks), seed
     for row in printed[1:]:
