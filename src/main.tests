@@ -984,6 +984,35 @@ test "a slip stays out of the index when one of the other sellers leaves" with s
   })
 }
 
+// Five monitors are listed daily from 12 January to 8 February, and are 20% cheaper on Sundays.
+fn write_monthly_files() {
+  rows = List.filled_by(5 * 28, at => {
+    date =
+      Date { year: 2026, month: 1, day: 12 }.plus_days(at / 5) else panic("the date is in range")
+    "{date},monitors,p{at % 5},s,{if date.weekday() == 7 { 80_000 } else { 100_000 }},0,yes"
+  })
+
+  write_listings("january.csv", rows[..5 * 20].map(line => line[..]))
+  write_listings("february.csv", rows[5 * 20..].map(line => line[..]))
+}
+
+test "a week that two monthly files share isn't published from the second alone" with scenarios {
+  february = "publish s.json february.csv --through 2026-02-08 --csv"
+  (addition, index) = each(("january.csv", "100.00 100.00"), ("--allow-empty", "80.00 100.00"))
+  with_tool(() => {
+    write_monthly_files()
+    expect run_command("init s.json").exit_code == 0
+    expect run_command("publish s.json january.csv --through 2026-01-31").exit_code == 0
+    before = read_file("s.json")
+    run = run_command(february)
+    expect (run.exit_code, run.stdout, read_file("s.json")) == (1, "", before)
+    expect run.stderr.contains("monitors") and run.stderr.contains("2026-01-26")
+
+    printed = csv.rows(run_command("{february} {addition}").stdout, ',')
+    expect printed[1..].map(cells => cells[2]).join(" ") == index
+  })
+}
+
 // The tests below are of weighted series.
 
 const weighted_listings: Str = embed "fixtures/weighted-listings.csv"
