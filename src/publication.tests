@@ -371,3 +371,39 @@ test "a run is refused just when a week's unsold products hold over half its sha
     expect is_refused or strict == publication
   }
 }
+
+test "no week is closed without a day that an earlier run had, and no other is refused" (
+  seed: Int,
+) {
+  var rng = random.new(seed), publication = Publication.new(small)
+  var seen = Set<Int>(), first_open: Int? = none
+  for _ in 0..12 {
+    // Each run has some days from around its last, which may be earlier than the run before's.
+    through = 7 * (first_open else 0) + rng.below(16)
+    first = max(through - rng.below(18), 0)
+    days = List.filled_by(through + 3 - first, at => first + at).filter(_ => rng.chance(0.9))
+    stocked = days.filter(_ => rng.chance(0.8))
+    catalog = catalog_of(laptops_on(stocked.map(day)) + laptops_on(days.map(day), :out_of_stock))
+
+    // A run closes the weeks up to the last finished one that it has a listing for.
+    last = days.filter(number => number / 7 * 7 + 6 <= through).max().map(number => number / 7)
+    from = first_open else ((seen.keys() + days).min() else 0) / 7
+    closing = List.filled_by(max((last else -1) + 1 - from, 0), at => from + at)
+    lacking = closing.first_where(number => {
+      not stocked.any(each => each / 7 == number)
+        or seen.any(each => each / 7 == number and not days.has(each))
+    })
+
+    var strict = copy publication, named = List<Date>()
+    _ = strict.publish(catalog, Ledger.new(), day(through), allow_empty: false) catch refused {
+      named = refused.empty.map(each => each.week)
+      []
+    }
+
+    expect named == if lacking is some(number) { [week(number)] } else { [] }
+    if lacking is not none and rng.chance(0.7) { continue }
+    _ = publication.publish(catalog, Ledger.new(), day(through), allow_empty: true)
+    seen.extend(days.filter(number => number <= through))
+    if closing.last() is some(closed) { first_open = closed + 1 }
+  }
+}
