@@ -19,8 +19,9 @@
 13. A product that isn't new is weighed by the older half of all its weeks with a price, even those before its first sale.
 14. In an unweighted series whose products all have a price every week, when every price is back to that of an earlier week in the window, so is the index, unless either week is blank or was published by a build from before this rule.
 15. No run closes a week with an index while products whose sales that week are 0 hold over half of its shares, unless `--allow-thin` is given or the week has no sales row.
+16. No week is closed without a listing for each day on which an earlier run had one, up to that run's `--through`, unless `--allow-empty` is given.
 
-Rules 1 to 8 hold for weighted and unweighted series alike.
+Rules 1 to 8 and 16 hold for weighted and unweighted series alike.
 
 ## Other rules
 - A week runs from Monday to Sunday. `--through` can't be later than today in Korea.
@@ -32,6 +33,7 @@ Rules 1 to 8 hold for weighted and unweighted series alike.
 - A category stays blank once no week with an index is left in its window, and `publish` says that it needs a new series.
 - A category is published only up to its last week with any listing, so a late file blanks nothing.
 - Rule 7 also covers the weeks before a category's base, from its first listing on. An in-stock listing meets it even if its price is screened out, and a sales row even if its product has no price. A refusal names a category's first week that lacks either.
+- For rule 16, any listing counts, even one that's out of stock. The rule also covers a category's first week, so a run can't start after it. Days that an earlier build saw aren't known.
 - The base week has no shares, so it's never thin. A refusal names a thin week only if it comes before the category's first empty one.
 - A week is spliced onto the latest one with an index that `--min-links` products join it to, directly or through other weeks. If there's none, one product fewer is tried, and so on down to one.
 - Each week is spliced onto just one earlier week, though the index can then drift.

@@ -39,7 +39,7 @@ pub data ProductWeek { product: Text, price: Price?, screened_out: List<Quote> }
 
 // A week is named by its Monday, here and everywhere else.
 pub type Catalog {
-  listed_weeks: Map<Text, Set<Date>> = Map(),                 // by category
+  listed_days: Map<Text, Set<Date>> = Map(),                  // by category
   quotes: Map<(Text, Date), Map<Text, List<Quote>>> = Map(),  // by category and week, then product
 }
 
@@ -69,7 +69,7 @@ pub fn Catalog.add(edit self, listing: Listing) {
   }
 
   week = listing.date.monday()
-  @listed_weeks.get_or_insert(listing.category, Set()).add(week)
+  @listed_days.get_or_insert(listing.category, Set()).add(listing.date)
   cost: Cost? = match listing.offer {
     :out_of_stock => return
     :impossible => none
@@ -81,12 +81,19 @@ pub fn Catalog.add(edit self, listing: Listing) {
   by_product.get_or_insert(listing.product, []).push(quote)
 }
 
-pub fn Catalog.categories(self) -> List<Text> { @listed_weeks.keys().sorted() }
+pub fn Catalog.categories(self) -> List<Text> { @listed_days.keys().sorted() }
+
+// Returns the days on which the category has any listing, in order.
+pub fn Catalog.days(self, category: Str) -> List<Date> {
+  listed = @listed_days.get(category) else return []
+  listed.keys().sorted()
+}
 
 // Returns the weeks in which the category has any listing, in order.
 pub fn Catalog.weeks(self, category: Str) -> List<Date> {
-  listed = @listed_weeks.get(category) else return []
-  listed.keys().sorted()
+  var weeks = @days(category).map(day => day.monday())
+  weeks.dedup()
+  weeks
 }
 
 // Returns the products that were in stock that week, in order of name.

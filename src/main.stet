@@ -39,7 +39,7 @@ data Publish {
   through: Date,          // the last day for which the listings are complete
   sales: List<cli.File>,  // the new weeks' sales, for a weighted series
   dry_run: Bool,          // print the new weeks without saving them
-  allow_empty: Bool,      // close a week even if a category has no listing in stock, or no sales
+  allow_empty: Bool,      // close a week even if a category lacks listings, days or sales
   allow_thin: Bool,       // publish a week even if unsold products hold over half of its shares
   csv: Bool,              // print CSV, which has more detail
 }
@@ -117,6 +117,11 @@ fn publish(file: cli.File, listing_files: [cli.File], options: Publish) {
     options.allow_empty
       or not rules.weighted
       or (last Ledger.sales(week: prices.week) returned sold and not sold.is_empty())
+  }
+
+  // And for each day that an earlier run had listings on.
+  claim before series.Series.add_week(_, prices, _) {
+    options.allow_empty or last series.Series.misses_day(week: prices.week) returned false
   }
 
   // A run that's refused writes out nothing, and prints no weeks.

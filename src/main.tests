@@ -121,7 +121,7 @@ test "--through may be today in Korea, and no later" with scenarios {
 test "publish says why weeks are waiting, and when a series has broken" with scenarios {
   with_series(() => {
     expect run_command("publish index.json first.csv --through 2021-01-16").stderr.lines() == [
-      "price-index: laptops: left 1 unfinished week for a later run",
+      "price-index: laptops: left 1 unfinished week for a later run: give its listings again",
       "price-index: laptops: not started, since no two weeks share enough products yet",
       "price-index: no new weeks",
     ]
@@ -625,14 +625,19 @@ test "a run is refused just when it would close a week with nothing in stock" (s
   var rng = random.new(seed)
   with_tool(() => {
     expect run_command("init index.json --window 3 --min-links 2").exit_code == 0
-    var first_open = Map<Text, Int>()
+    var first_open = Map<Text, Int>(), first_unfinished = Map<Text, Int>()
     for ended in 1..=6 {
       // Every run gets new listings, also for weeks that are closed or haven't ended.
       var rows = List<Text>(), complaints = ""
       for category in ["laptops", "phones"] {
         stocks = List.filled_by(7, _ => Stock.all[min(rng.below(7), 3)])
         for number, stock in stocks { rows.append(rows_with(stock, category, number)) }
-        first = first_open.get(category) else stocks.find_where(stock => stock is not :unlisted)
+        if stocks[ended] is not :unlisted { _ = first_unfinished.get_or_insert(category, ended) }
+        starts: List<Int?> = [
+          first_unfinished.get(category),
+          stocks.find_where(stock => stock is not :unlisted),
+        ]
+        first = first_open.get(category) else starts.filter_map(start => start).min()
         last = stocks[..ended].find_last_where(stock => stock is not :unlisted)
         (some(from), some(to)) = (first, last) else continue
         if to < from { continue }
@@ -1006,7 +1011,10 @@ test "a week that two monthly files share isn't published from the second alone"
     before = read_file("s.json")
     run = run_command(february)
     expect (run.exit_code, run.stdout, read_file("s.json")) == (1, "", before)
-    expect run.stderr.contains("monitors") and run.stderr.contains("2026-01-26")
+    expect run.stderr.lines() == [
+      "price-index: monitors: a day that an earlier run had listings for has none in the week of 2026-01-26",
+      "price-index: nothing was published: add the missing days, or use --allow-empty",
+    ]
 
     printed = csv.rows(run_command("{february} {addition}").stdout, ',')
     expect printed[1..].map(cells => cells[2]).join(" ") == index
@@ -1052,9 +1060,9 @@ test "a weighted series is published from each run's own sales" with scenarios {
     expect first.exit_code == 0
     expect first.stderr.lines() == [
       "price-index: laptops: ignored the sales of 1 product with no price that week",
-      "price-index: laptops: left 2 unfinished weeks for a later run",
+      "price-index: laptops: left 2 unfinished weeks for a later run: give their listings again",
       "price-index: laptops: set aside 1 price that jumped",
-      "price-index: tablets: left 2 unfinished weeks for a later run",
+      "price-index: tablets: left 2 unfinished weeks for a later run: give their listings again",
     ]
     expect csv_lines(first.stdout) == [
       "laptops,2026-01-05,100.00,,,,,5,0,,",

@@ -16,7 +16,7 @@ pub Publication is Json { is_saved = true }
 // What the operator should know about a category after a run.
 pub type Notice =
   | already_added(weeks: Size)  // their listings were ignored
-  | unfinished(weeks: Size)     // their listings were left for a later run
+  | unfinished(weeks: Size)     // their listings have to be given again
   | screened_out(listings: Size)
   | jumped(prices: Size)
   | no_price(products: Size)  // their sales were ignored
@@ -24,10 +24,10 @@ pub type Notice =
   | no_base
   | broken
 
-// A category's first new week with no listing in stock, or in a weighted series with no sales row,
-// as when a file has been forgotten.
+// A category's first new week with no listing in stock, without a day that an earlier run had, or
+// in a weighted series with no sales row, as when a file has been forgotten.
 pub data EmptyWeek { category: Text, week: Date, missing: Input }
-pub type Input = listings | sales
+pub type Input = listings | days | sales
 
 // A category's first new week in which products with no sales hold over half of the shares.
 pub data ThinWeek { category: Text, week: Date }
@@ -158,12 +158,16 @@ fn catch_up(
   claim if fails EmptyWeek(empty) {
     not allow_empty and match empty.missing {
       :listings => catalog.products(plain_form(category), empty.week).is_empty()
+      :days => any day in (old series).awaited_days {
+        day.monday() == empty.week and not catalog.days(plain_form(category)).has(day)
+      }
       :sales => rules.weighted and ledger.sales(plain_form(category), empty.week).is_empty()
     }
   }
 
   listed_as = plain_form(category)
   listed = catalog.weeks(listed_as)
+  listed_days = catalog.days(listed_as)
   last_added = series.last_week()
   fresh = listed.filter(week => if last_added is some(last) { week > last } else { true })
   due = fresh.filter(week => is_finished(week, through))
@@ -171,12 +175,18 @@ fn catch_up(
   published_before = series.entries.size
   if not due.is_empty() { series.use_plain_names(rules) }
   var screened = 0
-  var next = if last_added is some(last) { week_after(last) } else { due.first() }
+  var next = if last_added is some(last) {
+    week_after(last)
+  } else {
+    (due + series.awaited_days.map(day => day.monday())).min()
+  }
+
   while next is some(week) and due.last() is some(final) and week <= final {
     products = catalog.products(listed_as, week)
     sales = ledger.sales(listed_as, week)
     if not allow_empty {
       if products.is_empty() { fail EmptyWeek { category, week, missing: :listings } }
+      if series.misses_day(week, listed_days) { fail EmptyWeek { category, week, missing: :days } }
       if rules.weighted and sales.is_empty() { fail EmptyWeek { category, week, missing: :sales } }
     }
 
@@ -191,6 +201,8 @@ fn catch_up(
 
     next = week_after(week)
   }
+
+  series.await_days(listed_days.filter(day => day <= through))
 
   var notices = List<Notice>()
   if fresh.size < listed.size { notices.push(:already_added(listed.size - fresh.size)) }

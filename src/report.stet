@@ -202,8 +202,10 @@ pub fn describe_notice(notice: Notice) -> Text {
   match notice {
     :already_added(weeks) =>
       "ignored the listings for {weeks.with_noun("closed week", "closed weeks")}"
-    :unfinished(weeks) =>
-      "left {weeks.with_noun("unfinished week", "unfinished weeks")} for a later run"
+    :unfinished(weeks) => {
+      left = weeks.with_noun("unfinished week", "unfinished weeks")
+      "left {left} for a later run: give {if weeks == 1 { "its" } else { "their" }} listings again"
+    }
     :screened_out(listings) => "screened out {listings.with_noun("listing", "listings")}"
     :jumped(prices) => "set aside {prices.with_noun("price", "prices")} that jumped"
     :no_price(products) =>
@@ -241,5 +243,6 @@ pub fn advice_on(refused: RefusedWeeks) -> Text {
 
 table describe_missing(input: Input) -> Str {
   :listings => "no listing is in stock"
+  :days     => "a day that an earlier run had listings for has none"
   :sales    => "there's no sales row"
 }

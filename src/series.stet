@@ -59,6 +59,8 @@ pub type Series {
   shifts: List<Shift> = [],            // for the weeks that a splice could still pass over
   last_weighting: Weighting? = none,   // how a weighted series' latest week was weighed
   offsets: Offsets = Map(),            // the levels that the window's prices were published at
+  // those that were listed in weeks that aren't closed, in order
+  pub readonly awaited_days: List<Date> = [],
 }
 
 pub Series is Json
@@ -78,6 +80,20 @@ pub fn Entry.log_index(self) -> F64? {
 }
 
 pub fn Series.last_week(self) -> Date? { @window.last()?.week }
+
+// Remembers the days that aren't in a closed week, since their listings have to be given again.
+pub fn Series.await_days(edit self, listed: [Date]) {
+  last_added = @last_week()
+  @awaited_days = Set.of(@awaited_days + listed)
+    .keys()
+    .filter(day => if last_added is some(last) { day.monday() > last } else { true })
+    .sorted()
+}
+
+// Returns true if an earlier run had a listing on a day of the week that isn't `listed` now.
+pub fn Series.misses_day(self, week: Date, listed: [Date]) -> Bool {
+  @awaited_days.any(day => day.monday() == week and not listed.has(day))
+}
 
 // The window says which week comes next. If a damaged file's window didn't match its entries, a
 // week could be published twice.
