@@ -47,6 +47,10 @@ pub fn steps_of(history: [Sighting], screen: Screen) -> List<Step> {
       }
   }
 
+  claim every at, step in result {
+    step.run == if step.source is some(from) { result[from].run } else { at }
+  }
+
   // A delivered price that comes back is measured from itself, whatever came between.
   claim every at, step in result {
     every before in 0..at {
@@ -61,6 +65,7 @@ pub fn steps_of(history: [Sighting], screen: Screen) -> List<Step> {
   }
 
   var steps = List<Step>()
+  steps.reserve(history.size)
   for at, seen in history {
     source = source_for(steps, seen.price, screen)
     run = if source is some(from) { steps[from].run } else { at }

@@ -216,18 +216,17 @@ pub fn Panel.new(
       screen,
       slot => saved_by_slot[slot].map(week => week.get(product) else 0.0),
     )
-    for point in points {
-      if point.offset != 0.0 {
-        offsets.get_or_insert(window[point.slot].week, Map())[product] = point.offset
-      }
-    }
-
+    record_offsets(edit offsets, product, points, window)
+    proof seen_once_is_lined_up(window, product, history, tracks)
     if points.size < 2 { continue }
     last = points[points.size - 1]
     if last.slot == window.size - 1 and last.run == points.size - 1 { jumped.push(product) }
 
     weight = weight_of(product, window, weighting)
-    if weight > 0 { tracks.push(Track { product, weight, points }) }
+    if weight == 0 { continue }
+    track = Track { product, weight, points }
+    proof track_is_right(window, history, track)
+    tracks.push(track)
   }
 
   jumped.sort()
@@ -320,8 +319,38 @@ fn histories(window: [WeekPrices]) -> Map<Text, List<Sighting>> {
 
 // `saved` returns the product's offset in a slot, if that's settled already.
 fn points_of(history: [Sighting], screen: Screen, saved: fn(Size) -> F64?) -> List<Point> {
+  claim are_points_of(result, history)
+
+  // A change counts only if it's no jump from the price that it's measured from.
+  claim every at, point in result {
+    saved(point.slot) is not none or point.run == at or any from in 0..at {
+      is_sound_source(history[from].price, history[at].price)
+        and identical(result[from].offset, point.offset)
+    }
+  }
+
+  // A delivered price that comes back isn't set aside, and counts at a level that it had.
+  claim every at, point in result {
+    if saved(point.slot) is none and any was in result[..at] { was.won == point.won } {
+      any was in result[..at] {
+        was.won == point.won and was.run == point.run and identical(was.offset, point.offset)
+      }
+    }
+  }
+
   var points = List<Point>()
-  for at, step in steps_of(history, screen) {
+  points.reserve(history.size)
+  steps = steps_of(history, screen)
+  for at, step in steps {
+    invariant points.size == at and every done, point in points {
+      point.slot == history[done].slot
+        and point.won == history[done].price.won
+        and point.run == steps[done].run
+        and if saved(point.slot) is none and steps[done].source is some(from) {
+          identical(points[from].offset, point.offset)
+        }
+    }
+
     (slot, won) = (history[at].slot, step.price.won)
     offset = saved(slot) else match (step.source, points.last()) {
       (some(from), _) => points[from].offset
@@ -333,6 +362,13 @@ fn points_of(history: [Sighting], screen: Screen, saved: fn(Size) -> F64?) -> Li
   }
 
   points
+}
+
+fn record_offsets(edit offsets: Offsets, product: Text, points: [Point], window: [WeekPrices]) {
+  for point in points {
+    if point.offset == 0.0 { continue }
+    offsets.get_or_insert(window[point.slot].week, Map())[product] = point.offset
+  }
 }
 
 // The product has a price in a marked week before the newest.
@@ -378,7 +414,9 @@ pub fn Panel.cap(self, is_marked: [Bool], anchor: Size, min_links: Int) -> Weigh
   links = @tracks.filter(track => track.is_link(is_marked))
   in_both = links.filter(track => track.has_price_in(anchor)).map(track => track.weight)
   if in_both.size >= min_links { return cap_for(in_both, min_links) }
-  links.map(track => track.weight).min() else panic("there are links")
+  lightest = links.map(track => track.weight).min() else panic("there are links")
+  proof links_fill_total(@tracks, is_marked, lightest)
+  lightest
 }
 
 // Says which weeks can be reached from the newest, if each has to share `fewest` products with the

@@ -342,6 +342,13 @@ pub fn Series.last_weights(self, rules: Rules) -> List<Weighed> {
 }
 
 fn weighed(panel: Panel, cap: Weight) -> List<Weighed> {
+  claim result.sum(each => each.capped) == week_total(panel.tracks, panel.slots - 1, cap)
+  claim every each in result {
+    each.capped == min(each.weight, cap) and any track in panel.tracks {
+      track.product == each.product and track.weight == each.weight
+    }
+  }
+
   panel.tracks.filter(track => track.has_price_in(panel.slots - 1)).map(track => Weighed {
     product: track.product,
     weight: track.weight,

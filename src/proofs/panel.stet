@@ -18,6 +18,47 @@ spec fn are_seen_in(history: [Sighting], product: Text, window: [WeekPrices]) ->
   }
 }
 
+spec fn are_points_of(points: [Point], history: [Sighting]) -> Bool {
+  points.size == history.size
+    and (not is_steady(history) or every point in points { point.run == 0 })
+    and every at, point in points {
+      point.slot == history[at].slot
+        and point.won == history[at].price.won
+        and (point.run == at or any from in 0..at {
+          points[from].run == point.run and is_sound_source(history[from].price, history[at].price)
+        })
+    }
+}
+
+spec fn is_history_of(history: [Sighting], product: Text, window: [WeekPrices]) -> Bool {
+  is_rising(history)
+    and are_seen_in(history, product, window)
+    and every slot, week in window { not week.prices.has(product) or has_slot(history, slot) }
+}
+
+proof fn track_is_right(window: [WeekPrices], history: [Sighting], track: Track) {
+  require is_history_of(history, track.product, window), history.size >= 2
+  require are_points_of(track.points, history)
+  claim is_drawn_from(track, window) and has_no_jump(track, window)
+  claim is_lined_up(track.product, window, [track])
+}
+
+proof fn seen_once_is_lined_up(
+  window: [WeekPrices],
+  product: Text,
+  history: [Sighting],
+  tracks: [Track],
+) {
+  require is_history_of(history, product, window)
+  claim history.size >= 2 or is_lined_up(product, window, tracks)
+}
+
+proof fn links_fill_total(tracks: [Track], is_marked: [Bool], cap: Weight) {
+  require every track in tracks { not is_linking(track, is_marked) or track.weight >= cap }
+  claim tracks.count(track => is_linking(track, is_marked)) * cap
+    <= week_total(tracks, is_marked.size - 1, cap)
+}
+
 proof fn seen_twice(track: Track, window: [WeekPrices]) {
   require is_drawn_from(track, window)
   claim weeks_seen(track.product, window) >= 2
