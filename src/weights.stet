@@ -89,9 +89,7 @@ proof fn split_total(links: [Weight], rising: [Weight], kept: Int, cap: Int) {
   spec (light, heavy) = (rising[..kept], rising[kept..])
   prove rising == light + heavy
   sum_join(light, heavy, weight => if weight < cap { weight } else { cap })
-  prove total_cut_to(cap, heavy) <= heavy.size * cap by {
-    sum_bounds(heavy, weight => if weight < cap { weight } else { cap }, 0, cap)
-  }
+  prove total_cut_to(cap, heavy) <= heavy.size * cap
 
   prove if every weight in light { weight <= cap } { total_cut_to(cap, light) == light.sum() }
 }
