@@ -1021,6 +1021,22 @@ test "a week that two monthly files share isn't published from the second alone"
   })
 }
 
+// The program wrote this from the steady products and a lamp at 100,000, 50,000, 10,000 and 5,000,
+// through the Monday of the fifth week.
+const layout_with_offsets: Str = embed "fixtures/series-6.json"
+
+test "a series that was saved with its levels and an unfinished week carries on" with scenarios {
+  command = "publish index.json next.csv --through 2021-02-07 --csv"
+  mondays = steady_rows(5)[20..] + [row(4, "lamp", "a", 10_000, 0)]
+  with_tool(() => {
+    write_file("index.json", layout_with_offsets)
+    write_listings("next.csv", [mondays.join("\n").replace("2021-02-01", "2021-02-02")])
+    expect run_command(command).exit_code == 1
+    write_listings("next.csv", [mondays.join("\n")])
+    expect csv.rows(run_command(command).stdout, ',')[1][2] == "89.09"
+  })
+}
+
 // The tests below are of weighted series.
 
 const weighted_listings: Str = embed "fixtures/weighted-listings.csv"

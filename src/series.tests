@@ -559,3 +559,10 @@ test "a new product's cut moves the index by at most its part, whoever missed it
   entry = weighted_series(grid, sales, Rules { window: 5, min_links, weighted: true }).entries[4]
   expect entry.log_index() is some(log) and (0.5).ln() / F64(min_links) - 1e-9 <= log < 0.0
 }
+
+test "no weights are shown for a week that an earlier build left blank" {
+  var series = weighted_series([[100, 50, 30, 100], [9, 9, 9, 9]], List.filled(2, [5, 5, 5, 5]))
+  expect series.last_weights(by_sales).size == 2
+  series.entries[3].outcome = :blank
+  expect series.last_weights(by_sales).is_empty()
+}
