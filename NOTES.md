@@ -48,8 +48,8 @@ Rules 1 to 8 and 16 hold for weighted and unweighted series alike.
 - Listings with the same product, seller, date and delivered price count once.
 - Within a week, prices before shipping may be more than three times apart if shipping makes up at least half of the gap, since some sellers put it in the price.
 - A price that's comparable with both sides of a jump is measured from a side that lasted two weeks or more. If both did or neither did, it's measured from the nearer.
-- Rule 6 covers a zero in the shipping fee, within the limits that README.md gives. A fee isn't judged by other products' or sellers' fees.
-- A move, either way, between a week with only free shipping and one with any fee over 15,000 won is a jump, unless the delivered price is the same or there are three sellers at each end. Fees of listings that were screened out don't count.
+- Rule 6 covers a zero in the shipping fee, within the limits that README.md gives. A fee isn't a slip just because other products' or sellers' fees differ from it.
+- A move, either way, between a week with only free shipping and one with any fee over 15,000 won is a jump, unless there are three sellers at each end, or the price has come back. Fees of listings that were screened out don't count.
 - A delivered price that the product had in the window is never a jump, however it's split, and even if it was set aside then.
 - A price that's near several earlier ones is measured from the nearest, and on a tie from the latest.
 - A price that's set aside is no link, and a later one that's measured from it links to no week before it. It does join weeks for the splice.
@@ -64,4 +64,4 @@ Rules 1 to 8 and 16 hold for weighted and unweighted series alike.
 - The "no price" notice counts a product once in a run, if it has a sales row, even of 0, in a finished week that wasn't closed before and has no price in it. That includes a week or a category with no listings.
 - A price that's set aside is still a price for a weight: it keeps a product from being new, and its week's sales can be the first sale.
 - The window's first week decides what's new even if it's blank. If it has no prices, every product is new.
-- Each category takes up the weights for new products with the next week that it publishes. Until then, `weights` shows those that the earlier build's fit used.
+- Each category takes up the weights for new products with the next week that it publishes. Until then, `weights` shows those that the earlier build's fit used, with today's cap. It shows none if the week was blank, or would be now.

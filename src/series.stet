@@ -59,7 +59,8 @@ pub type Series {
   shifts: List<Shift> = [],            // for the weeks that a splice could still pass over
   last_weighting: Weighting? = none,   // how a weighted series' latest week was weighed
   offsets: Offsets = Map(),            // the levels that the window's prices were published at
-  // those that were listed in weeks that aren't closed, in order
+
+  // The days on which runs had listings, in the weeks that aren't closed yet.
   pub readonly awaited_days: List<Date> = [],
 }
 
