@@ -1,15 +1,12 @@
 # Notes
 
-## Open questions
-- Should a fee that follows free shipping count as near it? Fees of 0, 15,000 and 1,500 look just like 0, 3,000 and 300, where the last is the slip. For now rule 6 wins: the third price is set aside in both, so in the first case the slip stays in the index.
-
 ## Rules that must always hold
 1. A week that we've published never changes, whatever data comes later, and a run that's refused changes nothing.
 2. A listing that's out of stock never counts toward a price.
 3. A product that's seen in only one week has no effect on the index.
 4. A week with too few products linking it to earlier weeks is blank.
 5. New models don't look like inflation: if no product's own price changes, neither does the index.
-6. One seller's extra or missing zero doesn't pass for a price change.
+6. One seller's extra or missing zero doesn't pass for a price change. Where a price could be either a slip or the correction of one, as the last of the fees 0, 15,000 and 1,500 could, this rule wins and the price is set aside.
 7. No week is closed without an in-stock listing, or in a weighted series without a sales row, unless `--allow-empty` is given.
 8. Respelling a name with the same plain form changes no figure.
 9. In a weighted series, no product's share of a week exceeds 1/N, where N is `--min-links`.
