@@ -1509,3 +1509,41 @@ test "a refusal names a category's first thin week, and an empty one after it" w
     expect run_command("{command} --allow-thin").exit_code == 1
   })
 }
+
+test "a thin week that was closed before the base is published later without being judged"
+    with scenarios {
+  // Nothing sells in the third week. B's price links only the fourth to the first, which makes that
+  // the base.
+  a = [0, 2, 3].map(number => row(number, "A", "s", 90_000, 0))
+  b = List.filled_by(4, at => row(at, "B", "s", [100_000, 250_000, 600_000, 110_000][at], 0))
+  sales = (a + b).map(line => {
+    sale = line.split(',').list()[..3].join(",")
+    "{sale},{if line.starts_with("{week(2)}") { 0 } else { 5_000_000 }}"
+  })
+
+  command = "publish s.json l.csv --sales sales.csv --csv --through"
+  with_tool(() => {
+    write_listings("l.csv", (a + b).map(line => line[..]))
+    write_sales("sales.csv", sales)
+    expect run_command("init s.json --weighted --min-links 2").exit_code == 0
+
+    // A run that both closes the week and publishes it is refused.
+    expect run_command("{command} 2021-01-31").stderr.lines() == [
+      "price-index: laptops: products with no sales hold over half of the shares in the week of 2021-01-18",
+      "price-index: nothing was published: {advice_on_thin}",
+    ]
+
+    first = run_command("{command} 2021-01-24")
+    expect first.exit_code == 0 and first.stderr.contains("not started")
+    expect csv_lines(first.stdout).is_empty()
+
+    second = run_command("{command} 2021-01-31")
+    expect second.exit_code == 0
+    expect csv_lines(second.stdout) == [
+      "laptops,2021-01-04,100.00,,,,,2,0,,",
+      "laptops,2021-01-11,,,,,,1,1,,",
+      "laptops,2021-01-18,244.95,219.44,2021-01-04,144.95,219.44,2,2,B (+144.949),",
+      "laptops,2021-01-25,104.88,5.00,2021-01-18,-57.18,36.32,2,2,B (-57.183),",
+    ]
+  })
+}
