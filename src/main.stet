@@ -5,8 +5,9 @@ import json
 import system
 import time { Date }
 import ./catalog { Catalog }
+import ./closing { RefusedWeeks, Request }
 import ./listings
-import ./publication { Publication, RefusedWeeks, keeps_published }
+import ./publication { Publication, keeps_published }
 import ./report
 import ./sales { Ledger }
 import ./series { AtLeastTwo, Rules }
@@ -165,9 +166,9 @@ fn add_weeks(edit publication: Publication, catalog: Catalog, options: Publish) 
 
   ledger = read_ledger(options.sales)
   earlier = copy publication
-  var notices = publication.publish(
-    catalog, ledger, options.through, options.allow_empty, options.allow_thin,
-  ).map(((category, notice)) => "{category}: {report.describe_notice(notice)}")
+  Publish { through, allow_empty, allow_thin, .. } = options
+  var notices = publication.publish(Request { catalog, ledger, through, allow_empty, allow_thin })
+    .map(((category, notice)) => "{category}: {report.describe_notice(notice)}")
   added = report.weeks_since(earlier, publication)
   if added.is_empty() { notices.push("no new weeks") }
   Printout { weeks: format_weeks(added, options.csv), notices }
@@ -211,8 +212,11 @@ fn main() -> u8 {
       Refusal(refusal) => refusal.message
       io.Error(error) => "{error}"
       RefusedWeeks(refused) => {
-        for fault in report.describe_refused(refused) { io.print_error("price-index: {fault}") }
-        "nothing was published: {report.advice_on(refused)}"
+        for fault in report.describe_refused(refused.weeks) {
+          io.print_error("price-index: {fault}")
+        }
+
+        "nothing was published: {report.advice_on(refused.weeks)}"
       }
     }
 

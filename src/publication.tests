@@ -1,6 +1,10 @@
 import random
+import time { Date }
+import ./catalog { Price }
 import ./helpers { asking, is_near, week }
 import ./listings { Listing, Offer }
+import ./panel { WeekPrices }
+import ./sales { Ledger }
 
 const small = Rules { window: 3, min_links: 2 }
 
@@ -20,9 +24,21 @@ fn laptops_on(dates: [Date], offer: Offer = asking(1000)) -> List<Listing> {
   })
 }
 
+fn Publication.publish_from(
+  edit self,
+  catalog: Catalog,
+  ledger: Ledger,
+  through: Date,
+  allow_empty: Bool,
+  allow_thin: Bool = false,
+) -> List<(Text, Notice)> {
+  @publish(Request { catalog, ledger, through, allow_empty, allow_thin })
+}
+
 // This allows empty weeks. The runs that are refused for one are tested in main.tests.
 fn Publication.run(edit self, listings: [Listing], through: Date) -> List<Notice> {
-  @publish(catalog_of(listings), Ledger.new(), through, allow_empty: true).map(notice => notice.1)
+  @publish_from(catalog_of(listings), Ledger.new(), through, allow_empty: true)
+    .map(notice => notice.1)
 }
 
 fn Publication.blanks(self) -> List<Bool> {
@@ -142,11 +158,11 @@ test "of saved categories that look the same, the longer carries on, or else the
   (kept, left) = if second_weeks > first_weeks { (second, first) } else { (first, second) }
 
   catalog = catalog_of(laptops_on(List.filled_by(5, week)))
-  _ = publication.publish(catalog, Ledger.new(), sunday(0), allow_empty: false)
+  _ = publication.publish_from(catalog, Ledger.new(), sunday(0), allow_empty: false)
   expect publication == before
 
   for number in 3..=4 {
-    notices = publication.publish(catalog, Ledger.new(), sunday(number), allow_empty: false)
+    notices = publication.publish_from(catalog, Ledger.new(), sunday(number), allow_empty: false)
     expect notices.all(((category, _)) => category == kept)
   }
 
@@ -205,15 +221,19 @@ test "a notice counts each product whose sales in a new week have no price" {
       Sale { date: week(2), product: "unfinished" },
     ]
   )
-  expect publication.publish(catalog_of(laptops_on(weeks) + unusable), ledger, sunday(1), false)
-    == [("laptops", :no_price(3)), ("laptops", :screened_out(1))]
-  expect publication.publish(Catalog.new(), ledger, sunday(1), false).is_empty()
+  expect publication.publish_from(
+    catalog_of(laptops_on(weeks) + unusable),
+    ledger,
+    sunday(1),
+    false,
+  ) == [("laptops", :no_price(3)), ("laptops", :screened_out(1))]
+  expect publication.publish_from(Catalog.new(), ledger, sunday(1), false).is_empty()
 }
 
 test "sales alone start no category and close no week" {
   var publication = Publication.new(by_sales)
   weeks = [week(0), week(1)]
-  _ = publication.publish(
+  _ = publication.publish_from(
     catalog_of(laptops_on(weeks)),
     ledger_of(sales_on(weeks)),
     sunday(1),
@@ -222,23 +242,24 @@ test "sales alone start no category and close no week" {
   before = copy publication
   ledger =
     ledger_of(sales_on([week(2)]) + [Sale { date: week(2), category: "cables", product: "a" }])
-  expect publication.publish(Catalog.new(), ledger, sunday(2), allow_empty: each(false, true)) == [
-    ("cables", :no_price(1)),
-    ("laptops", :no_price(2)),
-    ("laptops", :no_listings_after(week(1))),
-  ]
+  expect publication.publish_from(Catalog.new(), ledger, sunday(2), allow_empty: each(false, true))
+    == [
+      ("cables", :no_price(1)),
+      ("laptops", :no_price(2)),
+      ("laptops", :no_listings_after(week(1))),
+    ]
   expect publication == before
 }
 
 test "any sales row lets a week close, and a week without one can still have an index" {
   listings = catalog_of(laptops_on([week(0), week(1)]))
   var refused = Publication.new(by_sales)
-  expect refused.publish(
+  expect refused.publish_from(
     listings,
     ledger_of(sales_on([week(0)])),
     sunday(1),
     false,
-  ) fails RefusedWeeks { empty: [EmptyWeek { missing: :sales, .. }], thin: [] }
+  ) fails RefusedWeeks { weeks: [RefusedWeek { fault: :no_sales_row, .. }] }
 
   (rows, allow_empty): (List<Sale>, Bool) = each(
     ([], true),
@@ -246,7 +267,7 @@ test "any sales row lets a week close, and a week without one can still have an 
     ([Sale { date: week(1), product: "unlisted", won: -5 }], false),
   )
   var publication = Publication.new(by_sales)
-  _ = publication.publish(
+  _ = publication.publish_from(
     listings,
     ledger_of(sales_on([week(0)]) + rows),
     sunday(1),
@@ -284,7 +305,7 @@ test "a run uses only the sales of the weeks that it closes" (seed: Int, other_s
   for number in 0..8 {
     given = sales.filter(sale => sale.date.monday() == week(number))
       + others.filter(sale => sale.date.monday() != week(number))
-    _ = weekly.publish(
+    _ = weekly.publish_from(
       catalog,
       ledger_of(given),
       sunday(number),
@@ -293,7 +314,13 @@ test "a run uses only the sales of the weeks that it closes" (seed: Int, other_s
     )
   }
 
-  _ = at_once.publish(catalog, ledger_of(sales), sunday(7), allow_empty: true, allow_thin: true)
+  _ = at_once.publish_from(
+    catalog,
+    ledger_of(sales),
+    sunday(7),
+    allow_empty: true,
+    allow_thin: true,
+  )
   expect weekly == at_once
 }
 
@@ -355,12 +382,18 @@ test "a run is refused just when a week's unsold products hold over half its sha
 
     (catalog, ledger) = (catalog_of(listings), ledger_of(sales))
     var strict = copy publication, is_refused = false
-    _ = strict.publish(catalog, ledger, sunday(number), allow_empty: true) catch _ {
+    _ = strict.publish_from(catalog, ledger, sunday(number), allow_empty: true) catch _ {
       is_refused = true
       []
     }
 
-    _ = publication.publish(catalog, ledger, sunday(number), allow_empty: true, allow_thin: true)
+    _ = publication.publish_from(
+      catalog,
+      ledger,
+      sunday(number),
+      allow_empty: true,
+      allow_thin: true,
+    )
     shares = publication.last_weights("laptops")
     unsold =
       shares.filter(each => not sales.any(sale => sale.product == each.product and sale.won > 0))
@@ -395,14 +428,14 @@ test "no week is closed without a day that an earlier run had, and no other is r
     })
 
     var strict = copy publication, named = List<Date>()
-    _ = strict.publish(catalog, Ledger.new(), day(through), allow_empty: false) catch refused {
-      named = refused.empty.map(each => each.week)
+    _ = strict.publish_from(catalog, Ledger.new(), day(through), allow_empty: false) catch refused {
+      named = refused.weeks.map(each => each.week)
       []
     }
 
     expect named == if lacking is some(number) { [week(number)] } else { [] }
     if lacking is not none and rng.chance(0.7) { continue }
-    _ = publication.publish(catalog, Ledger.new(), day(through), allow_empty: true)
+    _ = publication.publish_from(catalog, Ledger.new(), day(through), allow_empty: true)
     seen.extend(days.filter(number => number <= through))
     if closing.last() is some(closed) { first_open = closed + 1 }
   }

@@ -3,7 +3,9 @@ import csv
 import printf
 import unicode
 import ./catalog { Catalog, Quote }
-import ./publication { Input, Notice, Publication, RefusedWeeks }
+import ./closing { Fault, RefusedWeek }
+import ./notices { Notice }
+import ./publication { Publication }
 import ./series { Entry, Mover }
 import ./weights { Weight, parts_per_won }
 
@@ -216,23 +218,29 @@ pub fn describe_notice(notice: Notice) -> Text {
   }
 }
 
-pub fn describe_refused(refused: RefusedWeeks) -> List<Text> {
-  unsold = "products with no sales hold over half of the shares"
-  refused.empty.map(
-    each => "{each.category}: {describe_missing(each.missing)} in the week of {each.week}"
-  ) + refused.thin.map(each => "{each.category}: {unsold} in the week of {each.week}")
+// The weeks that lack something come first.
+pub fn describe_refused(refused: [RefusedWeek]) -> List<Text> {
+  refused
+    .sorted_by(each => each.fault is :thin_sales)
+    .map(each => "{each.category}: {describe_fault(each.fault)} in the week of {each.week}")
 }
 
-pub fn advice_on(refused: RefusedWeeks) -> Text {
+table describe_fault(fault: Fault) -> Str {
+  :nothing_in_stock => "no listing is in stock"
+  :missing_day      => "a day that an earlier run had listings for has none"
+  :no_sales_row     => "there's no sales row"
+  :thin_sales       => "products with no sales hold over half of the shares"
+}
+
+pub fn advice_on(refused: [RefusedWeek]) -> Text {
+  faults = Fault.all.filter(fault => refused.any(each => each.fault == fault))
+  missing = faults.filter_map(missing_input)
   var advice = List<Text>()
-  missing = Input.all.filter(input => refused.empty.any(each => each.missing == input))
   if not missing.is_empty() {
-    advice.push(
-      "add the missing {missing.map(input => input.name).join(" and ")}, or use --allow-empty"
-    )
+    advice.push("add the missing {missing.join(" and ")}, or use --allow-empty")
   }
 
-  if not refused.thin.is_empty() {
+  if faults.has(:thin_sales) {
     advice.push(
       "sales this thin make the index climb, so start an unweighted series, or use --allow-thin"
     )
@@ -241,8 +249,9 @@ pub fn advice_on(refused: RefusedWeeks) -> Text {
   advice.join("; ")
 }
 
-table describe_missing(input: Input) -> Str {
-  :listings => "no listing is in stock"
-  :days     => "a day that an earlier run had listings for has none"
-  :sales    => "there's no sales row"
+table missing_input(fault: Fault) -> Str? {
+  :nothing_in_stock => "listings"
+  :missing_day      => "days"
+  :no_sales_row     => "sales"
+  :thin_sales       => none
 }
