@@ -78,7 +78,7 @@ fn catch_up(edit series: Series, rules: Rules, request: Request, category: Str) 
 
   listed = listed_weeks(request, category, series.last_week())
   published_before = series.entries.size
-  if not listed.due.is_empty() { series.use_plain_names(rules) }
+  if not listed.due.is_empty() { series.upgrade(rules) }
   screened_out = close_weeks(edit series, rules, request, category, listed.due)
   series.await_days(
     request.catalog.days(plain_form(category)).filter(day => day <= request.through)
