@@ -76,7 +76,7 @@ pub fn close_weeks(
     sales = request.ledger.sales(listed_as, week)
     lack = first_lack(
       has_stock: not products.is_empty(),
-      has_days: not series.misses_day(week, days),
+      has_days: not misses_day(week, series.awaited_days, days),
       has_sales: not rules.weighted or not sales.is_empty(),
     )
     if lack is some(fault) and not request.allows(fault) {
@@ -94,6 +94,7 @@ pub fn close_weeks(
   }
 
   if not refused.is_empty() { fail RefusedWeeks { weeks: refused } }
+  await_days(edit series, days.filter(day => day <= request.through))
   screened_out
 }
 
@@ -135,6 +136,20 @@ fn weeks_to_close(series: Series, due: [Date]) -> List<Date> {
   }
 
   weeks
+}
+
+// Remembers the days that aren't in a closed week, since their listings have to be given again.
+fn await_days(edit series: Series, listed: [Date]) {
+  last_closed = series.last_week()
+  series.awaited_days = Set.of(series.awaited_days + listed)
+    .keys()
+    .filter(day => is_open(day.monday(), last_closed))
+    .sorted()
+}
+
+// Returns true if an earlier run had a listing on a day of the week that isn't `listed` now.
+pub fn misses_day(week: Date, awaited: [Date], listed: [Date]) -> Bool {
+  awaited.any(day => day.monday() == week and not listed.has(day))
 }
 
 table first_lack(has_stock: Bool, has_days: Bool, has_sales: Bool) -> Fault? {

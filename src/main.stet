@@ -122,7 +122,7 @@ fn publish(file: cli.File, listing_files: [cli.File], options: Publish) {
 
   // And for each day that an earlier run had listings on.
   claim before series.Series.add_week(_, prices, _) {
-    options.allow_empty or last series.Series.misses_day(week: prices.week) returned false
+    options.allow_empty or last closing.misses_day(week: prices.week) returned false
   }
 
   // A run that's refused writes out nothing, and prints no weeks.

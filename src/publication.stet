@@ -80,9 +80,6 @@ fn catch_up(edit series: Series, rules: Rules, request: Request, category: Str) 
   published_before = series.entries.size
   if not listed.due.is_empty() { series.upgrade(rules) }
   screened_out = close_weeks(edit series, rules, request, category, listed.due)
-  series.await_days(
-    request.catalog.days(plain_form(category)).filter(day => day <= request.through)
-  )
   about_listings(listed, screened_out, series.entries[published_before..])
     + about_series(series, rules, request)
 }

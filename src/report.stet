@@ -4,9 +4,10 @@ import printf
 import unicode
 import ./catalog { Catalog, Quote }
 import ./closing { Fault, RefusedWeek }
+import ./movers { Mover }
 import ./notices { Notice }
 import ./publication { Publication }
-import ./series { Entry, Mover }
+import ./series { Entry }
 import ./weights { Weight, parts_per_won }
 
 const movers_in_table = 3

@@ -3,17 +3,17 @@ part upgrade
 
 import json { Json }
 import time { Date }
+import ./base { find_base }
 import ./catalog { Price }
-import ./fit { Comparison }
-import ./jumps { are_comparable }
+import ./fit
+import ./movers { Mover, top_movers }
 import ./names { plain_form }
 import ./panel {
   Offsets, Panel, WeekPrices, Weighting, links_count_products, never_jumps, week_total, weeks_seen,
-  weight_in, weight_of,
+  weight_in,
 }
+import ./uncertainty { Shift, influences_on_change, standard_error }
 import ./weights { Sales, Weight }
-
-const movers_kept = 5
 
 // A change takes two weeks, and a spread takes two products.
 pub type AtLeastTwo = Int where it >= 2
@@ -39,9 +39,6 @@ pub data Estimate {
   movers: List<Mover>,
 }
 
-// A product's part in the week's change, in percentage points.
-pub data Mover { product: Text, points: F64 }
-
 pub type Outcome = base | blank | linked(Estimate)
 
 // A published week. Of the `products` that had a price, `links` also had a comparable one in an
@@ -50,9 +47,6 @@ pub data Entry { week: Date, products: Size, links: Size, jumped: List<Text>, ou
 
 // One of a week's products in the fit, with its weight before and after the cap.
 pub data Weighed { product: Text, weight: Weight, capped: Weight }
-
-// What publishing a week added to each product's influence on the index.
-data Shift { week: Date, by_product: Map<Text, F64> }
 
 pub type Series {
   pub readonly entries: List<Entry> = [],
@@ -63,7 +57,7 @@ pub type Series {
   offsets: Offsets = Map(),            // the levels that the window's prices were published at
 
   // The days on which runs had listings, in the weeks that aren't closed yet.
-  pub readonly awaited_days: List<Date> = [],
+  pub awaited_days: List<Date> = [],
 }
 
 pub Series is Json
@@ -83,20 +77,6 @@ pub fn Entry.log_index(self) -> F64? {
 }
 
 pub fn Series.last_week(self) -> Date? { @window.last()?.week }
-
-// Remembers the days that aren't in a closed week, since their listings have to be given again.
-pub fn Series.await_days(edit self, listed: [Date]) {
-  last_added = @last_week()
-  @awaited_days = Set.of(@awaited_days + listed)
-    .keys()
-    .filter(day => if last_added is some(last) { day.monday() > last } else { true })
-    .sorted()
-}
-
-// Returns true if an earlier run had a listing on a day of the week that isn't `listed` now.
-pub fn Series.misses_day(self, week: Date, listed: [Date]) -> Bool {
-  @awaited_days.any(day => day.monday() == week and not listed.has(day))
-}
 
 // The window says which week comes next. If a damaged file's window didn't match its entries, a
 // week could be published twice.
@@ -144,14 +124,9 @@ fn Series.take_in(edit self, take prices: WeekPrices, rules: Rules) -> List<Date
   if @publish_newest(rules) is some(thin) { [thin] } else { [] }
 }
 
-// The base isn't chosen until a later week links to it. Otherwise, products that are never seen
-// again could start a series that nothing can be spliced onto.
+// If there's a base now, this publishes it and every week since.
 fn Series.start_if_linked(edit self, rules: Rules) -> List<Date> {
-  base = List
-      .filled_by(@window.size - 1, slot => slot)
-      .find_where(slot => can_start(@window[slot..], rules))
-    else return []
-
+  base = find_base(@window, rules.weighting(), rules.min_links) else return []
   later_weeks = @window.split_off(base + 1)
   @window.remove_range(0, base)
   WeekPrices { week, prices, .. } = @window[0]
@@ -163,26 +138,6 @@ fn Series.start_if_linked(edit self, rules: Rules) -> List<Date> {
   }
 
   thin_weeks
-}
-
-// Says whether enough products link the last of the weeks to the first. The count in common is
-// quick, but isn't enough, since a price may be measured from a jump in a week between.
-fn can_start(weeks: [WeekPrices], rules: Rules) -> Bool {
-  common = in_common(weeks[0], weeks[weeks.size - 1])
-  is_first = List.filled_by(weeks.size, slot => slot == 0)
-  common.count(product => weight_of(product, weeks, rules.weighting()) > 0) >= rules.min_links
-    and Panel.new(weeks, rules.weighting()).links(is_first) >= rules.min_links
-}
-
-fn in_common(earlier: WeekPrices, later: WeekPrices) -> List<Text> {
-  // A product that's in only one of the weeks doesn't help to start a series.
-  claim result.size <= later.prices.keys().count(product => earlier.prices.has(product))
-
-  later.prices.keys().filter(product => {
-    earlier.prices.get(product) is some(before)
-      and later.prices.get(product) is some(price)
-      and are_comparable(before, price)
-  })
 }
 
 pub spec fn is_blank_if_thin(entry: Entry, rules: Rules) -> Bool {
@@ -329,35 +284,21 @@ fn Series.splice(
   proved require cap * min_links <= week_total(panel.tracks, panel.slots - 1, cap)
 
   comparison = fit.compare(panel, anchor.slot, cap)
-
-  // This is the n / (n - 1) of a sample variance.
-  correction = (F64(links) / F64(links - 1)).sqrt()
-  influences = comparison.by_product(share => share.influence * correction)
-  @add_influences(influences, @window[anchor.slot].week)
+  influences = influences_on_change(comparison, links)
+  (oldest, since) = (@window[0].week, @window[anchor.slot].week)
+  shift = Shift.new(@window[@window.size - 1].week, influences, since, @shifts)
+  shift.add_to(edit @influences)
+  @shifts.retain(earlier => earlier.week > oldest)
+  @shifts.push(shift)
 
   Estimate {
     log_index: anchor.log_index + comparison.log_change,
     index_error: standard_error(@influences),
-    since: @window[anchor.slot].week,
+    since,
     log_change: comparison.log_change,
     change_error: standard_error(influences),
     movers: top_movers(comparison),
   }
-}
-
-// Adding up the weeks' variances would overstate the index's, since a sale that ends undoes the
-// error that it caused. So each product's influences are added up before they're squared. The weeks
-// after `since` have no part in the new index, so what they added is taken back.
-fn Series.add_influences(edit self, take by_product: Map<Text, F64>, since: Date) {
-  for shift in @shifts {
-    if shift.week <= since { continue }
-    for product, added in shift.by_product { by_product.get_or_insert(product, 0.0) -= added }
-  }
-
-  for product, added in by_product { @influences.get_or_insert(product, 0.0) += added }
-  oldest = @window[0].week
-  @shifts.retain(shift => shift.week > oldest)
-  @shifts.push(Shift { week: @window[@window.size - 1].week, by_product })
 }
 
 // The published week that the newest is spliced onto.
@@ -388,24 +329,4 @@ fn Series.best_joined_anchor(self, panel: Panel, limit: Int) -> Anchor? {
     .filled_by(limit - 1, at => at + 1)
     .partition_point(fewest => @anchor(panel.connected(fewest)) is not none)
   @anchor(panel.connected(most))
-}
-
-fn standard_error(influences: Map<Text, F64>) -> F64 {
-  influences.values().sum(influence => influence * influence).sqrt()
-}
-
-fn top_movers(comparison: Comparison) -> List<Mover> {
-  // With this scale, all the products' points add up to the percentage change and not to its log.
-  change = comparison.log_change
-  scale = if change == 0.0 { 100.0 } else { 100.0 * change.expm1() / change }
-
-  var movers = comparison
-    .by_product(share => share.contribution * scale)
-    .map((product, points) => Mover { product, points })
-
-  // A product that has no bearing on the change can still get a rounding error's worth.
-  movers.retain(mover => mover.points.abs() > 1e-9)
-  movers.sort_by(mover => (-mover.points.abs(), mover.product[..]))
-  movers.truncate(movers_kept)
-  movers
 }

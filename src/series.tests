@@ -1,5 +1,6 @@
 import random
 import ./helpers { Grid, cost, is_near, price_from, random_grid, week, weeks_of, weeks_with_sales }
+import ./jumps { are_comparable }
 import ./weights { parts_per_won }
 
 const small = Rules { window: 4, min_links: 2 }
