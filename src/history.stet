@@ -1,9 +1,7 @@
 // Decides which earlier price each of a product's prices is measured from, or that it's set aside.
 import ./catalog { Price }
-import ./jumps {
-  are_comparable, fee_returns_with_jump, has_stray_amount, is_beyond_doubt, is_near,
-  is_only_new_vote, may_be_new_vote,
-}
+import ./jumps { are_comparable, fee_returns_with_jump, is_near }
+import ./lasting_slips { Suspicion, only_median_moved, suspicion_of }
 import ./screening { are_close }
 
 // `slot` is the week's position in the window.
@@ -11,18 +9,13 @@ pub data Sighting { slot: Size, price: read Price }
 
 // `source` is the position of the price that this one is measured from. One that has none is the
 // product's first or is set aside, and starts a run. `run` is the position of that start.
-pub data Step {
-  price: read Price,
-  source: Size?,
-  run: Size,
-  last_sound: Size?,  // if its listings may hold a slip, the position of a price from before that
-}
+pub data Step { price: read Price, source: Size?, run: Size, suspicion: Suspicion }
 
 // Earlier builds judged a price by its source alone, so a slip that was in both weeks got in.
 pub type Screen = one_week_slips | lasting_slips
 
 pub spec fn is_no_jump(a: Price, b: Price) -> Bool {
-  are_comparable(a, b) and not is_only_new_vote(a, b)
+  are_comparable(a, b) and not only_median_moved(a, b)
 }
 
 pub spec fn is_steady(history: [Sighting]) -> Bool {
@@ -67,56 +60,40 @@ pub fn steps_of(history: [Sighting], screen: Screen) -> List<Step> {
   var steps = List<Step>()
   steps.reserve(history.size)
   for at, seen in history {
-    source = source_for(steps, seen.price, screen)
+    source = source_for(steps, seen.price)
     run = if source is some(from) { steps[from].run } else { at }
-    last_sound = before_slip(steps, source, seen.price)
-    steps.push(Step { price: seen.price, source, run, last_sound })
+    suspicion: Suspicion = if screen is :one_week_slips {
+      :clear
+    } else if steps.get(source else (at - 1)) is some(was) {
+      was.suspicion.next(was.price, seen.price)
+    } else {
+      suspicion_of(seen.price)
+    }
+
+    steps.push(Step { price: seen.price, source, run, suspicion })
   }
 
   steps
 }
 
-// A stray amount is in doubt until the first ordinary change after it. If that's set aside too, the
-// doubt still ends, or a real freight charge would keep a product's changes out for a whole window.
-fn before_slip(earlier: [Step], source: Size?, price: Price) -> Size? {
-  from = source else try Size.of(earlier.size - 1)
-  was = earlier[from]
-  if are_comparable(was.price, price) and not is_beyond_doubt(was.price, price) { return none }
-  sound = was.last_sound else from
-  if has_stray_amount(price, earlier[sound].price) { sound } else { none }
-}
-
-// Says whether the change from the last of the steps may only be a slip's gain or loss of votes.
-fn follows_slip(steps: [Step], price: Price, screen: Screen) -> Bool {
-  if screen is :one_week_slips { return false }
-  last = steps[steps.size - 1]
-  if is_only_new_vote(last.price, price) { return true }
-  sound = steps[last.last_sound else return false].price
-  has_stray_amount(price, sound)
-    and not is_beyond_doubt(sound, price)
-    and may_be_new_vote(last.price, price)
-}
-
-fn source_for(earlier: [Step], price: Price, screen: Screen) -> Size? {
+fn source_for(earlier: [Step], price: Price) -> Size? {
   earlier.find_last_where(step => step.price.won == price.won)
-    else run_to_join(earlier, price, screen)
-    else price_nearby(earlier, price, screen)
+    else run_to_join(earlier, price)
+    else price_nearby(earlier, price)
 }
 
 // Returns the position of the run's last price. A price can be comparable with both sides of a
 // jump, as free shipping is with any fee. A price that's alone is then the likely typo. Failing
 // that, the smaller change is the safer to believe.
-fn run_to_join(earlier: [Step], price: Price, screen: Screen) -> Size? {
+fn run_to_join(earlier: [Step], price: Price) -> Size? {
   // This is only for speed, since most products never jump.
-  if not earlier.is_empty()
-      and earlier.all(step => step.run == 0)
-      and continues(earlier, price, screen) {
+  if not earlier.is_empty() and earlier.all(step => step.run == 0) and continues(earlier, price) {
     return earlier.size - 1
   }
 
   List
     .filled_by(earlier.size, at => at)
-    .filter(at => ends_run(earlier, at) and continues(earlier[..at + 1], price, screen))
+    .filter(at => ends_run(earlier, at) and continues(earlier[..at + 1], price))
     .max_by(at => (earlier[at].source is not none, nearness(earlier[at].price, price), at))
 }
 
@@ -125,9 +102,9 @@ fn ends_run(steps: [Step], at: Size) -> Bool {
 }
 
 // Says whether the price can follow the last of the steps, in its run.
-fn continues(steps: [Step], price: Price, screen: Screen) -> Bool {
-  if follows_slip(steps, price, screen) { return false }
+fn continues(steps: [Step], price: Price) -> Bool {
   last = steps[steps.size - 1]
+  if last.suspicion.could_explain(last.price, price) { return false }
   if steps.last_where(step => step.run == last.run and has_fee(step.price)) is some(charged)
       and fee_returns_with_jump(charged.price, last.price, price) {
     return false
@@ -142,13 +119,13 @@ fn continues(steps: [Step], price: Price, screen: Screen) -> Bool {
 }
 
 // Returns the position of the nearest earlier price that this one has all but returned to.
-fn price_nearby(earlier: [Step], price: Price, screen: Screen) -> Size? {
+fn price_nearby(earlier: [Step], price: Price) -> Size? {
   last_fees = earlier.last_where(step => has_fee(step.price))?.price.parts?.fees
   List
     .filled_by(earlier.size, at => at)
     .filter(
       at => is_near(earlier[at].price, price, last_fees)
-        and not follows_slip(earlier[..at + 1], price, screen)
+        and not earlier[at].suspicion.could_explain(earlier[at].price, price)
     )
     .max_by(at => (nearness(earlier[at].price, price), at))
 }

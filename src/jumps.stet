@@ -94,7 +94,7 @@ pub fn are_comparable(earlier: Price, later: Price) -> Bool {
 // Free shipping says little about the next fee, so that's also judged by the one before. `charged`
 // is the latest price that had a fee, and `previous` is the latest of all.
 pub fn fee_returns_with_jump(charged: Price, previous: Price, later: Price) -> Bool {
-  fees_jump(charged.parts?.fees, later.parts?.fees)
+  fees_move(charged.parts?.fees, later.parts?.fees).is_jump()
     and not is_beyond_doubt(charged, later)
     and not is_beyond_doubt(previous, later)
 }
@@ -112,8 +112,8 @@ pub fn is_near(earlier: Price, later: Price, last_fees: Span?) -> Bool {
   i128(dearer - cheaper) * 100 <= i128(cheaper) * near_percent
     and are_comparable(earlier, later)
     and match (earlier.parts?.fees, later.parts?.fees) {
-      (some(was), some(now)) => not span_jumps(was, now, near_fee_ratio)
-      (_, now) => not fees_jump(last_fees, now)
+      (some(was), some(now)) => not span_move(was, now, near_fee_ratio).is_jump()
+      (_, now) => not fees_move(last_fees, now).is_jump()
     }
 }
 
@@ -122,71 +122,39 @@ pub fn is_beyond_doubt(earlier: Price, later: Price) -> Bool {
   earlier.won == later.won or min(earlier.sellers, later.sellers) >= sellers_to_confirm_jump
 }
 
-// Says whether some listing behind `later` has an amount that's a jump beyond all of those behind
-// `sound`, though the delivered prices are close. That may be a slip that sound listings outvote.
-pub fn has_stray_amount(later: Price, sound: Price) -> Bool {
-  claim if result and not is_beyond_doubt(sound, later) { not are_comparable(sound, later) }
-
-  (some(was), some(now)) = (sound.parts, later.parts) else return false
-  are_close(sound.won, later.won)
-    and (strays(now.prices, was.prices, typo_ratio) or fees_stray(now.fees, was.fees))
-}
-
-fn fees_stray(fees: Span?, usual_fees: Span?) -> Bool {
-  paid = fees else return false
-  usual = usual_fees else return paid.most > max_fee_beside_free
-  strays(paid, usual, fee_typo_ratio)
-    or (paid.most > usual.most and fee_overtakes(usual, paid))
-    or (paid.least < usual.least and fee_overtakes(paid, usual))
-}
-
-fn strays(span: Span, usual: Span, ratio: u8) -> Bool {
-  (span.most > usual.most and are_apart(span.most, usual.most, ratio))
-    or (span.least < usual.least and are_apart(span.least, usual.least, ratio))
-}
-
-// A slip that's in both weeks moves the median if it gains or loses votes. It may have, if a seller
-// came or went, or if a week has it beside sound amounts.
-pub fn may_be_new_vote(earlier: Price, later: Price) -> Bool {
-  not is_beyond_doubt(earlier, later)
-    and (earlier.sellers != later.sellers or is_divided(earlier) or is_divided(later))
-}
-
-// The same amounts, a jump apart, gave another median. That needs no sound week to compare with.
-pub fn is_only_new_vote(earlier: Price, later: Price) -> Bool {
-  claim if earlier.won == later.won or min(earlier.sellers, later.sellers) >= 3 { not result }
-
-  earlier.parts == later.parts
-    and earlier.sellers == later.sellers
-    and is_divided(later)
-    and not is_beyond_doubt(earlier, later)
-}
-
-fn is_divided(price: Price) -> Bool {
-  Parts { prices, fees } = price.parts else return false
-  are_apart(prices.least, prices.most, typo_ratio)
-    or (fees is some(paid) and are_apart(paid.least, paid.most, fee_typo_ratio))
-}
-
 // A slip in the price or in the shipping may move their sum only a little.
 fn hides_jump(earlier: Price, later: Price) -> Bool {
   match (earlier.parts, later.parts) {
-    (some(was), some(now)) => parts_jump(was, now)
+    (some(was), some(now)) => parts_move(was, now).is_jump()
     (some(known), none) | (none, some(known)) => jumps_without_fee(earlier.won, later.won, known)
     (none, none) => false
   }
 }
 
-fn parts_jump(was: Parts, now: Parts) -> Bool {
-  span_jumps(was.prices, now.prices, typo_ratio) or match (was.fees, now.fees) {
-    (some(paid), none) | (none, some(paid)) => paid.most > max_fee_beside_free
-    else => fees_jump(was.fees, now.fees)
-  }
+// How the typed amounts moved between two weeks. An outward jump goes beyond the earlier amounts,
+// as a new slip does. An inward one doesn't, as when a slip beside sound amounts is corrected.
+pub type Move = ordinary | inward_jump | outward_jump
+
+fn Move.is_jump(self) -> Bool { self is not :ordinary }
+
+fn stronger(one: Move, other: Move) -> Move {
+  if one is :outward_jump or other is :ordinary { one } else { other }
 }
 
-fn fees_jump(earlier: Span?, later: Span?) -> Bool {
-  (some(was), some(now)) = (earlier, later) else return false
-  span_jumps(was, now, fee_typo_ratio) or fee_overtakes(was, now) or fee_overtakes(now, was)
+pub fn parts_move(was: Parts, now: Parts) -> Move {
+  fees: Move = match (was.fees, now.fees) {
+    (none, some(paid)) if paid.most > max_fee_beside_free => :outward_jump
+    (some(paid), none) if paid.most > max_fee_beside_free => :inward_jump
+    else => fees_move(was.fees, now.fees)
+  }
+
+  stronger(span_move(was.prices, now.prices, typo_ratio), fees)
+}
+
+fn fees_move(earlier: Span?, later: Span?) -> Move {
+  (some(was), some(now)) = (earlier, later) else return :ordinary
+  overtaking = ends_move(was, now, fee_overtakes(now, was), fee_overtakes(was, now))
+  stronger(span_move(was, now, fee_typo_ratio), overtaking)
 }
 
 // A slip can carry one seller's fee past the other's, and then each end moves only part of the way.
@@ -195,8 +163,21 @@ fn fee_overtakes(lower: Span, higher: Span) -> Bool {
 }
 
 // A slip moves an end of the span, even if the median of two sellers would dilute it.
-fn span_jumps(was: Span, now: Span, ratio: u8) -> Bool {
-  are_apart(was.least, now.least, ratio) or are_apart(was.most, now.most, ratio)
+fn span_move(was: Span, now: Span, ratio: u8) -> Move {
+  ends_move(was, now, are_apart(was.least, now.least, ratio), are_apart(was.most, now.most, ratio))
+}
+
+fn ends_move(was: Span, now: Span, least_jumps: Bool, most_jumps: Bool) -> Move {
+  if least_jumps and now.least < was.least { return :outward_jump }
+  if most_jumps and now.most > was.most { return :outward_jump }
+  if least_jumps or most_jumps { :inward_jump } else { :ordinary }
+}
+
+// Says whether one week's own prices, or its own fees, are a jump apart.
+pub fn is_divided(price: Price) -> Bool {
+  Parts { prices, fees } = price.parts else return false
+  are_apart(prices.least, prices.most, typo_ratio)
+    or (fees is some(paid) and are_apart(paid.least, paid.most, fee_typo_ratio))
 }
 
 fn are_apart(a: Won, b: Won, ratio: u8) -> Bool { i128(max(a, b)) > i128(min(a, b)) * ratio }
