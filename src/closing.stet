@@ -2,10 +2,9 @@
 import time { Date }
 import ./catalog { Catalog, Price, ProductWeek }
 import ./names { plain_form }
-import ./panel { WeekPrices }
-import ./sales { Ledger }
+import ./sales { Ledger, Sales }
 import ./series { Rules, Series, extends }
-import ./weights { Sales }
+import ./window { WeekPrices }
 
 // What the operator has asked a run to publish.
 pub data Request {

@@ -3,9 +3,9 @@ import random
 import time { Date }
 import ./catalog { Catalog, Price }
 import ./listings { Listing, Offer }
-import ./panel { WeekPrices }
+import ./sales { Sales }
 import ./screening { Cost, Fee, Won }
-import ./weights { Sales }
+import ./window { WeekPrices }
 
 // A row for each product, named p0, p1 and so on, and a column for each week. 0 is no price.
 pub type Grid = List<List<Int>>

@@ -3,9 +3,7 @@ import ./catalog { Price }
 import ./jumps { are_comparable, fee_returns_with_jump, is_near }
 import ./lasting_slips { Suspicion, only_median_moved, suspicion_of }
 import ./screening { are_close }
-
-// `slot` is the week's position in the window.
-pub data Sighting { slot: Size, price: read Price }
+import ./window { Sighting }
 
 // `source` is the position of the price that this one is measured from. One that has none is the
 // product's first or is set aside, and starts a run. `run` is the position of that start.

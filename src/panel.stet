@@ -2,13 +2,11 @@
 part proofs/panel
 
 import time { Date }
-import ./catalog { Price }
-import ./history { Screen, Sighting, is_no_jump, is_sound_source, is_steady, steps_of }
+import ./history { Screen, is_no_jump, is_sound_source, is_steady, steps_of }
+import ./sales { Sales }
 import ./screening { Won }
-import ./weights { Sales, Weight, cap_for, older_mean, total_cut_to, weight_from }
-
-// Only a weighted series has `sales`, and only for products with a price. A missing one sold none.
-pub data WeekPrices { week: Date, prices: Map<Text, Price>, sales: Map<Text, Sales> = Map() }
+import ./weights { Weight, cap_for, older_mean, total_cut_to, weight_from }
+import ./window { Sighting, WeekPrices, histories, is_history_of, weeks_seen }
 
 // How a fit weighs its products. The last two go by sales, and differ in where a new product's
 // weeks are counted from.
@@ -34,10 +32,6 @@ pub type Panel {
 }
   // A product's only price is neither fitted nor counted as a link.
   claim every track in @tracks { track.points.size >= 2 }
-
-pub spec fn weeks_seen(product: Text, window: [WeekPrices]) -> Int {
-  window.count(week => week.prices.has(product))
-}
 
 pub spec fn weight_in(product: Text, window: [WeekPrices], weighting: Weighting) -> Int {
   match weighting {
@@ -257,64 +251,6 @@ fn first_counted_slot(product: Text, window: [WeekPrices]) -> Int? {
   window[..window.size - 1].find_where(
     week => week.sales_if_priced(product) is some(won) and won > 0
   )
-}
-
-fn WeekPrices.sales_if_priced(self, product: Text) -> Sales? {
-  if @prices.has(product) { @sales.get(product) else 0 } else { none }
-}
-
-// Returns each product's prices, oldest first.
-fn histories(window: [WeekPrices]) -> Map<Text, List<Sighting>> {
-  claim every product, history in result {
-    is_rising(history) and are_seen_in(history, product, window)
-  }
-
-  claim every slot, week in window {
-    every product, _ in week.prices {
-      result.get(product) is some(history) and has_slot(history, slot)
-    }
-  }
-
-  var by_product = Map<Text, List<Sighting>>()
-  for slot, week in window {
-    invariant every product, history in by_product {
-      is_rising(history)
-        and are_seen_in(history, product, window)
-        and every seen in history { seen.slot < slot }
-    }
-
-    invariant every done in 0..slot {
-      every product, _ in window[done].prices {
-        by_product.get(product) is some(history) and has_slot(history, done)
-      }
-    }
-
-    for product, price in week.prices {
-      invariant every name, history in by_product {
-        is_rising(history) and are_seen_in(history, name, window)
-      }
-
-      invariant every name, history in by_product {
-        every seen in history {
-          seen.slot < slot or (seen.slot == slot and not _rest.has(name))
-        }
-      }
-
-      invariant every done in 0..slot {
-        every name, _ in window[done].prices {
-          by_product.get(name) is some(history) and has_slot(history, done)
-        }
-      }
-
-      invariant every name, _ in week.prices {
-        _rest.has(name) or (by_product.get(name) is some(history) and has_slot(history, slot))
-      }
-
-      by_product.get_or_insert(product, []).push(Sighting { slot, price })
-    }
-  }
-
-  by_product
 }
 
 // `saved` returns the product's offset in a slot, if that's settled already.

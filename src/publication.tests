@@ -3,8 +3,8 @@ import time { Date }
 import ./catalog { Price }
 import ./helpers { asking, is_near, week }
 import ./listings { Listing, Offer }
-import ./panel { WeekPrices }
 import ./sales { Ledger }
+import ./window { WeekPrices }
 
 const small = Rules { window: 3, min_links: 2 }
 

@@ -3,7 +3,9 @@ import csv
 import error
 import time { Date }
 import ./rows { each_row, name_in }
-import ./weights { Sales }
+
+// What a product sold in a week, in won. Each day's amount fits in 64 bits, but their sum may not.
+pub type Sales = i128 where 0 <= it <= 7 * 0x7fff_ffff_ffff_ffff
 
 data Row { date: Date, category: Text, product: Text, sales: Text }
 

@@ -9,11 +9,12 @@ import ./fit
 import ./movers { Mover, top_movers }
 import ./names { plain_form }
 import ./panel {
-  Offsets, Panel, WeekPrices, Weighting, links_count_products, never_jumps, week_total, weeks_seen,
-  weight_in,
+  Offsets, Panel, Weighting, links_count_products, never_jumps, week_total, weight_in,
 }
+import ./sales { Sales }
 import ./uncertainty { Shift, influences_on_change, standard_error }
-import ./weights { Sales, Weight }
+import ./weights { Weight }
+import ./window { WeekPrices, weeks_seen }
 
 // A change takes two weeks, and a spread takes two products.
 pub type AtLeastTwo = Int where it >= 2

@@ -1,7 +1,5 @@
 // Turns sales into weights, and finds the cap that keeps one hit from setting the index.
-
-// What a product sold in a week, in won. Each day's amount fits in 64 bits, but their sum may not.
-pub type Sales = i128 where 0 <= it <= 7 * 0x7fff_ffff_ffff_ffff
+import ./sales { Sales }
 
 // A weight is a count of tiny parts of a won, so that equal weights stay equal and the cap is met
 // exactly. Every number up to 16 divides this, so a mean in the default window isn't rounded.

@@ -1,23 +1,5 @@
 part of panel
 
-spec fn is_rising(history: [Sighting]) -> Bool {
-  every late in 0..history.size {
-    every early in 0..late { history[early].slot < history[late].slot }
-  }
-}
-
-spec fn has_slot(history: [Sighting], slot: Int) -> Bool {
-  any seen in history { seen.slot == slot }
-}
-
-spec fn are_seen_in(history: [Sighting], product: Text, window: [WeekPrices]) -> Bool {
-  every seen in history {
-    seen.slot < window.size
-      and window[seen.slot].prices.get(product) is some(price)
-      and price == seen.price
-  }
-}
-
 spec fn are_points_of(points: [Point], history: [Sighting]) -> Bool {
   points.size == history.size
     and (not is_steady(history) or every point in points { point.run == 0 })
@@ -28,12 +10,6 @@ spec fn are_points_of(points: [Point], history: [Sighting]) -> Bool {
           points[from].run == point.run and is_sound_source(history[from].price, history[at].price)
         })
     }
-}
-
-spec fn is_history_of(history: [Sighting], product: Text, window: [WeekPrices]) -> Bool {
-  is_rising(history)
-    and are_seen_in(history, product, window)
-    and every slot, week in window { not week.prices.has(product) or has_slot(history, slot) }
 }
 
 proof fn track_is_right(window: [WeekPrices], history: [Sighting], track: Track) {
