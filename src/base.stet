@@ -1,7 +1,8 @@
 // Finds the week that a series starts from. That isn't chosen until a later week links to it, or
 // products that are never seen again could start a series that nothing can be spliced onto.
 import ./jumps { are_comparable }
-import ./panel { Panel, Weighting, weight_of }
+import ./panel { Panel }
+import ./weights { Weighting, weight_of }
 import ./window { WeekPrices }
 
 // Returns the position of the first week that enough products link the newest to.

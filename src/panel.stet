@@ -3,14 +3,9 @@ part proofs/panel
 
 import time { Date }
 import ./history { Screen, is_no_jump, is_sound_source, is_steady, steps_of }
-import ./sales { Sales }
 import ./screening { Won }
-import ./weights { Weight, cap_for, older_mean, total_cut_to, weight_from }
+import ./weights { Weight, Weighting, cap_for, weight_in, weight_of }
 import ./window { Sighting, WeekPrices, histories, is_history_of, weeks_seen }
-
-// How a fit weighs its products. The last two go by sales, and differ in where a new product's
-// weeks are counted from.
-pub type Weighting = equal | from_first_price | from_first_sale
 
 // A price counts at the level `ln(won) + offset`. One that's set aside gets the offset that keeps
 // it at the level before, and the prices that are measured from it share that. These are by week
@@ -32,78 +27,6 @@ pub type Panel {
 }
   // A product's only price is neither fitted nor counted as a link.
   claim every track in @tracks { track.points.size >= 2 }
-
-pub spec fn weight_in(product: Text, window: [WeekPrices], weighting: Weighting) -> Int {
-  match weighting {
-    :equal => 1
-    :from_first_sale if is_new(product, window) => weight_after_wait(product, window)
-    else => older_mean(sales_in(product, window))
-  }
-}
-
-spec fn is_new(product: Text, window: [WeekPrices]) -> Bool {
-  window.size > 0 and not window[0].prices.has(product)
-}
-
-// The newest week can't end the wait.
-spec fn weight_after_wait(product: Text, weeks: [WeekPrices]) -> Int {
-  if weeks.size < 2 { return 0 }
-  if has_sale(product, weeks[0]) { return older_mean(sales_in(product, weeks)) }
-  weight_after_wait(product, weeks[1..])
-}
-
-spec fn has_sale(product: Text, week: WeekPrices) -> Bool {
-  week.prices.has(product) and week.sales.get(product) is some(won) and won > 0
-}
-
-spec fn sales_in(product: Text, window: [WeekPrices]) -> [Sales] {
-  window.filter_map(week => if week.prices.has(product) {
-    week.sales.get(product) else 0
-  } else {
-    none
-  })
-}
-
-// Only a product with an earlier price is fitted, and the newest sales are no part of its weight.
-pub proof fn own_sales_give_no_weight(
-  product: Text,
-  earlier: [WeekPrices],
-  newest: WeekPrices,
-  other: WeekPrices,
-  weighting: Weighting,
-) {
-  require identical(newest.prices, other.prices), weeks_seen(product, earlier + [newest]) >= 2
-  claim weight_in(product, earlier + [newest], weighting)
-    == weight_in(product, earlier + [other], weighting)
-
-  own_sales_end_no_wait(product, earlier, newest, other)
-}
-
-// The two windows differ only in the weeks before a new product has sold anything.
-pub proof fn wait_changes_no_weight(
-  product: Text,
-  wait: [WeekPrices],
-  other_wait: [WeekPrices],
-  rest: [WeekPrices],
-) {
-  require is_new(product, wait), every week in wait { not has_sale(product, week) }
-  require is_new(product, other_wait), every week in other_wait { not has_sale(product, week) }
-  claim weight_in(product, wait + rest, :from_first_sale)
-    == weight_in(product, other_wait + rest, :from_first_sale)
-
-  // Until it sells, it weighs nothing.
-  claim weight_in(product, wait, :from_first_sale) == 0
-
-  // Each weight comes down to that of the weeks after the wait.
-  wait_is_skipped(product, wait, rest)
-  wait_is_skipped(product, other_wait, rest)
-  wait_is_skipped(product, wait, [])
-}
-
-pub proof fn only_new_products_skip_weeks(product: Text, window: [WeekPrices]) {
-  require window.size > 0, window[0].prices.has(product)
-  claim weight_in(product, window, :from_first_sale) == older_mean(sales_in(product, window))
-}
 
 // The track has the product's own prices, from two weeks or more, and at most one from each.
 pub spec fn is_drawn_from(track: Track, window: [WeekPrices]) -> Bool {
@@ -225,32 +148,6 @@ pub fn Panel.new(
 
   jumped.sort()
   Panel { slots: window.size, tracks, jumped, offsets }
-}
-
-// A price that was set aside counts as one of the product's weeks too.
-pub fn weight_of(product: Text, window: [WeekPrices], weighting: Weighting) -> Weight {
-  claim result == weight_in(product, window, weighting)
-
-  start = match weighting {
-    :equal => return 1
-    :from_first_price => 0
-    :from_first_sale => first_counted_slot(product, window) else return 0
-  }
-
-  weight_from(window[start..].filter_map(week => week.sales_if_priced(product)))
-}
-
-// A product with no price in the first week is new, and its weeks count from its first sale. A sale
-// in the newest week doesn't start the count yet, or that week's own sales would change its index.
-fn first_counted_slot(product: Text, window: [WeekPrices]) -> Int? {
-  claim weight_in(product, window, :from_first_sale)
-    == if result is some(slot) { older_mean(sales_in(product, window[slot..])) } else { 0 }
-
-  if (try window.first()).prices.has(product) { return 0 }
-  proof wait_ends_at_first_sale(product, window)
-  window[..window.size - 1].find_where(
-    week => week.sales_if_priced(product) is some(won) and won > 0
-  )
 }
 
 // `saved` returns the product's offset in a slot, if that's settled already.

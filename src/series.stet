@@ -8,12 +8,10 @@ import ./catalog { Price }
 import ./fit
 import ./movers { Mover, top_movers }
 import ./names { plain_form }
-import ./panel {
-  Offsets, Panel, Weighting, links_count_products, never_jumps, week_total, weight_in,
-}
+import ./panel { Offsets, Panel, links_count_products, never_jumps, week_total }
 import ./sales { Sales }
 import ./uncertainty { Shift, influences_on_change, standard_error }
-import ./weights { Weight }
+import ./weights { Weight, Weighting, weight_in }
 import ./window { WeekPrices, weeks_seen }
 
 // A change takes two weeks, and a spread takes two products.

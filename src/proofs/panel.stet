@@ -101,31 +101,3 @@ proof fn filter_keeps_distinct(names: [Text], keep: fn(Text) -> Bool) {
   require names.all_distinct(name => name)
   claim names.filter(keep).all_distinct(name => name)
 }
-
-proof fn wait_is_skipped(product: Text, wait: [WeekPrices], rest: [WeekPrices]) {
-  require every week in wait { not has_sale(product, week) }
-  claim weight_after_wait(product, wait + rest) == weight_after_wait(product, rest)
-
-  if wait.size > 0 { wait_is_skipped(product, wait[1..], rest) }
-}
-
-proof fn wait_ends_at_first_sale(product: Text, window: [WeekPrices]) {
-  require window.size > 0
-
-  spec first_sale = window[..window.size - 1].find_where(week => has_sale(product, week))
-  claim weight_after_wait(product, window)
-    == if first_sale is some(slot) { older_mean(sales_in(product, window[slot..])) } else { 0 }
-}
-
-proof fn own_sales_end_no_wait(
-  product: Text,
-  earlier: [WeekPrices],
-  newest: WeekPrices,
-  other: WeekPrices,
-) {
-  require identical(newest.prices, other.prices)
-  claim weight_after_wait(product, earlier + [newest])
-    == weight_after_wait(product, earlier + [other])
-
-  if earlier.size > 0 { own_sales_end_no_wait(product, earlier[1..], newest, other) }
-}
