@@ -4,7 +4,7 @@ part proofs/panel
 import time { Date }
 import ./history { Screen, is_no_jump, is_sound_source, is_steady, steps_of }
 import ./screening { Won }
-import ./weights { Weight, Weighting, cap_for, weight_in, weight_of }
+import ./weights { Member, Weight, Weighting, weight_in, weight_of }
 import ./window { Sighting, WeekPrices, histories, is_history_of, weeks_seen }
 
 // A price counts at the level `ln(won) + offset`. One that's set aside gets the offset that keeps
@@ -232,24 +232,22 @@ pub spec fn week_total(tracks: [Track], newest: Int, cap: Weight) -> Int {
   tracks.sum(track => if track.covers(newest) { min(track.weight, cap) } else { 0 })
 }
 
-// Returns the weight that every track is cut to. A link that missed the `anchor` week says little
-// of the change since then, so it mustn't raise the cap.
-pub fn Panel.cap(self, is_marked: [Bool], anchor: Size, min_links: Int) -> Weight {
-  require is_marked.size == @slots, 1 <= min_links <= @links(is_marked)
-  claim result * min_links <= week_total(@tracks, @slots - 1, result)
-  claim any track in @tracks { track.weight <= result }
+// Returns the newest week's products. The links among them are those that `links` counts.
+pub fn Panel.members(self, is_marked: [Bool], anchor: Size) -> List<Member> {
+  require is_marked.size == @slots
 
-  // No product outweighs its part of those in both weeks, unless all the links weigh the same.
-  claim result * min_links
-      <= week_total(@tracks.filter(track => track.covers(anchor)), @slots - 1, result)
-    or every track in @tracks { not is_linking(track, is_marked) or track.weight >= result }
+  var members = List<Member>()
+  for track in @tracks {
+    if not track.has_price_in(@slots - 1) { continue }
+    members.push(Member {
+      product: track.product,
+      weight: track.weight,
+      is_link: track.is_link(is_marked),
+      is_in_anchor: track.has_price_in(anchor),
+    })
+  }
 
-  links = @tracks.filter(track => track.is_link(is_marked))
-  in_both = links.filter(track => track.has_price_in(anchor)).map(track => track.weight)
-  if in_both.size >= min_links { return cap_for(in_both, min_links) }
-  lightest = links.map(track => track.weight).min() else panic("there are links")
-  proof links_fill_total(@tracks, is_marked, lightest)
-  lightest
+  members
 }
 
 // Says which weeks can be reached from the newest, if each has to share `fewest` products with the

@@ -1,7 +1,7 @@
 import random
 import ./helpers { Grid, cost, price_from, week, weeks_of, weeks_with_sales }
 import ./screening { Cost }
-import ./weights { parts_per_won }
+import ./weights { parts_per_won, week_cap }
 
 fn panel_of(grid: Grid) -> Panel { Panel.new(weeks_of(grid)) }
 
@@ -165,15 +165,15 @@ test "only the links set the cap" {
   // The last two are a product that has left, and one that joins only an unmarked week.
   grid: Grid = [[9, 0, 9], [9, 0, 9], [9, 0, 9], [9, 0, 9], [9, 9, 0], [0, 9, 9]]
   panel = weighted_panel(grid, [9, 3, 2, 2, 50, 50].map(won => List.filled(3, won)))
-  expect panel.cap([true, false, false], 0, 3) == 7 * parts_per_won / 2
+  expect week_cap(panel.members([true, false, false], 0), 3) == 7 * parts_per_won / 2
 }
 
 test "only the links with a price in the anchor week set the cap, or else the lightest link does" {
   // The second product's price is set aside in that week, and the last two miss it.
   grid: Grid = [[9, 9, 9], [9, 90, 9], [9, 9, 9], [9, 0, 9], [9, 0, 9]]
   panel = weighted_panel(grid, [9, 3, 2, 50, 1].map(won => List.filled(3, won)))
-  expect [2, 3, 4].map(min_links => panel.cap([true, true, false], 1, min_links) / parts_per_won)
-    == [5, 2, 1]
+  members = panel.members([true, true, false], 1)
+  expect [2, 3, 4].map(min_links => week_cap(members, min_links) / parts_per_won) == [5, 2, 1]
 }
 
 test "a new product is weighed from its first sale, however long it waited" {

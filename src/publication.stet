@@ -4,7 +4,8 @@ import ./catalog { Catalog }
 import ./closing { RefusedWeek, RefusedWeeks, Request, close_weeks, listed_weeks }
 import ./names { plain_form }
 import ./notices { Notice, about_listings, about_sales, about_series }
-import ./series { Entry, Rules, Series, Weighed, extends }
+import ./series { Entry, Rules, Series, extends }
+import ./weights { Weighed }
 
 pub type Publication { pub readonly rules: Rules, categories: Map<Text, Series> }
   claim every method { keeps_published(old self, self) }

@@ -3,15 +3,15 @@ part upgrade
 
 import json { Json }
 import time { Date }
+import ./anchor { find_anchor }
 import ./base { find_base }
 import ./catalog { Price }
 import ./fit
 import ./movers { Mover, top_movers }
 import ./names { plain_form }
 import ./panel { Offsets, Panel, links_count_products, never_jumps, week_total }
-import ./sales { Sales }
 import ./uncertainty { Shift, influences_on_change, standard_error }
-import ./weights { Weight, Weighting, weight_in }
+import ./weights { Weighed, Weight, Weighting, cut_to, has_thin_sales, week_cap, weight_in }
 import ./window { WeekPrices, weeks_seen }
 
 // A change takes two weeks, and a spread takes two products.
@@ -43,9 +43,6 @@ pub type Outcome = base | blank | linked(Estimate)
 // A published week. Of the `products` that had a price, `links` also had a comparable one in an
 // earlier week with an index. Those in `jumped` were set aside as likely typos.
 pub data Entry { week: Date, products: Size, links: Size, jumped: List<Text>, outcome: Outcome }
-
-// One of a week's products in the fit, with its weight before and after the cap.
-pub data Weighed { product: Text, weight: Weight, capped: Weight }
 
 pub type Series {
   pub readonly entries: List<Entry> = [],
@@ -187,41 +184,54 @@ fn Series.publish_newest(edit self, rules: Rules) -> Date? {
 
   if rules.weighted { @last_weighting = rules.weighting() }
 
-  panel = Panel.new(@window, rules.weighting(), @offsets)
+  Plan { panel, links, splice } = @plan_newest(rules)
   @offsets = panel.offsets
-  is_published = @weeks_with_index()
-  links = panel.links(is_published)
   proof {
     links_count_products(
       panel.tracks,
       @window,
       rules.weighting(),
-      is_published,
+      @weeks_with_index(),
       product => may_link(product, @window, @entries, rules),
     )
   }
 
-  var has_thin_sales = false
-  outcome: Outcome = if links < rules.min_links {
-    :blank
+  outcome: Outcome = if splice is some(chosen) {
+    :linked(@estimate(panel, chosen, links, rules.min_links))
   } else {
-    anchor = @anchor_for(panel, rules.min_links)
-    cap = panel.cap(is_published, anchor.slot, rules.min_links)
-    has_thin_sales =
-      rules.weighted and are_thin(@window[@window.size - 1].sales, weighed(panel, cap))
-    :linked(@splice(panel, anchor, cap, links, rules.min_links))
+    :blank
   }
 
-  WeekPrices { week, prices, .. } = @window[@window.size - 1]
-  @entries.push(Entry { week, products: prices.size, links, jumped: panel.jumped, outcome })
-  if has_thin_sales { week } else { none }
+  newest = @window[@window.size - 1]
+  @entries.push(Entry {
+    week: newest.week,
+    products: newest.prices.size,
+    links,
+    jumped: panel.jumped,
+    outcome,
+  })
+
+  is_thin = rules.weighted and splice is some(chosen) and has_thin_sales(newest, chosen.products)
+  if is_thin { newest.week } else { none }
 }
 
-// Where few products sell, a sale tends to come in a promotion, and the weights then make the index
-// climb.
-fn are_thin(sales: Map<Text, Sales>, products: [Weighed]) -> Bool {
-  unsold = products.filter(each => (sales.get(each.product) else 0) == 0)
-  2 * unsold.sum(each => i128(each.capped)) > products.sum(each => i128(each.capped))
+// What's decided about the newest week before it's fitted. A blank week has no splice.
+data Plan { panel: Panel, links: Size, splice: Splice? }
+
+// `anchor` is a position in the window, and `products` are the newest week's.
+data Splice { anchor: Size, cap: Weight, products: List<Weighed> }
+
+fn Series.plan_newest(self, rules: Rules) -> Plan {
+  panel = Panel.new(@window, @weighting_used(rules), @offsets)
+  has_index = @weeks_with_index()
+  links = panel.links(has_index)
+  if links < rules.min_links { return Plan { panel, links, splice: none } }
+
+  anchor = find_anchor(panel, has_index, rules.min_links)
+  members = panel.members(has_index, anchor)
+  cap = week_cap(members, rules.min_links)
+  splice = Splice { anchor, cap, products: cut_to(cap, members) }
+  Plan { panel, links, splice }
 }
 
 // Returns the last published week's products in the fit, or none of them if it's blank. The window
@@ -237,25 +247,7 @@ pub fn Series.last_weights(self, rules: Rules) -> List<Weighed> {
 
   // An earlier build may have left a week blank that would have enough links now.
   if @entries.last()?.outcome is some(:blank) { return [] }
-  panel = Panel.new(@window, @weighting_used(rules))
-  is_published = @weeks_with_index()
-  if panel.links(is_published) < rules.min_links { return [] }
-  weighed(panel, panel.cap(is_published, @anchor_for(panel, rules.min_links).slot, rules.min_links))
-}
-
-fn weighed(panel: Panel, cap: Weight) -> List<Weighed> {
-  claim result.sum(each => each.capped) == week_total(panel.tracks, panel.slots - 1, cap)
-  claim every each in result {
-    each.capped == min(each.weight, cap) and any track in panel.tracks {
-      track.product == each.product and track.weight == each.weight
-    }
-  }
-
-  panel.tracks.filter(track => track.has_price_in(panel.slots - 1)).map(track => Weighed {
-    product: track.product,
-    weight: track.weight,
-    capped: min(track.weight, cap),
-  })
+  @plan_newest(rules).splice?.products else []
 }
 
 fn Series.weeks_with_index(self) -> List<Bool> {
@@ -268,11 +260,10 @@ fn Series.log_index_of(self, week: Date) -> F64? {
 
 // This is a movement splice. The new fit has its own view of the earlier weeks, but only its change
 // since one published week, the anchor, is used.
-fn Series.splice(
+fn Series.estimate(
   edit self,
   panel: Panel,
-  anchor: Anchor,
-  cap: Weight,
+  splice: Splice,
   links: AtLeastTwo,
   min_links: Int,
 ) -> Estimate {
@@ -280,52 +271,23 @@ fn Series.splice(
   proved require every track in panel.tracks { weeks_seen(track.product, @window) >= 2 }
 
   // No weight that's cut to the cap is more than its share of the week.
-  proved require cap * min_links <= week_total(panel.tracks, panel.slots - 1, cap)
+  proved require splice.cap * min_links <= week_total(panel.tracks, panel.slots - 1, splice.cap)
 
-  comparison = fit.compare(panel, anchor.slot, cap)
+  comparison = fit.compare(panel, splice.anchor, splice.cap)
   influences = influences_on_change(comparison, links)
-  (oldest, since) = (@window[0].week, @window[anchor.slot].week)
+  (oldest, since) = (@window[0].week, @window[splice.anchor].week)
   shift = Shift.new(@window[@window.size - 1].week, influences, since, @shifts)
   shift.add_to(edit @influences)
   @shifts.retain(earlier => earlier.week > oldest)
   @shifts.push(shift)
 
+  anchor_index = @log_index_of(since) else panic("the anchor has an index")
   Estimate {
-    log_index: anchor.log_index + comparison.log_change,
+    log_index: anchor_index + comparison.log_change,
     index_error: standard_error(@influences),
     since,
     log_change: comparison.log_change,
     change_error: standard_error(influences),
     movers: top_movers(comparison),
   }
-}
-
-// The published week that the newest is spliced onto.
-data Anchor { slot: Size, log_index: F64 }
-
-// If only a few products joined the anchor to the newest week, they alone would set the index.
-fn Series.anchor_for(self, panel: Panel, min_links: Int) -> Anchor {
-  @anchor(panel.connected(min_links))
-    else @best_joined_anchor(panel, min_links)
-    else panic("a week with links is connected to a published one")
-}
-
-// Returns the latest published week before the newest, among those that are connected.
-fn Series.anchor(self, connected: [Bool]) -> Anchor? {
-  for slot, is_connected in reverse connected[..connected.size - 1] {
-    if is_connected and @log_index_of(@window[slot].week) is some(log_index) {
-      return Anchor { slot, log_index }
-    }
-  }
-
-  none
-}
-
-// Finds the anchor for the largest number of products below `limit` that has one. Whatever one
-// number reaches, a smaller one does too, so this needn't try them all.
-fn Series.best_joined_anchor(self, panel: Panel, limit: Int) -> Anchor? {
-  most = List
-    .filled_by(limit - 1, at => at + 1)
-    .partition_point(fewest => @anchor(panel.connected(fewest)) is not none)
-  @anchor(panel.connected(most))
 }

@@ -127,12 +127,41 @@ pub proof fn only_new_products_skip_weeks(product: Text, window: [WeekPrices]) {
   claim weight_in(product, window, :from_first_sale) == older_mean(sales_in(product, window))
 }
 
-pub spec fn total_cut_to(cap: Int, weights: [Weight]) -> Int {
+// One of the newest week's products in the fit. The anchor is the week that it's spliced onto.
+pub data Member { product: Str, weight: Weight, is_link: Bool, is_in_anchor: Bool }
+
+// A member's weight before and after the cap. Its share is its part of the week's capped total.
+pub data Weighed { product: Text, weight: Weight, capped: Weight }
+
+pub spec fn capped_total(members: [Member], cap: Weight) -> Int {
+  members.sum(member => min(member.weight, cap))
+}
+
+// Returns the weight that every product is cut to. A link that missed the anchor says little of the
+// change since then, so it mustn't raise the cap.
+pub fn week_cap(members: [Member], min_links: Int) -> Weight {
+  require 1 <= min_links <= members.count(member => member.is_link)
+  claim result * min_links <= capped_total(members, result)
+  claim any member in members { member.weight <= result }
+
+  // No product outweighs its part of those in both weeks, unless all the links weigh the same.
+  claim result * min_links <= capped_total(members.filter(member => member.is_in_anchor), result)
+    or every member in members { not member.is_link or member.weight >= result }
+
+  links = members.filter(member => member.is_link)
+  in_both = links.filter(member => member.is_in_anchor).map(member => member.weight)
+  if in_both.size >= min_links { return cap_for(in_both, min_links) }
+  lightest = links.map(member => member.weight).min() else panic("there are links")
+  proof links_fill_total(members, lightest)
+  lightest
+}
+
+spec fn total_cut_to(cap: Int, weights: [Weight]) -> Int {
   weights.sum(weight => if weight < cap { weight } else { cap })
 }
 
 // Returns the largest weight that's at most 1/`fewest` of the links' total, once they're cut to it.
-pub fn cap_for(links: [Weight], fewest: Int) -> Weight {
+fn cap_for(links: [Weight], fewest: Int) -> Weight {
   require 1 <= fewest <= links.size
   claim result * fewest <= total_cut_to(result, links)
   claim every larger: Weight {
@@ -157,4 +186,26 @@ pub fn cap_for(links: [Weight], fewest: Int) -> Weight {
 
   proof cap_is_largest(links, rising, fewest, parts, uncut / parts)
   uncut / parts
+}
+
+pub fn cut_to(cap: Weight, members: [Member]) -> List<Weighed> {
+  claim result.sum(each => each.capped) == capped_total(members, cap)
+  claim every each in result {
+    each.capped == min(each.weight, cap) and any member in members {
+      member.product == each.product and member.weight == each.weight
+    }
+  }
+
+  members.map(member => Weighed {
+    product: member.product,
+    weight: member.weight,
+    capped: min(member.weight, cap),
+  })
+}
+
+// Says whether products with no sales that week hold over half of its shares. Where few products
+// sell, a sale tends to come in a promotion, and the weights then make the index climb.
+pub fn has_thin_sales(week: WeekPrices, products: [Weighed]) -> Bool {
+  unsold = products.filter(each => (week.sales.get(each.product) else 0) == 0)
+  2 * unsold.sum(each => i128(each.capped)) > products.sum(each => i128(each.capped))
 }

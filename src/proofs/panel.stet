@@ -29,12 +29,6 @@ proof fn seen_once_is_lined_up(
   claim history.size >= 2 or is_lined_up(product, window, tracks)
 }
 
-proof fn links_fill_total(tracks: [Track], is_marked: [Bool], cap: Weight) {
-  require every track in tracks { not is_linking(track, is_marked) or track.weight >= cap }
-  claim tracks.count(track => is_linking(track, is_marked)) * cap
-    <= week_total(tracks, is_marked.size - 1, cap)
-}
-
 proof fn seen_twice(track: Track, window: [WeekPrices]) {
   require is_drawn_from(track, window)
   claim weeks_seen(track.product, window) >= 2

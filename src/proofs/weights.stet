@@ -65,3 +65,8 @@ proof fn split_total(links: [Weight], rising: [Weight], kept: Int, cap: Int) {
 
   prove if every weight in light { weight <= cap } { total_cut_to(cap, light) == light.sum() }
 }
+
+proof fn links_fill_total(members: [Member], cap: Weight) {
+  require every member in members { not member.is_link or member.weight >= cap }
+  claim members.count(member => member.is_link) * cap <= capped_total(members, cap)
+}
