@@ -1,6 +1,7 @@
 // Finds the week that a series starts from. That isn't chosen until a later week links to it, or
 // products that are never seen again could start a series that nothing can be spliced onto.
 import ./jumps { are_comparable }
+import ./levels { levels_in }
 import ./panel { Panel }
 import ./weights { Weighting, weight_of }
 import ./window { WeekPrices }
@@ -18,7 +19,7 @@ fn can_start(weeks: [WeekPrices], weighting: Weighting, min_links: Int) -> Bool 
   common = in_common(weeks[0], weeks[weeks.size - 1])
   is_first = List.filled_by(weeks.size, slot => slot == 0)
   common.count(product => weight_of(product, weeks, weighting) > 0) >= min_links
-    and Panel.new(weeks, weighting).links(is_first) >= min_links
+    and Panel.new(weeks, levels_in(weeks), weighting).links(is_first) >= min_links
 }
 
 fn in_common(earlier: WeekPrices, later: WeekPrices) -> List<Text> {

@@ -1,7 +1,8 @@
-// Fits  log price = product effect + week effect  by least squares, with a weight for each product.
+// Fits  log level = product effect + week effect  by least squares, with a weight for each product.
 //
 // Subtracting each product's own mean removes the product effects. That leaves one equation for
 // each week, however many products there are.
+import ./levels { log_levels }
 import ./linear { solve }
 import ./network { Network, rises }
 import ./panel { Panel, Track }
@@ -78,7 +79,7 @@ fn solve_unweighted(tracks: [Track], is_connected: [Bool], anchor: Size) -> Solu
 fn solve_weighted(tracks: [Track], weights: [F64], slots: Size, anchor: Size) -> Solution {
   var network = Network.new(slots)
   for at, track in tracks {
-    logs = log_prices(track)
+    logs = log_levels(track.points)
     weight = weights[at] / F64(logs.size)
     for late, to in track.points {
       for early, from in track.points[..late] {
@@ -97,7 +98,7 @@ type Equations { matrix: List<List<F64>>, targets: List<F64> }
 fn Equations.new(tracks: [Track], slots: Size) -> Equations {
   var matrix = List.filled(slots, List.filled(slots, 0.0)), targets = List.filled(slots, 0.0)
   for track in tracks {
-    logs = log_prices(track)
+    logs = log_levels(track.points)
     fraction = 1.0 / F64(logs.size)
     mean = logs.sum() * fraction
     for at, point in track.points {
@@ -121,18 +122,11 @@ fn Equations.pin_to_zero(edit self, slot: Size) {
   @targets[slot] = 0.0
 }
 
-// Returns the levels that the prices count at. These are relative to the first, so a price that
-// never moves gives exact zeros.
-fn log_prices(track: Track) -> List<F64> {
-  first = track.points[0]
-  track.points.map(point => (F64(point.won) / F64(first.won)).ln() + (point.offset - first.offset))
-}
-
-// The change in the log price from the anchor, whose effect is zero, to the newest week. The price
+// The change in the log level from the anchor, whose effect is zero, to the newest week. The price
 // that the fit expects in the anchor week stands in for a missing one. So a product that leaves
 // counts only by how far it was off the trend, and one that's in neither week doesn't count.
 fn own_change(track: Track, week_effects: [F64], anchor: Size) -> F64 {
-  logs = log_prices(track)
+  logs = log_levels(track.points)
   expected = (logs.sum() - track.points.sum(point => week_effects[point.slot])) / F64(logs.size)
   var was = expected, now = expected
   for at, point in track.points {
@@ -144,7 +138,7 @@ fn own_change(track: Track, week_effects: [F64], anchor: Size) -> F64 {
 }
 
 fn influence_of(track: Track, week_effects: [F64], week_weights: [F64]) -> F64 {
-  logs = log_prices(track)
+  logs = log_levels(track.points)
   mean_weight = track.points.sum(point => week_weights[point.slot]) / F64(logs.size)
   var influence = 0.0
   for at, point in track.points {

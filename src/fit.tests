@@ -1,8 +1,8 @@
 import random
-import ./helpers { Grid, is_near, random_grid, weeks_of, weeks_with_sales }
+import ./helpers { Grid, is_near, panel_of, random_grid, weeks_of, weeks_with_sales }
 import ./weights { parts_per_won }
 
-fn compared(grid: Grid, anchor: Size) -> Comparison { compare(Panel.new(weeks_of(grid)), anchor) }
+fn compared(grid: Grid, anchor: Size) -> Comparison { compare(panel_of(weeks_of(grid)), anchor) }
 
 test "with two weeks, the change is the geometric mean of the products' own changes" {
   comparison = compared([[100, 90], [2000, 2400], [70, 70]], 0)
@@ -60,7 +60,7 @@ fn plain_week_effects(grid: Grid, weights: [F64]) -> List<F64> {
 test "the fit matches plain least squares, and its shares add up" (seed: Int) {
   grid = random_grid(seed, 7, 5)
   expected = plain_week_effects(grid, List.filled(7, 1.0))
-  panel = Panel.new(weeks_of(grid))
+  panel = panel_of(weeks_of(grid))
   for anchor in 0..4 {
     if not panel.connected()[anchor] { continue }
     comparison = compare(panel, anchor)
@@ -74,7 +74,7 @@ test "a product in both weeks contributes its own change, whatever else comes an
   seed: Int,
 ) {
   grid = random_grid(seed, 7, 5)
-  panel = Panel.new(weeks_of(grid))
+  panel = panel_of(weeks_of(grid))
   fitted = grid.count(row => row[4] > 0 and row[..4].any(won => won > 0))
   for anchor in 0..4 {
     if not panel.connected()[anchor] { continue }
@@ -92,7 +92,7 @@ test "a product in both weeks contributes its own change, whatever else comes an
 
 // Each product sells the same amount every week.
 fn weighted_panel(grid: Grid, sales: [Int]) -> Panel {
-  Panel.new(
+  panel_of(
     weeks_with_sales(grid, sales.map(won => List.filled(grid[0].size, won))),
     :from_first_sale,
   )

@@ -2,9 +2,12 @@
 import random
 import time { Date }
 import ./catalog { Catalog, Price }
+import ./levels { levels_in }
 import ./listings { Listing, Offer }
+import ./panel { Panel }
 import ./sales { Sales }
 import ./screening { Cost, Fee, Won }
+import ./weights { Weighting }
 import ./window { WeekPrices }
 
 // A row for each product, named p0, p1 and so on, and a column for each week. 0 is no price.
@@ -55,6 +58,10 @@ pub fn weeks_with_sales(grid: Grid, sales: Grid) -> List<WeekPrices> {
   }
 
   weeks
+}
+
+pub fn panel_of(window: [WeekPrices], weighting: Weighting = :equal) -> Panel {
+  Panel.new(window, levels_in(window), weighting)
 }
 
 pub fn is_near(a: F64, b: F64) -> Bool { (a - b).abs() < 1e-9 }

@@ -1,30 +1,14 @@
-// Lines up each product's prices over a window of weeks, so that it can be compared with itself.
+// The products that a fit compares with themselves, and how they link the window's weeks.
 part proofs/panel
 
-import time { Date }
-import ./history { Screen, is_no_jump, is_sound_source, is_steady, steps_of }
-import ./screening { Won }
+import ./levels { Levels, Point, are_points_of, is_no_jump, is_sound_source }
 import ./weights { Member, Weight, Weighting, weight_in, weight_of }
-import ./window { Sighting, WeekPrices, histories, is_history_of, weeks_seen }
-
-// A price counts at the level `ln(won) + offset`. One that's set aside gets the offset that keeps
-// it at the level before, and the prices that are measured from it share that. These are by week
-// and then product, and a missing product's is 0.
-pub type Offsets = Map<Date, Map<Text, F64>>
-
-// `slot` is the week's position in the window. Points of the same `run` are comparable.
-pub data Point { slot: Size, won: Won, offset: F64, run: Size }
+import ./window { Sighting, WeekPrices, is_history_of, weeks_seen }
 
 // All of one product's prices, oldest first. The weight is the product's, before any cap.
 pub data Track { product: Text, weight: Weight, points: List<Point> }
 
-// `jumped` names the products whose newest price is set aside. `offsets` has every week's.
-pub type Panel {
-  pub readonly slots: Size,
-  pub readonly tracks: List<Track>,
-  pub readonly jumped: List<Text>,
-  pub readonly offsets: Offsets,
-}
+pub type Panel { pub readonly slots: Size, pub readonly tracks: List<Track> }
   // A product's only price is neither fitted nor counted as a link.
   claim every track in @tracks { track.points.size >= 2 }
 
@@ -89,14 +73,8 @@ spec fn is_lined_up(product: Text, window: [WeekPrices], tracks: [Track]) -> Boo
   }
 }
 
-// A product that weighs nothing gets no track, so it's neither fitted nor counted as a link. Weeks
-// in `saved` keep their offsets, or a level could change as the window moves, and the index drift.
-pub fn Panel.new(
-  window: [WeekPrices],
-  weighting: Weighting = :equal,
-  saved: Offsets = Map(),
-  screen: Screen = :lasting_slips,
-) -> Panel {
+// A product that weighs nothing gets no track, so it's neither fitted nor counted as a link.
+pub fn Panel.new(window: [WeekPrices], take levels: List<Levels>, weighting: Weighting) -> Panel {
   // A product that's seen in only one week is on no track, and the fit reads nothing else.
   claim every track in result.tracks { weeks_seen(track.product, window) >= 2 } by {
     seen_twice(track, window)
@@ -113,95 +91,15 @@ pub fn Panel.new(
     weight_in(product, window, weighting) == 0 or is_lined_up(product, window, result.tracks)
   }
 
-  var tracks = List<Track>(), jumped = List<Text>()
-  var offsets: Offsets = Map.of(window, each => (each.week, Map()))
-  saved_by_slot = window.map(each => saved.get(each.week))
-  by_product = histories(window)
-  for product, history in by_product {
-    invariant every track in tracks {
-      is_drawn_from(track, window) and has_no_jump(track, window) and not _rest.has(track.product)
-    }
-
-    invariant every done, _ in by_product {
-      _rest.has(done)
-        or weight_in(done, window, weighting) == 0
-        or is_lined_up(done, window, tracks)
-    }
-
-    points = points_of(
-      history,
-      screen,
-      slot => saved_by_slot[slot].map(week => week.get(product) else 0.0),
-    )
-    record_offsets(edit offsets, product, points, window)
-    proof seen_once_is_lined_up(window, product, history, tracks)
+  var tracks = List<Track>()
+  for own in take levels {
+    Levels { product, points } = take own
     if points.size < 2 { continue }
-    last = points[points.size - 1]
-    if last.slot == window.size - 1 and last.run == points.size - 1 { jumped.push(product) }
-
     weight = weight_of(product, window, weighting)
-    if weight == 0 { continue }
-    track = Track { product, weight, points }
-    proof track_is_right(window, history, track)
-    tracks.push(track)
+    if weight > 0 { tracks.push(Track { product, weight, points }) }
   }
 
-  jumped.sort()
-  Panel { slots: window.size, tracks, jumped, offsets }
-}
-
-// `saved` returns the product's offset in a slot, if that's settled already.
-fn points_of(history: [Sighting], screen: Screen, saved: fn(Size) -> F64?) -> List<Point> {
-  claim are_points_of(result, history)
-
-  // A change counts only if it's no jump from the price that it's measured from.
-  claim every at, point in result {
-    saved(point.slot) is not none or point.run == at or any from in 0..at {
-      is_sound_source(history[from].price, history[at].price)
-        and identical(result[from].offset, point.offset)
-    }
-  }
-
-  // A delivered price that comes back isn't set aside, and counts at a level that it had.
-  claim every at, point in result {
-    if saved(point.slot) is none and any was in result[..at] { was.won == point.won } {
-      any was in result[..at] {
-        was.won == point.won and was.run == point.run and identical(was.offset, point.offset)
-      }
-    }
-  }
-
-  var points = List<Point>()
-  points.reserve(history.size)
-  steps = steps_of(history, screen)
-  for at, step in steps {
-    invariant points.size == at and every done, point in points {
-      point.slot == history[done].slot
-        and point.won == history[done].price.won
-        and point.run == steps[done].run
-        and if saved(point.slot) is none and steps[done].source is some(from) {
-          identical(points[from].offset, point.offset)
-        }
-    }
-
-    (slot, won) = (history[at].slot, step.price.won)
-    offset = saved(slot) else match (step.source, points.last()) {
-      (some(from), _) => points[from].offset
-      (none, some(last)) => last.offset + (F64(last.won) / F64(won)).ln()
-      (none, none) => 0.0
-    }
-
-    points.push(Point { slot, won, offset, run: step.run })
-  }
-
-  points
-}
-
-fn record_offsets(edit offsets: Offsets, product: Text, points: [Point], window: [WeekPrices]) {
-  for point in points {
-    if point.offset == 0.0 { continue }
-    offsets.get_or_insert(window[point.slot].week, Map())[product] = point.offset
-  }
+  Panel { slots: window.size, tracks }
 }
 
 // The product has a price in a marked week before the newest.

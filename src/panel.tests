@@ -1,13 +1,12 @@
 import random
-import ./helpers { Grid, cost, price_from, week, weeks_of, weeks_with_sales }
+import ./helpers { Grid, cost, panel_of, price_from, week, weeks_of, weeks_with_sales }
+import ./levels { levels_in, newly_set_aside }
 import ./screening { Cost }
 import ./weights { parts_per_won, week_cap }
 
-fn panel_of(grid: Grid) -> Panel { Panel.new(weeks_of(grid)) }
-
 // Returns the runs of two prices or more. A product's are in the order in which they end.
-fn Panel.prices(self) -> Grid {
-  @tracks.flat_map(track => {
+fn runs_in(window: [WeekPrices]) -> Grid {
+  panel_of(window).tracks.flat_map(track => {
     track.points
       .group_by(point => point.run)
       .values()
@@ -17,87 +16,95 @@ fn Panel.prices(self) -> Grid {
   })
 }
 
-// Returns what a product's prices count as, to the nearest won.
-fn Panel.levels(self) -> Text {
-  @tracks[0].points.map(point => (F64(point.won) * point.offset.exp()).to_fixed(0)).join(" ")
+// Returns what the first product's prices count as, to the nearest won.
+fn counted_in(window: [WeekPrices]) -> Text {
+  points = levels_in(window)[0].points
+  points.map(point => (F64(point.won) * point.offset.exp()).to_fixed(0)).join(" ")
 }
 
+fn set_aside_in(window: [WeekPrices]) -> List<Text> { newly_set_aside(levels_in(window), window) }
+
 test "a track spans gaps, and needs two prices" {
-  expect panel_of([[100, 0, 90], [0, 500, 0]]).prices() == [[100, 90]]
+  expect runs_in(weeks_of([[100, 0, 90], [0, 500, 0]])) == [[100, 90]]
 }
 
 test "a lone seller's typo is left out, whichever week it's in" {
-  expect panel_of([[1000, 98, 97]]).prices() == [[98, 97]]
-  expect panel_of([[100, 980, 97]]).prices() == [[100, 97]]
-  expect panel_of([[100, 98, 9]]).prices() == [[100, 98]]
+  expect runs_in(weeks_of([[1000, 98, 97]])) == [[98, 97]]
+  expect runs_in(weeks_of([[100, 980, 97]])) == [[100, 97]]
+  expect runs_in(weeks_of([[100, 98, 9]])) == [[100, 98]]
 }
 
 test "a price that could join two runs joins the nearer, or else the later" {
-  expect panel_of([[100, 400, 199]]).prices() == [[100, 199]]
-  expect panel_of([[400, 100, 199]]).prices() == [[100, 199]]
-  expect panel_of([[100, 100, 400, 400, 199]]).prices() == [[400, 400], [100, 100, 199]]
-  expect panel_of([[100, 400, 200]]).prices() == [[400, 200]]
+  expect runs_in(weeks_of([[100, 400, 199]])) == [[100, 199]]
+  expect runs_in(weeks_of([[400, 100, 199]])) == [[100, 199]]
+  expect runs_in(weeks_of([[100, 100, 400, 400, 199]])) == [[400, 400], [100, 100, 199]]
+  expect runs_in(weeks_of([[100, 400, 200]])) == [[400, 200]]
 }
 
 test "a price that's set aside is held, and later ones are measured from it" {
-  expect panel_of([[100, 90, 900, 810]]).levels() == "100 90 90 81"
-  expect panel_of([[100, 90, 900, 80]]).levels() == "100 90 90 80"
+  expect counted_in(weeks_of([[100, 90, 900, 810]])) == "100 90 90 81"
+  expect counted_in(weeks_of([[100, 90, 900, 80]])) == "100 90 90 80"
 }
 
 test "a price that comes back has the level that it had, and isn't set aside" {
-  panel = panel_of([[100, 50, 10, 50, 20, 10]])
-  expect (panel.levels(), panel.jumped) == ("100 50 50 50 20 50", [])
+  window = weeks_of([[100, 50, 10, 50, 20, 10]])
+  expect (counted_in(window), set_aside_in(window)) == ("100 50 50 50 20 50", [])
 }
 
 test "a jump back to an earlier price is still a jump, unless it's within a fifth of it" {
-  expect panel_of([[100, 250, 600, 120]]).levels() == "100 250 600 120"
-  expect panel_of([[100, 250, 600, 121]]).levels() == "100 250 600 600"
-  expect panel_of([[120, 250, 600, 100]]).levels() == "120 250 600 100"
-  expect panel_of([[121, 250, 600, 100]]).levels() == "121 250 600 600"
+  expect counted_in(weeks_of([[100, 250, 600, 120]])) == "100 250 600 120"
+  expect counted_in(weeks_of([[100, 250, 600, 121]])) == "100 250 600 600"
+  expect counted_in(weeks_of([[120, 250, 600, 100]])) == "120 250 600 100"
+  expect counted_in(weeks_of([[121, 250, 600, 100]])) == "121 250 600 600"
 }
 
 test "a price that's near two earlier ones is measured from the nearer" {
   // The 130 is set aside, and both runs then move out of reach.
   earlier: List<Int> = [100, 250, 600, 130, 50, 20]
-  expect panel_of([earlier + [112]]).levels() == "100 250 600 600 231 92 112"
-  expect panel_of([earlier + [117]]).levels() == "100 250 600 600 231 92 540"
+  expect counted_in(weeks_of([earlier + [112]])) == "100 250 600 600 231 92 112"
+  expect counted_in(weeks_of([earlier + [117]])) == "100 250 600 600 231 92 540"
 }
 
 test "only a jump in the newest week is named" {
-  expect panel_of([[100, 980, 97], [100, 98, 9], [0, 0, 5]]).jumped == ["p1"]
-  expect panel_of([[0, 100, 9], [100, 100, 9]]).jumped == ["p0", "p1"]
+  expect set_aside_in(weeks_of([[100, 980, 97], [100, 98, 9], [0, 0, 5]])) == ["p1"]
+  expect set_aside_in(weeks_of([[0, 100, 9], [100, 100, 9]])) == ["p0", "p1"]
 }
 
 test "a slip that an earlier build let in is followed by its correction" {
   var window = weeks_of([[8000, 3500, 0]])
   window[2].prices["p0"] = price_from([cost(5000, 3000)])
-  expect Panel.new(window).prices() == [[8000, 3500, 8000]]
+  expect runs_in(window) == [[8000, 3500, 8000]]
 }
 
 test "a link needs a price in the newest week and in a marked one" {
-  panel = panel_of([[9, 9, 9], [9, 0, 9], [0, 9, 9], [9, 9, 0], [0, 0, 9], [9, 9, 90]])
+  panel = panel_of(weeks_of([[9, 9, 9], [9, 0, 9], [0, 9, 9], [9, 9, 0], [0, 0, 9], [9, 9, 90]]))
   expect panel.links([true, true, false]) == 3
   expect panel.links([true, false, false]) == 2
   expect panel.links([false, false, true]) == 0
 }
 
 test "weeks are connected through chains of products" {
-  panel = panel_of([[9, 0, 9, 0, 0], [0, 9, 0, 9, 0], [0, 0, 9, 0, 9]])
+  panel = panel_of(weeks_of([[9, 0, 9, 0, 0], [0, 9, 0, 9, 0], [0, 0, 9, 0, 9]]))
   expect panel.connected() == [true, false, true, false, true]
 }
 
-// A lone seller's product at 20,000 won, with one of these fees in each week.
-fn panel_with_fees(fees: [Int]) -> Panel {
-  Panel.new(List.filled_by(fees.size, at => WeekPrices {
+// One product, with a seller for each of a week's costs.
+fn weeks_with_costs(costs: [List<Cost>]) -> List<WeekPrices> {
+  List.filled_by(costs.size, at => WeekPrices {
     week: week(at),
-    prices: Map.of_pairs([("p", price_from([cost(20_000, fees[at])]))]),
-  }))
+    prices: Map.of_pairs([("p", price_from(costs[at]))]),
+  })
+}
+
+// A lone seller's product at 20,000 won, with one of these fees in each week.
+fn weeks_with_fees(fees: [Int]) -> List<WeekPrices> {
+  weeks_with_costs(fees.map(fee => List.filled(1, cost(20_000, fee))))
 }
 
 test "a fee that jumps is near an earlier one only if it's within twice that" {
-  expect panel_with_fees([6000, 30_000, 3000]).levels() == "26000 50000 23000"
-  expect panel_with_fees([6001, 30_000, 3000]).levels() == "26001 50000 50000"
-  expect panel_with_fees([0, 3000, 300]).levels() == "20000 23000 23000"
+  expect counted_in(weeks_with_fees([6000, 30_000, 3000])) == "26000 50000 23000"
+  expect counted_in(weeks_with_fees([6001, 30_000, 3000])) == "26001 50000 50000"
+  expect counted_in(weeks_with_fees([0, 3000, 300])) == "20000 23000 23000"
 }
 
 const usual_fees = [2500, 3000, 5000, 10_000]
@@ -113,7 +120,7 @@ test "a slip that was set aside is never what a later price is measured from" (s
   fees[slipped - 1] = meant
   sound = fees.map(fee => 20_000 + fee)
   fees.insert(slipped, each(meant * 10, meant / 10))
-  expect panel_with_fees(fees).prices() == [sound]
+  expect runs_in(weeks_with_fees(fees)) == [sound]
 }
 
 test "a fee is judged by the last one, however long shipping was free" (seed: Int) {
@@ -121,7 +128,7 @@ test "a fee is judged by the last one, however long shipping was free" (seed: In
   meant = usual_fees[rng.below(4)]
   before = [usual_fees[rng.below(4)], meant] + List.filled(rng.below(6), 0)
   after = List.filled(rng.below(3), 0) + [usual_fees[rng.below(4)]]
-  expect panel_with_fees(before + [each(meant * 10, meant / 10)] + after).prices()
+  expect runs_in(weeks_with_fees(before + [each(meant * 10, meant / 10)] + after))
     == [(before + after).map(fee => 20_000 + fee)]
 }
 
@@ -135,11 +142,11 @@ test "a very different fee may follow free shipping if the price holds, or three
     window[at].prices["p0"] = price
   }
 
-  expect Panel.new(window).prices() == [[23_000, free.won, 50_000]]
+  expect runs_in(window) == [[23_000, free.won, 50_000]]
 }
 
 fn weighted_panel(grid: Grid, sales: Grid) -> Panel {
-  Panel.new(weeks_with_sales(grid, sales), :from_first_sale)
+  panel_of(weeks_with_sales(grid, sales), :from_first_sale)
 }
 
 fn Panel.weights_in_won(self) -> List<i128> { @tracks.map(track => track.weight / parts_per_won) }
@@ -154,11 +161,12 @@ test "a product has one weight on both sides of a jump" {
 }
 
 test "a product that weighs nothing joins no weeks, but its jump is still named" {
-  panel = weighted_panel([[9, 9, 9], [9, 9, 90], [0, 9, 9]], [[0, 0, 5], [0, 0, 5], [0, 1, 0]])
+  window = weeks_with_sales([[9, 9, 9], [9, 9, 90], [0, 9, 9]], [[0, 0, 5], [0, 0, 5], [0, 1, 0]])
+  panel = panel_of(window, :from_first_sale)
   expect panel.tracks.map(track => track.product) == ["p2"]
   expect panel.links([true, true, false]) == 1
   expect panel.connected() == [false, true, true]
-  expect panel.jumped == ["p1"]
+  expect newly_set_aside(levels_in(window), window) == ["p1"]
 }
 
 test "only the links set the cap" {
@@ -197,7 +205,7 @@ test "sales start the count in a week whose price is set aside, but not in one w
 
   var window = weeks_with_sales([[0, 9, 0, 9, 9, 9]], [[0, 0, 0, 0, 8, 7]])
   window[each(0, 2)].sales["p0"] = 500
-  expect Panel.new(window, :from_first_sale).weights_in_won() == [8]
+  expect panel_of(window, :from_first_sale).weights_in_won() == [8]
 }
 
 test "a new product weighs nothing until the week after its first sale" {
@@ -205,34 +213,29 @@ test "a new product weighs nothing until the week after its first sale" {
   expect weighted_panel([[0, 9, 9, 9, each(0, 9)]], [[0, 0, 0, 8, 0]]).weights_in_won() == [8]
 }
 
-// Each week has a seller for each of its costs.
-fn panel_with_sellers(weeks: [List<Cost>]) -> Panel {
-  Panel.new(List.filled_by(weeks.size, at => WeekPrices {
-    week: week(at),
-    prices: Map.of_pairs([("p", price_from(weeks[at]))]),
-  }))
-}
-
 const parcel = cost(20_000, 3000)
 const freight = cost(20_000, 30_000)
 
 test "a slip that's outvoted for weeks stays out, however the price moves meanwhile" {
   cheaper = cost(19_000, 3000)
-  expect panel_with_sellers([
+  expect counted_in(weeks_with_costs([
     [parcel, parcel, parcel],
     [freight, parcel, parcel],
     [freight, cheaper, cheaper],
     [freight, cheaper],
     [cheaper, cheaper],
-  ]).levels() == "23000 23000 22000 22000 22000"
+  ])) == "23000 23000 22000 22000 22000"
 }
 
 test "a slip stays out when the other seller leaves and then comes back" {
-  expect panel_with_sellers([[parcel, parcel], [freight], [freight, parcel]]).levels()
+  expect counted_in(weeks_with_costs([[parcel, parcel], [freight], [freight, parcel]]))
     == "23000 23000 23000"
-  expect panel_with_sellers([[parcel; 3], [freight, parcel, parcel], [freight], [freight, parcel]])
-      .levels()
-    == "23000 23000 23000 23000"
+  expect counted_in(weeks_with_costs([
+    [parcel; 3],
+    [freight, parcel, parcel],
+    [freight],
+    [freight, parcel],
+  ])) == "23000 23000 23000 23000"
 }
 
 test "a slip that was corrected keeps no later change out" {
@@ -242,15 +245,15 @@ test "a slip that was corrected keeps no later change out" {
     [parcel; 3],
     [cost(10_000, 3000); 2],
   ]
-  expect panel_with_sellers(earlier[each(0, 1)..]).levels().ends_with(" 13000")
+  expect counted_in(weeks_with_costs(earlier[each(0, 1)..])).ends_with(" 13000")
 }
 
 test "a real freight charge costs at most two changes, and none if it was always there" {
   cut: List<List<Cost>> = List.filled_by(3, at => [freight, cost(20_000 - 2000 * at, 3000)])
-  expect panel_with_sellers(cut).levels() == "36500 35500 34500"
-  expect panel_with_sellers([List.filled(2, parcel)] + cut).levels() == "23000 23000 23000 22352"
-  expect panel_with_sellers([[freight, parcel, parcel], [freight, parcel]]).levels()
+  expect counted_in(weeks_with_costs(cut)) == "36500 35500 34500"
+  expect counted_in(weeks_with_costs([List.filled(2, parcel)] + cut)) == "23000 23000 23000 22352"
+  expect counted_in(weeks_with_costs([[freight, parcel, parcel], [freight, parcel]]))
     == "23000 36500"
-  expect panel_with_sellers([[cost(50_000)], [freight], [cost(19_000, 30_000)]]).levels()
+  expect counted_in(weeks_with_costs([[cost(50_000)], [freight], [cost(19_000, 30_000)]]))
     == "50000 50000 49000"
 }

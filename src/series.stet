@@ -7,12 +7,15 @@ import ./anchor { find_anchor }
 import ./base { find_base }
 import ./catalog { Price }
 import ./fit
+import ./levels {
+  Levels, Offsets, Step, are_steps_of, levels_in, newly_set_aside, next_step, offsets_of, points_of,
+}
 import ./movers { Mover, top_movers }
 import ./names { plain_form }
-import ./panel { Offsets, Panel, links_count_products, never_jumps, week_total }
+import ./panel { Panel, links_count_products, never_jumps, week_total }
 import ./uncertainty { Shift, influences_on_change, standard_error }
 import ./weights { Weighed, Weight, Weighting, cut_to, has_thin_sales, week_cap, weight_in }
-import ./window { WeekPrices, weeks_seen }
+import ./window { Sighting, WeekPrices, histories, weeks_seen }
 
 // A change takes two weeks, and a spread takes two products.
 pub type AtLeastTwo = Int where it >= 2
@@ -179,13 +182,15 @@ fn Series.publish_newest(edit self, rules: Rules) -> Date? {
   claim @entries.last() is some(entry) and counts_links(entry, @window, old @entries, rules)
 
   // So `last_weights` weighs the products as this week's fit did.
-  claim before Panel.new(_, weighting, _, _) { weighting == rules.weighting() }
+  claim before Panel.new(_, _, weighting) { weighting == rules.weighting() }
   claim @weighting_used(rules) == rules.weighting()
 
   if rules.weighted { @last_weighting = rules.weighting() }
 
-  Plan { panel, links, splice } = @plan_newest(rules)
-  @offsets = panel.offsets
+  levels = levels_in(@window, @offsets)
+  @offsets = offsets_of(levels, @window)
+  jumped = newly_set_aside(levels, @window)
+  Plan { panel, links, splice } = @plan_newest(levels, rules)
   proof {
     links_count_products(
       panel.tracks,
@@ -203,13 +208,7 @@ fn Series.publish_newest(edit self, rules: Rules) -> Date? {
   }
 
   newest = @window[@window.size - 1]
-  @entries.push(Entry {
-    week: newest.week,
-    products: newest.prices.size,
-    links,
-    jumped: panel.jumped,
-    outcome,
-  })
+  @entries.push(Entry { week: newest.week, products: newest.prices.size, links, jumped, outcome })
 
   is_thin = rules.weighted and splice is some(chosen) and has_thin_sales(newest, chosen.products)
   if is_thin { newest.week } else { none }
@@ -221,8 +220,8 @@ data Plan { panel: Panel, links: Size, splice: Splice? }
 // `anchor` is a position in the window, and `products` are the newest week's.
 data Splice { anchor: Size, cap: Weight, products: List<Weighed> }
 
-fn Series.plan_newest(self, rules: Rules) -> Plan {
-  panel = Panel.new(@window, @weighting_used(rules), @offsets)
+fn Series.plan_newest(self, take levels: List<Levels>, rules: Rules) -> Plan {
+  panel = Panel.new(@window, levels, @weighting_used(rules))
   has_index = @weeks_with_index()
   links = panel.links(has_index)
   if links < rules.min_links { return Plan { panel, links, splice: none } }
@@ -247,7 +246,7 @@ pub fn Series.last_weights(self, rules: Rules) -> List<Weighed> {
 
   // An earlier build may have left a week blank that would have enough links now.
   if @entries.last()?.outcome is some(:blank) { return [] }
-  @plan_newest(rules).splice?.products else []
+  @plan_newest(levels_in(@window, @offsets), rules).splice?.products else []
 }
 
 fn Series.weeks_with_index(self) -> List<Bool> {

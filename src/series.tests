@@ -1,5 +1,7 @@
 import random
-import ./helpers { Grid, cost, is_near, price_from, random_grid, week, weeks_of, weeks_with_sales }
+import ./helpers {
+  Grid, cost, is_near, panel_of, price_from, random_grid, week, weeks_of, weeks_with_sales,
+}
 import ./jumps { are_comparable }
 import ./weights { parts_per_won }
 
@@ -267,7 +269,7 @@ test "the index's error comes from just the splices that lead back to the base" 
     since = time.days_between(week(0), estimate.since) / 7
     first = max(now - 3, 0)
     var totals = copy by_week[since]
-    for share in fit.compare(Panel.new(weeks[first..now + 1]), since - first).shares {
+    for share in fit.compare(panel_of(weeks[first..now + 1]), since - first).shares {
       totals.get_or_insert(share.product, 0.0) += share.influence * (3.0 / 2.0).sqrt()
     }
 

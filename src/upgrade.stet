@@ -8,12 +8,31 @@ pub fn Series.upgrade(edit self, rules: Rules) {
   claim are_blank_if_thin(@entries, old @entries.size, rules)
 
   @use_plain_names(rules)
-
-  // An earlier build saved no offsets. If it let a slip in, the correction has to count too.
   if @offsets.is_empty() and not @entries.is_empty() {
-    staying = @window.last_items(rules.window - 1)
-    @offsets = Panel.new(staying, rules.weighting(), Map(), :one_week_slips).offsets
+    @offsets = unsaved_offsets(@window.last_items(rules.window - 1))
   }
+}
+
+// Works out the offsets of weeks that were published by a build that saved none.
+fn unsaved_offsets(weeks: [WeekPrices]) -> Offsets {
+  levels = histories(weeks).map((product, history) => {
+    Levels { product, points: points_of(history, trusting_steps(history), _ => none) }
+  })
+
+  offsets_of(levels, weeks)
+}
+
+// That build suspected no week, so a slip that lasted got in. It has to count here too, or its
+// correction wouldn't take it out of the index.
+fn trusting_steps(history: [Sighting]) -> List<Step> {
+  claim are_steps_of(result, history)
+
+  var steps = List<Step>()
+  for seen in history {
+    steps.push(Step { ..next_step(steps, seen.price), suspicion: :clear })
+  }
+
+  steps
 }
 
 // An earlier build saved products' names as they were typed. Published weeks keep that spelling.

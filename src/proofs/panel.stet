@@ -1,17 +1,5 @@
 part of panel
 
-spec fn are_points_of(points: [Point], history: [Sighting]) -> Bool {
-  points.size == history.size
-    and (not is_steady(history) or every point in points { point.run == 0 })
-    and every at, point in points {
-      point.slot == history[at].slot
-        and point.won == history[at].price.won
-        and (point.run == at or any from in 0..at {
-          points[from].run == point.run and is_sound_source(history[from].price, history[at].price)
-        })
-    }
-}
-
 proof fn track_is_right(window: [WeekPrices], history: [Sighting], track: Track) {
   require is_history_of(history, track.product, window), history.size >= 2
   require are_points_of(track.points, history)
