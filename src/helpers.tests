@@ -82,3 +82,17 @@ pub fn random_grid(seed: Int, products: Size, weeks: Size) -> Grid {
 
   grid
 }
+
+// One product, with a seller for each of a week's costs.
+pub fn weeks_with_costs(costs: [List<Cost>]) -> List<WeekPrices> {
+  List.filled_by(costs.size, at => WeekPrices {
+    week: week(at),
+    prices: Map.of_pairs([("p", price_from(costs[at]))]),
+  })
+}
+
+// Returns what the first product's prices count as, to the nearest won.
+pub fn counted_in(window: [WeekPrices]) -> Text {
+  points = levels_in(window)[0].points
+  points.map(point => (F64(point.won) * point.offset.exp()).to_fixed(0)).join(" ")
+}
