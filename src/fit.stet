@@ -11,12 +11,12 @@ import ./weights { Weight }
 // A track's part in a fitted change. The contributions add up to the change. An influence is how
 // far the track moved it by straying from the week effects, so those add up to zero, and their
 // spread shows how far the change depends on the products on offer.
-pub data Share { product: Text, contribution: F64, influence: F64 }
+pub data Attribution { product: Text, contribution: F64, influence: F64 }
 
-pub data Comparison { log_change: F64, shares: List<Share> }
+pub data Comparison { log_change: F64, attributions: List<Attribution> }
 
-pub fn Comparison.by_product(self, amount: fn(Share) -> F64) -> Map<Text, F64> {
-  Map.of(@shares, share => (share.product, amount(share)))
+pub fn Comparison.by_product(self, amount: fn(Attribution) -> F64) -> Map<Text, F64> {
+  Map.of(@attributions, each => (each.product, amount(each)))
 }
 
 // Estimates the change in prices from the week in slot `anchor` to the newest week. The two have to
@@ -44,9 +44,9 @@ pub fn compare(panel: Panel, anchor: Size, cap: Weight = 1) -> Comparison {
     if track.has_price_in(newest) { on_sale += weights[at] }
   }
 
-  shares = List.filled_by(tracks.size, at => {
+  attributions = List.filled_by(tracks.size, at => {
     track = tracks[at]
-    Share {
+    Attribution {
       product: track.product,
       contribution: weights[at] * own_change(track, week_effects, anchor) / on_sale,
       influence: weights[at]
@@ -54,7 +54,7 @@ pub fn compare(panel: Panel, anchor: Size, cap: Weight = 1) -> Comparison {
     }
   })
 
-  Comparison { log_change: week_effects[newest], shares }
+  Comparison { log_change: week_effects[newest], attributions }
 }
 
 // The newest week's effect is a weighted sum of the equations' targets, by `week_weights`. Only

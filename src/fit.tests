@@ -1,31 +1,31 @@
 import random
-import ./helpers { Grid, is_near, panel_of, random_grid, weeks_of, weeks_with_sales }
+import ./helpers { Grid, almost_equal, panel_of, random_grid, weeks_of, weeks_with_sales }
 import ./weights { parts_per_won }
 
 fn compared(grid: Grid, anchor: Size) -> Comparison { compare(panel_of(weeks_of(grid)), anchor) }
 
 test "with two weeks, the change is the geometric mean of the products' own changes" {
   comparison = compared([[100, 90], [2000, 2400], [70, 70]], 0)
-  expect is_near(comparison.log_change, (0.9 * 1.2).ln() / 3.0)
-  expect is_near(comparison.shares[0].contribution, (0.9).ln() / 3.0)
-  expect comparison.shares[2].contribution == 0.0
+  expect almost_equal(comparison.log_change, (0.9 * 1.2).ln() / 3.0)
+  expect almost_equal(comparison.attributions[0].contribution, (0.9).ln() / 3.0)
+  expect comparison.attributions[2].contribution == 0.0
 }
 
 test "weeks with no product in common are compared through a third" {
-  expect is_near(compared([[100, 110, 0], [500, 0, 440]], 1).log_change, (0.8).ln())
+  expect almost_equal(compared([[100, 110, 0], [500, 0, 440]], 1).log_change, (0.8).ln())
 }
 
 test "weeks that aren't connected are left out" {
   comparison = compared([[100, 200, 0, 0], [0, 0, 100, 90]], 2)
-  expect is_near(comparison.log_change, (0.9).ln())
-  expect comparison.shares.map(share => share.product) == ["p1"]
+  expect almost_equal(comparison.log_change, (0.9).ln())
+  expect comparison.attributions.map(each => each.product) == ["p1"]
 }
 
-test "a product that has jumped has one share, for its change since the anchor" {
+test "a product that has jumped has one attribution, for its change since the anchor" {
   comparison = compared([[100, 1000, 110, 1300], [100, 105, 90, 95]], 2)
-  expect comparison.shares.size == 2
-  expect is_near(comparison.shares[0].contribution, (1.3 / 1.1).ln() / 2.0)
-  expect is_near(comparison.shares.sum(share => share.contribution), comparison.log_change)
+  expect comparison.attributions.size == 2
+  expect almost_equal(comparison.attributions[0].contribution, (1.3 / 1.1).ln() / 2.0)
+  expect almost_equal(comparison.attributions.sum(each => each.contribution), comparison.log_change)
 }
 
 // Least squares the slow way: set each effect in turn to the mean of what the others leave over.
@@ -57,16 +57,19 @@ fn plain_week_effects(grid: Grid, weights: [F64]) -> List<F64> {
   }
 }
 
-test "the fit matches plain least squares, and its shares add up" (seed: Int) {
+test "the fit matches plain least squares, and its attributions add up" (seed: Int) {
   grid = random_grid(seed, 7, 5)
   expected = plain_week_effects(grid, List.filled(7, 1.0))
   panel = panel_of(weeks_of(grid))
   for anchor in 0..4 {
     if not panel.connected()[anchor] { continue }
     comparison = compare(panel, anchor)
-    expect is_near(comparison.log_change, expected[4] - expected[anchor])
-    expect is_near(comparison.shares.sum(share => share.contribution), comparison.log_change)
-    expect is_near(comparison.shares.sum(share => share.influence), 0.0)
+    expect almost_equal(comparison.log_change, expected[4] - expected[anchor])
+    expect almost_equal(
+      comparison.attributions.sum(each => each.contribution),
+      comparison.log_change,
+    )
+    expect almost_equal(comparison.attributions.sum(each => each.influence), 0.0)
   }
 }
 
@@ -78,11 +81,11 @@ test "a product in both weeks contributes its own change, whatever else comes an
   fitted = grid.count(row => row[4] > 0 and row[..4].any(won => won > 0))
   for anchor in 0..4 {
     if not panel.connected()[anchor] { continue }
-    totals = compare(panel, anchor).by_product(share => share.contribution)
+    totals = compare(panel, anchor).by_product(each => each.contribution)
     for product, row in grid {
       contribution = totals.get("p{product}") else 0.0
       if row[anchor] > 0 and row[4] > 0 {
-        expect is_near(contribution, (F64(row[4]) / F64(row[anchor])).ln() / F64(fitted))
+        expect almost_equal(contribution, (F64(row[4]) / F64(row[anchor])).ln() / F64(fitted))
       } else if row[anchor] == 0 and row[4] == 0 {
         expect contribution == 0.0
       }
@@ -114,13 +117,16 @@ test "the weighted fit matches plain weighted least squares, with the weights cu
   for anchor in 0..4 {
     if not panel.connected()[anchor] { continue }
     comparison = compare(panel, anchor, 6 * parts_per_won)
-    expect is_near(comparison.log_change, expected[4] - expected[anchor])
-    expect is_near(comparison.shares.sum(share => share.contribution), comparison.log_change)
-    totals = comparison.by_product(share => share.contribution)
+    expect almost_equal(comparison.log_change, expected[4] - expected[anchor])
+    expect almost_equal(
+      comparison.attributions.sum(each => each.contribution),
+      comparison.log_change,
+    )
+    totals = comparison.by_product(each => each.contribution)
     for product, row in grid {
       if row[anchor] == 0 or row[4] == 0 { continue }
       change = (F64(row[4]) / F64(row[anchor])).ln()
-      expect is_near(totals.get("p{product}") else 0.0, change * weights[product] / on_sale)
+      expect almost_equal(totals.get("p{product}") else 0.0, change * weights[product] / on_sale)
     }
   }
 }
@@ -133,10 +139,10 @@ test "a product that weighs three has the influence of three copies that weigh o
   panel = weighted_panel(grid, sales)
   for anchor in 0..4 {
     if not panel.connected()[anchor] { continue }
-    found = compare(panel, anchor, 4 * parts_per_won).by_product(share => share.influence)
-    copied = compared(owners.map(owner => grid[owner]), anchor).by_product(share => share.influence)
+    found = compare(panel, anchor, 4 * parts_per_won).by_product(each => each.influence)
+    copied = compared(owners.map(owner => grid[owner]), anchor).by_product(each => each.influence)
     for at, owner in owners {
-      expect is_near(
+      expect almost_equal(
         found.get("p{owner}") else 0.0,
         F64(sales[owner]) * (copied.get("p{at}") else 0.0),
       )
@@ -156,8 +162,8 @@ test "sales of a few won still join two weeks, beside the largest sales there ca
   ]
   panel = weighted_panel(grid, List.filled(4, Int.max_value()) + [1, 3])
   comparison = compare(panel, 1, i128(Int.max_value()) * parts_per_won)
-  expect is_near(comparison.log_change, ((0.8).ln() + 3.0 * (1.2).ln()) / 4.0)
-  for product, influence in comparison.by_product(share => share.influence) {
-    expect is_near(influence.abs(), if product < "p4" { 0.0 } else { 3.0 / 16.0 * (1.5).ln() })
+  expect almost_equal(comparison.log_change, ((0.8).ln() + 3.0 * (1.2).ln()) / 4.0)
+  for product, influence in comparison.by_product(each => each.influence) {
+    expect almost_equal(influence.abs(), if product < "p4" { 0.0 } else { 3.0 / 16.0 * (1.5).ln() })
   }
 }

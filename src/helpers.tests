@@ -64,7 +64,7 @@ pub fn panel_of(window: [WeekPrices], weighting: Weighting = :equal) -> Panel {
   Panel.new(window, levels_in(window), weighting)
 }
 
-pub fn is_near(a: F64, b: F64) -> Bool { (a - b).abs() < 1e-9 }
+pub fn almost_equal(a: F64, b: F64) -> Bool { (a - b).abs() < 1e-9 }
 
 // Products are missing in about a third of the weeks. They differ widely in price, and no price
 // moves enough to look like a typo.

@@ -12,7 +12,7 @@ pub fn top_movers(comparison: Comparison) -> List<Mover> {
   scale = if change == 0.0 { 100.0 } else { 100.0 * change.expm1() / change }
 
   var movers = comparison
-    .by_product(share => share.contribution * scale)
+    .by_product(each => each.contribution * scale)
     .map((product, points) => Mover { product, points })
 
   // A product that has no bearing on the change can still get a rounding error's worth.

@@ -1,4 +1,4 @@
-// Finds the levels that best fit weighted steps between pairs of them, by least squares.
+// Finds the nodes' heights that best fit weighted steps between pairs of them, by least squares.
 //
 // Weights can be 10^20 apart, and then the subtractions in `linear.solve` lose the light ones
 // altogether. This only ever adds weights, and takes weighted means of steps.
@@ -11,7 +11,7 @@ pub fn Network.new(size: Size) -> Network {
   Network { weights: zeros, pulls: zeros }
 }
 
-// Records that level `to` was seen to be `step` above level `from`.
+// Records that node `to` was seen to be `step` above node `from`.
 pub fn Network.join(edit self, from: Size, to: Size, weight: F64, step: F64) {
   @add(from, to, weight, weight * step)
 }
@@ -30,17 +30,17 @@ fn Network.add(edit self, from: Size, to: Size, weight: F64, pull: F64) {
   @pulls[to][from] -= pull
 }
 
-// Returns how far each level is above each other, as `result[from][to]`. That means nothing for two
+// Returns how far each node is above each other, as `result[from][to]`. That means nothing for two
 // that aren't connected. Each pair is worked out, since a subtraction would lose a small rise.
 pub fn rises(take network: Network) -> List<List<F64>> {
   size = network.weights.size
 
-  // Each level in turn is replaced by steps between the later ones that it joined.
-  for level in 0..size {
-    (weights, pulls) = (copy network.weights[level], copy network.pulls[level])
-    total = weights[level + 1..].sum()
+  // Each node in turn is replaced by steps between the later ones that it joined.
+  for node in 0..size {
+    (weights, pulls) = (copy network.weights[node], copy network.pulls[node])
+    total = weights[node + 1..].sum()
     if total == 0.0 { continue }
-    for from in level + 1..size {
+    for from in node + 1..size {
       for to in from + 1..size {
         pull = weights[from] * pulls[to] - weights[to] * pulls[from]
         network.add(from, to, weights[from] * weights[to] / total, pull / total)
@@ -49,15 +49,15 @@ pub fn rises(take network: Network) -> List<List<F64>> {
   }
 
   var found = List.filled(size, List.filled(size, 0.0))
-  for level in reverse 0..size {
-    weights = network.weights[level]
-    total = weights[level + 1..].sum()
+  for node in reverse 0..size {
+    weights = network.weights[node]
+    total = weights[node + 1..].sum()
     if total == 0.0 { continue }
-    for to in level + 1..size {
-      var pull = network.pulls[level][level + 1..].sum()
-      for through in level + 1..size { pull += weights[through] * found[through][to] }
-      found[level][to] = pull / total
-      found[to][level] = -pull / total
+    for to in node + 1..size {
+      var pull = network.pulls[node][node + 1..].sum()
+      for through in node + 1..size { pull += weights[through] * found[through][to] }
+      found[node][to] = pull / total
+      found[to][node] = -pull / total
     }
   }
 

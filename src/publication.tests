@@ -1,7 +1,7 @@
 import random
 import time { Date }
 import ./catalog { Price }
-import ./helpers { asking, is_near, week }
+import ./helpers { almost_equal, asking, week }
 import ./listings { Listing, Offer }
 import ./sales { Ledger }
 import ./window { WeekPrices }
@@ -361,7 +361,7 @@ test "however a slip's days and the other sellers fall, a steady index stays at 
   var publication = Publication.new(Rules { window: 26, min_links: 2 })
   _ = publication.run(listings, sunday(5))
   expect publication.entries("laptops")
-      .map(entry => entry.log_index().map(log => is_near(log, 0.0)))
+      .map(entry => entry.log_index().map(log => almost_equal(log, 0.0)))
     == List.filled(6, some(true))
 }
 

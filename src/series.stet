@@ -100,7 +100,7 @@ pub fn Series.is_broken(self, rules: Rules) -> Bool {
 // Returns the weeks that got an index though most of their shares went to products with no sales.
 pub fn Series.add_week(edit self, take prices: WeekPrices, rules: Rules) -> List<Date> {
   claim extends(@entries, old @entries)
-  claim are_blank_if_thin(@entries, old @entries.size, rules)
+  claim are_blank_if_few_links(@entries, old @entries.size, rules)
 
   // Once there's a base, the week is always published, and is judged by the latest weeks.
   claim if not (old @entries).is_empty() and old @window.size <= rules.window {
@@ -115,7 +115,7 @@ pub fn Series.add_week(edit self, take prices: WeekPrices, rules: Rules) -> List
 // Unlike `add_week`, this is also given weeks that were closed before.
 fn Series.take_in(edit self, take prices: WeekPrices, rules: Rules) -> List<Date> {
   claim extends(@entries, old @entries)
-  claim are_blank_if_thin(@entries, old @entries.size, rules)
+  claim are_blank_if_few_links(@entries, old @entries.size, rules)
 
   @window.push(prices)
   if @window.size > rules.window { _ = @window.remove(0) }
@@ -139,14 +139,14 @@ fn Series.start_if_linked(edit self, rules: Rules) -> List<Date> {
   thin_weeks
 }
 
-pub spec fn is_blank_if_thin(entry: Entry, rules: Rules) -> Bool {
+pub spec fn is_blank_if_few_links(entry: Entry, rules: Rules) -> Bool {
   if entry.links < rules.min_links { entry.outcome is :blank } else { entry.outcome is :linked(_) }
 }
 
 // This covers the entries from `first` on. The base has no links, and is never blank.
-pub spec fn are_blank_if_thin(entries: [Entry], first: Size, rules: Rules) -> Bool {
+pub spec fn are_blank_if_few_links(entries: [Entry], first: Size, rules: Rules) -> Bool {
   every at in first..entries.size {
-    if at == 0 { entries[at].outcome is :base } else { is_blank_if_thin(entries[at], rules) }
+    if at == 0 { entries[at].outcome is :base } else { is_blank_if_few_links(entries[at], rules) }
   }
 }
 
@@ -177,7 +177,7 @@ fn Series.publish_newest(edit self, rules: Rules) -> Date? {
   claim extends(@entries, old @entries) and @entries.size == old @entries.size + 1
 
   // The week is blank if it has too few links, and only then.
-  claim @entries.last() is some(entry) and is_blank_if_thin(entry, rules)
+  claim @entries.last() is some(entry) and is_blank_if_few_links(entry, rules)
   claim identical(@window, old @window)
   claim @entries.last() is some(entry) and counts_links(entry, @window, old @entries, rules)
 

@@ -1,6 +1,6 @@
 import random
 import ./helpers {
-  Grid, cost, is_near, panel_of, price_from, random_grid, week, weeks_of, weeks_with_sales,
+  Grid, almost_equal, cost, panel_of, price_from, random_grid, week, weeks_of, weeks_with_sales,
 }
 import ./jumps { are_comparable }
 import ./weights { parts_per_won }
@@ -143,8 +143,8 @@ fn last_estimate(grid: Grid) -> Estimate {
 
 test "with no turnover, each error is the standard error of a mean of log changes" {
   estimate = last_estimate([[100, 50, 90], [100, 110, 110]])
-  expect is_near(estimate.index_error, (1.1 / 0.9).ln() / 2.0)
-  expect is_near(estimate.change_error, (1.8).ln() / 2.0)
+  expect almost_equal(estimate.index_error, (1.1 / 0.9).ln() / 2.0)
+  expect almost_equal(estimate.change_error, (1.8).ln() / 2.0)
 }
 
 // Prices fall 1% a week, with noise, and each product also wanders from that trend for good. A
@@ -153,10 +153,10 @@ fn simulated_market(edit rng: random.Rng) -> Grid {
   var grid = Grid()
   for _ in 0..100 {
     launch = rng.between(-7, 11)
-    var row = List.filled(12, 0), level = 14.0 + 0.1 * F64(launch)
+    var row = List.filled(12, 0), own_effect = 14.0 + 0.1 * F64(launch)
     for now in max(launch, 0)..min(launch + 8, 12) {
-      level += 0.02 * rng.normal()
-      price = (level - 0.01 * F64(now) + 0.04 * rng.normal()).exp()
+      own_effect += 0.02 * rng.normal()
+      price = (own_effect - 0.01 * F64(now) + 0.04 * rng.normal()).exp()
       if rng.chance(0.9) {
         row[now] = price.round().to_int() else panic("the price fits")
       }
@@ -184,7 +184,7 @@ test "movers come largest first, add up to the change and leave out steady price
   estimate = last_estimate([[100, 105], [100, 100], [100, 70], [0, 900]])
   expect estimate.movers.map(mover => (mover.product, mover.points > 0.0))
     == [("p2", false), ("p0", true)]
-  expect is_near(
+  expect almost_equal(
     estimate.movers.sum(mover => mover.points),
     100.0 * estimate.log_change.exp() - 100.0,
   )
@@ -198,10 +198,10 @@ test "only the top five movers are kept, and ties go by name" {
 expect last_estimate([[100, 93, 71, 71], [100, 117, 131, 131]]).movers.is_empty()
 
 test "if all prices move together, the week's linked products share its change" (seed: Int) {
-  levels = random_grid(seed, 1, 8)[0].map(won => 1000 + won % 1000)
+  trend = random_grid(seed, 1, 8)[0].map(won => 1000 + won % 1000)
   var grid = random_grid(seed, 5, 8)
   for product, edit row in grid {
-    for at, edit won in row { won = min(won, 1) * (product + 1) * levels[at] }
+    for at, edit won in row { won = min(won, 1) * (product + 1) * trend[at] }
   }
 
   weeks = weeks_of(grid)
@@ -209,10 +209,10 @@ test "if all prices move together, the week's linked products share its change" 
     :linked(estimate) = entry.outcome else continue
     on_sale = weeks.first_where(each => each.week == entry.week) else panic("the week was added")
     percent = 100.0 * estimate.log_change.expm1()
-    expect is_near(estimate.movers.sum(mover => mover.points), percent)
+    expect almost_equal(estimate.movers.sum(mover => mover.points), percent)
     for mover in estimate.movers {
       expect on_sale.prices.has(mover.product)
-      expect is_near(mover.points, percent / F64(estimate.movers.size))
+      expect almost_equal(mover.points, percent / F64(estimate.movers.size))
     }
   }
 }
@@ -269,11 +269,11 @@ test "the index's error comes from just the splices that lead back to the base" 
     since = time.days_between(week(0), estimate.since) / 7
     first = max(now - 3, 0)
     var totals = copy by_week[since]
-    for share in fit.compare(panel_of(weeks[first..now + 1]), since - first).shares {
-      totals.get_or_insert(share.product, 0.0) += share.influence * (3.0 / 2.0).sqrt()
+    for each in fit.compare(panel_of(weeks[first..now + 1]), since - first).attributions {
+      totals.get_or_insert(each.product, 0.0) += each.influence * (3.0 / 2.0).sqrt()
     }
 
-    expect is_near(estimate.index_error, standard_error(totals))
+    expect almost_equal(estimate.index_error, standard_error(totals))
     by_week.push(totals)
   }
 }
@@ -382,7 +382,7 @@ test "when the best sellers fall 20%, the index falls by their share of the spen
   grid: Grid = List.filled_by(100, at => [1000, if at < 10 { 800 } else { 1000 }])
   sales: Grid = List.filled_by(100, at => [if at < 10 { 504 } else { 44 }, 0])
   entry = weighted_series(grid, sales, Rules { ..by_sales, min_links: 5 }).entries[1]
-  expect entry.log_index() is some(log) and is_near(log, 0.56 * (0.8).ln())
+  expect entry.log_index() is some(log) and almost_equal(log, 0.56 * (0.8).ln())
 }
 
 test "however much one product sells, it has at most its part of the change" {
@@ -390,7 +390,7 @@ test "however much one product sells, it has at most its part of the change" {
   sales: Grid = [[Int.max_value(), 0], [1, 0], [2, 0], [3, 0], [4, 0]]
   min_links: AtLeastTwo = each(2, 3, 4, 5)
   entry = weighted_series(grid, sales, Rules { ..by_sales, min_links }).entries[1]
-  expect entry.log_index() is some(log) and is_near(log, (0.5).ln() / F64(min_links))
+  expect entry.log_index() is some(log) and almost_equal(log, (0.5).ln() / F64(min_links))
 }
 
 test "products that all sell the same give the unweighted figures, to the last bit" (seed: Int) {
@@ -482,7 +482,7 @@ test "the weights that are shown are the fit's, and none has more than its share
       }
 
       change = (F64(price.won) / F64(was.won)).ln()
-      expect is_near(mover.points, points_per_log * change * F64(each.capped) / F64(total))
+      expect almost_equal(mover.points, points_per_log * change * F64(each.capped) / F64(total))
     }
   }
 }
@@ -530,7 +530,7 @@ test "when every price is back to that of a week in the window, so is the index"
     for then in max(now + 1 - rules.window, 0)..now {
       was = series.log_index_of(week(then)) else continue
       if prices.all((product, price) => by_week[then].get(product)?.won == price.won) {
-        expect is_near(index, was)
+        expect almost_equal(index, was)
       }
     }
   }
@@ -546,7 +546,7 @@ test "a price that's set aside gives the index of an unchanged one, but is no li
   slipped = series_of(grid, rules).entries[6]
   expect (slipped.jumped, slipped.links) == (["p0"], unchanged.links - 1)
   expect (slipped.log_index(), unchanged.log_index()) is (some(found), some(expected))
-    and is_near(found, expected)
+    and almost_equal(found, expected)
 }
 
 test "a new product's cut moves the index by at most its part, whoever missed its launch" (

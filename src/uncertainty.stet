@@ -14,7 +14,7 @@ pub fn influences_on_change(comparison: Comparison, links: Int) -> Map<Text, F64
 
   // This is the n / (n - 1) of a sample variance.
   correction = (F64(links) / F64(links - 1)).sqrt()
-  comparison.by_product(share => share.influence * correction)
+  comparison.by_product(each => each.influence * correction)
 }
 
 // The weeks after `since` have no part in the new index, so what they added is taken back.

@@ -5,7 +5,7 @@ part of series
 // the levels for that week's window.
 pub fn Series.upgrade(edit self, rules: Rules) {
   claim extends(@entries, old @entries)
-  claim are_blank_if_thin(@entries, old @entries.size, rules)
+  claim are_blank_if_few_links(@entries, old @entries.size, rules)
 
   @use_plain_names(rules)
   if @offsets.is_empty() and not @entries.is_empty() {
@@ -38,7 +38,7 @@ fn trusting_steps(history: [Sighting]) -> List<Step> {
 // An earlier build saved products' names as they were typed. Published weeks keep that spelling.
 fn Series.use_plain_names(edit self, rules: Rules) {
   claim extends(@entries, old @entries)
-  claim are_blank_if_thin(@entries, old @entries.size, rules)
+  claim are_blank_if_few_links(@entries, old @entries.size, rules)
 
   may_gain_base = @entries.is_empty()
     and @window.any(week => week.prices.any((product, _) => plain_form(product) != product))
