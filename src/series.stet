@@ -274,6 +274,8 @@ fn Series.estimate(
 
   comparison = fit.compare(panel, splice.anchor, splice.cap)
   influences = influences_on_change(comparison, links)
+  change_error = standard_error(influences)
+
   (oldest, since) = (@window[0].week, @window[splice.anchor].week)
   shift = Shift.new(@window[@window.size - 1].week, influences, since, @shifts)
   shift.add_to(edit @influences)
@@ -286,7 +288,7 @@ fn Series.estimate(
     index_error: standard_error(@influences),
     since,
     log_change: comparison.log_change,
-    change_error: standard_error(influences),
+    change_error,
     movers: top_movers(comparison),
   }
 }
