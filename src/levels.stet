@@ -1,11 +1,13 @@
 // Works out the level that each price counts at. A price is measured from an earlier one of the
 // same product, or else it's set aside and counts as unchanged.
+part proofs/levels
+
 import time { Date }
 import ./catalog { Price }
 import ./jumps { are_comparable, fee_returns_with_jump, is_near }
 import ./lasting_slips { Suspicion, only_median_moved, suspicion_of }
 import ./screening { Won, are_close }
-import ./window { Sighting, WeekPrices, histories }
+import ./window { Sighting, WeekPrices, histories, is_history_of }
 
 // A price counts at the level `ln(won) + offset`. One that's set aside gets the offset that keeps
 // it at the level before, and the prices that are measured from it share that. These are by week
@@ -21,15 +23,26 @@ pub data Levels { product: Text, points: List<Point> }
 // Weeks in `saved` keep their offsets, or a level could change as the window moves, and the index
 // drift.
 pub fn levels_in(window: [WeekPrices], saved: Offsets = Map()) -> List<Levels> {
+  claim are_levels_of(result, window)
+
   saved_by_slot = window.map(each => saved.get(each.week))
   var levels = List<Levels>()
-  for product, history in histories(window) {
+  by_product = histories(window)
+  for product, history in by_product {
+    invariant levels.all_distinct(own => own.product)
+    invariant every own in levels { is_true_to(own, window) and not _rest.has(own.product) }
+    invariant every done, _ in by_product {
+      _rest.has(done) or any own in levels { own.product == done }
+    }
+
     points = points_of(
       history,
       steps_of(history),
       slot => saved_by_slot[slot].map(week => week.get(product) else 0.0),
     )
-    levels.push(Levels { product, points })
+    own = Levels { product, points }
+    proof points_are_true(window, history, own)
+    levels.push(own)
   }
 
   levels
@@ -123,13 +136,37 @@ fn steps_of(history: [Sighting]) -> List<Step> {
 
   var steps = List<Step>()
   steps.reserve(history.size)
-  for seen in history { steps.push(next_step(steps, seen.price)) }
+  for at, seen in history {
+    invariant are_steps_of(steps, history[..at])
+
+    steps.push(next_step(steps, seen.price))
+  }
+
   steps
 }
 
 // A price joins a run that it's comparable with, or starts another. So we needn't know which side
 // of a jump is the typo: it ends up alone, and the rest carry on.
 pub fn next_step(earlier: [Step], price: read Price) -> Step {
+  proved require every step in earlier { looks_back_to(step.suspicion, earlier) }
+  claim result.price == price and looks_back_to(result.suspicion, earlier)
+  claim if result.source is some(from) {
+    from < earlier.size
+      and is_sound_source(earlier[from].price, price)
+      and result.run == earlier[from].run
+  } else {
+    result.run == earlier.size
+  }
+
+  // A delivered price that comes back is measured from itself, whatever came between.
+  claim if any step in earlier { step.price.won == price.won } {
+    result.source is some(from) and earlier[from].price.won == price.won
+  }
+
+  claim if every step in earlier { step.run == 0 and is_no_jump(step.price, price) } {
+    result.run == 0
+  }
+
   source = source_for(earlier, price)
   run = if source is some(from) { earlier[from].run } else { earlier.size }
 
@@ -200,53 +237,3 @@ fn price_nearby(earlier: [Step], price: Price) -> Size? {
 fn has_fee(price: Price) -> Bool { price.parts?.fees is not none }
 
 fn nearness(a: Price, b: Price) -> F64 { F64(min(a.won, b.won)) / F64(max(a.won, b.won)) }
-
-pub spec fn is_no_jump(a: Price, b: Price) -> Bool {
-  are_comparable(a, b) and not only_median_moved(a, b)
-}
-
-spec fn is_steady(history: [Sighting]) -> Bool {
-  every a in history {
-    every b in history { is_no_jump(a.price, b.price) }
-  }
-}
-
-// No price is measured across a jump, except from one that an earlier build saved.
-pub spec fn is_sound_source(earlier: Price, later: Price) -> Bool {
-  earlier.parts is none or are_comparable(earlier, later)
-}
-
-pub spec fn are_steps_of(steps: [Step], history: [Sighting]) -> Bool {
-  steps.size == history.size
-    and (every at, step in steps {
-      step.price == history[at].price
-        and if step.source is some(from) {
-          from < at
-            and is_sound_source(history[from].price, step.price)
-            and step.run == steps[from].run
-        } else {
-          step.run == at
-        }
-    })
-    // A delivered price that comes back is measured from itself, whatever came between.
-    and (every at, step in steps {
-      every before in 0..at {
-        if history[before].price.won == step.price.won {
-          step.source is some(from) and history[from].price.won == step.price.won
-        }
-      }
-    })
-    and (not is_steady(history) or every step in steps { step.run == 0 })
-}
-
-pub spec fn are_points_of(points: [Point], history: [Sighting]) -> Bool {
-  points.size == history.size
-    and (not is_steady(history) or every point in points { point.run == 0 })
-    and every at, point in points {
-      point.slot == history[at].slot
-        and point.won == history[at].price.won
-        and (point.run == at or any from in 0..at {
-          points[from].run == point.run and is_sound_source(history[from].price, history[at].price)
-        })
-    }
-}

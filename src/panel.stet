@@ -1,9 +1,9 @@
 // The products that a fit compares with themselves, and how they link the window's weeks.
 part proofs/panel
 
-import ./levels { Levels, Point, are_points_of, is_no_jump, is_sound_source }
-import ./weights { Member, Weight, Weighting, weight_in, weight_of }
-import ./window { Sighting, WeekPrices, is_history_of, weeks_seen }
+import ./levels { Levels, Point, are_levels_of, are_own_prices, cross_no_jump, never_jumps }
+import ./weights { Member, Weight, Weighting, capped_total, weight_in, weight_of }
+import ./window { WeekPrices, weeks_seen }
 
 // All of one product's prices, oldest first. The weight is the product's, before any cap.
 pub data Track { product: Text, weight: Weight, points: List<Point> }
@@ -12,49 +12,20 @@ pub type Panel { pub readonly slots: Size, pub readonly tracks: List<Track> }
   // A product's only price is neither fitted nor counted as a link.
   claim every track in @tracks { track.points.size >= 2 }
 
-// The track has the product's own prices, from two weeks or more, and at most one from each.
+// The track has the product's own prices, from two weeks or more.
 pub spec fn is_drawn_from(track: Track, window: [WeekPrices]) -> Bool {
-  points = track.points
-  points.size >= 2
-    and (every at in 1..points.size { points[at - 1].slot < points[at].slot })
-    and every point in points {
-      point.slot < window.size
-        and window[point.slot].prices.get(track.product) is some(price)
-        and price.won == point.won
-    }
+  track.points.size >= 2 and are_own_prices(track.points, track.product, window)
 }
 
 pub spec fn is_weighed(track: Track, window: [WeekPrices], weighting: Weighting) -> Bool {
   track.weight > 0 and track.weight == weight_in(track.product, window, weighting)
 }
 
-// Each price starts a run, or has the run of an earlier one that it's no jump from.
-spec fn has_no_jump(track: Track, window: [WeekPrices]) -> Bool {
-  every at, point in track.points {
-    point.run == at or any earlier in track.points[..at] {
-      earlier.run == point.run
-        and window.get(earlier.slot)?.prices.get(track.product) is some(was)
-        and window.get(point.slot)?.prices.get(track.product) is some(now)
-        and is_sound_source(was, now)
-    }
-  }
-}
-
-spec fn Track.covers(self, slot: Int) -> Bool {
+pub spec fn Track.covers(self, slot: Int) -> Bool {
   any point in @points { point.slot == slot }
 }
 
 spec fn are_separate(tracks: [Track]) -> Bool { tracks.all_distinct(track => track.product) }
-
-pub spec fn never_jumps(product: Text, window: [WeekPrices]) -> Bool {
-  every one in window {
-    every other in window {
-      if one.prices.get(product) is some(a) and other.prices.get(product) is some(b) {
-        is_no_jump(a, b)
-      }
-    }
-  }
-}
 
 // If the product has prices in two weeks, they're all on its track, and in one run if it never
 // jumps.
@@ -75,13 +46,15 @@ spec fn is_lined_up(product: Text, window: [WeekPrices], tracks: [Track]) -> Boo
 
 // A product that weighs nothing gets no track, so it's neither fitted nor counted as a link.
 pub fn Panel.new(window: [WeekPrices], take levels: List<Levels>, weighting: Weighting) -> Panel {
+  proved require are_levels_of(levels, window)
+
   // A product that's seen in only one week is on no track, and the fit reads nothing else.
   claim every track in result.tracks { weeks_seen(track.product, window) >= 2 } by {
     seen_twice(track, window)
   }
 
   // No run crosses a jump, except from a price that an earlier build saved.
-  claim every track in result.tracks { has_no_jump(track, window) }
+  claim every track in result.tracks { cross_no_jump(track.points, track.product, window) }
 
   claim result.slots == window.size
   claim every track in result.tracks { is_drawn_from(track, window) }
@@ -92,7 +65,18 @@ pub fn Panel.new(window: [WeekPrices], take levels: List<Levels>, weighting: Wei
   }
 
   var tracks = List<Track>()
-  for own in take levels {
+  for at, own in take levels {
+    invariant are_separate(tracks)
+    invariant every track in tracks {
+      is_drawn_from(track, window)
+        and cross_no_jump(track.points, track.product, window)
+        and any done in (old levels)[..at] { done.product == track.product }
+    }
+
+    invariant every done in (old levels)[..at] {
+      weight_in(done.product, window, weighting) == 0 or is_lined_up(done.product, window, tracks)
+    }
+
     Levels { product, points } = take own
     if points.size < 2 { continue }
     weight = weight_of(product, window, weighting)
@@ -133,9 +117,35 @@ pub spec fn week_total(tracks: [Track], newest: Int, cap: Weight) -> Int {
 // Returns the newest week's products. The links among them are those that `links` counts.
 pub fn Panel.members(self, is_marked: [Bool], anchor: Size) -> List<Member> {
   require is_marked.size == @slots
+  claim result.count(member => member.is_link)
+    == @tracks.count(track => is_linking(track, is_marked))
+  claim every cap: Weight {
+    capped_total(result, cap) == week_total(@tracks, @slots - 1, cap)
+  }
+
+  claim every cap: Weight {
+    capped_total(result.filter(member => member.is_in_anchor), cap)
+      == week_total(@tracks.filter(track => track.covers(anchor)), @slots - 1, cap)
+  }
+
+  claim every member in result {
+    any track in @tracks {
+      track.product == member.product and track.weight == member.weight
+    }
+  }
+
+  claim every track in @tracks {
+    not is_linking(track, is_marked)
+      or any member in result { member.is_link and member.weight == track.weight }
+  }
 
   var members = List<Member>()
-  for track in @tracks {
+  for at, track in @tracks {
+    invariant every cap: Weight {
+      capped_total(members.filter(member => member.is_in_anchor), cap)
+        == week_total(@tracks[..at].filter(done => done.covers(anchor)), @slots - 1, cap)
+    }
+
     if not track.has_price_in(@slots - 1) { continue }
     members.push(Member {
       product: track.product,

@@ -3,18 +3,19 @@ part upgrade
 
 import json { Json }
 import time { Date }
-import ./anchor { find_anchor }
 import ./base { find_base }
 import ./catalog { Price }
 import ./fit
 import ./levels {
-  Levels, Offsets, Step, are_steps_of, levels_in, newly_set_aside, next_step, offsets_of, points_of,
+  Levels, Offsets, Step, are_levels_of, are_steps_of, levels_in, never_jumps, newly_set_aside,
+  next_step, offsets_of, points_of,
 }
 import ./movers { Mover, top_movers }
 import ./names { plain_form }
-import ./panel { Panel, links_count_products, never_jumps, week_total }
+import ./panel { Panel, links_count_products, week_total }
+import ./splice { Splice, is_capped }
 import ./uncertainty { Shift, influences_on_change, standard_error }
-import ./weights { Weighed, Weight, Weighting, cut_to, has_thin_sales, week_cap, weight_in }
+import ./weights { Weighed, Weighting, has_thin_sales, weight_in }
 import ./window { Sighting, WeekPrices, histories, weeks_seen }
 
 // A change takes two weeks, and a spread takes two products.
@@ -217,19 +218,15 @@ fn Series.publish_newest(edit self, rules: Rules) -> Date? {
 // What's decided about the newest week before it's fitted. A blank week has no splice.
 data Plan { panel: Panel, links: Size, splice: Splice? }
 
-// `anchor` is a position in the window, and `products` are the newest week's.
-data Splice { anchor: Size, cap: Weight, products: List<Weighed> }
-
 fn Series.plan_newest(self, take levels: List<Levels>, rules: Rules) -> Plan {
+  proved require are_levels_of(levels, @window)
+  claim if result.splice is some(chosen) { is_capped(chosen, result.panel, rules.min_links) }
+
   panel = Panel.new(@window, levels, @weighting_used(rules))
   has_index = @weeks_with_index()
   links = panel.links(has_index)
   if links < rules.min_links { return Plan { panel, links, splice: none } }
-
-  anchor = find_anchor(panel, has_index, rules.min_links)
-  members = panel.members(has_index, anchor)
-  cap = week_cap(members, rules.min_links)
-  splice = Splice { anchor, cap, products: cut_to(cap, members) }
+  splice = Splice.new(panel, has_index, rules.min_links)
   Plan { panel, links, splice }
 }
 

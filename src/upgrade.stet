@@ -28,7 +28,9 @@ fn trusting_steps(history: [Sighting]) -> List<Step> {
   claim are_steps_of(result, history)
 
   var steps = List<Step>()
-  for seen in history {
+  for at, seen in history {
+    invariant are_steps_of(steps, history[..at])
+
     steps.push(Step { ..next_step(steps, seen.price), suspicion: :clear })
   }
 

@@ -1,22 +1,5 @@
 part of panel
 
-proof fn track_is_right(window: [WeekPrices], history: [Sighting], track: Track) {
-  require is_history_of(history, track.product, window), history.size >= 2
-  require are_points_of(track.points, history)
-  claim is_drawn_from(track, window) and has_no_jump(track, window)
-  claim is_lined_up(track.product, window, [track])
-}
-
-proof fn seen_once_is_lined_up(
-  window: [WeekPrices],
-  product: Text,
-  history: [Sighting],
-  tracks: [Track],
-) {
-  require is_history_of(history, product, window)
-  claim history.size >= 2 or is_lined_up(product, window, tracks)
-}
-
 proof fn seen_twice(track: Track, window: [WeekPrices]) {
   require is_drawn_from(track, window)
   claim weeks_seen(track.product, window) >= 2
