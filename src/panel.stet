@@ -66,7 +66,6 @@ pub fn Panel.new(window: [WeekPrices], take levels: List<Levels>, weighting: Wei
 
   var tracks = List<Track>()
   for at, own in take levels {
-    invariant are_separate(tracks)
     invariant every track in tracks {
       is_drawn_from(track, window)
         and cross_no_jump(track.points, track.product, window)

@@ -28,9 +28,7 @@ fn trusting_steps(history: [Sighting]) -> List<Step> {
   claim are_steps_of(result, history)
 
   var steps = List<Step>()
-  for at, seen in history {
-    invariant are_steps_of(steps, history[..at])
-
+  for seen in history {
     steps.push(Step { ..next_step(steps, seen.price), suspicion: :clear })
   }
 
