@@ -1,22 +1,19 @@
 // These tests run the real main on a simulated machine.
 import csv
 import random
+import unicode
 import server/scenarios {
   CommandResult, check_all_or_nothing, check_concurrent, read_file, run_command, start_command,
   wait, write_file,
 }
-import unicode
+import ./end_to_end/scenes {
+  Setup, busy_market, columns_in, csv_lines, daily_lamp, five_steady_weeks, index_in, kind_option,
+  output_of, published, refused, row, rows_of, rows_with_gap, rows_with_lamp, sales_for,
+  sales_option, steady_rows, weekly, weeks_in, write_listings, write_sales,
+}
 import ./helpers { week }
 
 fn with_tool(scene: fn()) { scenarios.run(main, autostart: false, scene) }
-
-fn write_listings(name: Str, rows: [Str]) {
-  write_file(name, "date,category,product,seller,price,shipping,in_stock\n" + rows.join("\n"))
-}
-
-fn refused(message: Str) -> CommandResult {
-  CommandResult { exit_code: 1, stderr: "price-index: {message}\n" }
-}
 
 test "prices shows each product's weekly price and what was screened out" with scenarios {
   with_tool(() => {
@@ -146,7 +143,7 @@ test "a fall too small to show is printed as 0.00, with no sign" with scenarios 
     row(1, "b", "s", 500, 0),
   ]
   with_tool(() => {
-    expect published("index", rows, ["change_percent"]) == ["", "0.00"]
+    expect columns_in(published(rows, weekly), ["change_percent"]) == ["", "0.00"]
   })
 }
 
@@ -304,63 +301,6 @@ test "the same listings still give the figures that an earlier build published" 
 
 // The tests below take a rule from the listings all the way to the printed index.
 
-fn row(number: Int, product: Str, seller: Str, price: Int, shipping: Int) -> Text {
-  "{week(number)},laptops,{product},{seller},{price},{shipping},yes"
-}
-
-// Gives each listing's product sales of 1 to 1,000 million won, which go by its name and the date.
-fn sales_for(rows: [Text]) -> List<Text> {
-  rows.map(line => {
-    sale = line.split(',').list()[..3].join(",")
-    var rng = random.new(sale.bytes.sum(byte => Int(byte)))
-    "{sale},{(10).pow(rng.between(6, 9))}"
-  })
-}
-
-fn kind_option(weighted: Bool) -> Str {
-  if weighted { "--weighted" } else { "" }
-}
-
-fn sales_option(weighted: Bool) -> Str {
-  if weighted { "--sales sales.csv --allow-thin" } else { "" }
-}
-
-// Starts a new series, and gives it each week's rows in a run of their own. Returns what `show`
-// then prints in the columns that are asked for, with a line for each week.
-fn published(name: Str, rows: [Text], columns: [Str], weighted: Bool = false) -> List<Text> {
-  expect run_command("init {name}.json --window 4 --min-links 2 {kind_option(weighted)}").exit_code
-    == 0
-  if weighted { write_sales("sales.csv", sales_for(rows)) }
-  for same_week in rows.sorted().chunks_by(line => line.first_bytes(10)) {
-    write_listings("week.csv", same_week.map(line => line[..]))
-    run = run_command(
-      "publish {name}.json week.csv --through 2021-12-31 --allow-empty {sales_option(weighted)}"
-    )
-    expect run.exit_code == 0
-  }
-
-  sheet = csv.rows(run_command("show {name}.json --csv").stdout, ',')
-  positions = columns.map(column => sheet[0].find(column) else panic("the column is printed"))
-  sheet[1..].map(cells => positions.map(at => cells[at]).join(","))
-}
-
-// Six weeks of five products. Sellers come and go, and now and then add a zero.
-fn busy_market(edit rng: random.Rng) -> List<Text> {
-  var rows = List<Text>()
-  for number in 0..6 {
-    rows.push("{week(number)},laptops,sold out,a,,,no")
-    for product in 1..=5 {
-      for seller in ["a", "b", "c"] {
-        if rng.chance(0.6) { continue }
-        price = product * rng.between(10_000, 15_000) * if rng.chance(0.1) { 10 } else { 1 }
-        rows.push(row(number, "p{product}", seller, price, 3000 * rng.below(2)))
-      }
-    }
-  }
-
-  rows
-}
-
 test "what each run printed is what show prints after any later listings" (seed: Int)
     with scenarios {
   var rng = random.new(seed)
@@ -371,7 +311,7 @@ test "what each run printed is what show prints after any later listings" (seed:
     var printed = List<Text>()
     for number in 1..=6 {
       // Every run gets new prices for all the weeks, including those that are closed.
-      write_listings("all.csv", busy_market(edit rng).map(line => line[..]))
+      write_listings("all.csv", busy_market(edit rng))
       if weighted { write_sales("sales.csv", sales_for(busy_market(edit rng))) }
       command = "publish index.json all.csv --csv --allow-empty {sales_option(weighted)}"
       run = run_command("{command} --through {week(number)}")
@@ -408,8 +348,8 @@ test "products in stock for only one week change no printed figure" (seed: Int) 
   ]
   weighted = each(false, true)
   with_tool(() => {
-    expect published("with", market + extras, columns, weighted)
-      == published("without", market, columns, weighted)
+    expect columns_in(published(market + extras, Setup { ..weekly, weighted }), columns)
+      == columns_in(published(market, Setup { ..weekly, weighted, file: "without.json" }), columns)
   })
 }
 
@@ -429,7 +369,8 @@ test "ever dearer new models leave the index at 100" (seed: Int) with scenarios 
 
   weighted = each(false, true)
   with_tool(() => {
-    expect published("index", rows, ["index", "index_error", "change_percent", "movers"], weighted)
+    shown = published(rows, Setup { ..weekly, weighted })
+    expect columns_in(shown, ["index", "index_error", "change_percent", "movers"])
       == ["100.00,,,"] + List<Text>.filled(6, "100.00,0.00,0.00,")
   })
 }
@@ -448,21 +389,16 @@ test "a new model's launch isn't a rise, and its later fall is counted" with sce
     row(2, "new 16", "b", 3_600_000, 0),
   ]
   with_tool(() => {
-    expect published("index", rows, ["index", "products", "links"])
+    expect columns_in(published(rows, weekly), ["index", "products", "links"])
       == ["100.00,2,0", "90.00,4,2", "81.00,2,2"]
   })
-}
-
-// Five products whose prices never change.
-fn steady_rows(weeks: Size) -> List<Text> {
-  List.filled_by(5 * weeks, at => row(at / 5, "p{at % 5}", "a", 10_000 * (at % 5 + 1), 3000))
 }
 
 test "a lone seller's missing zero is set aside with a notice, though shipping hides it"
     with scenarios {
   cables = List.filled_by(3, number => row(number, "cable", "a", [5000, 500, 5000][number], 3000))
   with_tool(() => {
-    write_listings("all.csv", (steady_rows(3) + cables).map(line => line[..]))
+    write_listings("all.csv", steady_rows(3) + cables)
     expect run_command("init index.json").exit_code == 0
     run = run_command("publish index.json all.csv --through 2021-01-24 --csv")
     expect run.stderr == "price-index: laptops: set aside 1 price that jumped\n"
@@ -490,7 +426,7 @@ test "one zero too many or too few, wherever it is, leaves a steady index at 100
 
   weighted = each(false, true)
   with_tool(() => {
-    expect published("index", rows, ["index"], weighted) == ["100.00", "100.00", "100.00"]
+    expect index_in(published(rows, Setup { ..weekly, weighted })) == "100.00 100.00 100.00"
   })
 }
 
@@ -501,7 +437,7 @@ test "a real change in shipping is a price change" with scenarios {
   }
 
   with_tool(() => {
-    expect published("index", rows, ["index"]) == ["100.00", "115.00", "95.00", "100.00"]
+    expect index_in(published(rows, weekly)) == "100.00 115.00 95.00 100.00"
   })
 }
 
@@ -525,35 +461,31 @@ test "a model that fell with the rest and then sold out isn't a mover" with scen
   }
 
   with_tool(() => {
-    expect published("index", rows, ["change_percent", "movers"])[3]
+    expect columns_in(published(rows, weekly), ["change_percent", "movers"])[3]
       == "-10.00,a (-5.000); b (-5.000)"
   })
-}
-
-// Returns the index of steady products and a lamp, whose seller asks these fees in turn.
-fn index_with_fees(fees: [Int], rivals: [Text] = []) -> Text {
-  lamps = List.filled_by(fees.size, number => row(number, "lamp", "a", 20_000, fees[number]))
-  published("index", steady_rows(fees.size) + lamps + rivals, ["index"]).join(" ")
 }
 
 test "a slip that was set aside stays aside when shipping then becomes free" with scenarios {
   with_tool(() => {
     // This is what's published if the second week's fee is 3,000.
-    expect index_with_fees([3000, 30_000, 0, 0]) == "100.00 100.00 97.70 97.70"
+    expect index_in(published(rows_with_fees([3000, 30_000, 0, 0]), weekly))
+      == "100.00 100.00 97.70 97.70"
   })
 }
 
 test "a week of free shipping doesn't hide a slip in the next fee" with scenarios {
   with_tool(() => {
     // This is what's published if shipping is still free in the third week.
-    expect index_with_fees([3000, 0, 30_000]) == "100.00 97.70 97.70"
+    expect index_in(published(rows_with_fees([3000, 0, 30_000]), weekly)) == "100.00 97.70 97.70"
   })
 }
 
 test "a second seller's higher fee doesn't hide a slip" with scenarios {
   rivals = List.filled_by(3, number => row(number, "lamp", "b", 20_000, 5000))
   with_tool(() => {
-    expect index_with_fees([2500, 25_000, 2500], rivals) == "100.00 100.00 100.00"
+    expect index_in(published(rows_with_fees([2500, 25_000, 2500]) + rivals, weekly))
+      == "100.00 100.00 100.00"
   })
 }
 
@@ -569,7 +501,7 @@ test "a name can't send control codes to the terminal" with scenarios {
   ]
   listed = rows.map(line => line.replace("laptops", name))
   with_tool(() => {
-    write_listings("all.csv", listed.map(line => line[..]))
+    write_listings("all.csv", listed)
     expect run_command("init index.json").exit_code == 0
     run = run_command("publish index.json all.csv --through 2021-01-17")
     printed = run_command(command).stdout
@@ -578,22 +510,10 @@ test "a name can't send control codes to the terminal" with scenarios {
   })
 }
 
-// A week's listings of products such as p0, p1 and p2, with one seller and free shipping.
-fn rows_of(number: Int, prefix: Str, products: Size, price: Int = 100_000) -> List<Text> {
-  List.filled_by(products, at => row(number, "{prefix}{at}", "s", price, 0))
-}
-
-// Nothing is listed in the 23 weeks from 2021-01-25.
-fn rows_with_gap() -> List<Text> {
-  var last = rows_of(26, "p", 6)
-  last[0] = row(26, "p0", "s", 90_000, 0)
-  rows_of(0, "p", 6) + rows_of(1, "p", 5) + rows_of(2, "p", 4) + last
-}
-
 test "a run that would close a forgotten week is refused" with scenarios {
   command = "publish index.json all.csv --through 2021-07-11 --csv" + each("", " --dry-run")
   with_tool(() => {
-    write_listings("all.csv", rows_with_gap().map(line => line[..]))
+    write_listings("all.csv", rows_with_gap())
     expect run_command("init index.json") == CommandResult {}
     before = read_file("index.json")
     run = run_command(command)
@@ -649,7 +569,7 @@ test "a run is refused just when it would close a week with nothing in stock" (s
         }
       }
 
-      write_listings("all.csv", rows.map(line => line[..]))
+      write_listings("all.csv", rows)
       var command = "publish index.json all.csv --through {week(ended)}"
       if not complaints.is_empty() {
         before = read_file("index.json")
@@ -766,31 +686,17 @@ test "respelling names, in the listings or in a saved series, changes no figure"
   })
 }
 
-// Publishes the rows in one run of a new series, and returns the CSV's lines without the category.
-fn published_at_once(rows: [Text], init_options: Str = "") -> List<Text> {
-  write_listings("all.csv", rows.map(line => line[..]))
-  expect run_command("init index.json {init_options}") == CommandResult {}
-  run = run_command("publish index.json all.csv --through 2023-12-31 --csv --allow-empty")
-  expect run.exit_code == 0
-  csv.rows(run.stdout, ',')[1..].map(cells => cells[1..].join(","))
-}
-
-// Returns the weeks after the base, for steady products and a lamp with these fees in turn.
-fn weeks_with_fees(fees: [Int], sellers: Size = 1) -> List<Text> {
-  var rows = steady_rows(fees.size)
-  for number, fee in fees {
-    for seller in 0..sellers { rows.push(row(number, "lamp", "s{seller}", 20_000, fee)) }
-  }
-
-  published_at_once(rows)[1..]
-}
-
 const lamp_set_aside = "2021-01-11,100.00,0.00,2021-01-04,0.00,0.00,6,5,,lamp"
 const lamp_unchanged = "2021-01-11,100.00,0.00,2021-01-04,0.00,0.00,6,6,,"
 
+// The lamp costs 20,000 won before these fees.
+fn rows_with_fees(fees: [Int], sellers: Size = 1) -> List<Text> {
+  rows_with_lamp(fees.map(fee => (20_000, fee)), sellers)
+}
+
 test "a slipped fee beside free shipping stays out of the index" with scenarios {
   with_tool(() => {
-    expect weeks_with_fees([0, 30_000, 3000])
+    expect weeks_in(published(rows_with_fees([0, 30_000, 3000])))[1..]
       == [lamp_set_aside, "2021-01-18,102.36,2.38,2021-01-11,2.36,2.38,6,6,lamp (+2.357),"]
   })
 }
@@ -798,7 +704,7 @@ test "a slipped fee beside free shipping stays out of the index" with scenarios 
 test "a slipped fee between weeks of free shipping isn't what the next is judged by"
     with scenarios {
   with_tool(() => {
-    expect weeks_with_fees([0, 30_000, 0, 3000]) == [
+    expect weeks_in(published(rows_with_fees([0, 30_000, 0, 3000])))[1..] == [
       lamp_set_aside,
       "2021-01-18,100.00,0.00,2021-01-11,0.00,0.00,6,6,,",
       "2021-01-25,102.36,2.38,2021-01-18,2.36,2.38,6,6,lamp (+2.357),",
@@ -808,7 +714,7 @@ test "a slipped fee between weeks of free shipping isn't what the next is judged
 
 test "free shipping isn't measured from a slipped fee that lasted two weeks" with scenarios {
   with_tool(() => {
-    expect weeks_with_fees([30_000, 30_000, 3000, 0]) == [
+    expect weeks_in(published(rows_with_fees([30_000, 30_000, 3000, 0])))[1..] == [
       lamp_unchanged,
       "2021-01-18,100.00,0.00,2021-01-11,0.00,0.00,6,5,,lamp",
       "2021-01-25,97.70,2.28,2021-01-18,-2.30,2.28,6,6,lamp (-2.302),",
@@ -823,14 +729,14 @@ test "free shipping may turn into a fee of 15,000, or more if three sellers ask 
     (30_000, 2, lamp_set_aside),
     (30_000, 3, "2021-01-11,116.50,17.79,2021-01-04,16.50,17.79,6,6,lamp (+16.499),"),
   )
-  with_tool(() => { expect weeks_with_fees([0, fee], sellers) == [expected] })
+  with_tool(() => {
+    expect weeks_in(published(rows_with_fees([0, fee], sellers)))[1..] == [expected]
+  })
 }
 
 test "a large fee may come out of the price" with scenarios {
-  lamps = [row(0, "lamp", "s", 50_000, 0), row(1, "lamp", "s", 20_000, 30_000)]
-  with_tool(() => {
-    expect published_at_once(steady_rows(2) + lamps)[1..] == [lamp_unchanged]
-  })
+  rows = rows_with_lamp([(50_000, 0), (20_000, 30_000)])
+  with_tool(() => { expect weeks_in(published(rows))[1..] == [lamp_unchanged] })
 }
 
 // Two groups of five products are in the base, and then have a week each. In the fourth week, some
@@ -838,7 +744,7 @@ test "a large fee may come out of the price" with scenarios {
 fn after_two_groups(steady: Size, doubled: Size) -> Text {
   rows = rows_of(0, "a", 5) + rows_of(0, "b", 5) + rows_of(1, "a", 5) + rows_of(2, "b", 5)
   last = rows_of(3, "a", steady) + rows_of(3, "b", doubled, 200_000)
-  weeks = published_at_once(rows + last, "--window 3")
+  weeks = weeks_in(published(rows + last, Setup { settings: "--window 3" }))
   expect weeks[..3] == [
     "2021-01-04,100.00,,,,,10,0,,",
     "2021-01-11,100.00,0.00,2021-01-04,0.00,0.00,5,5,,",
@@ -867,7 +773,7 @@ test "a base needs as many real links as any other week" with scenarios {
   }
 
   with_tool(() => {
-    expect published_at_once(rows, "--min-links 3")
+    expect weeks_in(published(rows, Setup { settings: "--min-links 3" }))
       == ["2021-01-18,100.00,,,,,3,0,,", "2021-01-25,100.00,0.00,2021-01-18,0.00,0.00,3,3,,"]
   })
 }
@@ -875,7 +781,7 @@ test "a base needs as many real links as any other week" with scenarios {
 test "by default, the window is 26 weeks and a week needs five links" with scenarios {
   with_tool(() => {
     // The last week's window has the second week's five products, but not the first week's six.
-    weeks = published_at_once(rows_with_gap())
+    weeks = weeks_in(published(rows_with_gap()))
     expect weeks[..3] == [
       "2021-01-04,100.00,,,,,6,0,,",
       "2021-01-11,100.00,0.00,2021-01-04,0.00,0.00,5,5,,",
@@ -886,14 +792,6 @@ test "by default, the window is 26 weeks and a week needs five links" with scena
   })
 }
 
-// Returns the index of steady products and a lamp, whose seller asks these costs in turn.
-fn index_with_lamp(costs: [(Int, Int)]) -> Text {
-  lamps = List.filled_by(costs.size, at => row(at, "lamp", "a", costs[at].0, costs[at].1))
-  index_in(published_at_once(steady_rows(costs.size) + lamps))
-}
-
-fn index_in(weeks: [Text]) -> Text { weeks.map(line => line.split(',').list()[1]).join(" ") }
-
 test "the index comes back when a promotion that went in two steps ends" with scenarios {
   (usual, first, second, expected) = each(
     ((100_000, 0), (50_000, 0), (30_000, 0), "100.00 100.00 89.09 81.82 100.00"),
@@ -901,7 +799,7 @@ test "the index comes back when a promotion that went in two steps ends" with sc
     ((100_000, 20_000), (100_000, 10_000), (100_000, 0), "100.00 100.00 98.56 97.01 100.00"),
   )
   with_tool(() => {
-    expect index_with_lamp([usual, usual, first, second, usual]) == expected
+    expect index_in(published(rows_with_lamp([usual, usual, first, second, usual]))) == expected
   })
 }
 
@@ -918,34 +816,22 @@ test "three years of promotions leave the index at 100" with scenarios {
   })
 
   with_tool(() => {
-    weeks = published_at_once(rows)
-    expect index_in(List.filled_by(6, half => weeks[26 * half + 25]))
+    weeks = columns_in(published(rows), ["index"])
+    expect List.filled_by(6, half => weeks[26 * half + 25]).join(" ")
       == "100.00 100.00 100.00 100.00 100.00 100.00"
   })
 }
 
 test "a slip that got in leaves again when it's corrected" with scenarios {
   with_tool(() => {
-    expect index_with_lamp([6000, 30_000, 3000, 3000].map(fee => (20_000, fee)))
+    expect index_in(published(rows_with_fees([6000, 30_000, 3000, 3000])))
       == "100.00 111.51 97.98 97.98"
   })
 }
 
-// Five weeks of a lamp that's listed daily, with a slipped fee from the Sunday of week `number` to
-// the next Thursday.
-fn daily_lamp(number: Int) -> List<Text> {
-  List.filled_by(35, day => {
-    date = week(0).plus_days(day) else panic("the date is in range")
-    fee = if 6 <= day - 7 * number <= 10 { 30_000 } else { 3000 }
-    "{date},laptops,lamp,a,20000,{fee},yes"
-  })
-}
-
-const five_steady_weeks = "100.00 100.00 100.00 100.00 100.00"
-
 test "a fee that's slipped from Sunday to Thursday stays out of the index" with scenarios {
   with_tool(() => {
-    expect index_in(published_at_once(steady_rows(5) + daily_lamp(each(1, 0)))) == five_steady_weeks
+    expect index_in(published(steady_rows(5) + daily_lamp(each(1, 0)))) == five_steady_weeks
   })
 }
 
@@ -961,10 +847,9 @@ test "an earlier build's series keeps a lasting slip out, or takes in its correc
   )
   with_tool(() => {
     write_file("index.json", saved)
-    write_listings("all.csv", (steady_rows(5) + daily_lamp(1)).map(line => line[..]))
+    write_listings("all.csv", steady_rows(5) + daily_lamp(1))
     expect run_command("publish index.json all.csv --through 2021-02-07").exit_code == 0
-    shown = csv.rows(run_command("show index.json --csv").stdout, ',')
-    expect shown[1..].map(cells => cells[2]).join(" ") == expected
+    expect index_in(output_of("show index.json --csv")) == expected
   })
 }
 
@@ -984,9 +869,7 @@ test "a slip stays out of the index when one of the other sellers leaves" with s
     }
   }
 
-  with_tool(() => {
-    expect index_in(published_at_once(rows)) == five_steady_weeks
-  })
+  with_tool(() => { expect index_in(published(rows)) == five_steady_weeks })
 }
 
 // Five monitors are listed daily from 12 January to 8 February, and are 20% cheaper on Sundays.
@@ -997,8 +880,8 @@ fn write_monthly_files() {
     "{date},monitors,p{at % 5},s,{if date.weekday() == 7 { 80_000 } else { 100_000 }},0,yes"
   })
 
-  write_listings("january.csv", rows[..5 * 20].map(line => line[..]))
-  write_listings("february.csv", rows[5 * 20..].map(line => line[..]))
+  write_listings("january.csv", rows[..5 * 20])
+  write_listings("february.csv", rows[5 * 20..])
 }
 
 test "a week that two monthly files share isn't published from the second alone" with scenarios {
@@ -1016,8 +899,7 @@ test "a week that two monthly files share isn't published from the second alone"
       "price-index: nothing was published: add the missing days, or use --allow-empty",
     ]
 
-    printed = csv.rows(run_command("{february} {addition}").stdout, ',')
-    expect printed[1..].map(cells => cells[2]).join(" ") == index
+    expect index_in(output_of("{february} {addition}")) == index
   })
 }
 
@@ -1044,15 +926,6 @@ const first_sales: Str = embed "fixtures/sales-first.csv"
 const second_sales: Str = embed "fixtures/sales-second.csv"
 const weigh_first = "publish s.json l.csv --through 2026-01-25 --csv --sales first.csv"
 const weigh_second = "publish s.json l.csv --through 2026-02-08 --csv --sales second.csv"
-
-fn write_sales(name: Str, rows: [Text]) {
-  write_file(name, "date,category,product,sales\n" + rows.join("\n"))
-}
-
-// Returns the rows below the header, without their quotes.
-fn csv_lines(printed: Str) -> List<Text> {
-  csv.rows(printed, ',')[1..].map(cells => cells.join(","))
-}
 
 // Starts with an empty weighted series and five weeks of listings. The first three weeks' sales are
 // in first.csv, and the fourth's in second.csv.
@@ -1195,7 +1068,7 @@ test "weights rounds down to a won, and breaks a tie in the printed share by nam
   }
 
   with_tool(() => {
-    write_listings("all.csv", listed.map(line => line[..]))
+    write_listings("all.csv", listed)
     write_sales("sales.csv", sales)
     expect run_command("init s.json --weighted --min-links 2").exit_code == 0
     expect run_command("publish s.json all.csv --through 2021-01-24 --sales sales.csv").exit_code
@@ -1275,6 +1148,7 @@ test "weights shows what an earlier build's fit used" with scenarios {
 const five_launch_weeks: Str = embed "fixtures/series-launch-5-weeks.json"
 const launch_listings: Str = embed "fixtures/launch-listings.csv"
 const launch_sales: Str = embed "fixtures/launch-sales.csv"
+const publish_launches = "publish s.json l.csv --sales sales.csv --csv --through"
 
 fn with_launches(saved: Str, scene: fn()) {
   with_tool(() => {
@@ -1285,17 +1159,10 @@ fn with_launches(saved: Str, scene: fn()) {
   })
 }
 
-// Returns the CSV's lines below the header.
-fn published_through(date: Str) -> List<Text> {
-  run = run_command("publish s.json l.csv --sales sales.csv --through {date} --csv")
-  expect run.exit_code == 0
-  run.stdout.lines()[1..].map(line => Text(line))
-}
-
 test "a saved series weighs new products from their first sale, until they're no longer new"
     with scenarios {
   with_launches(five_launch_weeks, () => {
-    expect published_through("2026-04-12") == [
+    expect output_of("{publish_launches} 2026-04-12").lines()[1..] == [
       `"laptops","2026-04-06","93.60","2.43","2026-03-30","-3.59","2.38","9","6","hit (-2.887); lull (-0.437); A (-0.290); B (+0.221); gap (-0.202)",""`,
     ]
     expect run_command("weights s.json").stdout.lines() == [
@@ -1308,7 +1175,7 @@ test "a saved series weighs new products from their first sale, until they're no
       "laptops,2026-04-06,gap,2000000,6.98",
     ]
 
-    expect published_through("2026-04-19") == [
+    expect output_of("{publish_launches} 2026-04-19").lines()[1..] == [
       `"laptops","2026-04-13","90.68","3.02","2026-04-06","-3.12","0.90","9","7","A (-1.177); hit (-1.125); prompt (-0.501); lull (-0.219); C (-0.152)",""`,
     ]
     expect run_command("weights s.json").stdout.lines() == [
@@ -1322,7 +1189,7 @@ test "a saved series weighs new products from their first sale, until they're no
       "laptops,2026-04-13,lull,1500000,5.00",
     ]
 
-    expect published_through("2026-04-26") == [
+    expect output_of("{publish_launches} 2026-04-26").lines()[1..] == [
       `"laptops","2026-04-20","89.13","3.02","2026-04-13","-1.71","1.19","9","8","B (-0.741); gap (-0.603); prompt (-0.514); A (+0.334); hit (-0.226)",""`,
     ]
     expect run_command("weights s.json").stdout.lines() == [
@@ -1343,16 +1210,16 @@ test "a category keeps an earlier build's weights until it publishes a week itse
   with_launches(six_launch_weeks, () => {
     write_file("l.csv", launch_listings.replace("laptops", "tablets"))
     write_file("sales.csv", launch_sales.replace("laptops", "tablets"))
-    expect published_through("2026-04-12").size == 6
+    expect csv_lines(output_of("{publish_launches} 2026-04-12")).size == 6
     shown = csv_lines(run_command("weights s.json").stdout)
     expect shown.filter(line => line.starts_with("laptops")) == weights_from_first_price
     expect shown.has("tablets,2026-04-06,hit,8000000,27.91")
 
     write_file("l.csv", launch_listings)
     write_file("sales.csv", launch_sales)
-    expect published_through("2026-04-12").is_empty()
+    expect csv_lines(output_of("{publish_launches} 2026-04-12")).is_empty()
     expect csv_lines(run_command("weights s.json").stdout) == shown
-    expect published_through("2026-04-19").size == 1
+    expect csv_lines(output_of("{publish_launches} 2026-04-19")).size == 1
     expect csv_lines(run_command("weights s.json").stdout)
       .has("laptops,2026-04-13,hit,6000000,20.00")
   })
@@ -1364,7 +1231,7 @@ test "a week whose refunds cancel its sales isn't a new product's first sale" wi
     write_file("sales.csv", "{launch_sales}{canceled}2026-04-13,laptops,late,800\n")
     late = ["06", "13", "20"].map(day => "2026-04-{day},laptops,late,s,900000,0,yes\n")
     write_file("l.csv", launch_listings + late.join(""))
-    expect published_through("2026-04-26").size == 3
+    expect csv_lines(output_of("{publish_launches} 2026-04-26")).size == 3
     expect csv_lines(run_command("weights s.json").stdout).has("laptops,2026-04-20,late,800,0.00")
   })
 }
@@ -1381,7 +1248,7 @@ const layout_with_weighting: Str = embed "fixtures/series-5.json"
 
 test "a series that was saved with its weighting shows the same weights" with scenarios {
   with_launches(five_launch_weeks, () => {
-    expect published_through("2026-04-12").size == 1
+    expect csv_lines(output_of("{publish_launches} 2026-04-12")).size == 1
     expected = run_command("weights s.json")
     write_file("s.json", layout_with_weighting)
     expect run_command("weights s.json") == expected
@@ -1403,7 +1270,7 @@ test "a hit doesn't set the index when the best sellers missed its launch" with 
   }
 
   with_tool(() => {
-    write_listings("l.csv", listed.map(line => line[..]))
+    write_listings("l.csv", listed)
     write_sales("sales.csv", sales)
     expect run_command("init s.json --weighted").exit_code == 0
     expect csv_lines(
@@ -1431,7 +1298,7 @@ test "sparse sales aren't published as inflation" with scenarios {
   }
 
   with_tool(() => {
-    write_listings("l.csv", listed.map(line => line[..]))
+    write_listings("l.csv", listed)
     write_sales("sales.csv", sales)
     expect run_command("init s.json --weighted").exit_code == 0
     before = read_file("s.json")
@@ -1462,7 +1329,7 @@ fn write_cameras() {
     }
   }
 
-  write_listings("l.csv", listed.map(line => line[..]))
+  write_listings("l.csv", listed)
   write_sales("sales.csv", sales)
   expect run_command("init s.json --weighted").exit_code == 0
 }
@@ -1498,7 +1365,7 @@ test "a refusal names a category's first thin week, and an empty one after it" w
       16,
       at => "{week(3 + at / 8)},cameras,{"ABCDEFGH"[at % 8..at % 8 + 1]},s,300000,0,yes",
     )
-    write_listings("more.csv", more.map(line => line[..]))
+    write_listings("more.csv", more)
     write_sales("more-sales.csv", ["{week(3)},cameras,A,0"])
     command = "{publish_cameras} 2021-02-07 more.csv --sales more-sales.csv"
     expect run_command(command).stderr.lines() == [
@@ -1523,7 +1390,7 @@ test "a thin week that was closed before the base is published later without bei
 
   command = "publish s.json l.csv --sales sales.csv --csv --through"
   with_tool(() => {
-    write_listings("l.csv", (a + b).map(line => line[..]))
+    write_listings("l.csv", (a + b))
     write_sales("sales.csv", sales)
     expect run_command("init s.json --weighted --min-links 2").exit_code == 0
 
