@@ -1,19 +1,18 @@
-// These tests run the real main on a simulated machine.
+// These tests run the real main on a simulated machine. They cover the command line and its files,
+// and end_to_end/ has those of the index's rules.
 import csv
 import random
 import unicode
-import server/scenarios {
-  CommandResult, check_all_or_nothing, check_concurrent, read_file, run_command, start_command,
-  wait, write_file,
-}
+import server/scenarios { CommandResult, read_file, run_command, wait, write_file }
 import ./end_to_end/scenes {
   Setup, busy_market, columns_in, csv_lines, daily_lamp, five_steady_weeks, index_in, kind_option,
-  output_of, published, refused, row, rows_of, rows_with_gap, rows_with_lamp, sales_for,
-  sales_option, steady_rows, weekly, weeks_in, write_listings, write_sales,
+  output_of, publish_first, published, refused, row, rows_of, rows_with_gap, rows_with_lamp,
+  sales_for, sales_option, steady_rows, weekly, weeks_in, weigh_first, weigh_second, with_series,
+  with_weighted_series, write_listings, write_sales,
 }
 import ./helpers { week }
 
-fn with_tool(scene: fn()) { scenarios.run(main, autostart: false, scene) }
+pub fn with_tool(scene: fn()) { scenarios.run(main, autostart: false, scene) }
 
 test "prices shows each product's weekly price and what was screened out" with scenarios {
   with_tool(() => {
@@ -41,66 +40,6 @@ test "listings that can't be read are refused, with the place" with scenarios {
       == refused("bad.csv: price: must be a whole number of won, on line 2")
     expect run_command("prices none.csv") == refused(`"none.csv": no such file or folder`)
     expect run_command("prices").exit_code == 2
-  })
-}
-
-const publish_first = "publish index.json first.csv --through 2021-01-17"
-const publish_next = "publish index.json next.csv --through 2021-01-31"
-
-// Starts with an empty series, two weeks of listings in first.csv and two more in next.csv.
-fn with_series(scene: fn()) {
-  with_tool(() => {
-    write_listings("first.csv", [
-      "2021-01-04,laptops,gram,a,1000,0,yes",
-      "2021-01-04,laptops,book,a,1900,100,yes",
-      "2021-01-11,laptops,gram,a,810,0,yes",
-      "2021-01-11,laptops,book,a,2000,0,yes",
-    ])
-    write_listings("next.csv", [
-      "2021-01-11,laptops,gram,b,500,0,yes",
-      "2021-01-18,laptops,gram,a,810,0,yes",
-      "2021-01-18,laptops,book,a,2000,0,no",
-      "2021-01-25,laptops,gram,a,810,0,yes",
-      "2021-01-25,laptops,book,a,1620,0,yes",
-    ])
-    expect run_command("init index.json --min-links 2") == CommandResult {}
-    scene()
-  })
-}
-
-test "publish prints the new weeks, and show prints them again unrevised" with scenarios {
-  with_series(() => {
-    first = run_command(publish_first)
-    expect first.stdout.lines() == [
-      "laptops      index     ±  change %     ±  links  moved most by",
-      "2021-01-04  100.00                            0  (base week)",
-      "2021-01-11   90.00  9.48    -10.00  9.48      2  gram (-10.000)",
-    ]
-
-    next = run_command(publish_next)
-    expect next.stderr == "price-index: laptops: ignored the listings for 1 closed week\n"
-    expect next.stdout.lines()[1..].map(line => line.first_bytes(10))
-      == ["2021-01-18", "2021-01-25"]
-    shown = run_command("show index.json").stdout
-    expect shown.starts_with(first.stdout)
-    expect shown.lines()[3] == "2021-01-18                                    1  (too few links)"
-  })
-}
-
-test "a run that's refused or repeated leaves the series as it was" with scenarios {
-  with_series(() => {
-    expect run_command(publish_first).exit_code == 0
-    before = read_file("index.json")
-    write_listings("bad.csv", ["2021-01-25,laptops,gram,a,,0,yes"])
-
-    expect run_command("init index.json").exit_code == 1
-    expect run_command("{publish_next} bad.csv")
-      == refused("bad.csv: price: must be a whole number of won, on line 2")
-    expect run_command("publish index.json next.csv --through 9021-01-31")
-      == refused("--through 9021-01-31 is in the future")
-    expect run_command("publish index.json next.csv").exit_code == 2
-    expect run_command(publish_first).stderr.ends_with("price-index: no new weeks\n")
-    expect read_file("index.json") == before
   })
 }
 
@@ -147,79 +86,10 @@ test "a fall too small to show is printed as 0.00, with no sign" with scenarios 
   })
 }
 
-test "a missing or damaged series is never replaced by a new one" with scenarios {
-  with_series(() => {
-    expect run_command("publish other.json first.csv --through 2021-01-17")
-      == refused("other.json is missing: create it with init")
-    write_file("index.json", "[]")
-    expect run_command(publish_first).stderr.contains("index.json isn't a series file")
-    expect read_file("index.json") == "[]"
-  })
-}
-
 test "a window or a link count below two is refused" with scenarios {
   with_tool(() => {
     expect run_command("init index.json --window 1").exit_code == 2
     expect run_command("init index.json --min-links 1").exit_code == 2
-  })
-}
-
-test "two commands at once act as if one ran after the other" with scenarios {
-  other = each(publish_first, publish_next, "show index.json", "init index.json")
-  with_series(() => check_concurrent(publish_first, other))
-}
-
-test "whatever fails, a run publishes all its weeks or none" with scenarios {
-  with_series(() => {
-    expect run_command(publish_first).exit_code == 0
-    check_all_or_nothing(publish_next, reads: ["show index.json"])
-  })
-}
-
-test "a dry run prints what a real one would, and saves nothing" with scenarios {
-  with_series(() => {
-    before = read_file("index.json")
-    preview = run_command("{publish_first} --dry-run")
-    expect read_file("index.json") == before
-    expect preview == run_command(publish_first)
-  })
-}
-
-test "the CSV is the same whether the weeks were published in one run or two" with scenarios {
-  with_series(() => {
-    expect run_command(publish_first).exit_code == 0
-    write_listings("next.csv", [
-      "2021-01-18,laptops,gram,a,810,0,yes",
-      "2021-01-18,laptops,gram,b,0,0,yes",
-      "2021-01-18,laptops,book,a,20000,0,yes",
-      "2021-01-25,laptops,gram,a,810,0,yes",
-      "2021-01-25,laptops,book,a,1620,0,yes",
-    ])
-    expect run_command(publish_next).stderr.lines() == [
-      "price-index: laptops: screened out 1 listing",
-      "price-index: laptops: set aside 1 price that jumped",
-    ]
-
-    shown = run_command("show index.json --csv").stdout
-    expect csv.rows(shown, ',').map(cells => cells.join(",")) == [
-      "category,week,index,index_error,since,change_percent,change_error,products,links,movers,set_aside",
-      "laptops,2021-01-04,100.00,,,,,2,0,,",
-      "laptops,2021-01-11,90.00,9.48,2021-01-04,-10.00,9.48,2,2,gram (-10.000),",
-      "laptops,2021-01-18,,,,,,2,1,,book",
-      "laptops,2021-01-25,81.00,0.00,2021-01-11,-10.00,9.48,2,2,book (-10.000),",
-    ]
-    expect run_command("init once.json --min-links 2").exit_code == 0
-    expect run_command("publish once.json first.csv next.csv --through 2021-01-31 --csv").stdout
-      == shown
-  })
-}
-
-test "weeks are published even if nobody reads the output" with scenarios {
-  with_series(() => {
-    process = start_command(publish_first)
-    process.close_output()
-    expect process.wait_for_exit(1m) == 141
-    expect run_command("show index.json").stdout.contains("2021-01-11")
   })
 }
 
@@ -296,34 +166,6 @@ test "the same listings still give the figures that an earlier build published" 
     write_file("first.csv", first_listings)
     expect run_command("init index.json --window 4 --min-links 2").exit_code == 0
     expect run_command("publish index.json first.csv --through 2026-10-11 --csv").stdout == expected
-  })
-}
-
-// The tests below take a rule from the listings all the way to the printed index.
-
-test "what each run printed is what show prints after any later listings" (seed: Int)
-    with scenarios {
-  var rng = random.new(seed)
-  weighted = each(false, true)
-  with_tool(() => {
-    expect run_command("init index.json --window 3 --min-links 2 {kind_option(weighted)}").exit_code
-      == 0
-    var printed = List<Text>()
-    for number in 1..=6 {
-      // Every run gets new prices for all the weeks, including those that are closed.
-      write_listings("all.csv", busy_market(edit rng))
-      if weighted { write_sales("sales.csv", sales_for(busy_market(edit rng))) }
-      command = "publish index.json all.csv --csv --allow-empty {sales_option(weighted)}"
-      run = run_command("{command} --through {week(number)}")
-      expect run.exit_code == 0
-      for line in run.stdout.lines()[1..] { printed.push(line) }
-      expect run_command("show index.json --csv").stdout.lines()[1..].join("\n")
-        == printed.join("\n")
-    }
-
-    // No week is published twice, or skipped.
-    expect printed.map(line => csv.rows(line, ',')[0][1])
-      == List.filled_by(printed.size, at => "{week(6 - printed.size + at)}")
   })
 }
 
@@ -507,83 +349,6 @@ test "a name can't send control codes to the terminal" with scenarios {
     printed = run_command(command).stdout
     expect printed.contains("x\u{fffd}[2J\u{fffd} moved")
     expect (printed + run.stderr).bytes.all(byte => byte >= ' ' or byte == '\n')
-  })
-}
-
-test "a run that would close a forgotten week is refused" with scenarios {
-  command = "publish index.json all.csv --through 2021-07-11 --csv" + each("", " --dry-run")
-  with_tool(() => {
-    write_listings("all.csv", rows_with_gap())
-    expect run_command("init index.json") == CommandResult {}
-    before = read_file("index.json")
-    run = run_command(command)
-    expect run.exit_code == 1
-    expect run.stdout == ""
-    expect run.stderr.contains("laptops") and run.stderr.contains("2021-01-25")
-    expect read_file("index.json") == before
-  })
-}
-
-type Stock = unlisted | sold_out | mistyped | priced
-
-// A price of 0 is screened out, but its listing is still in stock.
-fn rows_with(stock: Stock, category: Str, number: Int) -> List<Text> {
-  cells = match stock {
-    :unlisted => return []
-    :sold_out => ",,no"
-    :mistyped => "0,0,yes"
-    :priced => "1000,0,yes"
-  }
-
-  ["a", "b"].map(product => "{week(number)},{category},{product},s,{cells}")
-}
-
-const advice_on_empty = "nothing was published: add the missing listings, or use --allow-empty"
-
-test "a run is refused just when it would close a week with nothing in stock" (seed: Int)
-    with scenarios {
-  var rng = random.new(seed)
-  with_tool(() => {
-    expect run_command("init index.json --window 3 --min-links 2").exit_code == 0
-    var first_open = Map<Text, Int>(), first_unfinished = Map<Text, Int>()
-    for ended in 1..=6 {
-      // Every run gets new listings, also for weeks that are closed or haven't ended.
-      var rows = List<Text>(), complaints = ""
-      for category in ["laptops", "phones"] {
-        stocks = List.filled_by(7, _ => Stock.all[min(rng.below(7), 3)])
-        for number, stock in stocks { rows.append(rows_with(stock, category, number)) }
-        if stocks[ended] is not :unlisted { _ = first_unfinished.get_or_insert(category, ended) }
-        starts: List<Int?> = [
-          first_unfinished.get(category),
-          stocks.find_where(stock => stock is not :unlisted),
-        ]
-        first = first_open.get(category) else starts.filter_map(start => start).min()
-        last = stocks[..ended].find_last_where(stock => stock is not :unlisted)
-        (some(from), some(to)) = (first, last) else continue
-        if to < from { continue }
-        first_open[category] = to + 1
-        if stocks[from..to + 1].find_where(stock => stock is :unlisted | :sold_out) is some(at) {
-          complaints.add(
-            "price-index: {category}: no listing is in stock in the week of {week(from + at)}\n"
-          )
-        }
-      }
-
-      write_listings("all.csv", rows)
-      var command = "publish index.json all.csv --through {week(ended)}"
-      if not complaints.is_empty() {
-        before = read_file("index.json")
-        for option in ["", " --dry-run"] {
-          expect run_command(command + option)
-            == CommandResult { exit_code: 1, stderr: complaints + refused(advice_on_empty).stderr }
-          expect read_file("index.json") == before
-        }
-
-        command.add(" --allow-empty")
-      }
-
-      expect run_command(command).exit_code == 0
-    }
   })
 }
 
@@ -872,37 +637,6 @@ test "a slip stays out of the index when one of the other sellers leaves" with s
   with_tool(() => { expect index_in(published(rows)) == five_steady_weeks })
 }
 
-// Five monitors are listed daily from 12 January to 8 February, and are 20% cheaper on Sundays.
-fn write_monthly_files() {
-  rows = List.filled_by(5 * 28, at => {
-    date =
-      Date { year: 2026, month: 1, day: 12 }.plus_days(at / 5) else panic("the date is in range")
-    "{date},monitors,p{at % 5},s,{if date.weekday() == 7 { 80_000 } else { 100_000 }},0,yes"
-  })
-
-  write_listings("january.csv", rows[..5 * 20])
-  write_listings("february.csv", rows[5 * 20..])
-}
-
-test "a week that two monthly files share isn't published from the second alone" with scenarios {
-  february = "publish s.json february.csv --through 2026-02-08 --csv"
-  (addition, index) = each(("january.csv", "100.00 100.00"), ("--allow-empty", "80.00 100.00"))
-  with_tool(() => {
-    write_monthly_files()
-    expect run_command("init s.json").exit_code == 0
-    expect run_command("publish s.json january.csv --through 2026-01-31").exit_code == 0
-    before = read_file("s.json")
-    run = run_command(february)
-    expect (run.exit_code, run.stdout, read_file("s.json")) == (1, "", before)
-    expect run.stderr.lines() == [
-      "price-index: monitors: a day that an earlier run had listings for has none in the week of 2026-01-26",
-      "price-index: nothing was published: add the missing days, or use --allow-empty",
-    ]
-
-    expect index_in(output_of("{february} {addition}")) == index
-  })
-}
-
 // The program wrote this from the steady products and a lamp at 100,000, 50,000, 10,000 and 5,000,
 // through the Monday of the fifth week.
 const layout_with_offsets: Str = embed "fixtures/series-6.json"
@@ -916,26 +650,6 @@ test "a series that was saved with its levels and an unfinished week carries on"
     expect run_command(command).exit_code == 1
     write_listings("next.csv", [mondays.join("\n")])
     expect csv.rows(run_command(command).stdout, ',')[1][2] == "89.09"
-  })
-}
-
-// The tests below are of weighted series.
-
-const weighted_listings: Str = embed "fixtures/weighted-listings.csv"
-const first_sales: Str = embed "fixtures/sales-first.csv"
-const second_sales: Str = embed "fixtures/sales-second.csv"
-const weigh_first = "publish s.json l.csv --through 2026-01-25 --csv --sales first.csv"
-const weigh_second = "publish s.json l.csv --through 2026-02-08 --csv --sales second.csv"
-
-// Starts with an empty weighted series and five weeks of listings. The first three weeks' sales are
-// in first.csv, and the fourth's in second.csv.
-fn with_weighted_series(scene: fn()) {
-  with_tool(() => {
-    write_file("l.csv", weighted_listings)
-    write_file("first.csv", first_sales)
-    write_file("second.csv", second_sales)
-    expect run_command("init s.json --weighted --window 4 --min-links 3") == CommandResult {}
-    scene()
   })
 }
 
@@ -969,32 +683,6 @@ test "a weighted series is published from each run's own sales" with scenarios {
       "laptops,2026-02-02,95.20,3.07,2026-01-26,-2.13,2.72,5,5,B (-1.641); E (+1.584); 그램 14 (-1.573); C (-0.498),",
       "tablets,2026-01-26,94.96,5.00,2026-01-12,-2.92,1.49,4,3,T2 (-1.685); T1 (-1.240),",
       "tablets,2026-02-02,,,,,,3,2,,",
-    ]
-  })
-}
-
-test "a run that would close a week without sales is refused" with scenarios {
-  command = "publish s.json l.csv --through 2026-02-08 --sales first.csv" + each("", " --dry-run")
-  with_weighted_series(() => {
-    before = read_file("s.json")
-    run = run_command(command)
-    expect (run.exit_code, run.stdout) == (1, "")
-    expect run.stderr.lines() == [
-      "price-index: laptops: there's no sales row in the week of 2026-01-26",
-      "price-index: tablets: there's no sales row in the week of 2026-01-26",
-      "price-index: nothing was published: add the missing sales, or use --allow-empty",
-    ]
-    expect read_file("s.json") == before
-  })
-}
-
-test "a refusal names each category's first week that lacks listings or sales" with scenarios {
-  with_weighted_series(() => {
-    write_listings("more.csv", ["2025-12-29,tablets,T1,s,,,no", "2025-12-29,laptops,B,s,9,0,yes"])
-    expect run_command("{weigh_first} more.csv").stderr.lines() == [
-      "price-index: laptops: there's no sales row in the week of 2025-12-29",
-      "price-index: tablets: no listing is in stock in the week of 2025-12-29",
-      "price-index: nothing was published: add the missing listings and sales, or use --allow-empty",
     ]
   })
 }
@@ -1111,17 +799,6 @@ test "a weighted series that was saved carries on as a new one does" with scenar
     shown = csv.rows(run_command("show s.json --csv").stdout, ',')
     expect shown[1..].map(cells => cells[2..4].join("±")).join(" ")
       == "100.00± 97.45±3.53 95.57±3.74 96.63±2.75 94.58±3.50 100.00± 97.82±4.22 ± 94.96±5.00 ±"
-  })
-}
-
-test "two commands on a weighted series act as if one ran after the other" with scenarios {
-  other = each(weigh_first, "{weigh_second} --allow-empty", "weights s.json")
-  with_weighted_series(() => check_concurrent(weigh_first, other))
-}
-
-test "whatever fails, a weighted run publishes all its weeks or none" with scenarios {
-  with_weighted_series(() => {
-    check_all_or_nothing(weigh_first, reads: ["show s.json", "weights s.json"])
   })
 }
 
@@ -1281,136 +958,5 @@ test "a hit doesn't set the index when the best sellers missed its launch" with 
         "laptops,2021-01-25,100.66,3.61,2021-01-18,7.32,7.15,10,10,hit (+7.318),",
         "laptops,2021-02-01,100.66,3.61,2021-01-25,0.00,0.00,10,10,,",
       ]
-  })
-}
-
-test "sparse sales aren't published as inflation" with scenarios {
-  // Products last 30 weeks, and their prices only change by going 20% off in one week of ten. They
-  // sell in half of those weeks, and in a tenth of the others.
-  var rng = random.new(1), listed = List<Text>(), sales = List<Text>()
-  for number in 0..52 {
-    for product in 3 * number..3 * (number + 30) {
-      is_promoted = rng.chance(0.1)
-      listed.push(row(number, "p{product}", "s", if is_promoted { 8000 } else { 10_000 }, 0))
-      won = if rng.chance(if is_promoted { 0.5 } else { 0.1 }) { 10_000 } else { 0 }
-      sales.push("{week(number)},laptops,p{product},{won}")
-    }
-  }
-
-  with_tool(() => {
-    write_listings("l.csv", listed)
-    write_sales("sales.csv", sales)
-    expect run_command("init s.json --weighted").exit_code == 0
-    before = read_file("s.json")
-    run = run_command("publish s.json l.csv --sales sales.csv --through 2022-01-02")
-    expect (run.exit_code, run.stdout, read_file("s.json")) == (1, "", before)
-  })
-}
-
-// Eight cameras' prices and sales in three weeks. Sales are in millions, and prices in thousands.
-fn write_cameras() {
-  prices = [
-    [1000, 800, 600, 500, 400, 300, 200, 100],
-    [980, 790, 610, 480, 390, 300, 190, 98],
-    [950, 770, 600, 470, 395, 280, 185, 90],
-  ]
-  sold: List<List<Int?>> = [
-    [6, 9, 9, 6, 2, 3, 4, 3],
-    [8, 0, -1, 2, 1, 1, none, 1],
-    [7, 0, 0, none, 1, 2, 1, 1],
-  ]
-  var listed = List<Text>(), sales = List<Text>()
-  for number in 0..3 {
-    for at, product in "ABCDEFGH".char_list() {
-      listed.push("{week(number)},cameras,{product},s,{prices[number][at]}000,0,yes")
-      if sold[number][at] is some(won) {
-        sales.push("{week(number)},cameras,{product},{won}000000")
-      }
-    }
-  }
-
-  write_listings("l.csv", listed)
-  write_sales("sales.csv", sales)
-  expect run_command("init s.json --weighted").exit_code == 0
-}
-
-const publish_cameras = "publish s.json l.csv --sales sales.csv --csv --through"
-const thin_cameras = "price-index: cameras: products with no sales hold over half of the shares in the week of 2021-01-18"
-
-const advice_on_thin =
-  "sales this thin make the index climb, so start an unweighted series, or use --allow-thin"
-
-test "a thin week is refused, unless that's allowed" with scenarios {
-  option = each("", " --dry-run", " --allow-empty")
-  with_tool(() => {
-    write_cameras()
-    before = read_file("s.json")
-    run = run_command("{publish_cameras} 2021-01-24{option}")
-    expect (run.exit_code, run.stdout, read_file("s.json")) == (1, "", before)
-    expect run.stderr.lines()
-      == [thin_cameras, "price-index: nothing was published: {advice_on_thin}"]
-
-    expect csv_lines(run_command("{publish_cameras} 2021-01-17").stdout)[1]
-      == "cameras,2021-01-11,98.39,0.89,2021-01-04,-1.61,0.89,8,8,D (-0.607); G (-0.509); C (+0.328); A (-0.301); B (-0.250),"
-    expect csv_lines(run_command("{publish_cameras} 2021-01-24 --allow-thin").stdout) == [
-      "cameras,2021-01-18,95.45,1.15,2021-01-11,-2.98,0.68,8,8,H (-0.655); A (-0.612); F (-0.530); B (-0.444); D (-0.324),",
-    ]
-  })
-}
-
-test "a refusal names a category's first thin week, and an empty one after it" with scenarios {
-  with_tool(() => {
-    write_cameras()
-    more = List.filled_by(
-      16,
-      at => "{week(3 + at / 8)},cameras,{"ABCDEFGH"[at % 8..at % 8 + 1]},s,300000,0,yes",
-    )
-    write_listings("more.csv", more)
-    write_sales("more-sales.csv", ["{week(3)},cameras,A,0"])
-    command = "{publish_cameras} 2021-02-07 more.csv --sales more-sales.csv"
-    expect run_command(command).stderr.lines() == [
-      "price-index: cameras: there's no sales row in the week of 2021-02-01",
-      thin_cameras,
-      "price-index: nothing was published: add the missing sales, or use --allow-empty; {advice_on_thin}",
-    ]
-    expect run_command("{command} --allow-thin").exit_code == 1
-  })
-}
-
-test "a thin week that was closed before the base is published later without being judged"
-    with scenarios {
-  // Nothing sells in the third week. B's price links only the fourth to the first, which makes that
-  // the base.
-  a = [0, 2, 3].map(number => row(number, "A", "s", 90_000, 0))
-  b = List.filled_by(4, at => row(at, "B", "s", [100_000, 250_000, 600_000, 110_000][at], 0))
-  sales = (a + b).map(line => {
-    sale = line.split(',').list()[..3].join(",")
-    "{sale},{if line.starts_with("{week(2)}") { 0 } else { 5_000_000 }}"
-  })
-
-  command = "publish s.json l.csv --sales sales.csv --csv --through"
-  with_tool(() => {
-    write_listings("l.csv", (a + b))
-    write_sales("sales.csv", sales)
-    expect run_command("init s.json --weighted --min-links 2").exit_code == 0
-
-    // A run that both closes the week and publishes it is refused.
-    expect run_command("{command} 2021-01-31").stderr.lines() == [
-      "price-index: laptops: products with no sales hold over half of the shares in the week of 2021-01-18",
-      "price-index: nothing was published: {advice_on_thin}",
-    ]
-
-    first = run_command("{command} 2021-01-24")
-    expect first.exit_code == 0 and first.stderr.contains("not started")
-    expect csv_lines(first.stdout).is_empty()
-
-    second = run_command("{command} 2021-01-31")
-    expect second.exit_code == 0
-    expect csv_lines(second.stdout) == [
-      "laptops,2021-01-04,100.00,,,,,2,0,,",
-      "laptops,2021-01-11,,,,,,1,1,,",
-      "laptops,2021-01-18,244.95,219.44,2021-01-04,144.95,219.44,2,2,B (+144.949),",
-      "laptops,2021-01-25,104.88,5.00,2021-01-18,-57.18,36.32,2,2,B (-57.183),",
-    ]
   })
 }

@@ -3,6 +3,7 @@ import csv
 import random
 import server/scenarios { CommandResult, run_command, write_file }
 import ../helpers { week }
+import ../main { with_tool }
 
 pub fn write_listings(name: Str, rows: [Text]) {
   write_file(name, "date,category,product,seller,price,shipping,in_stock\n" + rows.join("\n"))
@@ -148,5 +149,47 @@ pub fn sales_for(rows: [Text]) -> List<Text> {
     sale = line.split(',').list()[..3].join(",")
     var rng = random.new(sale.bytes.sum(byte => Int(byte)))
     "{sale},{(10).pow(rng.between(6, 9))}"
+  })
+}
+
+pub const publish_first = "publish index.json first.csv --through 2021-01-17"
+pub const publish_next = "publish index.json next.csv --through 2021-01-31"
+
+// Starts with an empty series, two weeks of listings in first.csv and two more in next.csv.
+pub fn with_series(scene: fn()) {
+  with_tool(() => {
+    write_listings("first.csv", [
+      "2021-01-04,laptops,gram,a,1000,0,yes",
+      "2021-01-04,laptops,book,a,1900,100,yes",
+      "2021-01-11,laptops,gram,a,810,0,yes",
+      "2021-01-11,laptops,book,a,2000,0,yes",
+    ])
+    write_listings("next.csv", [
+      "2021-01-11,laptops,gram,b,500,0,yes",
+      "2021-01-18,laptops,gram,a,810,0,yes",
+      "2021-01-18,laptops,book,a,2000,0,no",
+      "2021-01-25,laptops,gram,a,810,0,yes",
+      "2021-01-25,laptops,book,a,1620,0,yes",
+    ])
+    expect run_command("init index.json --min-links 2") == CommandResult {}
+    scene()
+  })
+}
+
+const weighted_listings: Str = embed "../fixtures/weighted-listings.csv"
+const first_sales: Str = embed "../fixtures/sales-first.csv"
+const second_sales: Str = embed "../fixtures/sales-second.csv"
+pub const weigh_first = "publish s.json l.csv --through 2026-01-25 --csv --sales first.csv"
+pub const weigh_second = "publish s.json l.csv --through 2026-02-08 --csv --sales second.csv"
+
+// Starts with an empty weighted series and five weeks of listings. The first three weeks' sales are
+// in first.csv, and the fourth's in second.csv.
+pub fn with_weighted_series(scene: fn()) {
+  with_tool(() => {
+    write_file("l.csv", weighted_listings)
+    write_file("first.csv", first_sales)
+    write_file("second.csv", second_sales)
+    expect run_command("init s.json --weighted --window 4 --min-links 3") == CommandResult {}
+    scene()
   })
 }
