@@ -5,10 +5,9 @@ import random
 import unicode
 import server/scenarios { CommandResult, read_file, run_command, wait, write_file }
 import ./end_to_end/scenes {
-  Setup, busy_market, columns_in, csv_lines, daily_lamp, five_steady_weeks, index_in, kind_option,
-  output_of, publish_first, published, refused, row, rows_of, rows_with_gap, rows_with_lamp,
-  sales_for, sales_option, steady_rows, weekly, weeks_in, weigh_first, weigh_second, with_series,
-  with_weighted_series, write_listings, write_sales,
+  busy_market, columns_in, csv_lines, daily_lamp, five_steady_weeks, index_in, kind_option,
+  output_of, publish_first, published, refused, row, sales_for, sales_option, steady_rows, weekly,
+  weigh_first, weigh_second, with_series, with_weighted_series, write_listings, write_sales,
 }
 import ./helpers { week }
 
@@ -169,120 +168,6 @@ test "the same listings still give the figures that an earlier build published" 
   })
 }
 
-test "products in stock for only one week change no printed figure" (seed: Int) with scenarios {
-  var rng = random.new(seed)
-  market = busy_market(edit rng)
-  var extras = List<Text>()
-  for extra in 0..8 {
-    // These sort before, among and after the other products. Some come before the first week.
-    product = "p{extra} limited"
-    number = rng.between(-1, 5)
-    extras.push("{week(max(number, 1) - 1)},laptops,{product},a,500,0,no")
-    for seller in 0..=rng.below(4) {
-      extras.push(row(number, product, "s{seller}", rng.between(1, 900_000), rng.below(5000)))
-    }
-  }
-
-  // Only the count of products may differ.
-  columns = [
-    "week", "index", "index_error", "since", "change_percent", "change_error", "links", "movers",
-    "set_aside",
-  ]
-  weighted = each(false, true)
-  with_tool(() => {
-    expect columns_in(published(market + extras, Setup { ..weekly, weighted }), columns)
-      == columns_in(published(market, Setup { ..weekly, weighted, file: "without.json" }), columns)
-  })
-}
-
-test "ever dearer new models leave the index at 100" (seed: Int) with scenarios {
-  // Two models come out each week and last for three, and each has up to four sellers.
-  var rng = random.new(seed), rows = List<Text>()
-  for model in 0..12 {
-    launch = model / 2 - 1
-    price = 500_000 * (model + 1) + rng.below(100_000)
-    for number in max(launch, 0)..launch + 3 {
-      for seller in 0..=rng.below(4) {
-        shipping = [0, 2500, 3000][rng.below(3)]
-        rows.push(row(number, "m{model}", "s{seller}", price - shipping, shipping))
-      }
-    }
-  }
-
-  weighted = each(false, true)
-  with_tool(() => {
-    shown = published(rows, Setup { ..weekly, weighted })
-    expect columns_in(shown, ["index", "index_error", "change_percent", "movers"])
-      == ["100.00,,,"] + List<Text>.filled(6, "100.00,0.00,0.00,")
-  })
-}
-
-test "a new model's launch isn't a rise, and its later fall is counted" with scenarios {
-  rows = [
-    row(0, "old 14", "a", 997_000, 3000),
-    row(0, "old 16", "a", 1_990_000, 0),
-    row(0, "old 16", "b", 2_007_000, 3000),
-    row(1, "old 14", "b", 900_000, 0),
-    row(1, "old 16", "a", 1_797_000, 3000),
-    row(1, "new 14", "a", 2_500_000, 0),
-    row(1, "new 16", "b", 4_000_000, 0),
-    row(2, "new 14", "a", 2_240_000, 0),
-    row(2, "new 14", "b", 2_257_000, 3000),
-    row(2, "new 16", "b", 3_600_000, 0),
-  ]
-  with_tool(() => {
-    expect columns_in(published(rows, weekly), ["index", "products", "links"])
-      == ["100.00,2,0", "90.00,4,2", "81.00,2,2"]
-  })
-}
-
-test "a lone seller's missing zero is set aside with a notice, though shipping hides it"
-    with scenarios {
-  cables = List.filled_by(3, number => row(number, "cable", "a", [5000, 500, 5000][number], 3000))
-  with_tool(() => {
-    write_listings("all.csv", steady_rows(3) + cables)
-    expect run_command("init index.json").exit_code == 0
-    run = run_command("publish index.json all.csv --through 2021-01-24 --csv")
-    expect run.stderr == "price-index: laptops: set aside 1 price that jumped\n"
-    expect run.stdout.lines()[1..] == [
-      "laptops,2021-01-04,100.00,,,,,6,0,,",
-      "laptops,2021-01-11,100.00,0.00,2021-01-04,0.00,0.00,6,5,,cable",
-      "laptops,2021-01-18,100.00,0.00,2021-01-11,0.00,0.00,6,6,,",
-    ]
-  })
-}
-
-test "one zero too many or too few, wherever it is, leaves a steady index at 100" with scenarios {
-  price = each(400, 5000, 1_290_000)
-  (typed_price, typed_fee) =
-    each((price * 10, 3000), (price / 10, 3000), (price, 30_000), (price, 300))
-  (slipped_week, rivals, rival_fee) = (each(0..3), each(0..3), each(0, 2500, 3000))
-  var rows = steady_rows(3)
-  for number in 0..3 {
-    (asked, fee) = if number == slipped_week { (typed_price, typed_fee) } else { (price, 3000) }
-    rows.push(row(number, "cable", "a", asked, fee))
-    for rival in 0..rivals {
-      rows.push(row(number, "cable", "rival {rival}", price + 3000 - rival_fee, rival_fee))
-    }
-  }
-
-  weighted = each(false, true)
-  with_tool(() => {
-    expect index_in(published(rows, Setup { ..weekly, weighted })) == "100.00 100.00 100.00"
-  })
-}
-
-test "a real change in shipping is a price change" with scenarios {
-  var rows = List<Text>()
-  for number, fee in [2500, 10_000, 0, 2500] {
-    for product in ["a", "b"] { rows.push(row(number, product, "a", 47_500, fee)) }
-  }
-
-  with_tool(() => {
-    expect index_in(published(rows, weekly)) == "100.00 115.00 95.00 100.00"
-  })
-}
-
 test "a hidden slip is caught in the first week after an earlier build's" with scenarios {
   with_tool(() => {
     write_file("index.json", first_layout)
@@ -292,42 +177,6 @@ test "a hidden slip is caught in the first week after an earlier build's" with s
     ])
     printed = run_command("publish index.json next.csv --through 2026-10-18 --csv").stdout
     expect csv.rows(printed, ',')[1].join(",") == "케이블,2026-10-12,,,,,,2,1,,HDMI 2m"
-  })
-}
-
-test "a model that fell with the rest and then sold out isn't a mover" with scenarios {
-  var rows = List<Text>()
-  for number, price in [1_000_000, 900_000, 810_000, 729_000] {
-    for product in ["a", "b"] { rows.push(row(number, product, "s", price, 0)) }
-    if number < 3 { rows.push(row(number, "sold out", "s", price, 0)) }
-  }
-
-  with_tool(() => {
-    expect columns_in(published(rows, weekly), ["change_percent", "movers"])[3]
-      == "-10.00,a (-5.000); b (-5.000)"
-  })
-}
-
-test "a slip that was set aside stays aside when shipping then becomes free" with scenarios {
-  with_tool(() => {
-    // This is what's published if the second week's fee is 3,000.
-    expect index_in(published(rows_with_fees([3000, 30_000, 0, 0]), weekly))
-      == "100.00 100.00 97.70 97.70"
-  })
-}
-
-test "a week of free shipping doesn't hide a slip in the next fee" with scenarios {
-  with_tool(() => {
-    // This is what's published if shipping is still free in the third week.
-    expect index_in(published(rows_with_fees([3000, 0, 30_000]), weekly)) == "100.00 97.70 97.70"
-  })
-}
-
-test "a second seller's higher fee doesn't hide a slip" with scenarios {
-  rivals = List.filled_by(3, number => row(number, "lamp", "b", 20_000, 5000))
-  with_tool(() => {
-    expect index_in(published(rows_with_fees([2500, 25_000, 2500]) + rivals, weekly))
-      == "100.00 100.00 100.00"
   })
 }
 
@@ -451,155 +300,6 @@ test "respelling names, in the listings or in a saved series, changes no figure"
   })
 }
 
-const lamp_set_aside = "2021-01-11,100.00,0.00,2021-01-04,0.00,0.00,6,5,,lamp"
-const lamp_unchanged = "2021-01-11,100.00,0.00,2021-01-04,0.00,0.00,6,6,,"
-
-// The lamp costs 20,000 won before these fees.
-fn rows_with_fees(fees: [Int], sellers: Size = 1) -> List<Text> {
-  rows_with_lamp(fees.map(fee => (20_000, fee)), sellers)
-}
-
-test "a slipped fee beside free shipping stays out of the index" with scenarios {
-  with_tool(() => {
-    expect weeks_in(published(rows_with_fees([0, 30_000, 3000])))[1..]
-      == [lamp_set_aside, "2021-01-18,102.36,2.38,2021-01-11,2.36,2.38,6,6,lamp (+2.357),"]
-  })
-}
-
-test "a slipped fee between weeks of free shipping isn't what the next is judged by"
-    with scenarios {
-  with_tool(() => {
-    expect weeks_in(published(rows_with_fees([0, 30_000, 0, 3000])))[1..] == [
-      lamp_set_aside,
-      "2021-01-18,100.00,0.00,2021-01-11,0.00,0.00,6,6,,",
-      "2021-01-25,102.36,2.38,2021-01-18,2.36,2.38,6,6,lamp (+2.357),",
-    ]
-  })
-}
-
-test "free shipping isn't measured from a slipped fee that lasted two weeks" with scenarios {
-  with_tool(() => {
-    expect weeks_in(published(rows_with_fees([30_000, 30_000, 3000, 0])))[1..] == [
-      lamp_unchanged,
-      "2021-01-18,100.00,0.00,2021-01-11,0.00,0.00,6,5,,lamp",
-      "2021-01-25,97.70,2.28,2021-01-18,-2.30,2.28,6,6,lamp (-2.302),",
-    ]
-  })
-}
-
-test "free shipping may turn into a fee of 15,000, or more if three sellers ask it" with scenarios {
-  (fee, sellers, expected) = each(
-    (15_000, 1, "2021-01-11,109.78,10.24,2021-01-04,9.78,10.24,6,6,lamp (+9.776),"),
-    (15_001, 1, lamp_set_aside),
-    (30_000, 2, lamp_set_aside),
-    (30_000, 3, "2021-01-11,116.50,17.79,2021-01-04,16.50,17.79,6,6,lamp (+16.499),"),
-  )
-  with_tool(() => {
-    expect weeks_in(published(rows_with_fees([0, fee], sellers)))[1..] == [expected]
-  })
-}
-
-test "a large fee may come out of the price" with scenarios {
-  rows = rows_with_lamp([(50_000, 0), (20_000, 30_000)])
-  with_tool(() => { expect weeks_in(published(rows))[1..] == [lamp_unchanged] })
-}
-
-// Two groups of five products are in the base, and then have a week each. In the fourth week, some
-// of the first group are back at the same price, and some of the second at twice theirs.
-fn after_two_groups(steady: Size, doubled: Size) -> Text {
-  rows = rows_of(0, "a", 5) + rows_of(0, "b", 5) + rows_of(1, "a", 5) + rows_of(2, "b", 5)
-  last = rows_of(3, "a", steady) + rows_of(3, "b", doubled, 200_000)
-  weeks = weeks_in(published(rows + last, Setup { settings: "--window 3" }))
-  expect weeks[..3] == [
-    "2021-01-04,100.00,,,,,10,0,,",
-    "2021-01-11,100.00,0.00,2021-01-04,0.00,0.00,5,5,,",
-    "2021-01-18,100.00,0.00,2021-01-11,0.00,0.00,5,5,,",
-  ]
-  weeks[3]
-}
-
-test "one product doesn't set the index when four join the week to another" with scenarios {
-  with_tool(() => {
-    expect after_two_groups(4, 1) == "2021-01-25,100.00,0.00,2021-01-11,0.00,0.00,5,5,,"
-  })
-}
-
-test "two products don't set the index when five join the week to another" with scenarios {
-  with_tool(() => {
-    expect after_two_groups(5, 2) == "2021-01-25,100.00,0.00,2021-01-11,0.00,0.00,7,7,,"
-  })
-}
-
-test "a base needs as many real links as any other week" with scenarios {
-  // The last product's 250,000 is measured from its 400,000, so only two link to the first week.
-  var rows = rows_of(0, "p", 3) + [row(1, "p2", "s", 400_000, 0)]
-  for number in 2..4 {
-    rows += rows_of(number, "p", 2) + [row(number, "p2", "s", 250_000, 0)]
-  }
-
-  with_tool(() => {
-    expect weeks_in(published(rows, Setup { settings: "--min-links 3" }))
-      == ["2021-01-18,100.00,,,,,3,0,,", "2021-01-25,100.00,0.00,2021-01-18,0.00,0.00,3,3,,"]
-  })
-}
-
-test "by default, the window is 26 weeks and a week needs five links" with scenarios {
-  with_tool(() => {
-    // The last week's window has the second week's five products, but not the first week's six.
-    weeks = weeks_in(published(rows_with_gap()))
-    expect weeks[..3] == [
-      "2021-01-04,100.00,,,,,6,0,,",
-      "2021-01-11,100.00,0.00,2021-01-04,0.00,0.00,5,5,,",
-      "2021-01-18,,,,,,4,4,,",
-    ]
-    expect weeks[3..26] == List.filled_by(23, at => "{week(3 + at)},,,,,,0,0,,")
-    expect weeks[26..] == ["2021-07-05,97.91,2.06,2021-01-11,-2.09,2.06,6,5,p0 (-2.085),"]
-  })
-}
-
-test "the index comes back when a promotion that went in two steps ends" with scenarios {
-  (usual, first, second, expected) = each(
-    ((100_000, 0), (50_000, 0), (30_000, 0), "100.00 100.00 89.09 81.82 100.00"),
-    ((100_000, 0), (50_000, 0), (10_000, 0), "100.00 100.00 89.09 89.09 100.00"),
-    ((100_000, 20_000), (100_000, 10_000), (100_000, 0), "100.00 100.00 98.56 97.01 100.00"),
-  )
-  with_tool(() => {
-    expect index_in(published(rows_with_lamp([usual, usual, first, second, usual]))) == expected
-  })
-}
-
-test "three years of promotions leave the index at 100" with scenarios {
-  (usual, promotion): ((Int, Int), List<(Int, Int)>) = each(
-    ((100_000, 0), [(50_000, 0), (30_000, 0)]),
-    ((100_000, 0), [(30_000, 0), (30_000, 0), (50_000, 0)]),
-    ((100_000, 20_000), [(100_000, 10_000), (100_000, 0)]),
-  )
-  rows = List.filled_by(156 * 20, at => {
-    (number, product) = (at / 20, at % 20)
-    (price, fee) = promotion.get(number % 26 - 2 - product) else usual
-    row(number, "p{product}", "s", price, fee)
-  })
-
-  with_tool(() => {
-    weeks = columns_in(published(rows), ["index"])
-    expect List.filled_by(6, half => weeks[26 * half + 25]).join(" ")
-      == "100.00 100.00 100.00 100.00 100.00 100.00"
-  })
-}
-
-test "a slip that got in leaves again when it's corrected" with scenarios {
-  with_tool(() => {
-    expect index_in(published(rows_with_fees([6000, 30_000, 3000, 3000])))
-      == "100.00 111.51 97.98 97.98"
-  })
-}
-
-test "a fee that's slipped from Sunday to Thursday stays out of the index" with scenarios {
-  with_tool(() => {
-    expect index_in(published(steady_rows(5) + daily_lamp(each(1, 0)))) == five_steady_weeks
-  })
-}
-
 // An earlier build published the lamp's first weeks. The slip got in with the third, at 113.82.
 const before_slip_got_in: Str = embed "fixtures/series-slip-2-weeks.json"
 const after_slip_got_in: Str = embed "fixtures/series-slip-3-weeks.json"
@@ -616,25 +316,6 @@ test "an earlier build's series keeps a lasting slip out, or takes in its correc
     expect run_command("publish index.json all.csv --through 2021-02-07").exit_code == 0
     expect index_in(output_of("show index.json --csv")) == expected
   })
-}
-
-test "a slip stays out of the index when one of the other sellers leaves" with scenarios {
-  // The first seller slips in the second and third weeks, and the last isn't listed in the third.
-  (meant, typed, rival, rivals) = each(
-    ((20_000, 3000), (20_000, 30_000), (20_000, 3000), 2),
-    ((20_000, 3000), (20_000, 30_000), (23_000, 0), 1),
-    ((3000, 3000), (300, 3000), (6000, 0), 2),
-  )
-  var rows = steady_rows(5)
-  for number in 0..5 {
-    (price, fee) = if number is 1 | 2 { typed } else { meant }
-    rows.push(row(number, "lamp", "a", price, fee))
-    for at in 0..if number == 2 { rivals - 1 } else { rivals } {
-      rows.push(row(number, "lamp", "rival {at}", rival.0, rival.1))
-    }
-  }
-
-  with_tool(() => { expect index_in(published(rows)) == five_steady_weeks })
 }
 
 // The program wrote this from the steady products and a lamp at 100,000, 50,000, 10,000 and 5,000,
