@@ -193,3 +193,18 @@ pub fn with_weighted_series(scene: fn()) {
     scene()
   })
 }
+
+// A build that weighed every product from its first price saved these files' first five weeks.
+pub const five_launch_weeks: Str = embed "../fixtures/series-launch-5-weeks.json"
+pub const launch_listings: Str = embed "../fixtures/launch-listings.csv"
+pub const launch_sales: Str = embed "../fixtures/launch-sales.csv"
+pub const publish_launches = "publish s.json l.csv --sales sales.csv --csv --through"
+
+pub fn with_launches(saved: Str, scene: fn()) {
+  with_tool(() => {
+    write_file("s.json", saved)
+    write_file("l.csv", launch_listings)
+    write_file("sales.csv", launch_sales)
+    scene()
+  })
+}
