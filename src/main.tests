@@ -86,7 +86,8 @@ test "a window or a link count below two is refused" with scenarios {
   })
 }
 
-test "a name can't send control codes to the terminal" with scenarios {
+// A notice would print the category's as they are, but this run has none.
+test "the table and the CSV replace the control codes in a name" with scenarios {
   name = "x\u{1b}[2J\u{7}"
   command = each("prices all.csv", "show index.json", "show index.json --csv")
   rows = steady_rows(2) + [

@@ -4,8 +4,8 @@ import server/scenarios { CommandResult, read_file, run_command, write_file }
 import ../main { with_tool }
 import ./scenes {
   csv_lines, daily_lamp, five_launch_weeks, five_steady_weeks, index_in, launch_listings,
-  launch_sales, output_of, publish_first, publish_launches, refused, row, steady_rows, weigh_first,
-  weigh_second, with_launches, with_series, with_weighted_series, write_listings,
+  launch_sales, output_of, publish_launches, refused, row, steady_rows, weigh_first, weigh_second,
+  with_launches, with_weighted_series, write_listings,
 }
 
 // The program wrote each series file from first.csv, and what it printed then is beside them. They
@@ -58,7 +58,8 @@ test "a series whose weeks are out of order is refused, so none is published twi
   })
 }
 
-test "the same listings still give the figures that an earlier build published" with scenarios {
+test "the same listings give an earlier build's figures, except where a price is set aside"
+    with scenarios {
   // That build left 비보북 15 out of the week in which it's set aside, where it's now unchanged.
   expected = shown_csv
     .replace(
@@ -201,12 +202,5 @@ test "a series that was saved with its weighting shows the same weights" with sc
     expected = run_command("weights s.json")
     write_file("s.json", layout_with_weighting)
     expect run_command("weights s.json") == expected
-  })
-}
-
-test "an unweighted series saves no weighting, which the build before would refuse" with scenarios {
-  with_series(() => {
-    expect run_command(publish_first).exit_code == 0
-    expect read_file("index.json") is some(saved) and not saved.contains("last_weighting")
   })
 }

@@ -75,6 +75,13 @@ test "an unweighted series has no weights" with scenarios {
   })
 }
 
+test "an unweighted series saves no weighting" with scenarios {
+  with_series(() => {
+    expect run_command(publish_first).exit_code == 0
+    expect read_file("index.json") is some(saved) and not saved.contains("last_weighting")
+  })
+}
+
 const weights_header = "category,week,product,weight,share"
 
 test "weights lists the products in each category's last fit, unless that week is blank"
