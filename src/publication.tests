@@ -35,7 +35,7 @@ fn Publication.publish_from(
   @publish(Request { catalog, ledger, through, allow_empty, allow_thin })
 }
 
-// This allows empty weeks. The runs that are refused for one are tested in main.tests.
+// This allows empty weeks. end_to_end/refused_weeks.tests has the runs that are refused for one.
 fn Publication.run(edit self, listings: [Listing], through: Date) -> List<Notice> {
   @publish_from(catalog_of(listings), Ledger.new(), through, allow_empty: true)
     .map(notice => notice.1)

@@ -7,9 +7,11 @@ import ./weights { parts_per_won }
 
 const small = Rules { window: 4, min_links: 2 }
 
-fn series_of(grid: Grid, rules: Rules = small) -> Series {
+// The sales are laid out as the prices are.
+fn series_of(grid: Grid, rules: Rules = small, sales: Grid = []) -> Series {
+  weeks = if rules.weighted { weeks_with_sales(grid, sales) } else { weeks_of(grid) }
   var series = Series.new()
-  for prices in weeks_of(grid) { _ = series.add_week(prices, rules) }
+  for prices in weeks { _ = series.add_week(prices, rules) }
   series
 }
 
@@ -359,12 +361,6 @@ test "a week is spliced onto the latest of the best joined, up to the fewest lin
 
 const by_sales = Rules { ..small, weighted: true }
 
-fn weighted_series(grid: Grid, sales: Grid, rules: Rules = by_sales) -> Series {
-  var series = Series.new()
-  for prices in weeks_with_sales(grid, sales) { _ = series.add_week(prices, rules) }
-  series
-}
-
 // A third of the sales are 0, and the rest run from one won to the most that a row can have.
 fn random_sales(edit rng: random.Rng, grid: Grid) -> Grid {
   grid.map(row => {
@@ -381,7 +377,7 @@ fn grid_with_jumps(edit rng: random.Rng) -> Grid {
 test "when the best sellers fall 20%, the index falls by their share of the spending" {
   grid: Grid = List.filled_by(100, at => [1000, if at < 10 { 800 } else { 1000 }])
   sales: Grid = List.filled_by(100, at => [if at < 10 { 504 } else { 44 }, 0])
-  entry = weighted_series(grid, sales, Rules { ..by_sales, min_links: 5 }).entries[1]
+  entry = series_of(grid, Rules { ..by_sales, min_links: 5 }, sales).entries[1]
   expect entry.log_index() is some(log) and almost_equal(log, 0.56 * (0.8).ln())
 }
 
@@ -389,7 +385,7 @@ test "however much one product sells, it has at most its part of the change" {
   grid: Grid = [[1000, 500], [9, 9], [9, 9], [9, 9], [9, 9]]
   sales: Grid = [[Int.max_value(), 0], [1, 0], [2, 0], [3, 0], [4, 0]]
   min_links: AtLeastTwo = each(2, 3, 4, 5)
-  entry = weighted_series(grid, sales, Rules { ..by_sales, min_links }).entries[1]
+  entry = series_of(grid, Rules { ..by_sales, min_links }, sales).entries[1]
   expect entry.log_index() is some(log) and almost_equal(log, (0.5).ln() / F64(min_links))
 }
 
@@ -399,7 +395,7 @@ test "products that all sell the same give the unweighted figures, to the last b
   won = Int.max_value() >> rng.below(63)
   rules = Rules { window: each(2, 7), min_links: each(2, 3) }
   sales = grid.map(row => row.map(_ => won))
-  expect weighted_series(grid, sales, Rules { ..rules, weighted: true }).entries
+  expect series_of(grid, Rules { ..rules, weighted: true }, sales).entries
     == series_of(grid, rules).entries
 }
 
@@ -423,15 +419,16 @@ test "products that never sell, or are seen once, have no effect on a weighted i
   unsold = grid_with_jumps(edit rng)
   once: Grid = List.filled_by(8, seen => List.filled_by(8, at => if at == seen { 500 } else { 0 }))
   more_sales = sales + List.filled(8, List.filled(8, 0)) + random_sales(edit rng, once)
-  expect weighted_series(grid + unsold + once, more_sales).entries
+  expect series_of(grid + unsold + once, by_sales, more_sales).entries
       .map(entry => (entry.week, entry.links, entry.outcome))
-    == weighted_series(grid, sales).entries.map(entry => (entry.week, entry.links, entry.outcome))
+    == series_of(grid, by_sales, sales).entries
+      .map(entry => (entry.week, entry.links, entry.outcome))
 }
 
 test "if no product's price changes, neither does the index, however sales shift" (seed: Int) {
   var rng = random.new(seed)
   grid = random_grid(seed, 8, 8).map(row => row.map(won => if won > 0 { row.sum() } else { 0 }))
-  for entry in weighted_series(grid, random_sales(edit rng, grid)).entries {
+  for entry in series_of(grid, by_sales, random_sales(edit rng, grid)).entries {
     expect entry.outcome is :blank or entry.log_index() == 0.0
   }
 }
@@ -439,7 +436,7 @@ test "if no product's price changes, neither does the index, however sales shift
 test "sales from before the base give no weight" {
   // The first week has too few products to be the base.
   grid: Grid = [[9, 9, 9], [0, 9, 9], [0, 9, 9]]
-  entries = weighted_series(grid, [[5, 0, 5], [0, 5, 5], [0, 5, 5]]).entries
+  entries = series_of(grid, by_sales, [[5, 0, 5], [0, 5, 5], [0, 5, 5]]).entries
   expect entries.map(entry => (entry.week, entry.products, entry.links))
     == [(week(1), 3, 0), (week(2), 3, 2)]
 }
@@ -447,8 +444,8 @@ test "sales from before the base give no weight" {
 test "a product that weighs nothing doesn't make up the number that a base has in common" {
   // The second product links the first week to the last only through the week between.
   grid: Grid = [[9, 0, 9], [100, 250, 600], [9, 0, 9]]
-  expect weighted_series(grid, [[5, 5, 5], [5, 5, 5], [0, 0, 0]]).entries.is_empty()
-  expect weighted_series(grid, List.filled(3, [5, 5, 5])).entries.size == 3
+  expect series_of(grid, by_sales, [[5, 5, 5], [5, 5, 5], [0, 0, 0]]).entries.is_empty()
+  expect series_of(grid, by_sales, List.filled(3, [5, 5, 5])).entries.size == 3
 }
 
 test "the weights that are shown are the fit's, and none has more than its share" (seed: Int) {
@@ -559,12 +556,12 @@ test "a new product's cut moves the index by at most its part, whoever missed it
   for product in 1..5 { grid[product] = List.filled(5, 1000) }
   sales = grid.map(_ => List.filled(5, (100).pow(rng.below(4))))
   min_links: AtLeastTwo = each(2, 3, 4)
-  entry = weighted_series(grid, sales, Rules { window: 5, min_links, weighted: true }).entries[4]
+  entry = series_of(grid, Rules { window: 5, min_links, weighted: true }, sales).entries[4]
   expect entry.log_index() is some(log) and (0.5).ln() / F64(min_links) - 1e-9 <= log < 0.0
 }
 
 test "no weights are shown for a week that an earlier build left blank" {
-  var series = weighted_series([[100, 50, 30, 100], [9, 9, 9, 9]], List.filled(2, [5, 5, 5, 5]))
+  var series = series_of([[100, 50, 30, 100], [9, 9, 9, 9]], by_sales, List.filled(2, [5, 5, 5, 5]))
   expect series.last_weights(by_sales).size == 2
   series.entries[3].outcome = :blank
   expect series.last_weights(by_sales).is_empty()
