@@ -2,7 +2,8 @@
 // and end_to_end/ has those of the index's rules.
 import server/scenarios { run_command, wait }
 import ./end_to_end/scenes {
-  columns_in, published, refused, row, steady_rows, weekly, with_series, write_listings,
+  columns_in, csv_lines, output_of, published, refused, row, steady_rows, weekly, with_series,
+  write_listings,
 }
 
 pub fn with_tool(scene: fn()) { scenarios.run(main, autostart: false, scene) }
@@ -22,6 +23,29 @@ test "prices shows each product's weekly price and what was screened out" with s
       "category,week,product,price,sellers,screened_out",
       `"laptops","2021-01-04","'=1+1","","0","an impossible price from a on 2021-01-05"`,
       "laptops,2021-01-04,gram,1004000,2,100000 from c on 2021-01-06",
+    ]
+  })
+}
+
+test "prices gives each seller one vote, and no price where two are a zero apart" with scenarios {
+  with_tool(() => {
+    write_listings("l.csv", [
+      "2026-01-05,laptops,gram,a,1000000,3000,yes",
+      `2026-01-06,laptops,gram,a,"1,000,000",3000,Y`,
+      "2026-01-07,laptops,gram,a,900000,3000,yes",
+      "2026-01-11,laptops,gram,b,1005001,0,yes",
+      "2026-01-07,laptops,gram,c,100000,0,yes",
+      "2026-01-07,laptops,gram,d,700000,0,no",
+      "2026-01-05,laptops,book,a,800000,0,yes",
+      "2026-01-06,laptops,book,b,8000000,0,yes",
+      "2026-01-12,laptops,gram,a,990000,3000,yes",
+      "2026-01-12,laptops,gram,b,0,0,yes",
+      "2026-01-12,laptops,book,a,,,no",
+    ])
+    expect csv_lines(output_of("prices l.csv")) == [
+      "laptops,2026-01-05,book,,0,800000 from a on 2026-01-05; 8000000 from b on 2026-01-06",
+      "laptops,2026-01-05,gram,1004000,2,100000 from c on 2026-01-07",
+      "laptops,2026-01-12,gram,993000,1,an impossible price from b on 2026-01-12",
     ]
   })
 }

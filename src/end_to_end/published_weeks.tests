@@ -7,8 +7,9 @@ import server/scenarios {
 import ../helpers { week }
 import ../main { with_tool }
 import ./scenes {
-  busy_market, kind_option, publish_first, publish_next, refused, sales_for, sales_option,
-  weigh_first, weigh_second, with_series, with_weighted_series, write_listings, write_sales,
+  busy_market, csv_lines, kind_option, output_of, publish_first, publish_next, refused, row,
+  sales_for, sales_option, weigh_first, weigh_second, with_series, with_weighted_series,
+  write_listings, write_sales,
 }
 
 test "publish prints the new weeks, and show prints them again unrevised" with scenarios {
@@ -108,6 +109,37 @@ test "a dry run prints what a real one would, and saves nothing" with scenarios 
     preview = run_command("{publish_first} --dry-run")
     expect read_file("index.json") == before
     expect preview == run_command(publish_first)
+  })
+}
+
+test "show has none of the weeks that a dry run printed" with scenarios {
+  // These are in thousands, and 0 is no listing.
+  prices = [
+    ("A", [1000, 950, 940, 900]),
+    ("B", [800, 790, 0, 770]),
+    ("C", [600, 620, 0, 600]),
+    ("D", [500, 480, 470, 470]),
+    ("E", [400, 400, 395, 398]),
+    ("F", [0, 2000, 0, 1800]),
+  ]
+  var rows = List<Text>()
+  for (product, own) in prices {
+    for number, price in own {
+      if price > 0 { rows.push(row(number, product, "s", 1000 * price, 0)) }
+    }
+  }
+
+  with_tool(() => {
+    write_listings("l.csv", rows)
+    write_file("s.json", `{"rules": {"window": 26, "min_links": 5}, "categories": {}}`)
+    expect output_of("publish s.json l.csv --through 2021-01-31 --dry-run").lines() == [
+      "laptops      index     ±  change %     ±  links  moved most by",
+      "2021-01-04  100.00                            0  (base week)",
+      "2021-01-11   98.57  1.48     -1.43  1.48      5  A (-1.019); D (-0.811); C (+0.651)",
+      "2021-01-18                                    3  (too few links)",
+      "2021-01-25   94.65  2.13     -3.98  1.39      6  F (-1.721); A (-0.883); C (-0.536)",
+    ]
+    expect csv_lines(output_of("show s.json --csv")).is_empty()
   })
 }
 

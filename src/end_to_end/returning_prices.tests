@@ -39,3 +39,15 @@ test "a slip that got in leaves again when it's corrected" with scenarios {
       == "100.00 111.51 97.98 97.98"
   })
 }
+
+test "a price that jumps back counts only if it's near an earlier one" with scenarios {
+  (costs, expected): (List<(Int, Int)>, Str) = each(
+    ([(100_000, 0), (250_000, 0), (600_000, 0), (120_000, 0)], "100.00 116.50 134.80 103.09"),
+    ([(100_000, 0), (250_000, 0), (600_000, 0), (121_000, 0)], "100.00 116.50 134.80 134.80"),
+    ([(20_000, 6001), (20_000, 30_000), (20_000, 3000)], "100.00 111.51 111.51"),
+    ([(20_000, 0), (20_000, 15_000), (20_000, 1500)], "100.00 109.78 109.78"),
+  )
+  with_tool(() => {
+    expect index_in(published(rows_with_lamp(costs))) == expected
+  })
+}
