@@ -110,7 +110,7 @@ test "a window or a link count below two is refused" with scenarios {
   })
 }
 
-// A notice would print the category's as they are, but this run has none.
+// A notice escapes these codes too, but lets a category's color codes and line feeds through.
 test "the table and the CSV replace the control codes in a name" with scenarios {
   name = "x\u{1b}[2J\u{7}"
   command = each("prices all.csv", "show index.json", "show index.json --csv")
