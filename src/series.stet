@@ -64,10 +64,6 @@ pub Series is Json
 
 pub fn Series.new() -> Series { Series {} }
 
-pub spec fn extends(later: [Entry], earlier: [Entry]) -> Bool {
-  earlier.size <= later.size and every at in 0..earlier.size { identical(later[at], earlier[at]) }
-}
-
 pub fn Entry.log_index(self) -> F64? {
   match @outcome {
     :base => 0.0
@@ -138,38 +134,6 @@ fn Series.start_if_linked(edit self, rules: Rules) -> List<Date> {
   }
 
   thin_weeks
-}
-
-pub spec fn is_blank_if_few_links(entry: Entry, rules: Rules) -> Bool {
-  if entry.links < rules.min_links { entry.outcome is :blank } else { entry.outcome is :linked(_) }
-}
-
-// This covers the entries from `first` on. The base has no links, and is never blank.
-pub spec fn are_blank_if_few_links(entries: [Entry], first: Size, rules: Rules) -> Bool {
-  every at in first..entries.size {
-    if at == 0 { entries[at].outcome is :base } else { is_blank_if_few_links(entries[at], rules) }
-  }
-}
-
-// The product weighs something, and had a price in an earlier week of the window that has an index.
-spec fn may_link(product: Text, window: [WeekPrices], entries: [Entry], rules: Rules) -> Bool {
-  weight_in(product, window, rules.weighting()) > 0 and any slot in 0..window.size - 1 {
-    window[slot].prices.has(product)
-      and entries.last_where(entry => entry.week == window[slot].week) is some(then)
-      and then.outcome is not :blank
-  }
-}
-
-// The entry is for the newest week. Of that week's products, its links count none but those that
-// may link, and leave one of those out only if its price jumped.
-spec fn counts_links(entry: Entry, window: [WeekPrices], entries: [Entry], rules: Rules) -> Bool {
-  newest = window.last() else return false
-  products = newest.prices.keys()
-  entry.week == newest.week
-    and entry.links <= products.count(product => may_link(product, window, entries, rules))
-    and entry.links >= products.count(
-      product => may_link(product, window, entries, rules) and never_jumps(product, window)
-    )
 }
 
 // Returns the week if its sales are thin.
@@ -288,4 +252,40 @@ fn Series.estimate(
     change_error,
     movers: top_movers(comparison),
   }
+}
+
+pub spec fn extends(later: [Entry], earlier: [Entry]) -> Bool {
+  earlier.size <= later.size and every at in 0..earlier.size { identical(later[at], earlier[at]) }
+}
+
+pub spec fn is_blank_if_few_links(entry: Entry, rules: Rules) -> Bool {
+  if entry.links < rules.min_links { entry.outcome is :blank } else { entry.outcome is :linked(_) }
+}
+
+// This covers the entries from `first` on. The base has no links, and is never blank.
+pub spec fn are_blank_if_few_links(entries: [Entry], first: Size, rules: Rules) -> Bool {
+  every at in first..entries.size {
+    if at == 0 { entries[at].outcome is :base } else { is_blank_if_few_links(entries[at], rules) }
+  }
+}
+
+// The product weighs something, and had a price in an earlier week of the window that has an index.
+spec fn may_link(product: Text, window: [WeekPrices], entries: [Entry], rules: Rules) -> Bool {
+  weight_in(product, window, rules.weighting()) > 0 and any slot in 0..window.size - 1 {
+    window[slot].prices.has(product)
+      and entries.last_where(entry => entry.week == window[slot].week) is some(then)
+      and then.outcome is not :blank
+  }
+}
+
+// The entry is for the newest week. Of that week's products, its links count none but those that
+// may link, and leave one of those out only if its price jumped.
+spec fn counts_links(entry: Entry, window: [WeekPrices], entries: [Entry], rules: Rules) -> Bool {
+  newest = window.last() else return false
+  products = newest.prices.keys()
+  entry.week == newest.week
+    and entry.links <= products.count(product => may_link(product, window, entries, rules))
+    and entry.links >= products.count(
+      product => may_link(product, window, entries, rules) and never_jumps(product, window)
+    )
 }
