@@ -26,9 +26,12 @@ fn in_common(earlier: WeekPrices, later: WeekPrices) -> List<Text> {
   // A product that's in only one of the weeks doesn't help to start a series.
   claim result.size <= later.prices.keys().count(product => earlier.prices.has(product))
 
-  later.prices.keys().filter(product => {
+  var common = later.prices.keys()
+  common.retain(product => {
     earlier.prices.get(product) is some(before)
       and later.prices.get(product) is some(price)
       and are_comparable(before, price)
   })
+
+  common
 }

@@ -46,11 +46,12 @@ pub fn compare(panel: Panel, anchor: Size, cap: Weight = 1) -> Comparison {
 
   attributions = List.filled_by(tracks.size, at => {
     track = tracks[at]
+    logs = log_levels(track.points)
     Attribution {
       product: track.product,
-      contribution: weights[at] * own_change(track, week_effects, anchor) / on_sale,
+      contribution: weights[at] * own_change(track, logs, week_effects, anchor) / on_sale,
       influence: weights[at]
-        * influence_of(track, week_effects, week_weights[track.points[0].slot]),
+        * influence_of(track, logs, week_effects, week_weights[track.points[0].slot]),
     }
   })
 
@@ -125,8 +126,7 @@ fn Equations.pin_to_zero(edit self, slot: Size) {
 // The change in the log level from the anchor, whose effect is zero, to the newest week. The price
 // that the fit expects in the anchor week stands in for a missing one. So a product that leaves
 // counts only by how far it was off the trend, and one that's in neither week doesn't count.
-fn own_change(track: Track, week_effects: [F64], anchor: Size) -> F64 {
-  logs = log_levels(track.points)
+fn own_change(track: Track, logs: [F64], week_effects: [F64], anchor: Size) -> F64 {
   expected = (logs.sum() - track.points.sum(point => week_effects[point.slot])) / F64(logs.size)
   var was = expected, now = expected
   for at, point in track.points {
@@ -137,8 +137,7 @@ fn own_change(track: Track, week_effects: [F64], anchor: Size) -> F64 {
   now - was
 }
 
-fn influence_of(track: Track, week_effects: [F64], week_weights: [F64]) -> F64 {
-  logs = log_levels(track.points)
+fn influence_of(track: Track, logs: [F64], week_effects: [F64], week_weights: [F64]) -> F64 {
   mean_weight = track.points.sum(point => week_weights[point.slot]) / F64(logs.size)
   var influence = 0.0
   for at, point in track.points {

@@ -94,9 +94,9 @@ pub fn are_comparable(earlier: Price, later: Price) -> Bool {
 // Free shipping says little about the next fee, so that's also judged by the one before. `charged`
 // is the latest price that had a fee, and `previous` is the latest of all.
 pub fn fee_returns_with_jump(charged: Price, previous: Price, later: Price) -> Bool {
-  fees_move(charged.parts?.fees, later.parts?.fees).is_jump()
-    and not is_beyond_doubt(charged, later)
+  not is_beyond_doubt(charged, later)
     and not is_beyond_doubt(previous, later)
+    and fees_move(charged.parts?.fees, later.parts?.fees).is_jump()
 }
 
 // Says whether a price that jumped is all but back at an earlier one. `last_fees` are the latest
@@ -153,6 +153,10 @@ pub fn parts_move(was: Parts, now: Parts) -> Move {
 
 fn fees_move(earlier: Span?, later: Span?) -> Move {
   (some(was), some(now)) = (earlier, later) else return :ordinary
+
+  // This is only for speed, since fees seldom change.
+  if was == now { return :ordinary }
+
   overtaking = ends_move(was, now, fee_overtakes(now, was), fee_overtakes(was, now))
   stronger(span_move(was, now, fee_typo_ratio), overtaking)
 }
@@ -168,9 +172,9 @@ fn span_move(was: Span, now: Span, ratio: u8) -> Move {
 }
 
 fn ends_move(was: Span, now: Span, least_jumps: Bool, most_jumps: Bool) -> Move {
-  if least_jumps and now.least < was.least { return :outward_jump }
-  if most_jumps and now.most > was.most { return :outward_jump }
-  if least_jumps or most_jumps { :inward_jump } else { :ordinary }
+  if not least_jumps and not most_jumps { return :ordinary }
+  is_outward = (least_jumps and now.least < was.least) or (most_jumps and now.most > was.most)
+  if is_outward { :outward_jump } else { :inward_jump }
 }
 
 // Says whether one week's own prices, or its own fees, are a jump apart.

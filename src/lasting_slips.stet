@@ -22,9 +22,8 @@ pub fn suspicion_of(price: Price) -> Suspicion {
 // ordinary change after it. If that's set aside too, the suspicion still ends, or a real freight
 // charge would keep a product's changes out for a whole window.
 pub fn Suspicion.next(self, earlier: read Price, later: Price) -> Suspicion {
-  is_ordinary_change = are_comparable(earlier, later) and not is_beyond_doubt(earlier, later)
   sound = if self is :strayed(before) { before } else { earlier }
-  if not is_ordinary_change and strays_from(sound, later) { return :strayed(sound) }
+  if strays_from(sound, later) and not is_ordinary_change(earlier, later) { return :strayed(sound) }
   suspicion_of(later)
 }
 
@@ -48,6 +47,10 @@ fn strays_from(sound: Price, later: Price) -> Bool {
 
   (some(was), some(now)) = (sound.parts, later.parts) else return false
   are_close(sound.won, later.won) and parts_move(was, now) is :outward_jump
+}
+
+fn is_ordinary_change(earlier: Price, later: Price) -> Bool {
+  not is_beyond_doubt(earlier, later) and are_comparable(earlier, later)
 }
 
 // The same amounts, a jump apart, gave another median. That needs no sound week to compare with.

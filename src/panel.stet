@@ -172,6 +172,7 @@ pub fn Panel.connected(self, fewest: Int = 1) -> List<Bool> {
       }
     }
 
-    if is_reached.count(reached => reached) == before { return is_reached }
+    after = is_reached.count(reached => reached)
+    if after == before or after == @slots { return is_reached }
   }
 }
